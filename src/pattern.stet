@@ -1,0 +1,102 @@
+// A file's name with variable parts, and the names that it could stand for.
+
+// The bytes that a variable part may be made of.
+pub type Alphabet = digits | padding | within_name | anything
+
+table allows(alphabet: Alphabet, byte: u8) -> Bool {
+  :digits      | '0'..='9'         => true
+  :padding     | ' ' or '+' or '-' => true
+  :within_name | '/'               => false
+  :within_name | _                 => true
+  :anything    | _                 => true
+  _            | _                 => false
+}
+
+pub type Part =
+  | fixed(Text)
+  | digit
+  | run(Alphabet)  // any number of these bytes, or none
+  | folders        // any number of folders, each with its slash, or none
+
+// The fixed text before the first variable part is kept apart, to look names up by.
+pub data Pattern { prefix: Text, parts: List<Part> = [] }
+
+// Whether the part could stand for name[from..to].
+spec fn fits(part: Part, name: [u8], from: Int, to: Int) -> Bool {
+  0 <= from <= to <= name.size and match part {
+    :fixed(text) => to == from + text.size and name[from..to] == text.bytes
+    :digit => to == from + 1 and '0' <= name[from] <= '9'
+    :run(alphabet) => every at in from..to { allows(alphabet, name[at]) }
+    :folders => from == to or name[to - 1] == '/'
+  }
+}
+
+// Whether name[..end] can be cut into pieces that fit the parts, one each.
+spec fn spells(parts: [Part], name: [u8], end: Int) -> Bool {
+  last = parts.last() else return end == 0
+  any cut in 0..=end {
+    spells(parts[..parts.size - 1], name, cut) and fits(last, name, cut, end)
+  }
+}
+
+// Whether some choice of the variable parts gives this name.
+pub spec fn could_be(pattern: Pattern, name: [u8]) -> Bool {
+  name.starts_with(pattern.prefix.bytes)
+    and spells(pattern.parts, name[pattern.prefix.size..], name.size - pattern.prefix.size)
+}
+
+// This never backtracks, so many variable parts in one name can't make it slow.
+pub fn Pattern.matches(self, name: [u8]) -> Bool {
+  claim result == could_be(self, name)
+
+  if not name.starts_with(@prefix.bytes) { return false }
+  rest = name[@prefix.size..]
+
+  // Most names are ruled out by their endings, which needs no table.
+  if @parts.last() is some(:fixed(ending)) and not rest.ends_with(ending.bytes) { return false }
+
+  var ends = List.filled(rest.size + 1, false)
+  ends[0] = true
+  for done, part in @parts {
+    invariant ends.size == rest.size + 1
+    invariant every end in 0..=rest.size { ends[end] == spells(@parts[..done], rest, end) }
+
+    ends = ends_of(part, rest, ends)
+  }
+
+  ends[rest.size]
+}
+
+// Given the positions in the name at which a part may begin, marks those at which it may end.
+fn ends_of(part: Part, name: [u8], begins: [Bool]) -> List<Bool> {
+  require begins.size == name.size + 1
+  claim result.size == begins.size
+  claim every end in 0..=name.size { result[end] == may_end(part, name, begins, end) }
+
+  var ends = List<Bool>(), has_begun = false
+  for at in 0..begins.size {
+    invariant ends.size == at
+    invariant has_begun == any cut in 0..at { begins[cut] }
+    invariant every end in 0..at { ends[end] == may_end(part, name, begins, end) }
+
+    is_end = match part {
+      :fixed(text) =>
+        at >= text.size and begins[at - text.size] and name[at - text.size..at] == text.bytes
+      :digit => at > 0 and begins[at - 1] and name[at - 1].is_digit()
+      :run(alphabet) => begins[at] or (at > 0 and ends[at - 1] and allows(alphabet, name[at - 1]))
+      :folders => begins[at] or (has_begun and name[at - 1] == '/')
+    }
+
+    prove is_end == may_end(part, name, begins, at) by { cases part }
+    ends.push(is_end)
+    has_begun = has_begun or begins[at]
+  }
+
+  ends
+}
+
+spec fn may_end(part: Part, name: [u8], begins: [Bool], end: Int) -> Bool {
+  any cut in 0..=end {
+    cut < begins.size and begins[cut] and fits(part, name, cut, end)
+  }
+}
