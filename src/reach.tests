@@ -1,0 +1,46 @@
+// Searches files that each have one reference for each of their edges.
+fn search_edges(file_count: Size, starts: [Size], edges: [(Size, Size)]) -> Reach {
+  search(file_count, starts, file => {
+    edges.filter(edge => edge.0 == file).map(edge => {
+      Reference { line: 1, spelling: "", targets: Frozen.of([edge.1]) }
+    })
+  })
+}
+
+fn Reach.depths(self) -> List<Int> { @visits.map(visit => Int(visit?.depth else -1)) }
+
+test "files that only refer to each other stay behind" {
+  expect search_edges(4, [0], [(0, 1), (1, 0), (2, 3), (3, 2), (2, 1)]).depths() == [0, 1, -1, -1]
+}
+
+test "each reached file is read once, and no other is read" {
+  var asked = List<Size>()
+  _ = search(4, [1, 1], file => {
+    asked.push(file)
+    [Reference { line: 1, spelling: "*", targets: Frozen.of([0, 1, 2]) }]
+  })
+
+  expect asked == [1, 0, 2]
+}
+
+type SmallFile = Int where 0 <= it < 7
+
+test "depths agree with trying every edge again and again" (
+  starts: List<SmallFile>,
+  edges: List<(SmallFile, SmallFile)>,
+) {
+  var depths = List.filled(7, -1)
+  for start in starts.first_items(2) { depths[start] = 0 }
+  for depth in 0..7 {
+    for (from, to) in edges {
+      if depths[from] == depth and depths[to] == -1 { depths[to] = depth + 1 }
+    }
+  }
+
+  reach = search_edges(
+    7,
+    starts.first_items(2).map(start => Size(start)),
+    edges.map(edge => (Size(edge.0), Size(edge.1))),
+  )
+  expect reach.depths() == depths
+}
