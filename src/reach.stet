@@ -196,3 +196,5 @@ pub fn search<E>(
 
   Reach { starts, visits: frontier.visits, references }
 }
+
+pub fn Reach.has(self, file: Size) -> Bool { @visits[file] is not none }

@@ -1,11 +1,4 @@
-// Searches files that each have one reference for each of their edges.
-fn search_edges(file_count: Size, starts: [Size], edges: [(Size, Size)]) -> Reach {
-  search(file_count, starts, file => {
-    edges.filter(edge => edge.0 == file).map(edge => {
-      Reference { line: 1, spelling: "", targets: Frozen.of([edge.1]) }
-    })
-  })
-}
+import ./graphs { search_edges }
 
 fn Reach.depths(self) -> List<Int> { @visits.map(visit => Int(visit?.depth else -1)) }
 
