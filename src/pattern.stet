@@ -100,3 +100,27 @@ spec fn may_end(part: Part, name: [u8], begins: [Bool], end: Int) -> Bool {
     cut < begins.size and begins[cut] and fits(part, name, cut, end)
   }
 }
+
+// Whether this could match a name inside the folder, whatever that holds.
+pub fn Pattern.may_match_inside(self, folder: Str) -> Bool {
+  inside = "{folder}/"
+  if @prefix.starts_with(inside) { return true }
+
+  // Try each beginning of the pattern that could end with a slash.
+  var beginning = Pattern { prefix: @prefix }
+  for part in @parts {
+    if part is :fixed(text) {
+      for at, byte in text.bytes {
+        if byte != '/' { continue }
+        beginning.parts.push(:fixed(text[..at + 1]))
+        if beginning.matches(inside) { return true }
+        _ = beginning.parts.pop()
+      }
+    }
+
+    beginning.parts.push(part)
+    if beginning.matches(inside) { return true }
+  }
+
+  false
+}

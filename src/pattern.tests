@@ -28,3 +28,11 @@ test "many variable parts don't take long" {
   parts.push(:digit)
   expect not Pattern { prefix: "", parts }.matches("a".repeat(250))
 }
+
+test "which folders a pattern could look inside" {
+  icons = Pattern { prefix: "art/", parts: [:run(:within_name), :fixed("/ui/icon.png")] }
+  expect icons.may_match_inside(each("art", "art/hero", "art/hero/ui"))
+  expect not icons.may_match_inside(each("ar", "arts", "art/hero/fx", "art/hero/ui/icon.png"))
+  expect Pattern { prefix: "", parts: [:folders, :fixed("x")] }.may_match_inside("a/b")
+  expect not Pattern { prefix: "", parts: [:run(:within_name)] }.may_match_inside("a")
+}

@@ -1,0 +1,87 @@
+// All that's in the assets folder, sorted by name. A file's number is its position here.
+import io
+import ./pattern { Pattern, could_be }
+
+// Where a file really is once links are followed, and how it looked when it was listed.
+pub data Original { path: Text, stat: io.Stat }
+
+pub type Content =
+  | file(Original)
+  | unknown(reason: Text)  // a folder or a link that we can't see into
+
+// `name` is the path below the assets folder, as the game would open it.
+pub data Asset { name: Text, content: Content }
+
+pub type Catalog { pub readonly assets: List<Asset>, unknowns: List<Size> }
+  claim every j in 0..@assets.size {
+    every i in 0..j { @assets[i].name <= @assets[j].name }
+  }
+
+pub fn Catalog.new(take assets: List<Asset>) -> Catalog {
+  claim is_permutation(result.assets, old assets)
+
+  assets.sort_with((a, b) => a.name < b.name)
+  var unknowns = List<Size>()
+  for file, asset in assets {
+    if asset.content is :unknown(_) { unknowns.push(file) }
+  }
+
+  Catalog { assets, unknowns }
+}
+
+pub fn Catalog.name_of(self, file: Size) -> Str { @assets[file].name }
+
+// Returns the files that the pattern could match, and the unknown places where more could be.
+pub fn Catalog.targets(self, pattern: Pattern) -> List<Size> {
+  // No file that the pattern could match is missed.
+  claim every file, asset in @assets {
+    if could_be(pattern, asset.name.bytes) { result.has(file) }
+  }
+
+  @matching(pattern) + @unknowns.filter(place => pattern.may_match_inside(@name_of(place)))
+}
+
+fn Catalog.matching(self, pattern: Pattern) -> List<Size> {
+  claim every file, asset in @assets { result.has(file) == could_be(pattern, asset.name.bytes) }
+
+  var found = List<Size>()
+  (first, end) = @range_with_prefix(pattern.prefix)
+  for at in first..end {
+    invariant every file, asset in @assets {
+      found.has(file) == (file < at and could_be(pattern, asset.name.bytes))
+    }
+
+    if pattern.matches(@assets[at].name) { found.push(at) }
+  }
+
+  found
+}
+
+fn Catalog.range_with_prefix(self, prefix: Str) -> (Size, Size) {
+  claim result.0 <= result.1 <= @assets.size
+  claim every file, asset in @assets {
+    if asset.name.bytes.starts_with(prefix.bytes) { result.0 <= file < result.1 }
+  }
+
+  first = @assets.partition_point(asset => asset.name < prefix)
+  var end = first
+  while end < @assets.size and @assets[end].name.starts_with(prefix) { end += 1 }
+
+  prove every file, asset in @assets {
+    if asset.name.bytes.starts_with(prefix.bytes) { first <= file < end }
+  } by {
+    prefix_groups_names(prefix.bytes, prefix.bytes, asset.name.bytes)
+    if end < @assets.size {
+      prefix_groups_names(prefix.bytes, @assets[end].name.bytes, asset.name.bytes)
+    }
+  }
+
+  (first, end)
+}
+
+// In sorted order, the names with a prefix come together, straight after the prefix itself.
+proof fn prefix_groups_names(prefix: [u8], between: [u8], name: [u8]) {
+  require name.starts_with(prefix)
+  claim not (name < prefix)
+  claim if not (between < prefix) and not (name < between) { between.starts_with(prefix) }
+}
