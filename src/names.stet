@@ -1,0 +1,71 @@
+// What a name in a file's text could mean, as paths below the assets folder.
+import json
+import ./pattern { Pattern }
+import ./variables
+
+const slashes = ascii_set(`/\`)
+
+// A path with no `.` or `..` in it, which begins `ups` folders above wherever it's read from.
+pub data RelativePath { ups: Size, path: Text }
+
+pub fn normalize(name: Str) -> RelativePath {
+  var ups: Size = 0, kept = List<Str>()
+  for step in name.split_in(slashes) {
+    match step {
+      "" | "." => {}
+      ".." => if kept.pop() is none { ups += 1 }
+      else => kept.push(step)
+    }
+  }
+
+  RelativePath { ups, path: kept.join("/") }
+}
+
+// Returns "a/b/" for "a/b/c", and "" for "c".
+pub fn folder_of(name: Str) -> Str {
+  if name.find_last('/') is some(slash) { name[..slash + 1] } else { "" }
+}
+
+// We don't know how the game reads a name, so this gives every way: from the top and from the
+// file's own folder, and both as it's written and with variable parts.
+pub fn readings(spelling: Str, folder: Str) -> List<Pattern> {
+  RelativePath { ups, path } = normalize(unescape(spelling).trim_prefix("res://"))
+  is_pattern = is_file_pattern(variables.parse(path))
+  var patterns = List<Pattern>()
+  for origin in ["", folder] {
+    base = folder_above(origin, ups) else continue
+    patterns.push_unique(Pattern { prefix: base + path })
+    if is_pattern { patterns.push_unique(variables.parse(path, base)) }
+  }
+
+  patterns
+}
+
+fn folder_above(folder: Str, ups: Size) -> Str? {
+  var above = folder
+  for _ in 0..ups { above = folder_of(try above.strip_suffix("/")) }
+  above
+}
+
+// Text such as "%s", "{x}/{y}" or "w*h" is everywhere, and would match files by accident. So the
+// fixed text needs a letter or a digit, and a dot or a slash.
+fn is_file_pattern(pattern: Pattern) -> Bool {
+  if pattern.parts.is_empty() { return false }
+  var fixed = copy pattern.prefix
+  for part in pattern.parts {
+    if part is :fixed(text) { fixed.add(text) }
+  }
+
+  (fixed.has('.') or fixed.has('/'))
+    and fixed.bytes.any(byte => byte.is_letter() or byte.is_digit() or byte >= 0x80)
+}
+
+// Undoes the escapes that the writers of JSON and XML put in names.
+fn unescape(spelling: Str) -> Text {
+  if spelling.contains(`\u`) and json.try_decode<Text>("\"{spelling}\"") is some(text) {
+    return text
+  }
+
+  if not spelling.has('&') { return spelling }
+  spelling.replace("&apos;", "'").replace("&#39;", "'").replace("&amp;", "&")
+}

@@ -1,0 +1,36 @@
+fn exact(names: [Str]) -> List<Pattern> { names.map(name => Pattern { prefix: name }) }
+
+test "a name is read from the top and from its file's folder" {
+  spelling = each(
+    "a/b.png",
+    "./a//b.png",
+    "/a/b.png",
+    "res://a/b.png",
+    "a/x/../b.png",
+    `a\b.png`,
+    `a\\b.png`,
+    `a\/b.png`,
+  )
+  expect readings(spelling, "levels/") == exact(["a/b.png", "levels/a/b.png"])
+  expect readings(spelling, "") == exact(["a/b.png"])
+}
+
+test "a name can climb, but not out of the assets" {
+  expect readings("../x", "a/b/") == exact(["a/x"])
+  expect readings("../../x", "a/b/") == exact(["x"])
+  expect readings("../../../x", "a/b/").is_empty()
+}
+
+test "a variable part may also be meant as it's written" {
+  expect readings("100%d.png", "").any(pattern => pattern.matches("100%d.png"))
+  expect readings("100%d.png", "").any(pattern => pattern.matches("1007.png"))
+}
+
+test "ordinary format strings aren't patterns" {
+  text = each("%s", "*", `{name}`, "%d/%d", "%s.%s", "w*h", `{n}s`, "/**", "/*a*/")
+  expect readings(text, "").all(pattern => pattern.parts.is_empty())
+}
+
+expect readings(`caf\u00e9.png`, "") == exact(["café.png"])
+expect readings(`art\ui.png`, "") == exact(["art/ui.png"])
+expect readings("r&amp;b.ogg", "") == exact(["r&b.ogg"])
