@@ -1,0 +1,84 @@
+// Finds the pieces of a text that might be names, without knowing its format.
+import system
+import ./variables { end_of_braces }
+
+pub const quotes = ascii_set("\"'`")
+const punctuation = ascii_set(",;:=()[]\{}<>|#?!")
+
+// As in git, a file is binary if it has a zero byte this near its start.
+pub const sniffed_bytes = 8000
+
+pub fn is_text(head: [u8]) -> Bool { is_utf16(head) or not head.first_items(sniffed_bytes).has(0) }
+
+fn is_utf16(head: [u8]) -> Bool { head is [0xff, 0xfe, ..] | [0xfe, 0xff, ..] }
+
+// Bytes that aren't UTF-8 are escaped just as in a file's name, so that they still match it.
+pub fn decode(contents: [u8]) -> Text {
+  if not is_utf16(contents) {
+    return system.decode_file_name(contents.strip_prefix([0xef, 0xbb, 0xbf]) else contents)
+  }
+
+  is_little_endian = contents[0] == 0xff
+  units = contents[2..].chunks(2)
+    .filter_map(pair => if is_little_endian { pair.le16(0) } else { pair.be16(0) })
+  Text.from_utf16(units)
+}
+
+// Offers each quoted string and each word in the line to `try_name`, which says whether it named a
+// file. The words inside a quoted string are offered only if the whole string didn't.
+pub fn scan_line(line: Str, try_name: fn(Str) -> Bool) {
+  var at: Size = 0
+  while at < line.size {
+    if quoted_at(line, at) is some(quoted) and try_name(quoted) {
+      at += quoted.size + 2
+      continue
+    }
+
+    end = end_of_word(line, at)
+    if end == at {
+      at += 1
+      continue
+    }
+
+    word = line[at..end].trim_suffix(`\`)  // An escaped quote may have ended it.
+    _ = try_name(word)
+    if word.has('{') { scan_inside_braces(word, try_name) }
+    at = end
+  }
+}
+
+// Braces may hold a list, as in {a.png, b.png}, and not a variable.
+fn scan_inside_braces(word: Str, try_name: fn(Str) -> Bool) {
+  for piece in word.split('{') {
+    (inside, some(_)) = piece.cut('}') else continue
+    scan_line(inside, try_name)  // This goes only one level deep, as `inside` has no braces.
+  }
+}
+
+// Returns what's between the quote at `at` and the next one of its kind.
+pub fn quoted_at(line: Str, at: Size) -> Str? {
+  quote = try line.get(at)
+  if not quotes.has(quote) { return none }
+  rest = line[at + 1..]
+  rest[..try rest.bytes.find(quote)]
+}
+
+fn end_of_word(line: Str, from: Size) -> Size {
+  var at = from
+  while at < line.size {
+    byte = line[at]
+    if byte == '{' and end_of_braces(line, at) is some(end) {
+      at = end
+    } else if is_in_word(byte) or line.bytes[at..].starts_with(`#{`) {
+      at += 1
+    } else {
+      break
+    }
+  }
+
+  at
+}
+
+fn is_in_word(byte: u8) -> Bool {
+  byte > ' ' and not quotes.has(byte) and not punctuation.has(byte)
+}
