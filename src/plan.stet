@@ -1,0 +1,105 @@
+// The plan file, which names the starting levels and the forbidden ones.
+import ./catalog { Asset, Catalog }
+import ./names
+import ./pattern { Pattern, could_be }
+import ./variables
+
+// One line of the plan. It covers what has the name, and all that's inside a folder of that name.
+pub data Rule { line: Size, spelling: Text, itself: Pattern, inside: Pattern }
+
+pub data Plan { starts: List<Rule>, forbids: List<Rule> }
+
+pub type PlanError = bad_line(line: Size) | no_match(line: Size, spelling: Text) | no_start
+
+pub fn parse(text: Str) -> Plan {
+  var plan = Plan { starts: [], forbids: [] }
+  for index, raw_line in text.lines() {
+    line = raw_line.trim()
+    keyword = line.words().first() else continue
+    if keyword.starts_with("#") { continue }
+    rule =
+      parse_rule(index + 1, line[keyword.size..].trim()) else fail PlanError.bad_line(index + 1)
+    match keyword {
+      "start" => plan.starts.push(rule)
+      "forbid" => plan.forbids.push(rule)
+      else => fail PlanError.bad_line(index + 1)
+    }
+  }
+
+  if plan.starts.is_empty() { fail PlanError.no_start }
+  plan
+}
+
+fn parse_rule(line: Size, spelling: Str) -> Rule? {
+  names.RelativePath { ups, path } = names.normalize(spelling)
+  if ups > 0 or path.is_empty() { return none }
+  Rule { line, spelling, itself: variables.parse(path), inside: variables.parse("{path}/**") }
+}
+
+pub spec fn covers(rule: Rule, name: Str) -> Bool {
+  could_be(rule.itself, name.bytes) or could_be(rule.inside, name.bytes)
+}
+
+fn Rule.matches(self, name: Str) -> Bool { @itself.matches(name) or @inside.matches(name) }
+
+fn Rule.targets(self, catalog: Catalog) -> List<Size> {
+  catalog.targets(@itself) + catalog.targets(@inside)
+}
+
+// Fails if a line matches nothing, since a misspelled `forbid` would protect nothing.
+pub fn Plan.check_against(self, catalog: Catalog) {
+  for rule in @starts + @forbids {
+    if rule.targets(catalog).is_empty() { fail PlanError.no_match(rule.line, rule.spelling) }
+  }
+}
+
+pub fn Plan.starting_files(self, catalog: Catalog) -> List<Size> {
+  @starts.flat_map(rule => rule.targets(catalog))
+}
+
+// A `forbid` line covers this name, or the one that its links lead to.
+pub spec fn is_named_forbidden(plan: Plan, asset: Asset) -> Bool {
+  any rule in plan.forbids {
+    covers(rule, asset.name) or (asset.content is :file(original) and covers(rule, original.path))
+  }
+}
+
+spec fn are_one_file(a: Asset, b: Asset) -> Bool {
+  a.content is :file(first)
+    and b.content is :file(second)
+    and first.stat.device == second.stat.device
+    and first.stat.inode == second.stat.inode
+}
+
+// A file is forbidden under all of its names, so no symbolic or hard link can bring it aboard.
+pub spec fn is_forbidden(plan: Plan, catalog: Catalog, asset: Asset) -> Bool {
+  any other in catalog.assets {
+    is_named_forbidden(plan, other) and are_one_file(other, asset)
+  }
+}
+
+// Says for each file whether it's forbidden.
+pub fn Plan.forbidden_files(self, catalog: Catalog) -> List<Bool> {
+  claim result.size == catalog.assets.size
+  claim every file, asset in catalog.assets { result[file] == is_forbidden(self, catalog, asset) }
+
+  var inodes = Set<(Int, Int)>()
+  for done, asset in catalog.assets {
+    invariant every each in catalog.assets {
+      has_inode(inodes, each) == any other in catalog.assets[..done] {
+        is_named_forbidden(self, other) and are_one_file(other, each)
+      }
+    }
+
+    :file(original) = asset.content else continue
+    if @forbids.any(rule => rule.matches(asset.name) or rule.matches(original.path)) {
+      inodes.add((original.stat.device, original.stat.inode))
+    }
+  }
+
+  catalog.assets.map(asset => has_inode(inodes, asset))
+}
+
+fn has_inode(inodes: Set<(Int, Int)>, asset: Asset) -> Bool {
+  asset.content is :file(original) and inodes.has((original.stat.device, original.stat.inode))
+}

@@ -1,0 +1,28 @@
+import ./catalogs { catalog_of }
+
+fn worlds() -> Catalog {
+  catalog_of(["a b.lvl", "hero.psd", "w3/1.lvl", "w3/art/sky.psd", "w30/1.lvl"])
+}
+
+fn forbidden_by(spelling: Str) -> List<Bool> {
+  parse("start a b.lvl\nforbid {spelling}").forbidden_files(worlds())
+}
+
+test "a plan may have comments, blank lines, tabs and CR LF" {
+  plan = parse("# The demo\r\n\r\n  start\ta b.lvl \r\nstart w%d/1.lvl")
+  expect plan.starting_files(worlds()) == [0, 2, 4]
+}
+
+test "a folder covers all that's inside it, however it's spelled" {
+  expect forbidden_by(each("w3", "w3/", "./w3", "w30/../w3", "*3"))
+    == [false, false, true, true, false]
+}
+
+expect forbidden_by("**/*.psd") == [false, true, false, true, false]
+
+test "mistakes in a plan are refused" {
+  expect parse("start a\n{each("forbit w3", "forbid", "forbid ../w3", "w3")}") fails :bad_line(2)
+  expect parse(each("", "forbid w3")) fails :no_start
+  expect parse("start w3\nforbid W3").check_against(worlds()) fails :no_match(2, "W3")
+  expect parse("start w4").check_against(worlds()) fails :no_match(1, "w4")
+}
