@@ -63,6 +63,8 @@ pub fn quoted_at(line: Str, at: Size) -> Str? {
   rest[..try rest.bytes.find(quote)]
 }
 
+pub fn is_word(text: Str) -> Bool { end_of_word(text, 0) == text.size }
+
 fn end_of_word(line: Str, from: Size) -> Size {
   var at = from
   while at < line.size {

@@ -1,0 +1,87 @@
+// Turns a file's text into its references.
+import ./catalog { Catalog }
+import ./names
+import ./pattern { Pattern }
+import ./reach { Reference }
+import ./scanner
+
+// A name that looks like an asset's, but matches nothing.
+pub data Unmatched { file: Size, line: Size, spelling: Text }
+
+pub type Resolver {
+  catalog: read Catalog,
+  extensions: Set<Text>,
+  top_folders: Set<Text>,
+  known_targets: Map<Pattern, Frozen<List<Size>>> = Map(),
+  pub readonly unmatched: List<Unmatched> = [],
+}
+
+pub fn Resolver.new(catalog: Catalog) -> Resolver {
+  var extensions = Set<Text>(), top_folders = Set<Text>()
+  for asset in catalog.assets {
+    if extension_of(asset.name) is some(extension) { extensions.add(extension) }
+    if top_folder_of(asset.name) is some(folder) { top_folders.add(folder) }
+  }
+
+  Resolver { catalog, extensions, top_folders }
+}
+
+// Returns a reference for the first use of each name in the text that matches something.
+pub fn Resolver.references_in(edit self, file: Size, text: Str) -> List<Reference> {
+  folder = names.folder_of(@catalog.name_of(file))
+  var found = List<Reference>(), has_matched = Map<Text, Bool>()
+  for index, line in text.lines() {
+    scanner.scan_line(line, spelling => {
+      has_matched.get_or_insert_by(spelling, () => {
+        references = @resolve(spelling, folder, index + 1)
+        if references.is_empty() and @looks_like_asset(spelling) {
+          @unmatched.push(Unmatched { file, line: index + 1, spelling })
+        }
+
+        found.extend(references)
+        not references.is_empty()
+      })
+    })
+  }
+
+  found
+}
+
+// Returns a reference for each reading of the name that matches something.
+fn Resolver.resolve(edit self, spelling: Str, folder: Str, line: Size) -> List<Reference> {
+  var references = List<Reference>()
+  for pattern in names.readings(spelling, folder) {
+    if @targets_of(pattern) is some(targets) {
+      references.push(Reference { line, spelling, targets })
+    }
+  }
+
+  references
+}
+
+// Most words match nothing, so only matches are remembered.
+fn Resolver.targets_of(edit self, pattern: Pattern) -> Frozen<List<Size>>? {
+  if @known_targets.get(pattern) is some(known) { return known }
+  targets = @catalog.targets(pattern)
+  if targets.is_empty() { return none }
+  @known_targets.get_or_insert(pattern, Frozen.of(targets))
+}
+
+// A quoted string of several words doesn't count, since each of its words is tried too.
+fn Resolver.looks_like_asset(self, spelling: Str) -> Bool {
+  is_url = spelling.starts_with("//")
+  scanner.is_word(spelling)
+    and ((top_folder_of(spelling) is some(folder) and @top_folders.has(folder))
+      or (not is_url and extension_of(spelling) is some(extension) and @extensions.has(extension)))
+}
+
+// These two ignore case, to notice a name that would only work on Windows.
+fn extension_of(name: Str) -> Text? {
+  extension = try name.cut_last('.').1
+  if extension.bytes.any(byte => byte.is_letter()) { extension.lower_ascii() } else { none }
+}
+
+fn top_folder_of(name: Str) -> Text? {
+  (folder, some(_)) = name.trim_prefix("/").trim_prefix("/").cut('/') else return none
+  folder.lower_ascii()
+}
