@@ -1,0 +1,42 @@
+// Reads the assets folder. All of it goes through one open handle, which can't lead out of it.
+import io
+import ./catalog { Asset, Catalog, Original }
+import ./scanner
+
+pub fn list(top: io.Folder) -> Catalog {
+  var assets = List<Asset>()
+  for entry in top.walk(enter: _ => true) {
+    if entry.stat.kind is :folder { continue }
+    assets.push(Asset {
+      name: entry.name,
+      content: :file(Original { path: entry.name, stat: entry.stat }),
+    })
+  }
+
+  Catalog(assets)
+}
+
+// Lends out the open file, and fails unless it's as it was listed, both before and after. That way
+// the bytes that are copied are the ones whose references were followed.
+pub fn with_file<T: Owned, E>(
+  top: io.Folder,
+  original: Original,
+  use: fn(io.File) -> T fails E | io.Error,
+) -> T fails E | io.Error {
+  file = top.open(original.path)
+  if file.stat() != original.stat { fail file.error(:changed) }
+  value = use(file)
+  if file.stat() != original.stat { fail file.error(:changed) }
+  value
+}
+
+// Returns none for a binary file, of which it reads only the beginning.
+pub fn read_text(top: io.Folder, original: Original) -> Text? {
+  with_file(top, original, file => text_in(file))
+}
+
+fn text_in(file: io.File) -> Text? {
+  var head = List<u8>()
+  file.read_with(max_bytes: scanner.sniffed_bytes, piece => head.extend(piece))
+  if scanner.is_text(head) { scanner.decode(file.read_all()) } else { none }
+}

@@ -1,0 +1,60 @@
+// Puts what a survey found into lines for people to read.
+import printf
+import ./chains
+import ./survey { Survey }
+
+// A name can hold a line break, or a code that a terminal would act on.
+fn shown(text: Str) -> Text { printf.replace_control_chars(text) }
+
+pub fn name(survey: Survey, file: Size) -> Text { shown(survey.catalog.name_of(file)) }
+
+fn chain(survey: Survey, file: Size) -> List<Text> {
+  hops = chains.shortest(survey.reach, file) else panic("only a reached file's chain is shown")
+  files = hops.map(hop => hop.from) + [file]
+  var lines: List<Text> = ["  start at {name(survey, files[0])}"]
+  for index, hop in hops {
+    found = survey.reach.references[hop.from] else panic("a hop comes from a file that was read")
+    reference = found[hop.reference]
+    place = "{name(survey, hop.from)}:{reference.line}"
+    lines.push("  {place}: \"{shown(reference.spelling)}\" -> {name(survey, files[index + 1])}")
+  }
+
+  lines
+}
+
+// Says why the export has to stop. A forbidden file whose chain comes straight from another one is
+// only counted, or one door into an unfinished world would be lost among all that world's files.
+pub fn stops(survey: Survey) -> List<Text> {
+  var lines = List<Text>(), behind = 0
+  for file, maybe_visit in survey.reach.visits {
+    visit = maybe_visit else continue
+    if survey.forbidden[file] {
+      if visit.hop is some(hop) and survey.forbidden[hop.from] {
+        behind += 1
+        continue
+      }
+
+      lines.push("{name(survey, file)} is forbidden, but is reached:")
+    } else {
+      reason = survey.unreadable.get(file) else continue
+      lines.push("{name(survey, file)} is reached, but can't be read ({shown(reason)}):")
+    }
+
+    lines.append(chain(survey, file))
+  }
+
+  if behind > 0 {
+    lines.push(
+      "That leads on to {behind.with_noun("more forbidden file", "more forbidden files")}."
+    )
+  }
+
+  lines
+}
+
+pub fn warnings(survey: Survey) -> List<Text> {
+  survey.unmatched.map(unmatched => {
+    place = "{name(survey, unmatched.file)}:{unmatched.line}"
+    "{place}: warning: \"{shown(unmatched.spelling)}\" matches no file"
+  })
+}

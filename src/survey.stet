@@ -1,0 +1,69 @@
+// What the starting levels reach in an assets folder, and whether that may be shipped.
+import io
+import ./assets
+import ./catalog { Catalog }
+import ./plan { Plan, is_forbidden }
+import ./reach { Reach, search }
+import ./references { Resolver, Unmatched }
+
+pub type Survey {
+  pub readonly plan: Plan,
+  pub readonly catalog: Catalog,
+  pub readonly reach: Reach,
+  pub readonly forbidden: List<Bool>,
+  pub readonly unreadable: Map<Size, Text>,  // the reason, for each such file that was reached
+  pub readonly unmatched: List<Unmatched>,
+}
+  claim @reach.visits.size == @catalog.assets.size and @forbidden.size == @catalog.assets.size
+  claim every file, asset in @catalog.assets {
+    @forbidden[file] == is_forbidden(@plan, @catalog, asset)
+  }
+
+// The search goes on through forbidden files, so that every file's chain can be shown.
+pub fn Survey.new(top: io.Folder, take catalog: Catalog, plan: Plan) -> Survey {
+  plan.check_against(catalog)
+  var resolver = Resolver(catalog), unreadable = Map<Size, Text>()
+  reach = search(catalog.assets.size, plan.starting_files(catalog), file => {
+    match catalog.assets[file].content {
+      :unknown(reason) => unreadable[file] = reason
+      :file(original) => {
+        text = assets.read_text(top, original) catch e {
+          unreadable[file] = e.unquoted()
+          none
+        }
+
+        if text is some(contents) { return resolver.references_in(file, contents) }
+      }
+    }
+
+    []
+  })
+
+  forbidden = plan.forbidden_files(catalog)
+  unmatched = copy resolver.unmatched
+  Survey { plan, catalog, reach, forbidden, unreadable, unmatched }
+}
+
+// Returns the files to ship, in order of their names, or none if the export has to stop.
+pub fn Survey.cargo(self) -> List<Size>? {
+  // It stops just when a file that was reached is forbidden, or couldn't be read.
+  claim (result is none) == any file, asset in @catalog.assets {
+    @reach.has(file) and (is_forbidden(@plan, @catalog, asset) or @unreadable.has(file))
+  }
+
+  // Otherwise it ships all that was reached, and nothing else.
+  claim if result is some(files) {
+    every file: Size {
+      files.has(file) == (file < @catalog.assets.size and @reach.has(file))
+    }
+  }
+
+  var files = List<Size>()
+  for file in 0..@catalog.assets.size {
+    if not @reach.has(file) { continue }
+    if @forbidden[file] or @unreadable.has(file) { return none }
+    files.push(file)
+  }
+
+  files
+}
