@@ -3,10 +3,12 @@ import cli
 import io
 import system
 import ./assets
+import ./names
 import ./plan { PlanError }
 import ./report
 import ./scanner
 import ./survey { Survey }
+import ./variables
 
 const exit_refused: u8 = 1
 const exit_failed: u8 = 2
@@ -16,6 +18,8 @@ const exit_failed: u8 = 2
 type Command =
   // print the files that an export would copy
   | list(plan: cli.File, assets: cli.File, ListOptions)
+  // show the chain that brings in each of FILES, or every file
+  | why(plan: cli.File, assets: cli.File, files: List<Text>)
 
 data ListOptions {
   left_behind: Bool,  // print the files that stay behind instead
@@ -24,11 +28,15 @@ data ListOptions {
 Command is cli.Cli
 ListOptions is cli.Cli
 
+// A command line that parses, but can't be carried out.
+type Mistake { message: Text }
+
 fn main() -> u8 {
   command = cli.read<Command>("aboard") catch e { return cli.report(e) }
   run(command) catch failure {
     message = match failure {
       PlanError(problem) => describe(problem)
+      Mistake(mistake) => mistake.message
       io.Error(problem) => problem.unquoted()
     }
 
@@ -47,6 +55,7 @@ fn describe(problem: PlanError) -> Text {
 fn run(command: Command) -> u8 {
   match command {
     :list(plan_file, folder, options) => list(take_survey(plan_file.path(), folder.path()), options)
+    :why(plan_file, folder, asked) => why(take_survey(plan_file.path(), folder.path()), asked)
   }
 }
 
@@ -69,4 +78,24 @@ fn list(survey: Survey, options: ListOptions) -> u8 {
   }
 
   0
+}
+
+// This answers even when an export would stop, since that's when it's most needed.
+fn why(survey: Survey, asked: [Text]) -> u8 {
+  var files = if asked.is_empty() { survey.reach.files() } else { [] }
+  for spelling in asked {
+    name = names.normalize(spelling)
+    matches = survey.catalog.targets(variables.parse(name.path))
+    if name.ups > 0 or matches.is_empty() {
+      fail Mistake { message: "the assets have no file \"{spelling}\"" }
+    }
+
+    files.append(matches)
+  }
+
+  for file in files {
+    for line in report.explanation(survey, file) { Console.print(line) }
+  }
+
+  if files.all(file => survey.reach.has(file)) { 0 } else { exit_refused }
 }

@@ -69,3 +69,22 @@ test "mistakes in the plan or the command line" with scenarios {
     expect run_command("list plan").exit_code == 2
   })
 }
+
+test "why shows a file's chain, or that it stays behind" with scenarios {
+  with_game(() => {
+    chain = """
+      art/run_2.png is reached:
+        start at w1/1.lvl
+        w1/1.lvl:1: "art/hero.sprite" -> art/hero.sprite
+        art/hero.sprite:1: "run_%d.png" -> art/run_2.png
+
+      """
+    expect run_command("why plan game ./art/run_2.png") == CommandResult { stdout: chain }
+    expect run_command("why plan game w3/boss.lvl")
+      == CommandResult { exit_code: 1, stdout: "w3/boss.lvl stays behind: no start leads to it\n" }
+    expect run_command("why plan game x") == failure(`the assets have no file "x"`)
+
+    lines = run_command("why plan game").stdout.lines().map(line => "{line}")
+    expect lines.filter_map(line => line.strip_suffix(" is reached:")) == demo.lines()
+  })
+}

@@ -198,3 +198,15 @@ pub fn search<E>(
 }
 
 pub fn Reach.has(self, file: Size) -> Bool { @visits[file] is not none }
+
+// Returns the files that were reached, in order of their numbers.
+pub fn Reach.files(self) -> List<Size> {
+  claim every file: Size { result.has(file) == (file < @visits.size and @has(file)) }
+
+  var files = List<Size>()
+  for file in 0..@visits.size {
+    if @has(file) { files.push(file) }
+  }
+
+  files
+}

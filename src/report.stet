@@ -8,6 +8,23 @@ fn shown(text: Str) -> Text { printf.replace_control_chars(text) }
 
 pub fn name(survey: Survey, file: Size) -> Text { shown(survey.catalog.name_of(file)) }
 
+// Says whether the file is reached, and by what chain.
+pub fn explanation(survey: Survey, file: Size) -> List<Text> {
+  if not survey.reach.has(file) {
+    return ["{name(survey, file)} stays behind: no start leads to it"]
+  }
+
+  verdict = if survey.forbidden[file] {
+    "is forbidden, but is reached"
+  } else if survey.unreadable.get(file) is some(reason) {
+    "is reached, but can't be read ({shown(reason)})"
+  } else {
+    "is reached"
+  }
+
+  ["{name(survey, file)} {verdict}:"] + chain(survey, file)
+}
+
 fn chain(survey: Survey, file: Size) -> List<Text> {
   hops = chains.shortest(survey.reach, file) else panic("only a reached file's chain is shown")
   files = hops.map(hop => hop.from) + [file]
@@ -28,19 +45,11 @@ pub fn stops(survey: Survey) -> List<Text> {
   var lines = List<Text>(), behind = 0
   for file, maybe_visit in survey.reach.visits {
     visit = maybe_visit else continue
-    if survey.forbidden[file] {
-      if visit.hop is some(hop) and survey.forbidden[hop.from] {
-        behind += 1
-        continue
-      }
-
-      lines.push("{name(survey, file)} is forbidden, but is reached:")
-    } else {
-      reason = survey.unreadable.get(file) else continue
-      lines.push("{name(survey, file)} is reached, but can't be read ({shown(reason)}):")
+    if survey.forbidden[file] and visit.hop is some(hop) and survey.forbidden[hop.from] {
+      behind += 1
+    } else if survey.forbidden[file] or survey.unreadable.has(file) {
+      lines.append(explanation(survey, file))
     }
-
-    lines.append(chain(survey, file))
   }
 
   if behind > 0 {

@@ -58,12 +58,6 @@ pub fn Survey.cargo(self) -> List<Size>? {
     }
   }
 
-  var files = List<Size>()
-  for file in 0..@catalog.assets.size {
-    if not @reach.has(file) { continue }
-    if @forbidden[file] or @unreadable.has(file) { return none }
-    files.push(file)
-  }
-
-  files
+  files = @reach.files()
+  if files.any(file => @forbidden[file] or @unreadable.has(file)) { none } else { files }
 }
