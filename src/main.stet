@@ -1,31 +1,45 @@
 // aboard: ships only the assets that a game's starting levels can reach.
 import cli
+import error
 import io
+import sockets
 import system
 import ./assets
 import ./names
 import ./plan { PlanError }
 import ./report
 import ./scanner
+import ./shipping
 import ./survey { Survey }
 import ./variables
 
+// Nothing but `ship` writes to the disk.
+claim never uses files except [files.read, shipping.ship]
+
+const cleanup_time = 30s
 const exit_refused: u8 = 1
 const exit_failed: u8 = 2
 
 // Ships only the assets that a game's starting levels can reach. PLAN is a file of lines such as
 // "start levels/1.lvl" and "forbid levels/world3", whose paths are below the folder ASSETS.
 type Command =
+  // copy all that's reached into the new folder OUT
+  | export(plan: cli.File, assets: cli.File, out: cli.File, ExportOptions)
   // print the files that an export would copy
   | list(plan: cli.File, assets: cli.File, ListOptions)
   // show the chain that brings in each of FILES, or every file
   | why(plan: cli.File, assets: cli.File, files: List<Text>)
+
+data ExportOptions {
+  replace: Bool,  // replace OUT, and delete all that it holds
+}
 
 data ListOptions {
   left_behind: Bool,  // print the files that stay behind instead
 }
 
 Command is cli.Cli
+ExportOptions is cli.Cli
 ListOptions is cli.Cli
 
 // A command line that parses, but can't be carried out.
@@ -37,6 +51,9 @@ fn main() -> u8 {
     message = match failure {
       PlanError(problem) => describe(problem)
       Mistake(mistake) => mistake.message
+      error.Error(problem) if problem.code == "exists" =>
+        "{problem.operator_message()} (--replace replaces a folder)"
+      error.Error(problem) => problem.operator_message()
       io.Error(problem) => problem.unquoted()
     }
 
@@ -54,25 +71,49 @@ fn describe(problem: PlanError) -> Text {
 
 fn run(command: Command) -> u8 {
   match command {
-    :list(plan_file, folder, options) => list(take_survey(plan_file.path(), folder.path()), options)
-    :why(plan_file, folder, asked) => why(take_survey(plan_file.path(), folder.path()), asked)
+    :export(plan_file, folder, out, options) =>
+      export(plan_file.path(), folder.path(), out.path(), options)
+    :list(plan_file, folder, options) => list(plan_file.path(), folder.path(), options)
+    :why(plan_file, folder, asked) => why(plan_file.path(), folder.path(), asked)
   }
 }
 
-fn take_survey(plan_file: Path, folder: Path) -> Survey {
+fn take_survey(plan_file: Path, top: io.Folder) -> Survey {
   rules = plan.parse(scanner.decode(io.read(plan_file)))
-  top = io.Folder.open_to_read(folder)
   Survey(top, assets.list(top), rules)
 }
 
-// Prints the warnings, and returns the files to ship. If there's a reason to stop, it prints that.
-fn inspect(survey: Survey) -> List<Size>? {
+fn print_problems(survey: Survey) {
   for line in report.warnings(survey) + report.stops(survey) { io.print_error(line) }
-  survey.cargo()
 }
 
-fn list(survey: Survey, options: ListOptions) -> u8 {
-  if inspect(survey) is none { return exit_refused }
+fn export(plan_file: Path, folder: Path, out: Path, options: ExportOptions) -> u8 {
+  if io.is_within(out, folder) or io.is_within(folder, out) or io.is_within(plan_file, out) {
+    fail Mistake { message: "OUT can't be inside the assets, or hold them or the plan" }
+  }
+
+  top = io.Folder.open_to_read(folder)
+  survey = take_survey(plan_file, top)
+  print_problems(survey)
+
+  // A signal cancels the copy, which then removes its unfinished folder.
+  (is_shipped, received) = sockets.until_signal([:int, :term, :hup], cleanup_time, () => {
+    shipping.ship(survey, top, out, options.replace)
+  })
+
+  if received is some(signal) { Signals.exit_with_signal(signal) }
+  if not is_shipped {
+    return io.report(exit_refused, "aboard: nothing was exported")
+  }
+
+  Console.print(report.summary(survey))
+  0
+}
+
+fn list(plan_file: Path, folder: Path, options: ListOptions) -> u8 {
+  survey = take_survey(plan_file, io.Folder.open_to_read(folder))
+  print_problems(survey)
+  if survey.cargo() is none { return exit_refused }
   for file in 0..survey.catalog.assets.size {
     if survey.reach.has(file) != options.left_behind { Console.print(report.name(survey, file)) }
   }
@@ -81,7 +122,8 @@ fn list(survey: Survey, options: ListOptions) -> u8 {
 }
 
 // This answers even when an export would stop, since that's when it's most needed.
-fn why(survey: Survey, asked: [Text]) -> u8 {
+fn why(plan_file: Path, folder: Path, asked: [Text]) -> u8 {
+  survey = take_survey(plan_file, io.Folder.open_to_read(folder))
   var files = if asked.is_empty() { survey.reach.files() } else { [] }
   for spelling in asked {
     name = names.normalize(spelling)

@@ -1,5 +1,5 @@
 // These tests run the real main on a simulated machine.
-import server/scenarios { CommandResult, run_command, write_file }
+import server/scenarios { CommandResult, read_file, run_command, write_file }
 
 fn with_game(scene: fn()) {
   scenarios.run(
@@ -86,5 +86,48 @@ test "why shows a file's chain, or that it stays behind" with scenarios {
 
     lines = run_command("why plan game").stdout.lines().map(line => "{line}")
     expect lines.filter_map(line => line.strip_suffix(" is reached:")) == demo.lines()
+  })
+}
+
+fn files_in(folder: Str) -> Text {
+  write_file("everything", "start **")
+  run_command("list everything {folder}").stdout
+}
+
+test "export copies just what's reached" with scenarios {
+  with_game(() => {
+    expect run_command("export plan game out")
+      == CommandResult { stdout: "Exported 5 files, and left 3 behind.\n" }
+    expect files_in("out") == demo
+    for name in demo.lines() { expect read_file("out/{name}") == read_file("game/{name}") }
+  })
+}
+
+test "an earlier export is only replaced on request, and then wholly" with scenarios {
+  with_game(() => {
+    write_file("out/stale", "")
+    expect run_command("export plan game out")
+      == failure("out: it already exists (--replace replaces a folder)")
+    expect files_in("out") == "stale\n"
+    expect run_command("export plan game out --replace").exit_code == 0
+    expect files_in("out") == demo
+  })
+}
+
+test "an export that's stopped leaves the earlier one alone" with scenarios {
+  with_game(() => {
+    write_file("out/stale", "")
+    write_file("plan", "start w1/1.lvl\nforbid {each("w1", "art/run_2.png")}")
+    stopped = run_command("export plan game out --replace")
+    expect stopped.exit_code == 1 and stopped.stderr.contains("is forbidden, but is reached")
+    expect files_in("out") == "stale\n"
+  })
+}
+
+test "an export can't overwrite its own input" with scenarios {
+  with_game(() => {
+    expect run_command(
+      "export plan game {each("game", "game/w3", "game/new", ".", "plan")} --replace"
+    ) == failure("OUT can't be inside the assets, or hold them or the plan")
   })
 }

@@ -67,3 +67,8 @@ pub fn warnings(survey: Survey) -> List<Text> {
     "{place}: warning: \"{shown(unmatched.spelling)}\" matches no file"
   })
 }
+
+pub fn summary(survey: Survey) -> Text {
+  count = survey.reach.files().size
+  "Exported {count.with_noun("file", "files")}, and left {survey.catalog.assets.size - count} behind."
+}

@@ -32,3 +32,17 @@ mkfifo game/art/run_2.png
 expect_exit 1 "$PROGRAM" list plan game
 expect_text err "art/run_2.png is reached, but can't be read"
 rm game/art/run_2.png
+
+# Odd names and bytes are copied exactly, and a program can still be run.
+printf '"caf\351 au lait.png" art/*.odd launch.sh' >> game/w1/1.lvl
+printf '\0\377' > "$(printf 'game/caf\351 au lait.png')"
+: > "$(printf 'game/art/line\nbreak\033.odd')"
+echo 'exit 0' > game/launch.sh
+chmod +x game/launch.sh
+expect_exit 0 "$PROGRAM" export plan game/ demo/
+expect_text out 'Exported 5 files, and left 1 behind.'
+test "$(diff -r game demo)" = 'Only in game: w3'
+test -x demo/launch.sh
+
+expect_exit 2 "$PROGRAM" export plan game demo
+expect_exit 0 "$PROGRAM" export --replace plan game demo

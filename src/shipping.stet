@@ -1,0 +1,78 @@
+// Writes the demo's folder.
+import file_details
+import file_trees { TreeWriter }
+import io
+import system
+import ./assets
+import ./catalog { Catalog }
+import ./plan { is_forbidden }
+import ./survey { Survey }
+
+// Copies the cargo into a new folder, which is built aside, synced and then renamed into place.
+// Returns false, and writes nothing, if the survey found a reason to stop.
+pub fn ship(survey: Survey, top: io.Folder, out: Path, may_replace: Bool) -> Bool {
+  // Nothing is written once a forbidden file has been reached.
+  claim before file_trees.save_tree_with(_, _, _) {
+    every file, asset in survey.catalog.assets {
+      not (survey.reach.has(file) and is_forbidden(survey.plan, survey.catalog, asset))
+    }
+  }
+
+  // A file is only copied if it was reached and isn't forbidden.
+  claim before copy_asset(_, _, _, file) {
+    file < survey.catalog.assets.size
+      and survey.reach.has(file)
+      and not is_forbidden(survey.plan, survey.catalog, survey.catalog.assets[file])
+  }
+
+  // Every file that was reached is among those to copy.
+  claim before copy_all(_, _, _, files) {
+    every file in 0..survey.catalog.assets.size {
+      if survey.reach.has(file) { files.has(file) }
+    }
+  }
+
+  cargo = survey.cargo() else return false
+  file_trees.save_tree_with(out, tree_options(may_replace), (edit tree) => {
+    copy_all(edit tree, top, survey.catalog, cargo)
+  })
+
+  true
+}
+
+// The library's limits are meant for strangers' archives, and these are the user's own files.
+fn tree_options(may_replace: Bool) -> system.TreeOptions {
+  system.TreeOptions {
+    max_total_bytes: Size.largest(),
+    max_entries: Size.largest(),
+    max_name_bytes: Size.largest(),
+    max_depth: Size.largest(),
+    allow_control_chars: true,
+    mode: 0o666,
+    allow_executable: true,
+    allow_empty_target: true,
+    replace_target: may_replace,
+  }
+}
+
+fn copy_all(edit tree: TreeWriter, top: io.Folder, catalog: Catalog, files: [Size]) {
+  // No file is skipped, and no failure is passed over.
+  claim if succeeds {
+    every wanted in files { copy_asset(file: wanted) returned _ }
+  }
+
+  for done, file in files {
+    invariant every copied in files[..done] { copy_asset(file: copied) returned _ }
+
+    copy_asset(edit tree, top, catalog, file)
+  }
+}
+
+fn copy_asset(edit tree: TreeWriter, top: io.Folder, catalog: Catalog, file: Size) {
+  asset = catalog.assets[file]
+  :file(original) = asset.content else panic("reaching an unknown place stops the export")
+  assets.with_file(top, original, source => {
+    mode = file_details.metadata_of(source).mode
+    tree.add_file(asset.name, mode, add => source.read_with(add))
+  })
+}
