@@ -1,5 +1,8 @@
 // These tests run the real main on a simulated machine.
-import server/scenarios { CommandResult, read_file, run_command, write_file }
+import sim
+import server/scenarios {
+  CommandResult, check_all_or_nothing, check_concurrent, read_file, run_command, write_file,
+}
 
 fn with_game(scene: fn()) {
   scenarios.run(
@@ -129,5 +132,45 @@ test "an export can't overwrite its own input" with scenarios {
     expect run_command(
       "export plan game {each("game", "game/w3", "game/new", ".", "plan")} --replace"
     ) == failure("OUT can't be inside the assets, or hold them or the plan")
+  })
+}
+
+test "a kill, a power cut or a failing disk leaves the old demo or the new one" with scenarios {
+  set_time_limit(120s)
+  with_game(() => {
+    if each(false, true) { write_file("out/stale", "old") }
+    check_all_or_nothing("export plan game out --replace")
+  })
+}
+
+test "two exports at once don't mix their files" with scenarios {
+  set_time_limit(120s)
+  with_game(() => {
+    write_file("other", "start art/run_draft.png")
+    check_concurrent("export plan game out --replace", "export other game out --replace", busy: [
+      "busy",
+    ])
+  })
+}
+
+test "a level that's saved during an export never ships without what it needs" with scenarios {
+  with_game(() => {
+    last_operation = 250
+    operation = each(1..=last_operation)
+    edited = "art/run_draft.png"
+    (export, save) = sim.pause_at_file_operation(
+      operation,
+      1m,
+      () => run_command("export plan game out"),
+      _ => write_file("game/w1/2.lvl", edited),
+    )
+
+    if operation == last_operation { expect save is none }  // So no operation was left out.
+    if export.exit_code == 0 {
+      expect (read_file("out/w1/2.lvl") == edited)
+        == (read_file("out/art/run_draft.png") is not none)
+    } else {
+      expect export.stderr.contains("changed") and read_file("out/w1/1.lvl") is none
+    }
   })
 }

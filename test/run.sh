@@ -46,3 +46,13 @@ test -x demo/launch.sh
 
 expect_exit 2 "$PROGRAM" export plan game demo
 expect_exit 0 "$PROGRAM" export --replace plan game demo
+
+# A signal in the middle of a copy leaves the earlier demo, and no unfinished one.
+truncate -s 4G game/art/run_3.png
+"$PROGRAM" export plan game demo --replace 2> err &
+while [ ! -e .partial-tree-of-demo ] && kill -0 $!; do sleep 0.01; done
+kill -TERM $!
+expect_exit 143 wait $!
+test ! -e .partial-tree-of-demo
+rm game/art/run_3.png
+test "$(diff -r game demo)" = 'Only in game: w3'
