@@ -1,20 +1,7 @@
-// Reads the assets folder. All of it goes through one open handle, which can't lead out of it.
+// Reads the files in the assets folder, through an open handle that can't lead out of it.
 import io
-import ./catalog { Asset, Catalog, Original }
+import ./catalog { Original }
 import ./scanner
-
-pub fn list(top: io.Folder) -> Catalog {
-  var assets = List<Asset>()
-  for entry in top.walk(enter: _ => true) {
-    if entry.stat.kind is :folder { continue }
-    assets.push(Asset {
-      name: entry.name,
-      content: :file(Original { path: entry.name, stat: entry.stat }),
-    })
-  }
-
-  Catalog(assets)
-}
 
 // Lends out the open file, and fails unless it's as it was listed, both before and after. That way
 // the bytes that are copied are the ones whose references were followed.

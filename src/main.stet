@@ -4,7 +4,7 @@ import error
 import io
 import sockets
 import system
-import ./assets
+import ./listing
 import ./names
 import ./plan { PlanError }
 import ./report
@@ -78,9 +78,9 @@ fn run(command: Command) -> u8 {
   }
 }
 
-fn take_survey(plan_file: Path, top: io.Folder) -> Survey {
+fn take_survey(plan_file: Path, folder: Path, top: io.Folder) -> Survey {
   rules = plan.parse(scanner.decode(io.read(plan_file)))
-  Survey(top, assets.list(top), rules)
+  Survey(top, listing.list(folder, top), rules)
 }
 
 fn print_problems(survey: Survey) {
@@ -93,7 +93,7 @@ fn export(plan_file: Path, folder: Path, out: Path, options: ExportOptions) -> u
   }
 
   top = io.Folder.open_to_read(folder)
-  survey = take_survey(plan_file, top)
+  survey = take_survey(plan_file, folder, top)
   print_problems(survey)
 
   // A signal cancels the copy, which then removes its unfinished folder.
@@ -111,7 +111,7 @@ fn export(plan_file: Path, folder: Path, out: Path, options: ExportOptions) -> u
 }
 
 fn list(plan_file: Path, folder: Path, options: ListOptions) -> u8 {
-  survey = take_survey(plan_file, io.Folder.open_to_read(folder))
+  survey = take_survey(plan_file, folder, io.Folder.open_to_read(folder))
   print_problems(survey)
   if survey.cargo() is none { return exit_refused }
   for file in 0..survey.catalog.assets.size {
@@ -123,7 +123,7 @@ fn list(plan_file: Path, folder: Path, options: ListOptions) -> u8 {
 
 // This answers even when an export would stop, since that's when it's most needed.
 fn why(plan_file: Path, folder: Path, asked: [Text]) -> u8 {
-  survey = take_survey(plan_file, io.Folder.open_to_read(folder))
+  survey = take_survey(plan_file, folder, io.Folder.open_to_read(folder))
   var files = if asked.is_empty() { survey.reach.files() } else { [] }
   for spelling in asked {
     name = names.normalize(spelling)

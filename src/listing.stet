@@ -1,0 +1,71 @@
+// Lists the assets folder as the game would see it, following the links that stay inside it.
+import file_details
+import io
+import ./catalog { Asset, Catalog, Original }
+
+// Folders that all link to each other have more names than could ever be listed.
+const max_folder_links = 3
+
+// A folder to list. `prefix` goes before its entries' names, and `trail` has the real path of each
+// folder on the way to it, ending with its own.
+data Pending { prefix: Text, trail: List<Text>, link_count: Size }
+
+type Found = file(Original) | folder(Pending) | unknown(reason: Text) | nothing
+
+// What can't be seen into is listed as unknown, and only matters if a reference could lead there.
+pub fn list(top_path: Path, top: io.Folder) -> Catalog {
+  var assets = List<Asset>()
+  var pending: List<Pending> = [Pending { prefix: "", trail: [""], link_count: 0 }]
+  while pending.pop() is some(folder) {
+    entries = top.list(folder.real_path()) catch e {
+      name = folder.prefix.strip_suffix("/") else fail e
+      if e.reason is not :denied { fail e }
+      assets.push(Asset { name, content: :unknown(e.unquoted()) })
+      continue
+    }
+
+    for entry in entries {
+      name = folder.prefix + entry.name
+      match examine(top_path, top, folder, entry) {
+        :file(original) => assets.push(Asset { name, content: :file(original) })
+        :folder(inner) => pending.push(inner)
+        :unknown(reason) => assets.push(Asset { name, content: :unknown(reason) })
+        :nothing => {}
+      }
+    }
+  }
+
+  Catalog(assets)
+}
+
+fn Pending.real_path(self) -> Str { @trail[@trail.size - 1] }
+
+fn examine(top_path: Path, top: io.Folder, folder: Pending, entry: io.Entry) -> Found {
+  var path: Text = "{folder.real_path()}/{entry.name}".trim_prefix("/")
+  var stat = entry.stat, link_count = folder.link_count
+  if stat.kind is :link {
+    path = file_details.resolve_inside_text(top_path, path, :follow) catch e {
+      return match e.reason {
+        :missing | :not_folder => :nothing
+        :denied => :unknown("the link is absolute, leaves the assets or may not be followed")
+        :invalid => :unknown("its links form a loop")
+        else => fail e
+      }
+    }
+
+    stat = top.stat(path) else return :nothing
+    link_count += 1
+  }
+
+  if stat.kind is not :folder { return :file(Original { path, stat }) }
+  if folder.trail.has(path) { return :unknown("it leads back to a folder above it") }
+  if link_count > max_folder_links {
+    return :unknown("it goes through more than {max_folder_links} links to folders")
+  }
+
+  :folder(Pending {
+    prefix: "{folder.prefix}{entry.name}/",
+    trail: folder.trail + [path],
+    link_count,
+  })
+}

@@ -1,0 +1,60 @@
+#!/bin/sh
+# Tests symbolic and hard links on a real disk.
+set -eu
+. "$(dirname "$0")/helpers.sh"
+
+mkdir -p game/w1 game/w3 game/art outside
+printf 'start w1/1.lvl\nforbid w3\n' > plan
+echo unfinished > game/w3/boss.lvl
+echo sky > game/art/sky.png
+echo private > outside/key.png
+ln -s ../art/sky.png game/w1/backdrop.png
+ln -s ../art game/w1/shared
+ln -s ../w3/boss.lvl game/w1/soft.lvl
+ln game/w3/boss.lvl game/w1/hard.lvl
+ln -s ../w3 game/w1/next
+ln -s ../../outside game/w1/away
+ln -s "$PWD/outside/key.png" game/w1/key.png
+ln -s .. game/w1/up
+ln -s loop game/w1/loop
+ln -s nowhere game/w1/dangling.png
+
+# Exports a level that has this text, and checks the exit code.
+export_level() {
+  rm -rf demo
+  echo "$2" > game/w1/1.lvl
+  expect_exit "$1" "$PROGRAM" export plan game demo
+}
+
+# A link is shipped as a plain file, and the bad links that nothing reaches do no harm.
+export_level 0 'backdrop.png shared/*.png dangling.png'
+expect_text err '"dangling.png" matches no file'
+test "$(find demo ! -type d -printf '%y %P\n' | sort | xargs)" \
+  = 'f w1/1.lvl f w1/backdrop.png f w1/shared/sky.png'
+cmp demo/w1/backdrop.png game/art/sky.png
+
+for name in soft.lvl hard.lvl next/boss.lvl; do
+  export_level 1 $name
+  expect_text err "w1/$name is forbidden"
+  test ! -e demo
+done
+
+for name in key.png away/key.png 'a{x}/key.png' up/art/sky.png loop; do
+  export_level 1 "$name"
+  expect_text err "can't be read"
+  test ! -e demo
+done
+
+# A link doesn't hide that OUT is among the assets.
+ln -s game/art alias
+: > game/w1/1.lvl
+expect_exit 2 "$PROGRAM" export plan game alias --replace
+test -e game/art/sky.png
+
+# Folders that all link to each other don't make the listing endless.
+for a in $(seq 12); do
+  mkdir game/m$a
+  for b in $(seq 12); do ln -s ../m$b game/m$a/to$b; done
+done
+export_level 0 ''
+export_level 1 m1/to2/to3/to4/to5/a.png
