@@ -1,5 +1,6 @@
 // Turns a file's text into its references.
 import ./catalog { Catalog }
+import ./joins
 import ./names
 import ./pattern { Pattern }
 import ./reach { Reference }
@@ -26,37 +27,47 @@ pub fn Resolver.new(catalog: Catalog) -> Resolver {
   Resolver { catalog, extensions, top_folders }
 }
 
-// Returns a reference for the first use of each name in the text that matches something.
-pub fn Resolver.references_in(edit self, file: Size, text: Str) -> List<Reference> {
-  folder = names.folder_of(@catalog.name_of(file))
-  var found = List<Reference>(), has_matched = Map<Text, Bool>()
-  for index, line in text.lines() {
-    scanner.scan_line(line, spelling => {
-      has_matched.get_or_insert_by(spelling, () => {
-        references = @resolve(spelling, folder, index + 1)
-        if references.is_empty() and @looks_like_asset(spelling) {
-          @unmatched.push(Unmatched { file, line: index + 1, spelling })
-        }
+// One file's references so far, and whether each name in it has matched anything.
+data Findings {
+  folder: Text,
+  references: List<Reference> = [],
+  has_matched: Map<Text, Bool> = Map(),
+}
 
-        found.extend(references)
-        not references.is_empty()
-      })
+// Returns the references for the first use of each name in the text.
+pub fn Resolver.references_in(edit self, file: Size, text: Str) -> List<Reference> {
+  var findings = Findings { folder: names.folder_of(@catalog.name_of(file)) }
+  for index, line in text.lines() {
+    var joined = joins.joined_names(line)
+    joined.retain(
+      name => findings.has_matched.get(name) else @resolve(edit findings, name, index + 1)
+    )
+
+    scanner.scan_line(line, spelling => {
+      if findings.has_matched.get(spelling) is some(has_matched) { return has_matched }
+      if @resolve(edit findings, spelling, index + 1) { return true }
+      if @looks_like_asset(spelling) and not joined.any(name => name.contains(spelling)) {
+        @unmatched.push(Unmatched { file, line: index + 1, spelling })
+      }
+
+      false
     })
   }
 
-  found
+  findings.references
 }
 
-// Returns a reference for each reading of the name that matches something.
-fn Resolver.resolve(edit self, spelling: Str, folder: Str, line: Size) -> List<Reference> {
-  var references = List<Reference>()
-  for pattern in names.readings(spelling, folder) {
-    if @targets_of(pattern) is some(targets) {
-      references.push(Reference { line, spelling, targets })
-    }
+// Adds a reference for each reading of the name that matches something, and says whether any did.
+fn Resolver.resolve(edit self, edit findings: Findings, spelling: Str, line: Size) -> Bool {
+  var has_matched = false
+  for pattern in names.readings(spelling, findings.folder) {
+    targets = @targets_of(pattern) else continue
+    findings.references.push(Reference { line, spelling, targets })
+    has_matched = true
   }
 
-  references
+  findings.has_matched[spelling] = has_matched
+  has_matched
 }
 
 // Most words match nothing, so only matches are remembered.

@@ -30,3 +30,34 @@ test "a name that looks like an asset's is reported once if nothing matches" {
 test "other text is passed over" {
   expect outcome(`player.x = 0.1 * w/h "%s" "" art http://example.com/a.png`) == Outcome {}
 }
+
+test "a joined name is followed, and its pieces aren't reported" {
+  expect outcome(`"art/run_" .. n .. ".png"`)
+    == Outcome { files: ["1 art/run_1.png", "1 art/run_x.png"] }
+}
+
+const noise: List<Text> = [
+  "\"",
+  "'",
+  `{`,
+  "}",
+  "(",
+  ")",
+  "+",
+  "..",
+  `\`,
+  "u",
+  "%",
+  "$",
+  "#",
+  "é",
+  " ",
+  "&",
+  "\r",
+]
+
+test "no punctuation around a name hides it" (before: List<u8>, after: List<u8>) {
+  left = before.map(pick => noise[pick % noise.size]).join("")
+  right = after.map(pick => noise[pick % noise.size]).join("")
+  expect outcome("{left} run_1.png {right}").files.has("1 art/run_1.png")
+}
