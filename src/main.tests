@@ -174,3 +174,70 @@ test "a level that's saved during an export never ships without what it needs" w
     }
   })
 }
+
+table Level | path: Str {
+  first     | "a/1.lvl"
+  second    | "a/2.lvl"
+  bonus     | "a/bonus stage.lvl"
+  cave      | "b/1.lvl"
+  boss      | "b/boss.lvl"
+  vault     | "b/deep/1.lvl"
+}
+
+// What each name means is worked out by hand, from any of the levels.
+table Mention | text: Str             | means: List<Level> {
+  plain       | "a/2.lvl"             | [:second]
+  quoted      | `"a/bonus stage.lvl"` | [:bonus]
+  rooted      | "res://b/boss.lvl"    | [:boss]
+  deep        | "b/deep/1.lvl"        | [:vault]
+  numbered    | "a/%d.lvl"            | [:first, :second]
+  world       | `{world}/boss.lvl`    | [:boss]
+  joined      | `"b/" .. n .. ".lvl"` | [:cave, :boss]
+  missing     | "a/3.lvl"             | []
+}
+
+// The fewest references that lead from the start to each level that they can lead to.
+fn model_distances(start: Level, mentions: [(Level, Mention)]) -> Map<Level, Int> {
+  var distances = Map.of_pairs([(start, 0)])
+  for distance in 0..Level.all.size {
+    for (level, mention) in mentions {
+      if distances.get(level) != distance { continue }
+      for target in mention.means { _ = distances.get_or_insert(target, distance + 1) }
+    }
+  }
+
+  distances
+}
+
+test "exports and chains agree with a model" (
+  start: Level,
+  forbidden: Level,
+  mentions: List<(Level, Mention)>,
+) with scenarios {
+  distances = model_distances(start, mentions)
+  scenarios.run(main, autostart: false, () => {
+    write_file("plan", "start {start.path}\nforbid {forbidden.path}")
+    for level in Level.all {
+      own = mentions.filter(pair => pair.0 == level)
+      write_file("game/{level.path}", own.map(pair => pair.1.text).join(", "))
+    }
+
+    export = run_command("export plan game out")
+    if distances.get(forbidden) is some(distance) {
+      expect export.exit_code == 1 and export.stderr.count(" -> ") == distance
+      expect export.stderr.contains("{forbidden.path} is forbidden")
+    } else {
+      expect export.exit_code == 0
+    }
+
+    for level in Level.all {
+      is_shipped = distances.has(level) and not distances.has(forbidden)
+      expect read_file("out/{level.path}")
+        == if is_shipped { read_file("game/{level.path}") } else { none }
+
+      answer = run_command("why plan game '{level.path}'")
+      expect answer.exit_code == if distances.has(level) { 0 } else { 1 }
+      expect answer.stdout.count(" -> ") == (distances.get(level) else 0)
+    }
+  })
+}

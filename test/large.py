@@ -1,0 +1,57 @@
+#!/usr/bin/env python3
+"""Runs each command on a large game. An argument sets the number of levels."""
+import os
+import subprocess
+import sys
+import time
+
+LEVELS = int(sys.argv[1]) if len(sys.argv) > 1 else 2000
+
+
+def write(path, text):
+    os.makedirs(os.path.dirname(path) or ".", exist_ok=True)
+    with open(path, "w") as file:
+        file.write(text)
+
+
+def run(expected_code, *arguments):
+    began = time.monotonic()
+    result = subprocess.run([os.environ["PROGRAM"], *arguments], capture_output=True, text=True)
+    print(f"{' '.join(arguments)}: {time.monotonic() - began:.2f} s")
+    assert result.returncode == expected_code, result.stderr[:1000]
+    return result
+
+
+# One long chain of levels. Each has a frame of its own, and a pattern for everyone's sounds.
+for level in range(LEVELS):
+    write(
+        f"game/levels/{level}.lvl",
+        f"exit {level + 1}.lvl\nframes art/e{level}_%02d.png\nsounds sfx/{{name}}.wav\nmap map.json",
+    )
+    write(f"game/art/e{level}_01.png", "\0")
+    write(f"game/art/e{level}_draft.png", "\0")
+    write(f"game/sfx/{level}.wav", "\0")
+last = f"levels/{LEVELS}.lvl"
+write(f"game/{last}", "")
+
+# A tile map on one line, with its only reference at the very end.
+tiles = ",".join(str(tile % 50_000) for tile in range(LEVELS * 1000))
+write("game/map.json", f'{{"tiles":[{tiles}],"image":"tiles.png"}}')
+write("game/tiles.png", "\0")
+write("plan", "start levels/0.lvl\n")
+
+listed = run(0, "list", "plan", "game").stdout.splitlines()
+assert len(listed) == 3 * LEVELS + 3
+assert run(0, "why", "plan", "game", last).stdout.count(" -> ") == LEVELS
+
+run(0, "export", "plan", "game", "demo")
+exported = [
+    os.path.relpath(f"{folder}/{name}", "demo")
+    for folder, _, names in os.walk("demo")
+    for name in names
+]
+assert sorted(exported) == listed
+
+write("plan", f"start levels/0.lvl\nforbid {last}\n")
+assert run(1, "export", "plan", "game", "stopped").stderr.count(" -> ") == LEVELS
+assert not os.path.exists("stopped")
