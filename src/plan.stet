@@ -78,6 +78,8 @@ pub spec fn is_forbidden(plan: Plan, catalog: Catalog, asset: Asset) -> Bool {
   }
 }
 
+fn Plan.forbids_name(self, name: Str) -> Bool { @forbids.any(rule => rule.matches(name)) }
+
 // Says for each file whether it's forbidden.
 pub fn Plan.forbidden_files(self, catalog: Catalog) -> List<Bool> {
   claim result.size == catalog.assets.size
@@ -92,7 +94,7 @@ pub fn Plan.forbidden_files(self, catalog: Catalog) -> List<Bool> {
     }
 
     :file(original) = asset.content else continue
-    if @forbids.any(rule => rule.matches(asset.name) or rule.matches(original.path)) {
+    if @forbids_name(asset.name) or @forbids_name(original.path) {
       inodes.add((original.stat.device, original.stat.inode))
     }
   }
@@ -102,4 +104,17 @@ pub fn Plan.forbidden_files(self, catalog: Catalog) -> List<Bool> {
 
 fn has_inode(inodes: Set<(Int, Int)>, asset: Asset) -> Bool {
   asset.content is :file(original) and inodes.has((original.stat.device, original.stat.inode))
+}
+
+// For a file that's only forbidden under another of its names, returns that name.
+pub fn Plan.forbidden_alias(self, catalog: Catalog, file: Size) -> Text? {
+  :file(original) = catalog.assets[file].content else return none
+  if @forbids_name(catalog.name_of(file)) { return none }
+  alias = try catalog.assets.first_where(other => {
+    other.content is :file(its)
+      and its.stat.is_same_file(original.stat)
+      and @forbids_name(other.name)
+  })
+
+  alias.name
 }

@@ -15,7 +15,10 @@ pub fn explanation(survey: Survey, file: Size) -> List<Text> {
   }
 
   verdict = if survey.forbidden[file] {
-    "is forbidden, but is reached"
+    match survey.plan.forbidden_alias(survey.catalog, file) {
+      some(alias) => "is forbidden as {shown(alias)}, but is reached"
+      none => "is forbidden, but is reached"
+    }
   } else if survey.unreadable.get(file) is some(reason) {
     "is reached, but can't be read ({shown(reason)})"
   } else {

@@ -35,7 +35,7 @@ cmp demo/w1/backdrop.png game/art/sky.png
 
 for name in soft.lvl hard.lvl next/boss.lvl; do
   export_level 1 $name
-  expect_text err "w1/$name is forbidden"
+  expect_text err "w1/$name is forbidden as w3/boss.lvl"
   test ! -e demo
 done
 
