@@ -3,12 +3,27 @@
 ## Open questions
 - **Does a variable name that could match a forbidden file stop the export?** The spec includes what a reference could match "unless it is forbidden", and also stops at a forbidden file. We stop: `levels/{next}.lvl` may really load that level, and leaving it out quietly would ship a demo that breaks there.
 - **What does a reference look like?** The spec gives no file format. So any word or quoted string that names a file counts, in any text file, even in a comment.
+- **Can a variable part hold a slash?** Only `**` can. Otherwise one `{name}.png` would ship every world's pictures.
 - **Should a reference that matches nothing stop the export?** It only warns, since a word can look like a file's name without being one.
 
 ## Rules that always hold
-1. Everything that our starting levels could load is in the demo, whatever a name's variable part turns out to be.
+1. Every file that a reference from our starting levels could match is in the demo, whatever a name's variable part turns out to be.
 2. No forbidden file is ever shipped, under any name. Reaching one stops the export.
 3. Nothing else is in the demo: files that only refer to each other stay behind.
 4. A chain that we're shown is real, begins at a starting level, and is as short as any.
 5. The demo's folder appears whole or not at all, with nothing left over from an earlier export.
 6. Our own assets are never changed.
+
+## Other rules
+- A plan line that matches no file is an error, since a misspelled `forbid` would protect nothing. A `#` begins a comment only at the start of a line.
+- A start that's also forbidden stops the export.
+- A stopped export shows a chain for each forbidden file, but only counts those whose chains come straight from another forbidden file.
+- A name with a variable part is only a pattern if its fixed text has a letter or a digit, and a dot or a slash. So `"%s"` and `w*h` bring nothing in.
+- Names are case-sensitive. A backslash counts as a slash, a leading `/` or `res://` is dropped, and JSON's `\u` escapes and XML's `&amp;` and `&apos;` are undone.
+- A name that matches nothing gets a warning if it has an extension, or begins with a top-level folder, that the assets have.
+- A file is text if it has no zero in its first 8,000 bytes, or begins with UTF-16's byte-order mark.
+- Relative links that stay inside the assets are followed, and shipped as plain files and folders. A dangling link counts as missing.
+- A link in a forbidden folder makes its target forbidden too, as a hard link does.
+- The export stops if a reference could lead to something that can't be read: a pipe, a file or folder without permission, a link that's absolute, leaves the assets or loops, or a path through more than three links to folders.
+- Copies follow the umask, but a private file stays private and a program stays executable. Times and empty folders aren't kept.
+- Control characters and bytes that aren't UTF-8 are copied exactly in names, but are printed as U+FFFD.

@@ -17,7 +17,7 @@ pub fn list(top_path: Path, top: io.Folder) -> Catalog {
   var assets = List<Asset>()
   var pending: List<Pending> = [Pending { prefix: "", trail: [""], link_count: 0 }]
   while pending.pop() is some(folder) {
-    entries = top.list(folder.real_path()) catch e {
+    entries = top.list_names(folder.real_path()) catch e {
       name = folder.prefix.strip_suffix("/") else fail e
       if e.reason is not :denied { fail e }
       assets.push(Asset { name, content: :unknown(e.unquoted()) })
@@ -25,8 +25,13 @@ pub fn list(top_path: Path, top: io.Folder) -> Catalog {
     }
 
     for entry in entries {
-      name = folder.prefix + entry.name
-      match examine(top_path, top, folder, entry) {
+      name = folder.prefix + entry
+      found = examine(top_path, top, folder, entry) catch e {
+        if e.reason is not :denied { fail e }
+        Found.unknown(e.unquoted())
+      }
+
+      match found {
         :file(original) => assets.push(Asset { name, content: :file(original) })
         :folder(inner) => pending.push(inner)
         :unknown(reason) => assets.push(Asset { name, content: :unknown(reason) })
@@ -40,9 +45,10 @@ pub fn list(top_path: Path, top: io.Folder) -> Catalog {
 
 fn Pending.real_path(self) -> Str { @trail[@trail.size - 1] }
 
-fn examine(top_path: Path, top: io.Folder, folder: Pending, entry: io.Entry) -> Found {
-  var path: Text = "{folder.real_path()}/{entry.name}".trim_prefix("/")
-  var stat = entry.stat, link_count = folder.link_count
+fn examine(top_path: Path, top: io.Folder, folder: Pending, entry: Str) -> Found {
+  var path: Text = "{folder.real_path()}/{entry}".trim_prefix("/")
+  var stat = top.stat(path) else return :nothing
+  var link_count = folder.link_count
   if stat.kind is :link {
     path = file_details.resolve_inside_text(top_path, path, :follow) catch e {
       return match e.reason {
@@ -63,9 +69,5 @@ fn examine(top_path: Path, top: io.Folder, folder: Pending, entry: io.Entry) -> 
     return :unknown("it goes through more than {max_folder_links} links to folders")
   }
 
-  :folder(Pending {
-    prefix: "{folder.prefix}{entry.name}/",
-    trail: folder.trail + [path],
-    link_count,
-  })
+  :folder(Pending { prefix: "{folder.prefix}{entry}/", trail: folder.trail + [path], link_count })
 }

@@ -1,7 +1,8 @@
 // These tests run the real main on a simulated machine.
 import sim
 import server/scenarios {
-  CommandResult, check_all_or_nothing, check_concurrent, read_file, run_command, write_file,
+  CommandResult, check_all_or_nothing, check_concurrent, main_host, read_file, run_command,
+  write_file,
 }
 
 fn with_game(scene: fn()) {
@@ -155,7 +156,7 @@ test "two exports at once don't mix their files" with scenarios {
 
 test "a level that's saved during an export never ships without what it needs" with scenarios {
   with_game(() => {
-    last_operation = 250
+    last_operation = 400
     operation = each(1..=last_operation)
     edited = "art/run_draft.png"
     (export, save) = sim.pause_at_file_operation(
@@ -239,5 +240,16 @@ test "exports and chains agree with a model" (
       expect answer.exit_code == if distances.has(level) { 0 } else { 1 }
       expect answer.stdout.count(" -> ") == (distances.get(level) else 0)
     }
+  })
+}
+
+test "what can't be read stops the export only if it's reached" with scenarios {
+  with_game(() => {
+    (path, exit_code) =
+      each(("art", 1), ("art/hero.sprite", 1), ("w3", 0), ("art/run_draft.png", 0))
+    main_host().edit_disk((edit disk) => disk.denied.push("game/{path}"))
+    export = run_command("export plan game out")
+    expect export.exit_code == exit_code
+    expect export.stderr.contains("{path} is reached, but can't be read") == (exit_code == 1)
   })
 }

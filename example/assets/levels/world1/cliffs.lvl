@@ -1,0 +1,2 @@
+back meadow.lvl
+music sounds/wind.tune

@@ -1,0 +1,2 @@
+player sprites/hero.sprite
+exit lair.lvl

@@ -1,0 +1,1 @@
+notes C4 E4 G4

@@ -1,0 +1,1 @@
+run hero_%02d.pbm

@@ -1,0 +1,3 @@
+# The demo has the first world.
+start levels/world1/meadow.lvl
+forbid levels/world2
