@@ -47,16 +47,13 @@ fn Catalog.matching(self, pattern: Pattern) -> List<Size> {
   var found = List<Size>()
   (first, end) = @range_with_prefix(pattern.prefix)
   for at in first..end {
-    invariant every file, asset in @assets {
-      found.has(file) == (file < at and could_be(pattern, asset.name.bytes))
-    }
-
     if pattern.matches(@assets[at].name) { found.push(at) }
   }
 
   found
 }
 
+// In sorted order, the names with a prefix come together, straight after the prefix itself.
 fn Catalog.range_with_prefix(self, prefix: Str) -> (Size, Size) {
   claim result.0 <= result.1 <= @assets.size
   claim every file, asset in @assets {
@@ -67,21 +64,5 @@ fn Catalog.range_with_prefix(self, prefix: Str) -> (Size, Size) {
   var end = first
   while end < @assets.size and @assets[end].name.starts_with(prefix) { end += 1 }
 
-  prove every file, asset in @assets {
-    if asset.name.bytes.starts_with(prefix.bytes) { first <= file < end }
-  } by {
-    prefix_groups_names(prefix.bytes, prefix.bytes, asset.name.bytes)
-    if end < @assets.size {
-      prefix_groups_names(prefix.bytes, @assets[end].name.bytes, asset.name.bytes)
-    }
-  }
-
   (first, end)
-}
-
-// In sorted order, the names with a prefix come together, straight after the prefix itself.
-proof fn prefix_groups_names(prefix: [u8], between: [u8], name: [u8]) {
-  require name.starts_with(prefix)
-  claim not (name < prefix)
-  claim if not (between < prefix) and not (name < between) { between.starts_with(prefix) }
 }

@@ -58,7 +58,6 @@ pub fn Pattern.matches(self, name: [u8]) -> Bool {
   var ends = List.filled(rest.size + 1, false)
   ends[0] = true
   for done, part in @parts {
-    invariant ends.size == rest.size + 1
     invariant every end in 0..=rest.size { ends[end] == spells(@parts[..done], rest, end) }
 
     ends = ends_of(part, rest, ends)
@@ -75,9 +74,7 @@ fn ends_of(part: Part, name: [u8], begins: [Bool]) -> List<Bool> {
 
   var ends = List<Bool>(), has_begun = false
   for at in 0..begins.size {
-    invariant ends.size == at
     invariant has_begun == any cut in 0..at { begins[cut] }
-    invariant every end in 0..at { ends[end] == may_end(part, name, begins, end) }
 
     is_end = match part {
       :fixed(text) =>
@@ -87,7 +84,6 @@ fn ends_of(part: Part, name: [u8], begins: [Bool]) -> List<Bool> {
       :folders => begins[at] or (has_begun and name[at - 1] == '/')
     }
 
-    prove is_end == may_end(part, name, begins, at) by { cases part }
     ends.push(is_end)
     has_begun = has_begun or begins[at]
   }

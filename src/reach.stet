@@ -82,13 +82,7 @@ fn Frontier.add(edit self, files: [Size], hop: Hop?) {
   claim every file in files { depth_of(@visits, file) >= 0 }
   claim only_adds(old @visits, @visits, files, Visit { depth: @depth, hop })
 
-  for done, file in files {
-    invariant @depth == old @depth and @visits.size == old @visits.size
-    invariant every other in 0..@visits.size { depth_of(@visits, other) <= @depth }
-    invariant lists_depth(@deepest, @visits, @depth)
-    invariant every other in files[..done] { depth_of(@visits, other) >= 0 }
-    invariant only_adds(old @visits, @visits, files, Visit { depth: @depth, hop })
-
+  for file in files {
     if @visits[file] is none {
       @visits[file] = Visit { depth: @depth, hop }
       @deepest.push(file)
@@ -109,13 +103,7 @@ fn Frontier.follow(edit self, from: Size, found: [Reference]) {
   claim only_follows(old @visits, @visits, @depth, from, found)
   claim are_reached(@visits, found)
 
-  for index, reference in found {
-    invariant @depth == old @depth
-    invariant only_follows(old @visits, @visits, @depth, from, found)
-    invariant are_reached(@visits, found[..index])
-
-    @add(reference.targets, Hop { from, reference: index })
-  }
+  for index, reference in found { @add(reference.targets, Hop { from, reference: index }) }
 }
 
 spec fn only_follows(

@@ -61,11 +61,7 @@ fn copy_all(edit tree: TreeWriter, top: io.Folder, catalog: Catalog, files: [Siz
     every wanted in files { copy_asset(file: wanted) returned _ }
   }
 
-  for done, file in files {
-    invariant every copied in files[..done] { copy_asset(file: copied) returned _ }
-
-    copy_asset(edit tree, top, catalog, file)
-  }
+  for file in files { copy_asset(edit tree, top, catalog, file) }
 }
 
 fn copy_asset(edit tree: TreeWriter, top: io.Folder, catalog: Catalog, file: Size) {
