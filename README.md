@@ -53,8 +53,9 @@ Proved, given the list of files and the references that were found in them:
 - A file is reached just when a chain of references leads to it from a start. So files that only refer to each other stay behind.
 - The chain that's worked out for a file is real, and none is shorter.
 - A file is forbidden just when a `forbid` pattern covers one of its listed names, or the path that a link to it leads to.
-- Nothing is written if a forbidden file is reached. Otherwise the files that are handed to the copier are exactly those that were reached.
+- Nothing is written if a forbidden file is reached. Only that, or reaching a file that can't be read, makes it refuse to copy.
+- An export that succeeds has handed the copier exactly the files that were reached.
 
-Only tested: reading the plan, listing folders and links, finding names in text and turning them into patterns, printing chains, and copying bytes. So is that an export can't overwrite its input, and that it appears whole or not at all despite kills, power cuts, failing disks and a second export. Whole runs are compared with a simple model on generated games.
+Only tested: reading the plan, listing folders and links, finding names in text and turning them into patterns, which characters each kind of variable part allows, printing chains, and copying bytes. So is that an export can't overwrite its input, and that it appears whole or not at all despite kills, power cuts, failing disks and a second export. Whole runs are compared with a simple model on generated games.
 
 Checked on every run: a file's size, time and inode are the same when it's searched and copied as when it was listed. If they aren't, the export fails.
