@@ -253,3 +253,77 @@ test "what can't be read stops the export only if it's reached" with scenarios {
     expect export.stderr.contains("{path} is reached, but can't be read") == (exit_code == 1)
   })
 }
+
+// A game that starts at hero/hero.script, which holds this line.
+fn with_script(line: Str, scene: fn()) {
+  scenarios.run(main, autostart: false, () => {
+    write_file("plan", "start hero/hero.script\n")
+    write_file("game/hero/hero.script", "{line}\n")
+    for name in [
+      "hero/run_0.png", "hero/run_1.png", "hero/run_0.psd", "hero/secret_boss.png", "title.png",
+      "worlds/w1/sky.png", "worlds/w2/sky.png", "worlds/w2/lava.png", "sfx/step1.wav",
+      "sfx/roar.wav",
+    ] {
+      write_file("game/{name}", "x")
+    }
+
+    scene()
+  })
+}
+
+const frames = "hero/run_0.png\nhero/run_1.png\n"
+
+test "a name with arithmetic in it brings in just what it could spell" with scenarios {
+  (line, files) = each(
+    (`load("run_" .. frame % 2 .. ".png")`, "{frames}"),
+    (`load("worlds/w" .. n - 1 .. "/sky.png")`, "worlds/w1/sky.png\nworlds/w2/sky.png\n"),
+    (
+      `play("run_" .. t // 8 .. ".png", "sfx/step" .. 2 ^ k - 1 .. ".wav")`,
+      "{frames}sfx/step1.wav\n",
+    ),
+    (`sound = "sfx/step" .. i - 1 picture = "run_" .. i % 2 .. ".png"`, "{frames}sfx/step1.wav\n"),
+  )
+
+  with_script(line, () => {
+    expect run_command("list plan game") == CommandResult { stdout: "hero/hero.script\n{files}" }
+  })
+}
+
+test "a forbidden file that arithmetic can't spell doesn't stop the export" with scenarios {
+  with_script(`load("hero/run_" + floor(t) / 100 % 2 + ".png");`, () => {
+    write_file("plan", "start hero/hero.script\nforbid hero/secret_boss.png\n")
+    expect run_command("export plan game demo")
+      == CommandResult { stdout: "Exported 3 files, and left 8 behind.\n" }
+  })
+}
+
+test "a forbidden file that arithmetic could spell stops the export" with scenarios {
+  with_script(`load("worlds/w" + n * 2 + "/sky.png")`, () => {
+    write_file("plan", "start hero/hero.script\nforbid worlds/w2\n")
+    expect run_command("export plan game demo") == CommandResult {
+      exit_code: 1,
+      stderr: """
+        worlds/w2/sky.png is forbidden, but is reached:
+          start at hero/hero.script
+          hero/hero.script:1: "worlds/w\{}/sky.png" -> worlds/w2/sky.png
+        aboard: nothing was exported
+
+        """,
+    }
+  })
+}
+
+test "a chain shows arithmetic as one variable part" with scenarios {
+  with_script(`load("run_" .. frame % 2 .. ".png")`, () => {
+    expect run_command("why plan game hero/run_1.png title.png") == CommandResult {
+      exit_code: 1,
+      stdout: """
+        hero/run_1.png is reached:
+          start at hero/hero.script
+          hero/hero.script:1: "run_\{}.png" -> hero/run_1.png
+        title.png stays behind: no start leads to it
+
+        """,
+    }
+  })
+}
