@@ -1,3 +1,5 @@
+import ./formulas { Formula, Joiner }
+
 test "strings that are joined make one name" {
   line = each(
     `load("run_" .. frame .. ".png")`,
@@ -11,3 +13,25 @@ test "strings that are joined make one name" {
 
 expect joined_names(`a(dir + "/x.png"), b("sfx/" .. name)`) == [`{}/x.png`, `sfx/{}`]
 expect joined_names(`["../a.png", "../b+.png"] x + 1`).is_empty()
+
+const shapes: List<Text> = [`{}/sky.png`, `run_{}.png`, `sfx/step{}`, `w{}/run_{}.png`]
+
+test "any arithmetic is one variable part, wherever it is and however it's spaced" (
+  formula: Formula,
+  joiner: Joiner,
+) {
+  for name in shapes {
+    expect joined_names(joiner.source(name, formula.source())) == [name]
+  }
+}
+
+test "two names on one line stay two" (formula: Formula, joiner: Joiner) {
+  for first in shapes {
+    for second in shapes {
+      (a, b) = (joiner.source(first, formula.source()), joiner.source(second, formula.source()))
+      for line in ["f({a},{b})", "{a};{b}", "f({a}) * f({b})", "t[{a}] - t[{b}]", "x = {a} y={b}"] {
+        expect joined_names(line) == [first, second]
+      }
+    }
+  }
+}
