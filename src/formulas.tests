@@ -1,33 +1,33 @@
 // Arithmetic for generated tests, as scripts write it.
 table Blank | text: Str {
-  tight | ""
-  space | " "
-  wide | " \t "
+  tight     | ""
+  space     | " "
+  wide      | " \t "
 }
 
 table Operator | text: Str {
-  plus | "+"
-  minus | "-"
-  times | "*"
-  over | "/"
-  floor | "//"
-  modulo | "%"
-  power | "^"
+  plus         | "+"
+  minus        | "-"
+  times        | "*"
+  over         | "/"
+  floor        | "//"
+  modulo       | "%"
+  power        | "^"
 }
 
 // Some of these look like a folder, an extension or a printf format.
-table Atom | text: Str {
-  name | "frame"
-  accent | "é"
-  folder | "art"
-  field | "y.png"
-  format | "sy.png"
-  whole | "2"
-  fraction | "0.5"
-  exponent | "1e-3"
-  length | "#frames"
-  method | "anim:frame()"
-  lookup | `frames["run"].count`
+table Atom          | text: Str {
+  name              | "frame"
+  accent            | "é"
+  folder            | "art"
+  field             | "y.png"
+  format            | "sy.png"
+  whole             | "2"
+  fraction          | "0.5"
+  exponent          | "1e-3"
+  length            | "#frames"
+  method            | "anim:frame()"
+  lookup            | `frames["run"].count`
   bracket_in_string | `count(text, ")")`
 }
 

@@ -35,3 +35,34 @@ test "two names on one line stay two" (formula: Formula, joiner: Joiner) {
     }
   }
 }
+
+test "signs, casts and quotes don't split a variable part" {
+  variable = each(
+    "- n",
+    "n - -1",
+    "n * - 1",
+    "n * +1",
+    "(int)t % 2",
+    "anim->frame - 1",
+    `order[order[count(text, ")")]]`,
+    `count(text, "\"") - 1`,
+    `text.replace(/['"]/g, "")`,
+  )
+  join = each("..", "+")
+  expect joined_names("load(\"run_\" {join} {variable} {join} \".png\")") == [`run_{}.png`]
+}
+
+test "arithmetic doesn't run on into a comment or another name" {
+  line = each(
+    `"sfx/" .. n - 1 -- dir .. "/sky.png"`,
+    `"sfx/" + n - 1 /* dir + "/sky.png" */`,
+    `"sfx/" + n // + "/sky.png"`,
+    `x and "sfx/" .. n - 1 or dir .. "/sky.png"`,
+    `a="sfx/"..(n-1)b=dir.."/sky.png"`,
+  )
+  expect joined_names(line) == [`sfx/{}`, `{}/sky.png`]
+}
+
+expect joined_names(`"sfx/" + n - 1 // "run_" + n`) == [`sfx/{}`, `run_{}`]
+expect joined_names(`x ? "sfx/" + n - 1:"run_" + n`) == [`sfx/{}`, `run_{}`]
+expect joined_names(`"run_" .. n - 1 .. k % 2 .. ".png"`) == [`run_{}{}.png`]
