@@ -5,39 +5,88 @@ const blanks = ascii_set(" \t")
 const operators = ascii_set("+-*/%^")
 const between_terms = ascii_set(" \t+-*/%^")
 
+data Span { from: Size, to: Size }
+data Joined { spelling: Text = "", variables: List<Span> = [] }
+
+// A line, or what's between brackets in a variable part. In "art/" .. lower(name .. ".png"), what
+// the brackets hold continues a name, and read alone it would match every picture.
+data Region { span: Span, may_continue_name: Bool }
+
+type Reader {
+  line: Str,  // cut off at the end of the region that's being read
+  pending: List<Region>,
+  bracket_ends: Map<Size, Size> = Map(),  // so that nested brackets are only matched once
+  found: List<Text> = [],
+}
+
 // Returns each such name in the line, with {} for every part that isn't a quoted string.
 pub fn joined_names(line: Str) -> List<Text> {
-  var found = List<Text>(), at: Size = 0
-  if not line.has('+') and not line.contains("..") { return found }
-  while at < line.size {
+  if not line.has('+') and not line.contains("..") { return [] }
+  whole = Region { span: Span { from: 0, to: line.size }, may_continue_name: false }
+  var reader = Reader { line, pending: [whole] }
+  while reader.pending.pop() is some(region) {
+    reader.line = line[..region.span.to]
+    reader.read_region(region)
+  }
+
+  reader.found
+}
+
+fn Reader.read_region(edit self, region: Region) {
+  var at = region.span.from
+  while at < @line.size {
     // An apostrophe, as in "it's", doesn't begin a string.
-    is_apostrophe = line[at] == '\'' and at > 0 and line[at - 1].is_letter()
-    if is_apostrophe or quoted_at(line, at) is none {
+    is_apostrophe = @line[at] == '\'' and at > 0 and @line[at - 1].is_letter()
+    if is_apostrophe or quoted_at(@line, at) is none {
       at += 1
       continue
     }
 
-    (name, end) = read_operands(line, at)
-    before = line[..at].trim_end()
+    (name, end) = @read_operands(at)
+    before = @line[..at].trim_end()
     if before.ends_with("+") or before.ends_with("..") {
-      found.push(`{}` + name)
-    } else if end != end_of_operand(line, at) {
-      found.push(name)
+      if not region.may_continue_name { @found.push(`{}` + name.spelling) }
+    } else if end != @end_of_operand(at) {
+      @found.push(name.spelling)
     }
 
+    for variable in name.variables { @queue_brackets(variable) }
     at = end
   }
-
-  found
 }
 
 // Returns the name that the operands from this position spell, and where the last of them ends.
-fn read_operands(line: Str, from: Size) -> (Text, Size) {
-  var name = "", at = from
+fn Reader.read_operands(edit self, from: Size) -> (Joined, Size) {
+  var name = Joined {}, at = from
   loop {
-    name.add(quoted_at(line, at) else `{}`)
-    end = end_of_operand(line, at)
-    at = after_join(line, end) else return (name, end)
+    end = @end_of_operand(at)
+    fixed = quoted_at(@line, at)
+    name.spelling.add(fixed else `{}`)
+    if fixed is none { name.variables.push(Span { from: at, to: end }) }
+    at = after_join(@line, end) else return (name, end)
+  }
+}
+
+// A variable part's brackets may hold more names. If the part is a number, they can't be the rest
+// of the outer name.
+fn Reader.queue_brackets(edit self, variable: Span) {
+  var insides = List<Span>(), is_number = false, at = variable.from
+  while at < variable.to {
+    var next = at + 1
+    match @line.bytes[at..] {
+      ['(' | '[', ..] => {
+        next = @end_of_brackets(at)
+        insides.push(Span { from: at + 1, to: next })
+      }
+      ['+', ..] | ['-', '>', ..] => {}
+      else => is_number = is_number or operators.has(@line[at])
+    }
+
+    at = next
+  }
+
+  for span in insides {
+    @pending.push(Region { span, may_continue_name: not is_number })
   }
 }
 
@@ -53,15 +102,15 @@ fn after_join(line: Str, from: Size) -> Size? {
 
 // An operand is a quoted string, or terms with arithmetic between them. So a + only joins where
 // it's next to a string.
-fn end_of_operand(line: Str, from: Size) -> Size {
-  if quoted_at(line, from) is some(text) { return from + text.size + 2 }
-  comment = if line[..from].trim_end().ends_with("..") { "--" } else { "/*" }
-  var end = end_of_term(line, from)
+fn Reader.end_of_operand(edit self, from: Size) -> Size {
+  if quoted_at(@line, from) is some(text) { return from + text.size + 2 }
+  comment = if @line[..from].trim_end().ends_with("..") { "--" } else { "/*" }
+  var end = @end_of_term(from)
   loop {
-    next = line.bytes.skip(end, between_terms)
-    if quoted_at(line, next) is not none or line[end..next].contains(comment) { return end }
-    if not continues_across(line, end, next) { return end }
-    next_end = end_of_term(line, next)
+    next = @line.bytes.skip(end, between_terms)
+    if quoted_at(@line, next) is not none or @line[end..next].contains(comment) { return end }
+    if not continues_across(@line, end, next) { return end }
+    next_end = @end_of_term(next)
     if next_end == next { return end }
     end = next_end
   }
@@ -74,13 +123,13 @@ fn continues_across(line: Str, from: Size, to: Size) -> Bool {
 }
 
 // A term runs as far as a blank or a join, as pad(self.frames["run"] + 1, 2) and n*2 do.
-fn end_of_term(line: Str, from: Size) -> Size {
+fn Reader.end_of_term(edit self, from: Size) -> Size {
   var at = from
-  while at < line.size and after_join(line, at) is none {
-    match line[at] {
+  while at < @line.size and after_join(@line, at) is none {
+    match @line[at] {
       ' ' | '\t' | ',' | ';' | '=' | ')' | ']' | '}' => break
-      ':' if quoted_at(line, at + 1) is not none => break
-      '(' | '[' => at = end_of_brackets(line, at)
+      ':' if quoted_at(@line, at + 1) is not none => break
+      '(' | '[' => at = @end_of_brackets(at)
       else => at += 1
     }
   }
@@ -89,14 +138,16 @@ fn end_of_term(line: Str, from: Size) -> Size {
 }
 
 // Returns the position after the bracket that closes this one, or else the end of the line.
-fn end_of_brackets(line: Str, from: Size) -> Size {
-  var depth = 1, at = from + 1
-  while at < line.size and depth > 0 {
-    if line[at] is '(' | '[' { depth += 1 }
-    if line[at] is ')' | ']' { depth -= 1 }
-    at = end_of_string_argument(line, at) else (at + 1)
+fn Reader.end_of_brackets(edit self, from: Size) -> Size {
+  if @bracket_ends.get(from) is some(end) and end <= @line.size { return end }
+  var open: List<Size> = [from], at = from + 1
+  while at < @line.size and not open.is_empty() {
+    if @line[at] is '(' | '[' { open.push(at) }
+    if @line[at] is ')' | ']' and open.pop() is some(bracket) { @bracket_ends[bracket] = at + 1 }
+    at = end_of_string_argument(@line, at) else (at + 1)
   }
 
+  for bracket in open { @bracket_ends[bracket] = at }
   at
 }
 

@@ -66,3 +66,15 @@ test "arithmetic doesn't run on into a comment or another name" {
 expect joined_names(`"sfx/" + n - 1 // "run_" + n`) == [`sfx/{}`, `run_{}`]
 expect joined_names(`x ? "sfx/" + n - 1:"run_" + n`) == [`sfx/{}`, `run_{}`]
 expect joined_names(`"run_" .. n - 1 .. k % 2 .. ".png"`) == [`run_{}{}.png`]
+
+test "a name inside another one's variable part is found too" {
+  outer = each("f(X)", "(X)", "n - f(X)", "f(1, X)*2", "t[X] % 2", "n * f(X,")
+  expect joined_names(`"got " .. ` + outer.replace("X", `"run_" .. n % 2 .. ".png"`))
+    == [`got {}`, `run_{}.png`]
+}
+
+test "one that begins with a variable part is only found inside a number" {
+  expect joined_names(`"sfx/" .. n % width(dir .. "/sky.png")`) == [`sfx/{}`, `{}/sky.png`]
+  expect joined_names("\"art/\" + {each("", "lower", "a + lower", "a->lower")}(name + \".png\")")
+    == [`art/{}`]
+}
