@@ -1,4 +1,5 @@
 import ./catalogs { catalog_of }
+import ./formulas { Formula, Joiner }
 
 data Outcome { files: List<Text> = [], unmatched: List<Text> = [] }
 
@@ -33,6 +34,12 @@ test "other text is passed over" {
 
 test "a joined name is followed, and its pieces aren't reported" {
   expect outcome(`"art/run_" .. n .. ".png"`)
+    == Outcome { files: ["1 art/run_1.png", "1 art/run_x.png"] }
+}
+
+test "arithmetic in a joined name isn't taken for a pattern or a missing file" {
+  variable = each("(n)*y.png", "n %sy.png", "art/2", "self.png - 1")
+  expect outcome("\"run_\" .. {variable} .. \".png\"")
     == Outcome { files: ["1 art/run_1.png", "1 art/run_x.png"] }
 }
 
