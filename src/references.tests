@@ -43,6 +43,49 @@ test "arithmetic in a joined name isn't taken for a pattern or a missing file" {
     == Outcome { files: ["1 art/run_1.png", "1 art/run_x.png"] }
 }
 
+test "any arithmetic brings in the same files as a plain word, with no warning" (
+  formula: Formula,
+  joiner: Joiner,
+) {
+  source = formula.source()
+  frames = Outcome { files: ["1 art/run_1.png", "1 art/run_x.png"] }
+  expect outcome(joiner.source(`{}_1.png`, source)) == Outcome { files: ["1 art/run_1.png"] }
+  expect outcome(joiner.source(`run_{}.png`, source)) == frames
+
+  // At the end of a name, // may begin a comment, whose words have to count.
+  if not source.contains("//") {
+    expect outcome(joiner.source(`art/run_{}`, source)) == frames
+  }
+}
+
+test "a pattern or a missing file beside a joined name still counts" {
+  line = each(
+    `"art/s" + n // X`,
+    `"art/s" .. n - 1 -- X`,
+    `"art/s" .. n-- X`,
+    `"art/s" + n # X`,
+    `"art/s" + f(/* X */ n) + ".png"`,
+    `"art/s" + n * f("X") + ".png"`,
+    `"art/s" + n (see X)`,
+    `X n - 1 .. "/sky.png"`,
+    `"sky.png" + X`,
+    `X + "sky.png"`,
+  )
+  pattern = each("art/run_%d.png", "run_*.png", "art/**", "r*1.png")
+  expect outcome(line.replace("X", pattern)).files.has("1 art/run_1.png")
+  expect outcome(line.replace("X", "gone.png")).unmatched == ["1 gone.png"]
+}
+
+test "what's arithmetic on one line can be a pattern on the next" {
+  expect outcome("\"art/s\" .. r*x.png\nr*x.png")
+    == Outcome { files: ["1 art/sky.png", "2 art/run_x.png"] }
+}
+
+test "a word in arithmetic counts if it's a file's exact name" {
+  expect outcome(`"art/s" .. n - art/run_1.png`)
+    == Outcome { files: ["1 art/sky.png", "1 art/run_1.png"] }
+}
+
 const noise: List<Text> = [
   "\"",
   "'",
