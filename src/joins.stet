@@ -1,12 +1,14 @@
 // Finds names that a script joins together, as in "run_" .. frame .. ".png" or dir + "/a.png".
-import ./scanner { quoted_at }
+import ./scanner { quoted_at, quotes }
 
 const blanks = ascii_set(" \t")
 const operators = ascii_set("+-*/%^")
 const between_terms = ascii_set(" \t+-*/%^")
 
-data Span { from: Size, to: Size }
-data Joined { spelling: Text = "", variables: List<Span> = [] }
+pub data Span { from: Size, to: Size }
+
+// The spelling has {} for every part that isn't a quoted string.
+pub data Joined { spelling: Text = "", variables: List<Span> = [] }
 
 // A line, or what's between brackets in a variable part. In "art/" .. lower(name .. ".png"), what
 // the brackets hold continues a name, and read alone it would match every picture.
@@ -16,11 +18,10 @@ type Reader {
   line: Str,  // cut off at the end of the region that's being read
   pending: List<Region>,
   bracket_ends: Map<Size, Size> = Map(),  // so that nested brackets are only matched once
-  found: List<Text> = [],
+  found: List<Joined> = [],
 }
 
-// Returns each such name in the line, with {} for every part that isn't a quoted string.
-pub fn joined_names(line: Str) -> List<Text> {
+pub fn names_in(line: Str) -> List<Joined> {
   if not line.has('+') and not line.contains("..") { return [] }
   whole = Region { span: Span { from: 0, to: line.size }, may_continue_name: false }
   var reader = Reader { line, pending: [whole] }
@@ -33,7 +34,7 @@ pub fn joined_names(line: Str) -> List<Text> {
 }
 
 fn Reader.read_region(edit self, region: Region) {
-  var at = region.span.from
+  var at = region.span.from, previous_end = region.span.from
   while at < @line.size {
     // An apostrophe, as in "it's", doesn't begin a string.
     is_apostrophe = @line[at] == '\'' and at > 0 and @line[at - 1].is_letter()
@@ -44,13 +45,18 @@ fn Reader.read_region(edit self, region: Region) {
 
     (name, end) = @read_operands(at)
     before = @line[..at].trim_end()
-    if before.ends_with("+") or before.ends_with("..") {
-      if not region.may_continue_name { @found.push(`{}` + name.spelling) }
+    if (before.strip_suffix("+") else before.strip_suffix("..")) is some(head) {
+      first = Span { from: start_of_last_operand(head, previous_end), to: head.size }
+      if not region.may_continue_name {
+        @found.push(Joined { spelling: `{}` + name.spelling, variables: [first] + name.variables })
+      }
+
+      previous_end = end
     } else if end != @end_of_operand(at) {
-      @found.push(name.spelling)
+      @found.push(name)
+      previous_end = end
     }
 
-    for variable in name.variables { @queue_brackets(variable) }
     at = end
   }
 }
@@ -62,9 +68,21 @@ fn Reader.read_operands(edit self, from: Size) -> (Joined, Size) {
     end = @end_of_operand(at)
     fixed = quoted_at(@line, at)
     name.spelling.add(fixed else `{}`)
-    if fixed is none { name.variables.push(Span { from: at, to: end }) }
-    at = after_join(@line, end) else return (name, end)
+    next = after_join(@line, end)
+    if fixed is none {
+      variable = Span { from: at, to: end }
+      @queue_brackets(variable)
+      name.variables.push(if next is none { before_comment(@line, variable) } else { variable })
+    }
+
+    at = next else return (name, end)
   }
+}
+
+// At the end of a name, what reads as arithmetic may be a comment, as in n // art/run_%d.png.
+fn before_comment(line: Str, variable: Span) -> Span {
+  code = line[variable.from..variable.to].cut_text("//").0.cut_text("--").0
+  Span { ..variable, to: variable.from + code.size }
 }
 
 // A variable part's brackets may hold more names. If the part is a number, they can't be the rest
@@ -116,10 +134,40 @@ fn Reader.end_of_operand(edit self, from: Size) -> Size {
   }
 }
 
+// Returns where the variable part that ends the text begins, looking back as far as `limit`.
+fn start_of_last_operand(text: Str, limit: Size) -> Size {
+  var depth = 0, at = text.trim_end().size
+  while at > limit {
+    var previous = at - 1
+    match text[previous] {
+      ')' | ']' => depth += 1
+      '(' | '[' if depth > 0 => depth -= 1
+      quote if depth > 0 and quotes.has(quote) =>
+        previous = limit + (text.bytes[limit..previous].find_last(quote) else break)
+      _ if depth > 0 => {}
+      ' ' | '\t' => {
+        previous = text[..at].trim_end().size
+        if previous <= limit or not continues_across(text, previous, at) { break }
+      }
+      '.' | ':' | '#' | '$' | '@' => {}
+      byte => if not is_in_identifier(byte) and not operators.has(byte) { break }
+    }
+
+    at = previous
+  }
+
+  at
+}
+
+pub fn is_in_identifier(byte: u8) -> Bool {
+  byte.is_letter() or byte.is_digit() or byte == '_' or byte >= 0x80
+}
+
 // An operator or a call's bracket carries an expression across a gap. After blanks alone, the next
 // statement begins.
 fn continues_across(line: Str, from: Size, to: Size) -> Bool {
-  line.bytes[from - 1..to].find_in(operators) is not none or line.get(to) is some('(' | '[')
+  next = line.get(to) else return false
+  next is '(' | '[' or line.bytes[from - 1..to + 1].find_in(operators) is not none
 }
 
 // A term runs as far as a blank or a join, as pad(self.frames["run"] + 1, 2) and n*2 do.
@@ -153,7 +201,7 @@ fn Reader.end_of_brackets(edit self, from: Size) -> Size {
 
 // Only a string that's a whole argument counts, since a quote may also be escaped, or be part of a
 // regular expression.
-fn end_of_string_argument(line: Str, at: Size) -> Size? {
+pub fn end_of_string_argument(line: Str, at: Size) -> Size? {
   end = at + (try quoted_at(line, at)).size + 2
   is_whole = line[..at].trim_end().bytes.last() is some('(' | '[' | ',')
     and line[end..].trim_start().get(0) is some(')' | ']' | ',')

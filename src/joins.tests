@@ -1,5 +1,7 @@
 import ./formulas { Formula, Joiner }
 
+fn joined_names(line: Str) -> List<Text> { names_in(line).map(name => name.spelling) }
+
 test "strings that are joined make one name" {
   line = each(
     `load("run_" .. frame .. ".png")`,

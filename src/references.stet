@@ -1,4 +1,5 @@
 // Turns a file's text into its references.
+import ./arithmetic
 import ./catalog { Catalog }
 import ./joins
 import ./names
@@ -29,6 +30,7 @@ pub fn Resolver.new(catalog: Catalog) -> Resolver {
 
 // One file's references so far, and whether each name in it has matched anything.
 data Findings {
+  file: Size,
   folder: Text,
   references: List<Reference> = [],
   has_matched: Map<Text, Bool> = Map(),
@@ -36,25 +38,46 @@ data Findings {
 
 // Returns the references for the first use of each name in the text.
 pub fn Resolver.references_in(edit self, file: Size, text: Str) -> List<Reference> {
-  var findings = Findings { folder: names.folder_of(@catalog.name_of(file)) }
-  for index, line in text.lines() {
-    var joined = joins.joined_names(line)
-    joined.retain(
-      name => findings.has_matched.get(name) else @resolve(edit findings, name, index + 1)
-    )
-
-    scanner.scan_line(line, spelling => {
-      if findings.has_matched.get(spelling) is some(has_matched) { return has_matched }
-      if @resolve(edit findings, spelling, index + 1) { return true }
-      if @looks_like_asset(spelling) and not joined.any(name => name.contains(spelling)) {
-        @unmatched.push(Unmatched { file, line: index + 1, spelling })
-      }
-
-      false
-    })
-  }
+  var findings = Findings { file, folder: names.folder_of(@catalog.name_of(file)) }
+  for index, line in text.lines() { @read_line(edit findings, line, index + 1) }
 
   findings.references
+}
+
+fn Resolver.read_line(edit self, edit findings: Findings, text: Str, line: Size) {
+  var joined = joins.names_in(text), variables = List<joins.Span>()
+  joined.retain(
+    name => findings.has_matched.get(name.spelling)
+      else @resolve(edit findings, name.spelling, line)
+  )
+
+  for name in joined {
+    if not @may_be_list(name.spelling, findings.folder) { variables.extend(name.variables) }
+  }
+
+  scanner.scan_line(arithmetic.blank_out(text, variables), spelling => {
+    if findings.has_matched.get(spelling) is some(has_matched) { return has_matched }
+    if @resolve(edit findings, spelling, line) { return true }
+    if @looks_like_asset(spelling) and not joined.any(name => name.spelling.contains(spelling)) {
+      @unmatched.push(Unmatched { file: findings.file, line, spelling })
+    }
+
+    false
+  })
+
+  // A word of the arithmetic still counts if it names a file, but its * or % is an operator.
+  if variables.is_empty() { return }
+  scanner.scan_line(text, spelling => {
+    if findings.has_matched.get(spelling) is some(has_matched) { return has_matched }
+    not spelling.has('*') and not spelling.has('%') and @resolve(edit findings, spelling, line)
+  })
+}
+
+// In "sky.png" + run_%d.png the string is a whole name already, so the rest may be another one.
+fn Resolver.may_be_list(edit self, spelling: Str, folder: Str) -> Bool {
+  inner = spelling.trim_prefix(`{}`).trim_suffix(`{}`)
+  inner != spelling
+    and names.readings(inner, folder).any(pattern => @targets_of(pattern) is not none)
 }
 
 // Adds a reference for each reading of the name that matches something, and says whether any did.
