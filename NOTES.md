@@ -1,10 +1,7 @@
 # Notes
 
 ## Open questions
-- **Does a variable name that could match a forbidden file stop the export?** The spec includes what a reference could match "unless it is forbidden", and also stops at a forbidden file. We stop: `levels/{next}.lvl` may really load that level, and leaving it out quietly would ship a demo that breaks there.
-- **What does a reference look like?** The spec gives no file format. So any word or quoted string that names a file counts, in any text file, even in a comment.
-- **Can a variable part hold a slash?** Only `**` can. Otherwise one `{name}.png` would ship every world's pictures.
-- **Should a reference that matches nothing stop the export?** It only warns, since a word can look like a file's name without being one.
+- **Should text that could be either arithmetic or a reference bring files in?** Rule 7 says no, but rules 1 and 9 say yes, and we keep those, since a missing file breaks the demo. So the `2` in `frame % 2` brings in a file that's named just `2`. A pattern also counts if it follows `//` or `--` at the end of a name, or is added to a whole name, as in `"sky.png" + run_%d.png`.
 
 ## Rules that always hold
 1. Every file that a reference from our starting levels could match is in the demo, whatever a name's variable part turns out to be.
@@ -13,6 +10,11 @@
 4. A chain that we're shown is real, begins at a starting level, and is as short as any.
 5. The demo's folder appears whole or not at all, with nothing left over from an earlier export.
 6. Our own assets are never changed.
+7. A joined name brings in the same files whether its variable part is a plain word or arithmetic, however that's spaced.
+8. A variable name that could match a forbidden file stops the export.
+9. Any word or quoted string that names a file counts, in any text file, even in a comment.
+10. Only `**` crosses folders.
+11. A name that matches nothing only warns.
 
 ## Other rules
 - A plan line that matches no file is an error, since a misspelled `forbid` would protect nothing. A `#` begins a comment only at the start of a line.
@@ -20,7 +22,8 @@
 - A stopped export shows a chain for each forbidden file, but only counts those whose chains come straight from another forbidden file.
 - A name with a variable part is only a pattern if its fixed text has a letter or a digit, and a dot or a slash. So `"%s"` and `w*h` bring nothing in.
 - Names are case-sensitive. A backslash counts as a slash, a leading `/` or `res://` is dropped, and JSON's `\u` escapes and XML's `&amp;` and `&apos;` are undone.
-- A name that matches nothing gets a warning if it has an extension, or begins with a top-level folder, that the assets have.
+- A name that matches nothing gets a warning if it has an extension, or begins with a top-level folder, that the assets have. A joined name that matches gets none about its pieces.
+- In a joined name, `a + b` is one variable part, and `a .. b` is two.
 - A file is text if it has no zero in its first 8,000 bytes, or begins with UTF-16's byte-order mark.
 - Relative links that stay inside the assets are followed, and shipped as plain files and folders. A dangling link counts as missing.
 - A link in a forbidden folder makes its target forbidden too, as a hard link does.

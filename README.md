@@ -46,6 +46,18 @@ In any text file (JSON, XML, Lua or a format of your own), a word or a quoted st
 
 Binary files are copied but not searched, and no folder or extension is guessed. For what the game finds in such ways, add a `start` line, or a comment such as `# sounds/ui/**` in the file that needs it.
 
+### Joined names
+
+A join is followed if it's made with `..` or `+` on one line. Each variable part, at the start, middle or end, can be arithmetic: names, numbers, calls and bracketed terms with `+`, `-`, `*`, `/`, `//`, `%` or `^` between them, with or without spaces. So `"run_" .. floor(t) % 2 .. ".png"` is read as `"run_{}.png"`, and a chain shows it that way. A comma, a semicolon, a closing bracket or the next statement ends the name.
+
+These joins aren't followed:
+- one that's split over two lines or two statements
+- one that's made another way, such as by PHP's `.` or by `concat(a, b)`
+- one with another spaced operator outside brackets, as in `n << 1`, `n or 0` or `"%02d" % n`. Brackets around that part mend it.
+- one that begins with a variable inside another name's call or brackets, as in `"art/" .. lower(name .. ".png")`, which is read as just `"art/{}"`
+
+Their pieces are read as names of their own, which **can ship too much or too little**. If `"run_" .. n` is on one line and `.. ".png"` on the next, the second is read as `"{}.png"`. That brings in every .png at the top and beside the script, with no warning. Pieces such as `"worlds/w"` and `"/sky.png"` may match nothing, and then get a warning at most. So keep a join on one line, or name what it misses in a comment, such as `-- worlds/w*/sky.png`.
+
 ## What's proved, and what's tested
 
 Proved, given the list of files and the references that were found in them:
@@ -56,6 +68,6 @@ Proved, given the list of files and the references that were found in them:
 - Nothing is written if a forbidden file is reached. Only that, or reaching a file that can't be read, makes it refuse to copy.
 - An export that succeeds has handed the copier exactly the files that were reached.
 
-Only tested: reading the plan, listing folders and links, finding names in text and turning them into patterns, which characters each kind of variable part allows, printing chains, and copying bytes. So is that an export can't overwrite its input, and that it appears whole or not at all despite kills, power cuts, failing disks and a second export. Whole runs are compared with a simple model on generated games.
+Only tested: reading the plan, listing folders and links, finding names in text and turning them into patterns, which characters each kind of variable part allows, printing chains, and copying bytes. So is that an export can't overwrite its input, and that it appears whole or not at all despite kills, power cuts, failing disks and a second export. Whole runs are compared with a simple model on generated games, and joined names are tried with generated arithmetic.
 
 Checked on every run: a file's size, time and inode are the same when it's searched and copied as when it was listed. If they aren't, the export fails.
