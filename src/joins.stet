@@ -68,21 +68,14 @@ fn Reader.read_operands(edit self, from: Size) -> (Joined, Size) {
     end = @end_of_operand(at)
     fixed = quoted_at(@line, at)
     name.spelling.add(fixed else `{}`)
-    next = after_join(@line, end)
     if fixed is none {
       variable = Span { from: at, to: end }
       @queue_brackets(variable)
-      name.variables.push(if next is none { before_comment(@line, variable) } else { variable })
+      name.variables.push(variable)
     }
 
-    at = next else return (name, end)
+    at = after_join(@line, end) else return (name, end)
   }
-}
-
-// At the end of a name, what reads as arithmetic may be a comment, as in n // art/run_%d.png.
-fn before_comment(line: Str, variable: Span) -> Span {
-  code = line[variable.from..variable.to].cut_text("//").0.cut_text("--").0
-  Span { ..variable, to: variable.from + code.size }
 }
 
 // A variable part's brackets may hold more names. If the part is a number, they can't be the rest
@@ -109,7 +102,7 @@ fn Reader.queue_brackets(edit self, variable: Span) {
 }
 
 // Returns where the next operand begins, if + or .. comes next.
-fn after_join(line: Str, from: Size) -> Size? {
+pub fn after_join(line: Str, from: Size) -> Size? {
   at = line.bytes.skip(from, blanks)
   match line.bytes[at..] {
     ['+', ..] => line.bytes.skip(at + 1, blanks)

@@ -55,3 +55,14 @@ assert sorted(exported) == listed
 write("plan", f"start levels/0.lvl\nforbid {last}\n")
 assert run(1, "export", "plan", "game", "stopped").stderr.count(" -> ") == LEVELS
 assert not os.path.exists("stopped")
+
+# Very long arithmetic at each place in a name, and names nested deep inside each other.
+formula = "n" + " - f(2)" * (LEVELS * 50)
+nested = '"x" .. f(' * (LEVELS * 10)
+write(
+    "game/long.script",
+    f'{formula} .. "/e0_" .. {formula} .. "1.p" .. {formula}\n{nested}"art/e1_0" .. n % 2 .. ".png"',
+)
+write("plan", "start long.script\n")
+joined = run(0, "list", "plan", "game")
+assert (joined.stdout, joined.stderr) == ("art/e0_01.png\nart/e1_01.png\nlong.script\n", "")
