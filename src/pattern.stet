@@ -1,4 +1,5 @@
 // A file's name with variable parts, and the names that it could stand for.
+part proofs/pattern
 
 // The bytes that a variable part may be made of.
 pub type Alphabet = digits | padding | within_name | anything
@@ -97,25 +98,58 @@ spec fn may_end(part: Part, name: [u8], begins: [Bool], end: Int) -> Bool {
   }
 }
 
+// Any bytes at all, with no limit on their number.
+pub spec data Ending { bytes: List<u8> }
+
+// Whether some choice of the variable parts gives a name that's inside the folder.
+pub spec fn could_be_inside(pattern: Pattern, folder: [u8]) -> Bool {
+  any ending: Ending { could_be(pattern, folder + ['/'] + ending.bytes) }
+}
+
 // Whether this could match a name inside the folder, whatever that holds.
 pub fn Pattern.may_match_inside(self, folder: Str) -> Bool {
+  claim result == could_be_inside(self, folder.bytes)
+
   inside = "{folder}/"
+  proof inside_means_begun(self, folder.bytes)
+  prove inside.bytes == folder.bytes + ['/']
   if @prefix.starts_with(inside) { return true }
 
   // Try each beginning of the pattern that could end with a slash.
+  spec has_prefix = inside.bytes.starts_with(@prefix.bytes)
+  spec rest = if has_prefix { inside.bytes[@prefix.size..] } else { inside.bytes[..0] }
   var beginning = Pattern { prefix: @prefix }
-  for part in @parts {
+  for done, part in @parts {
+    invariant beginning.prefix == @prefix and beginning.parts == @parts[..done]
+    invariant every index in 0..done { not (has_prefix and ends_within(@parts, index, rest)) }
+
     if part is :fixed(text) {
       for at, byte in text.bytes {
+        invariant beginning.prefix == @prefix and beginning.parts == @parts[..done]
+        invariant every size in 1..=at {
+          not (has_prefix and ends_in_text(@parts[..done], text.bytes, size, rest))
+        }
+
         if byte != '/' { continue }
         beginning.parts.push(:fixed(text[..at + 1]))
-        if beginning.matches(inside) { return true }
+        prove beginning.parts[..beginning.parts.size - 1] == @parts[..done]
+        prove spells(beginning.parts, rest, rest.size)
+          == ends_in_text(@parts[..done], text.bytes, at + 1, rest)
+        if beginning.matches(inside) {
+          prove ends_within(@parts, done, rest)
+          return true
+        }
+
         _ = beginning.parts.pop()
       }
     }
 
     beginning.parts.push(part)
-    if beginning.matches(inside) { return true }
+    prove beginning.parts == @parts[..done + 1]
+    if beginning.matches(inside) {
+      prove ends_within(@parts, done, rest)
+      return true
+    }
   }
 
   false

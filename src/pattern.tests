@@ -36,3 +36,18 @@ test "which folders a pattern could look inside" {
   expect Pattern { prefix: "", parts: [:folders, :fixed("x")] }.may_match_inside("a/b")
   expect not Pattern { prefix: "", parts: [:run(:within_name)] }.may_match_inside("a")
 }
+
+test "a pattern looks inside every folder on the way to a name that it matches" {
+  (parts, name) = each<(List<Part>, Str)>(
+    ([:fixed("a/b/c")], "w/a/b/c"),
+    ([:digit, :fixed("/"), :run(:within_name)], "w/1/a"),
+    ([:run(:anything), :fixed(".png")], "w/a/b/c.png"),
+    ([:run(:within_name), :fixed("/"), :folders, :digit], "w/a/b/c/1"),
+  )
+
+  pattern = Pattern { prefix: "w/", parts }
+  expect pattern.matches(name) and not pattern.may_match_inside("x")
+  for at, byte in name.bytes {
+    if byte == '/' { expect pattern.may_match_inside(name[..at]) }
+  }
+}
