@@ -1,6 +1,6 @@
 // All that's in the assets folder, sorted by name. A file's number is its position here.
 import io
-import ./pattern { Pattern, could_be }
+import ./pattern { Pattern, could_be, could_be_inside }
 
 // Where a file really is once links are followed, and how it looked when it was listed.
 pub data Original { path: Text, stat: io.Stat }
@@ -15,6 +15,9 @@ pub data Asset { name: Text, content: Content }
 pub type Catalog { pub readonly assets: List<Asset>, unknowns: List<Size> }
   claim every j in 0..@assets.size {
     every i in 0..j { @assets[i].name <= @assets[j].name }
+  }
+  claim every place: Size {
+    @unknowns.has(place) == (place < @assets.size and @assets[place].content is :unknown(_))
   }
 
 pub fn Catalog.new(take assets: List<Asset>) -> Catalog {
@@ -31,6 +34,12 @@ pub fn Catalog.new(take assets: List<Asset>) -> Catalog {
 
 pub fn Catalog.name_of(self, file: Size) -> Str { @assets[file].name }
 
+// The pattern could match the asset's name, or a name inside it that we can't see.
+pub spec fn is_target(pattern: Pattern, asset: Asset) -> Bool {
+  could_be(pattern, asset.name.bytes)
+    or (asset.content is :unknown(_) and could_be_inside(pattern, asset.name.bytes))
+}
+
 // Returns the files that the pattern could match, and the unknown places where more could be.
 pub fn Catalog.targets(self, pattern: Pattern) -> List<Size> {
   // No file that the pattern could match is missed.
@@ -38,11 +47,17 @@ pub fn Catalog.targets(self, pattern: Pattern) -> List<Size> {
     if could_be(pattern, asset.name.bytes) { result.has(file) }
   }
 
+  // Nor is any unknown place where one could be, and nothing else is returned.
+  claim every file: Size {
+    result.has(file) == (file < @assets.size and is_target(pattern, @assets[file]))
+  }
+
   @matching(pattern) + @unknowns.filter(place => pattern.may_match_inside(@name_of(place)))
 }
 
 fn Catalog.matching(self, pattern: Pattern) -> List<Size> {
   claim every file, asset in @assets { result.has(file) == could_be(pattern, asset.name.bytes) }
+  claim every file in result { file < @assets.size }
 
   var found = List<Size>()
   (first, end) = @range_with_prefix(pattern.prefix)

@@ -12,3 +12,6 @@ expect names_for("b.png") == ["b.png"]
 expect names_for("b") == []
 expect names_for("z") == []
 expect names_for("*/1.png") == ["b/1.png", "locked"]
+expect names_for("locked/a/b.png") == ["locked"]
+expect names_for("lock/*") == []
+expect names_for("b.png/*") == []
