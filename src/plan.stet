@@ -1,7 +1,7 @@
 // The plan file, which names the starting levels and the forbidden ones.
 import ./catalog { Asset, Catalog }
 import ./names
-import ./pattern { Pattern, could_be }
+import ./pattern { Pattern, could_be, could_be_inside }
 import ./variables
 
 // One line of the plan. It covers what has the name, and all that's inside a folder of that name.
@@ -42,7 +42,19 @@ pub spec fn covers(rule: Rule, name: Str) -> Bool {
 
 fn Rule.matches(self, name: Str) -> Bool { @itself.matches(name) or @inside.matches(name) }
 
+// The line covers the asset, or could cover a name inside it that we can't see.
+spec fn may_cover(rule: Rule, asset: Asset) -> Bool {
+  covers(rule, asset.name)
+    or (asset.content is :unknown(_)
+      and (could_be_inside(rule.itself, asset.name.bytes)
+        or could_be_inside(rule.inside, asset.name.bytes)))
+}
+
 fn Rule.targets(self, catalog: Catalog) -> List<Size> {
+  claim every file: Size {
+    result.has(file) == (file < catalog.assets.size and may_cover(self, catalog.assets[file]))
+  }
+
   catalog.targets(@itself) + catalog.targets(@inside)
 }
 
@@ -53,7 +65,19 @@ pub fn Plan.check_against(self, catalog: Catalog) {
   }
 }
 
+// These are just the files that the `start` lines cover, and the unknown places where more could
+// be.
+pub spec fn are_starts(plan: Plan, catalog: Catalog, files: [Size]) -> Bool {
+  every file: Size {
+    files.has(file)
+      == (file < catalog.assets.size
+        and any rule in plan.starts { may_cover(rule, catalog.assets[file]) })
+  }
+}
+
 pub fn Plan.starting_files(self, catalog: Catalog) -> List<Size> {
+  claim are_starts(self, catalog, result)
+
   @starts.flat_map(rule => rule.targets(catalog))
 }
 

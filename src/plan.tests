@@ -26,3 +26,17 @@ test "mistakes in a plan are refused" {
   expect parse("start w3\nforbid W3").check_against(worlds()) fails :no_match(2, "W3")
   expect parse("start w4").check_against(worlds()) fails :no_match(1, "w4")
 }
+
+test "a start covers a file, a folder or a pattern, and what could be in an unreadable folder" {
+  catalog = catalog_of(["locked/", "w3/1.lvl", "w3/art/sky.psd", "w30/1.lvl"])
+  (lines, files) = each<(Str, List<Size>)>(
+    ("start w3/1.lvl", [1]),
+    ("start w3", [1, 2]),
+    ("start w3/art\nstart w30", [2, 3]),
+    ("start w%d/1.lvl\nforbid w3/art", [1, 3]),
+    ("start */1.lvl", [0, 1, 3]),
+    ("start locked/1.lvl", [0]),
+  )
+
+  expect Set.of(parse(lines).starting_files(catalog)) == Set.of(files)
+}

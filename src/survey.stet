@@ -2,7 +2,7 @@
 import io
 import ./assets
 import ./catalog { Catalog }
-import ./plan { Plan, is_forbidden }
+import ./plan { Plan, are_starts, is_forbidden }
 import ./reach { Reach, search }
 import ./references { Resolver, Unmatched }
 
@@ -15,12 +15,15 @@ pub type Survey {
   pub readonly unmatched: List<Unmatched>,
 }
   claim @reach.visits.size == @catalog.assets.size and @forbidden.size == @catalog.assets.size
+  claim are_starts(@plan, @catalog, @reach.starts)
   claim every file, asset in @catalog.assets {
     @forbidden[file] == is_forbidden(@plan, @catalog, asset)
   }
 
 // The search goes on through forbidden files, so that every file's chain can be shown.
 pub fn Survey.new(top: io.Folder, take catalog: Catalog, plan: Plan) -> Survey {
+  claim if succeeds { result.plan == plan and result.catalog == old catalog }
+
   plan.check_against(catalog)
   var resolver = Resolver(catalog), unreadable = Map<Size, Text>()
   reach = search(catalog.assets.size, plan.starting_files(catalog), file => {
