@@ -42,7 +42,16 @@ pub spec fn covers(rule: Rule, name: Str) -> Bool {
 
 fn Rule.matches(self, name: Str) -> Bool { @itself.matches(name) or @inside.matches(name) }
 
-// The line covers the asset, or could cover a name inside it that we can't see.
+// The line covers the asset's name, or the one that its links lead to.
+spec fn covers_asset(rule: Rule, asset: Asset) -> Bool {
+  covers(rule, asset.name) or (asset.content is :file(original) and covers(rule, original.path))
+}
+
+fn Rule.matches_asset(self, asset: Asset) -> Bool {
+  @matches(asset.name) or (asset.content is :file(original) and @matches(original.path))
+}
+
+// The line covers the asset's name, or could cover a name inside it that we can't see.
 spec fn may_cover(rule: Rule, asset: Asset) -> Bool {
   covers(rule, asset.name)
     or (asset.content is :unknown(_)
@@ -58,11 +67,32 @@ fn Rule.targets(self, catalog: Catalog) -> List<Size> {
   catalog.targets(@itself) + catalog.targets(@inside)
 }
 
-// Fails if a line matches nothing, since a misspelled `forbid` would protect nothing.
+// Fails if a line matches nothing, since a misspelled `forbid` would protect nothing. It isn't
+// enough that a `forbid` could match in an unknown place, or one bad link would excuse most
+// patterns.
 pub fn Plan.check_against(self, catalog: Catalog) {
-  for rule in @starts + @forbids {
-    if rule.targets(catalog).is_empty() { fail PlanError.no_match(rule.line, rule.spelling) }
+  claim succeeds == is_all_matched(self, catalog)
+
+  for rule in @starts {
+    targets = rule.targets(catalog)
+    if targets.is_empty() { fail PlanError.no_match(rule.line, rule.spelling) }
+    prove targets.has(targets[0]) and may_cover(rule, catalog.assets[targets[0]])
   }
+
+  for rule in @forbids {
+    if not catalog.assets.any(asset => rule.matches_asset(asset)) {
+      fail PlanError.no_match(rule.line, rule.spelling)
+    }
+  }
+}
+
+pub spec fn is_all_matched(plan: Plan, catalog: Catalog) -> Bool {
+  (every rule in plan.starts {
+    any asset in catalog.assets { may_cover(rule, asset) }
+  })
+    and every rule in plan.forbids {
+      any asset in catalog.assets { covers_asset(rule, asset) }
+    }
 }
 
 // These are just the files that the `start` lines cover, and the unknown places where more could
@@ -81,11 +111,8 @@ pub fn Plan.starting_files(self, catalog: Catalog) -> List<Size> {
   @starts.flat_map(rule => rule.targets(catalog))
 }
 
-// A `forbid` line covers this name, or the one that its links lead to.
 pub spec fn is_named_forbidden(plan: Plan, asset: Asset) -> Bool {
-  any rule in plan.forbids {
-    covers(rule, asset.name) or (asset.content is :file(original) and covers(rule, original.path))
-  }
+  any rule in plan.forbids { covers_asset(rule, asset) }
 }
 
 spec fn are_one_file(a: Asset, b: Asset) -> Bool {
@@ -118,7 +145,7 @@ pub fn Plan.forbidden_files(self, catalog: Catalog) -> List<Bool> {
     }
 
     :file(original) = asset.content else continue
-    if @forbids_name(asset.name) or @forbids_name(original.path) {
+    if @forbids.any(rule => rule.matches_asset(asset)) {
       inodes.add((original.stat.device, original.stat.inode))
     }
   }

@@ -40,3 +40,10 @@ test "a start covers a file, a folder or a pattern, and what could be in an unre
 
   expect Set.of(parse(lines).starting_files(catalog)) == Set.of(files)
 }
+
+test "a forbid line has to match something that can be seen" {
+  catalog = catalog_of(["locked/", "w3/secret.lvl"])
+  spelling = each("*/secrt.lvl", "**/*.pds", "locked/w3")
+  expect parse("start w3\nforbid {spelling}").check_against(catalog) fails :no_match(2, _)
+  expect parse("start w3\nforbid {each("locked", "*/secret.lvl")}").check_against(catalog) succeeds
+}

@@ -2,7 +2,7 @@
 import io
 import ./assets
 import ./catalog { Catalog }
-import ./plan { Plan, are_starts, is_forbidden }
+import ./plan { Plan, are_starts, is_all_matched, is_forbidden }
 import ./reach { Reach, search }
 import ./references { Resolver, Unmatched }
 
@@ -15,6 +15,7 @@ pub type Survey {
   pub readonly unmatched: List<Unmatched>,
 }
   claim @reach.visits.size == @catalog.assets.size and @forbidden.size == @catalog.assets.size
+  claim is_all_matched(@plan, @catalog)
   claim are_starts(@plan, @catalog, @reach.starts)
   claim every file, asset in @catalog.assets {
     @forbidden[file] == is_forbidden(@plan, @catalog, asset)

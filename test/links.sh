@@ -45,6 +45,14 @@ for name in key.png away/key.png 'a{x}/key.png' up/art/sky.png loop; do
   test ! -e demo
 done
 
+# A bad link doesn't excuse a forbid line that would protect nothing.
+echo w3/boss.lvl > game/w1/1.lvl
+for spelling in '**/bos.lvl' w1/up/w3; do
+  printf 'start w1/1.lvl\nforbid %s\n' "$spelling" > careless
+  expect_exit 2 "$PROGRAM" export careless game demo
+  expect_text err "\"$spelling\" matches no file"
+done
+
 # A link doesn't hide that OUT is among the assets.
 ln -s game/art alias
 : > game/w1/1.lvl
