@@ -33,7 +33,10 @@ fn add_fixed(edit pattern: Pattern, text: Str) {
 
 fn variable_at(name: Str, at: Size) -> Variable? {
   match name.bytes[at..] {
-    ['*', '*', '/', ..] => Variable { parts: [:folders], end: at + 3 }
+    ['*', '*', '/', ..] if at == 0 or name[at - 1] == '/' => Variable {
+      parts: [:folders],
+      end: at + 3,
+    }
     ['*', '*', ..] => Variable { parts: [:run(:anything)], end: at + 2 }
     ['*', ..] => any_text(at + 1)
     ['{', ..] => any_text(try end_of_braces(name, at))

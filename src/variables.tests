@@ -16,6 +16,12 @@ test "only two stars cross folders" {
   expect parse(each("sfx/**.wav", "sfx/**/*.wav")).matches(each("sfx/a.wav", "sfx/ui/x/click.wav"))
 }
 
+test "the slash after two stars is only optional if they're a whole folder's name" {
+  expect parse("w**/1.lvl").matches(each("w/1.lvl", "w1/1.lvl", "w1/cave/1.lvl"))
+  expect not parse("w**/1.lvl").matches("w1.lvl")
+  expect parse("**/1.lvl", folder: "w/").matches(each("w/1.lvl", "w/cave/1.lvl"))
+}
+
 test "what only begins like a variable part is fixed text" {
   name = each("100%.png", "a%", `a{b.png`, "a}.png", "a$.png", "#1.png", "é%é")
   expect parse(name) == Pattern { prefix: name }
