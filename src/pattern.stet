@@ -13,6 +13,12 @@ table allows(alphabet: Alphabet, byte: u8) -> Bool {
   _            | _                 => false
 }
 
+claim every byte: u8 {
+  allows(:anything, byte)
+    and allows(:within_name, byte) == (byte != '/')
+    and allows(:digits, byte) == byte.is_digit()
+}
+
 pub type Part =
   | fixed(Text)
   | digit
@@ -44,6 +50,22 @@ spec fn spells(parts: [Part], name: [u8], end: Int) -> Bool {
 pub spec fn could_be(pattern: Pattern, name: [u8]) -> Bool {
   name.starts_with(pattern.prefix.bytes)
     and spells(pattern.parts, name[pattern.prefix.size..], name.size - pattern.prefix.size)
+}
+
+pub spec fn may_cross_folders(part: Part) -> Bool { part is :folders | :run(:anything) }
+
+spec fn fixed_slashes(part: Part) -> Int {
+  if part is :fixed(text) { text.bytes.count_of('/') } else { 0 }
+}
+
+// No other variable part can lead into a folder: a matching name has only the fixed text's slashes.
+pub proof fn stays_at_its_depth(pattern: Pattern, name: [u8]) {
+  require could_be(pattern, name), not pattern.parts.any(may_cross_folders)
+  claim name.count_of('/') == pattern.prefix.bytes.count_of('/') + pattern.parts.sum(fixed_slashes)
+
+  spec rest = name[pattern.prefix.size..]
+  counts_slashes(pattern.parts, rest, rest.size)
+  prove name == pattern.prefix.bytes + rest[..rest.size]
 }
 
 // This never backtracks, so many variable parts in one name can't make it slow.

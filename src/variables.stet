@@ -1,5 +1,5 @@
 // Reads the variable parts of a name, as format strings and globs write them.
-import ./pattern { Part, Pattern }
+import ./pattern { Part, Pattern, may_cross_folders }
 
 const identifier_bytes = ascii_set_where(c => c is 'a'..='z' | 'A'..='Z' | '0'..='9' | '_')
 const printf_options = ascii_set("0123456789$-+#.hlz")
@@ -11,6 +11,16 @@ data Variable { parts: List<Part>, end: Size }
 // Reads a name that's relative to `folder`, which is empty or ends in a slash. The folder is taken
 // as it is, even if its own name has a brace or a star in it.
 pub fn parse(name: Str, folder: Str = "") -> Pattern {
+  claim result.prefix.starts_with(folder)
+
+  // Only ** crosses folders.
+  claim if result.parts.any(may_cross_folders) { name.contains("**") }
+
+  // A name with none of these signs is taken as it is.
+  claim if not name.bytes.any(byte => byte is '*' | '{' | '$' | '%') {
+    result.prefix.bytes == folder.bytes + name.bytes and result.parts.is_empty()
+  }
+
   var pattern = Pattern { prefix: folder }, fixed_from: Size = 0, at: Size = 0
   while at < name.size {
     if variable_at(name, at) is some(variable) {

@@ -1,4 +1,5 @@
-// Why trying a pattern's beginnings tells whether it could match inside a folder.
+// Lemmas about patterns. Most say why trying a pattern's beginnings tells whether it could match
+// inside a folder.
 part of pattern
 
 // The name is what the parts spell, and then the text's first `size` bytes, which end in a slash.
@@ -183,5 +184,23 @@ proof fn shows_ending(parts: [Part], name: [u8], ending: Ending) {
   require spells(parts, name + ending.bytes, name.size + ending.bytes.size)
   claim any other: Ending {
     spells(parts, name + other.bytes, name.size + other.bytes.size)
+  }
+}
+
+proof fn counts_slashes(parts: [Part], name: [u8], end: Int) {
+  require 0 <= end <= name.size, spells(parts, name, end), not parts.any(may_cross_folders)
+  claim name[..end].count_of('/') == parts.sum(fixed_slashes)
+
+  if parts.last() is some(last) {
+    spec before = parts[..parts.size - 1]
+    prove every cut in 0..=end {
+      if spells(before, name, cut) and fits(last, name, cut, end) {
+        name[..end].count_of('/') == parts.sum(fixed_slashes)
+      }
+    } by {
+      counts_slashes(before, name, cut)
+      prove name[cut..end].count_of('/') == fixed_slashes(last)
+      prove name[..end] == name[..cut] + name[cut..end]
+    }
   }
 }
