@@ -40,6 +40,12 @@ pub spec fn is_target(pattern: Pattern, asset: Asset) -> Bool {
     or (asset.content is :unknown(_) and could_be_inside(pattern, asset.name.bytes))
 }
 
+pub spec fn are_targets(catalog: Catalog, pattern: Pattern, files: [Size]) -> Bool {
+  every file: Size {
+    files.has(file) == (file < catalog.assets.size and is_target(pattern, catalog.assets[file]))
+  }
+}
+
 // Returns the files that the pattern could match, and the unknown places where more could be.
 pub fn Catalog.targets(self, pattern: Pattern) -> List<Size> {
   // No file that the pattern could match is missed.
@@ -48,9 +54,7 @@ pub fn Catalog.targets(self, pattern: Pattern) -> List<Size> {
   }
 
   // Nor is any unknown place where one could be, and nothing else is returned.
-  claim every file: Size {
-    result.has(file) == (file < @assets.size and is_target(pattern, @assets[file]))
-  }
+  claim are_targets(self, pattern, result)
 
   @matching(pattern) + @unknowns.filter(place => pattern.may_match_inside(@name_of(place)))
 }

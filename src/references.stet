@@ -1,6 +1,6 @@
 // Turns a file's text into its references.
 import ./arithmetic
-import ./catalog { Catalog }
+import ./catalog { Catalog, are_targets }
 import ./joins
 import ./names
 import ./pattern { Pattern }
@@ -17,6 +17,10 @@ pub type Resolver {
   known_targets: Map<Pattern, Frozen<List<Size>>> = Map(),
   pub readonly unmatched: List<Unmatched> = [],
 }
+  // What's remembered about a pattern is never wrong.
+  claim every pattern, targets in @known_targets {
+    not targets.is_empty() and are_targets(@catalog, pattern, targets)
+  }
 
 pub fn Resolver.new(catalog: Catalog) -> Resolver {
   var extensions = Set<Text>(), top_folders = Set<Text>()
@@ -82,6 +86,23 @@ fn Resolver.may_be_list(edit self, spelling: Str, folder: Str) -> Bool {
 
 // Adds a reference for each reading of the name that matches something, and says whether any did.
 fn Resolver.resolve(edit self, edit findings: Findings, spelling: Str, line: Size) -> Bool {
+  claim (old findings.references).is_prefix_of(findings.references)
+
+  // No reading of the name is left out.
+  claim every pattern in names.readings(spelling, findings.folder) {
+    are_targets(@catalog, pattern, [])
+      or any reference in findings.references { are_targets(@catalog, pattern, reference.targets) }
+  }
+
+  // Each new reference says where it was written, and leads to just what one reading could match.
+  claim every reference in findings.references[old findings.references.size..] {
+    reference.line == line
+      and reference.spelling == spelling
+      and any pattern in names.readings(spelling, findings.folder) {
+        are_targets(@catalog, pattern, reference.targets)
+      }
+  }
+
   var has_matched = false
   for pattern in names.readings(spelling, findings.folder) {
     targets = @targets_of(pattern) else continue
@@ -95,6 +116,9 @@ fn Resolver.resolve(edit self, edit findings: Findings, spelling: Str, line: Siz
 
 // Most words match nothing, so only matches are remembered.
 fn Resolver.targets_of(edit self, pattern: Pattern) -> Frozen<List<Size>>? {
+  claim if result is some(files) { are_targets(@catalog, pattern, files) }
+  claim (result is none) == are_targets(@catalog, pattern, [])
+
   if @known_targets.get(pattern) is some(known) { return known }
   targets = @catalog.targets(pattern)
   if targets.is_empty() { return none }
