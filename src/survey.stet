@@ -20,6 +20,10 @@ pub type Survey {
   claim every file, asset in @catalog.assets {
     @forbidden[file] == is_forbidden(@plan, @catalog, asset)
   }
+  // An unknown place that's reached counts as unreadable, so it stops the export.
+  claim every file, asset in @catalog.assets {
+    if @reach.has(file) and asset.content is :unknown(_) { @unreadable.has(file) }
+  }
 
 // The search goes on through forbidden files, so that every file's chain can be shown.
 pub fn Survey.new(top: io.Folder, take catalog: Catalog, plan: Plan) -> Survey {
@@ -28,20 +32,18 @@ pub fn Survey.new(top: io.Folder, take catalog: Catalog, plan: Plan) -> Survey {
   plan.check_against(catalog)
   var resolver = Resolver(catalog), unreadable = Map<Size, Text>()
   reach = search(catalog.assets.size, plan.starting_files(catalog), file => {
-    match catalog.assets[file].content {
-      :unknown(reason) => unreadable[file] = reason
-      :file(original) => {
-        text = assets.read_text(top, original) catch e {
-          unreadable[file] = e.unquoted()
-          none
-        }
-
-        if text is some(contents) { return resolver.references_in(file, contents) }
-      }
+    :file(original) = catalog.assets[file].content else return []
+    text = assets.read_text(top, original) catch e {
+      unreadable[file] = e.unquoted()
+      none
     }
 
-    []
+    if text is some(contents) { resolver.references_in(file, contents) } else { [] }
   })
+
+  for file, asset in catalog.assets {
+    if reach.has(file) and asset.content is :unknown(reason) { unreadable[file] = reason }
+  }
 
   forbidden = plan.forbidden_files(catalog)
   unmatched = copy resolver.unmatched
