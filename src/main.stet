@@ -13,8 +13,9 @@ import ./shipping
 import ./survey { Survey }
 import ./variables
 
-// Nothing but `ship` writes to the disk.
+// Nothing but `ship` writes to the disk, and only `export` calls it.
 claim never uses files except [files.read, shipping.ship]
+claim never uses shipping.ship except [export]
 
 const cleanup_time = 30s
 const exit_refused: u8 = 1
@@ -88,6 +89,17 @@ fn print_problems(survey: Survey) {
 }
 
 fn export(plan_file: Path, folder: Path, out: Path, options: ExportOptions) -> u8 {
+  // Nothing is written among the assets, or over them or the plan.
+  claim before shipping.ship(_, _, to, may_replace) {
+    io.is_within(to, folder) returned false
+      and io.is_within(folder, to) returned false
+      and io.is_within(plan_file, to) returned false
+      and may_replace == options.replace
+  }
+
+  // It only reports success if the demo was written.
+  claim if succeeds and result == 0 { shipping.ship returned true }
+
   if io.is_within(out, folder) or io.is_within(folder, out) or io.is_within(plan_file, out) {
     fail Mistake { message: "OUT can't be inside the assets, or hold them or the plan" }
   }

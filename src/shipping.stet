@@ -19,7 +19,14 @@ pub fn ship(survey: Survey, top: io.Folder, out: Path, may_replace: Bool) -> Boo
     }
   }
 
-  claim if succeeds and result { copy_all returned _ }
+  claim if succeeds and result { copy_all returned _ and file_trees.save_tree_with returned _ }
+
+  // It only writes as one whole tree, which only takes another's place on request.
+  claim never uses files except [files.read, file_trees.save_tree_with, TreeWriter.add_file]
+  claim file_trees.save_tree_with.calls.size <= 1
+  claim before file_trees.save_tree_with(to, options, _) {
+    to == out and options.replace_target == may_replace and options.durable
+  }
 
   // Nothing is written once a forbidden file has been reached.
   claim before file_trees.save_tree_with(_, _, _) {
@@ -75,6 +82,16 @@ fn copy_all(edit tree: TreeWriter, top: io.Folder, catalog: Catalog, files: [Siz
 }
 
 fn copy_asset(edit tree: TreeWriter, top: io.Folder, catalog: Catalog, file: Size) {
+  // The file is added under its own name, from what was listed under that name.
+  claim if succeeds { TreeWriter.add_file returned _ }
+  claim before TreeWriter.add_file(_, name, _, _) {
+    file < catalog.assets.size and name == catalog.assets[file].name
+  }
+
+  claim before assets.with_file(_, source, _) {
+    file < catalog.assets.size and catalog.assets[file].content == :file(source)
+  }
+
   asset = catalog.assets[file]
   :file(original) = asset.content else panic("reaching an unknown place stops the export")
   assets.with_file(top, original, source => {

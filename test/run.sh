@@ -3,6 +3,10 @@
 set -eu
 . "$(dirname "$0")/helpers.sh"
 
+# Any change to a file or a folder shows in its line, if only by the time.
+describe_assets() { find game -printf '%p %y %m %n %s %i %C@\n' | sort; }
+
+umask 022
 mkdir -p game/w1 game/w3 game/art
 printf 'start w1/1.lvl\nforbid w3\n' > plan
 echo 'frames art/run_%d.png' > game/w1/1.lvl
@@ -24,12 +28,21 @@ printf '\0\377' > "$(printf 'game/caf\351 au lait.png')"
 : > "$(printf 'game/art/line\nbreak\033.odd')"
 echo 'exit 0' > game/launch.sh
 chmod +x game/launch.sh
+chmod 600 game/w1/1.lvl
+umask 027
+describe_assets > before
 expect_exit 0 "$PROGRAM" export plan game/ demo/
 expect_text out 'Exported 5 files, and left 1 behind.'
 test "$(diff -r game demo)" = 'Only in game: w3'
 test -x demo/launch.sh
+test "$(stat -c %a demo/w1/1.lvl demo/art/run_1.png | xargs)" = '600 640'
 
 expect_exit 2 "$PROGRAM" export plan game demo
+expect_exit 0 "$PROGRAM" export --replace plan game demo
+
+# The assets are as they were, and share nothing with the demo.
+echo edited >> demo/launch.sh
+describe_assets | diff before -
 expect_exit 0 "$PROGRAM" export --replace plan game demo
 
 # A signal in the middle of a copy leaves the earlier demo, and no unfinished one.
