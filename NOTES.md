@@ -26,8 +26,8 @@
 - A name that matches nothing gets a warning if it has an extension, or begins with a top-level folder, that the assets have. A joined name that matches gets none about its pieces.
 - In a joined name, `a + b` is one variable part, and `a .. b` is two.
 - A file is text if it has no zero in its first 8,000 bytes, or begins with UTF-16's byte-order mark.
-- Relative links that stay inside the assets are followed, and shipped as plain files and folders. A dangling link counts as missing.
+- Links that stay inside the assets are followed, and shipped as plain files and folders. A dangling link counts as missing.
 - A link in a forbidden folder makes its target forbidden too, as a hard link does.
-- The export stops if a reference could lead to something that can't be read: a pipe, a file or folder without permission, a link that's absolute, leaves the assets or loops, or a path through more than three links to folders.
+- The export stops if a reference could lead to something that can't be read: a pipe, a file or folder without permission, a link that leaves the assets or loops, or a path through more than three links to folders.
 - Copies follow the umask, but a private file stays private and a program stays executable. Times and empty folders aren't kept.
 - Control characters and bytes that aren't UTF-8 are copied exactly in names, but are printed as U+FFFD.

@@ -3,16 +3,21 @@
 set -eu
 . "$(dirname "$0")/helpers.sh"
 
-mkdir -p game/w1 game/w3 game/art outside
+mkdir -p game/w1 game/w3 game/art game/fire outside
 printf 'start w1/1.lvl\nforbid w3\n' > plan
 echo unfinished > game/w3/boss.lvl
 echo sky > game/art/sky.png
+echo lava > game/fire/lava.png
+echo ash > game/fire/ash.png
 echo private > outside/key.png
 ln -s ../art/sky.png game/w1/backdrop.png
 ln -s ../art game/w1/shared
 ln -s ../w3/boss.lvl game/w1/soft.lvl
 ln game/w3/boss.lvl game/w1/hard.lvl
+ln -s "$PWD/game/w3/boss.lvl" game/w1/absolute.lvl
 ln -s ../w3 game/w1/next
+ln -s ../fire/lava.png game/w3/lava.png
+ln game/fire/ash.png game/w3/ash.png
 ln -s ../../outside game/w1/away
 ln -s "$PWD/outside/key.png" game/w1/key.png
 ln -s .. game/w1/up
@@ -33,9 +38,16 @@ test "$(find demo ! -type d -printf '%y %P\n' | sort | xargs)" \
   = 'f w1/1.lvl f w1/backdrop.png f w1/shared/sky.png'
 cmp demo/w1/backdrop.png game/art/sky.png
 
-for name in soft.lvl hard.lvl next/boss.lvl; do
+for name in soft.lvl hard.lvl absolute.lvl next/boss.lvl; do
   export_level 1 $name
   expect_text err "w1/$name is forbidden as w3/boss.lvl"
+  test ! -e demo
+done
+
+# A link in a forbidden folder forbids its target too.
+for name in lava.png ash.png; do
+  export_level 1 fire/$name
+  expect_text err "fire/$name is forbidden as w"
   test ! -e demo
 done
 
@@ -58,6 +70,9 @@ ln -s game/art alias
 : > game/w1/1.lvl
 expect_exit 2 "$PROGRAM" export plan game alias --replace
 test -e game/art/sky.png
+expect_exit 2 "$PROGRAM" export plan game game/w1/away --replace
+test -L game/w1/away
+test -e outside/key.png
 
 # Folders that all link to each other don't make the listing endless.
 for a in $(seq 12); do
@@ -65,4 +80,5 @@ for a in $(seq 12); do
   for b in $(seq 12); do ln -s ../m$b game/m$a/to$b; done
 done
 export_level 0 ''
+export_level 0 m1/to2/to3/to4/a.png
 export_level 1 m1/to2/to3/to4/to5/a.png
