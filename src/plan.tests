@@ -1,4 +1,5 @@
 import ./catalogs { catalog_of }
+import ./games { Level, all_names }
 
 fn worlds() -> Catalog {
   catalog_of(["a b.lvl", "hero.psd", "w3/1.lvl", "w3/art/sky.psd", "w30/1.lvl"])
@@ -46,4 +47,15 @@ test "a forbid line has to match something that can be seen" {
   spelling = each("*/secrt.lvl", "**/*.pds", "locked/w3")
   expect parse("start w3\nforbid {spelling}").check_against(catalog) fails :no_match(2, _)
   expect parse("start w3\nforbid {each("locked", "*/secret.lvl")}").check_against(catalog) succeeds
+}
+
+test "every short plan line covers just what the model says" {
+  catalog = catalog_of(Level.all.map(level => level.path))
+  for name in all_names() {
+    covered = Level.all.map(level => name.covers(level))
+    plan = parse("start {name.text()}\nforbid {name.text()}")
+    starts = plan.starting_files(catalog)
+    expect (name, Level.all.map(level => starts.has(Int(level)))) == (name, covered)
+    expect (name, plan.forbidden_files(catalog)) == (name, covered)
+  }
 }

@@ -1,5 +1,6 @@
 import ./catalogs { catalog_of }
 import ./formulas { Formula, Joiner }
+import ./games { Climb, Level, Mention, all_names }
 
 data Outcome { files: List<Text> = [], unmatched: List<Text> = [] }
 
@@ -110,4 +111,20 @@ test "no punctuation around a name hides it" (before: List<u8>, after: List<u8>)
   left = before.map(pick => noise[pick % noise.size]).join("")
   right = after.map(pick => noise[pick % noise.size]).join("")
   expect outcome("{left} run_1.png {right}").files.has("1 art/run_1.png")
+}
+
+test "every short name leads to just what the model says, from any folder" {
+  catalog = catalog_of(Level.all.map(level => level.path))
+  climb = each(Climb.all)
+
+  // One resolver reads them all, so that it answers from its cache too.
+  var resolver = Resolver(catalog)
+  for from in [Level.top_1, :a_1, :a_deep_1, :b_boss] {
+    for name in all_names() {
+      mention = Mention { climb, name, style: :bare }
+      found = resolver.references_in(Int(from), mention.text())
+      targets = Level.all.filter(to => found.any(reference => reference.targets.has(Int(to))))
+      expect (from, name, targets) == (from, name, Level.all.filter(to => mention.leads(from, to)))
+    }
+  }
 }

@@ -1,0 +1,125 @@
+// A small game for generated tests, and a plain model of what names mean in it. The model goes a
+// folder at a time, by tables that were worked out by hand, and shares no code with the program.
+
+// These are in sorted order. Many have the same name in another folder, or nearly so.
+pub table Level | path: Str {
+  top_1         | "1.lvl"
+  a_1           | "a/1.lvl"
+  a_12          | "a/12.lvl"
+  a_deep_1      | "a/deep/1.lvl"
+  a_deep_boss   | "a/deep/boss.lvl"
+  top_a1        | "a1.lvl"
+  ab_1          | "ab/1.lvl"
+  b_a_1         | "b/a/1.lvl"
+  b_bonus       | "b/bonus stage.lvl"
+  b_boss        | "b/boss.lvl"
+  b_picture     | "b/boss.png"
+}
+
+const folders: List<Text> = ["a", "ab", "b", "deep"]
+const numbered: List<Text> = ["1.lvl", "12.lvl"]
+const levels: List<Text> = numbered + ["a1.lvl", "bonus stage.lvl", "boss.lvl"]
+const everything: List<Text> = levels + folders + ["boss.png"]
+
+// One of these folders' names, and then any number of others if `goes_deeper`.
+table Folder | text: Str | means: List<Text> | goes_deeper: Bool | has_letter: Bool {
+  a          | "a"       | ["a"]             | false             | true
+  b          | "b"       | ["b"]             | false             | true
+  deep       | "deep"    | ["deep"]          | false             | true
+  variable   | `{world}` | folders           | false             | false
+  a_star     | "a*"      | ["a", "ab"]       | false             | true
+  a_stars    | "a**"     | ["a", "ab"]       | true              | true
+  stars      | "**"      | folders           | true              | false
+}
+
+// Any number of folders if `is_deep`, and then one of these names.
+table Last   | text: Str         | means: List<Text>        | is_deep: Bool | has_letter: Bool {
+  one        | "1.lvl"           | ["1.lvl"]                | false         | true
+  boss       | "boss.lvl"        | ["boss.lvl"]             | false         | true
+  bonus      | "bonus stage.lvl" | ["bonus stage.lvl"]      | false         | true
+  number     | "%d.lvl"          | numbered                 | false         | true
+  any_level  | "*.lvl"           | levels                   | false         | true
+  any_boss   | "boss.$kind"      | ["boss.lvl", "boss.png"] | false         | true
+  deep_level | "**.lvl"          | levels                   | true          | true
+  stars      | "**"              | everything               | true          | false
+  a          | "a"               | ["a"]                    | false         | true
+  deep       | "deep"            | ["deep"]                 | false         | true
+}
+
+type Folders = List<Folder> where it.size <= 2
+pub data Name { folders: Folders, last: Last }
+
+pub fn all_names() -> List<Name> {
+  var ways: List<Folders> = [[]]
+  for first in Folder.all {
+    ways.push([first])
+    for second in Folder.all { ways.push([first, second]) }
+  }
+
+  ways.flat_map(way => Last.all.map(last => Name { folders: way, last }))
+}
+
+pub fn Name.text(self) -> Text {
+  @folders.map(folder => "{folder.text}/").join("") + @last.text
+}
+
+fn means(way: [Folder], last: Last, steps: [Str]) -> Bool {
+  if steps.is_empty() { return false }
+  first = way.first()
+    else return last.means.has(steps[steps.size - 1]) and (last.is_deep or steps.size == 1)
+
+  if first is :stars and means(way[1..], last, steps) { return true }
+  most = if first.goes_deeper { steps.size } else { 1 }
+  for count in 1..=most {
+    if first.means.has(steps[0]) and means(way[1..], last, steps[count..]) { return true }
+  }
+
+  false
+}
+
+// As a line of the plan, a name covers a file or any folder above it.
+pub fn Name.covers(self, level: Level) -> Bool {
+  steps = level.path.split('/').list()
+  for count in 1..=steps.size {
+    if means(@folders, @last, steps[..count]) { return true }
+  }
+
+  false
+}
+
+pub table Climb | text: Str | count: Size {
+  stay          | ""        | 0
+  here          | "./"      | 0
+  up            | "../"     | 1
+  up_twice      | "../../"  | 2
+}
+
+pub type Style = bare | quoted | backslashes
+
+// A name as it's written in a level.
+pub data Mention { climb: Climb, name: Name, style: Style }
+
+pub fn Mention.spelling(self) -> Text {
+  text = @climb.text + @name.text()
+  if @style is :backslashes { text.replace("/", `\`) } else { text }
+}
+
+pub fn Mention.text(self) -> Text {
+  if @style is :quoted or @name.last is :bonus { "\"{@spelling()}\"" } else { @spelling() }
+}
+
+// It's read from the top, and from its own level's folder.
+pub fn Mention.leads(self, from: Level, to: Level) -> Bool {
+  if not @name.last.has_letter and not @name.folders.any(folder => folder.has_letter) {
+    return false
+  }
+
+  steps = to.path.split('/').list()
+  if @climb.count == 0 and means(@name.folders, @name.last, steps) { return true }
+
+  own_steps = from.path.split('/').list()
+  depth = own_steps.size - 1 - @climb.count
+  depth >= 0
+    and steps.first_items(depth) == own_steps[..depth]
+    and means(@name.folders, @name.last, steps[depth..])
+}
