@@ -123,3 +123,86 @@ pub fn Mention.leads(self, from: Level, to: Level) -> Bool {
     and steps.first_items(depth) == own_steps[..depth]
     and means(@name.folders, @name.last, steps[depth..])
 }
+
+// A line of the plan names one file exactly, or else is any name.
+pub type Line = file(Level) | name(Name)
+
+pub fn Line.text(self) -> Text {
+  match self {
+    :file(level) => level.path
+    :name(name) => name.text()
+  }
+}
+
+pub fn Line.covers(self, level: Level) -> Bool {
+  match self {
+    :file(named) => named == level
+    :name(name) => name.covers(level)
+  }
+}
+
+pub fn Line.covers_any(self) -> Bool { Level.all.any(level => @covers(level)) }
+
+type Lines = List<Line> where it.size <= 2
+
+// Every level has a few mentions, each on a line of its own.
+pub data Game { starts: Lines, forbids: Lines, mentions: [[Mention; 3]; 11] }
+
+pub fn Game.plan(self) -> Text {
+  (
+    @starts.map(line => "start {line.text()}\n") + @forbids.map(line => "forbid {line.text()}\n")
+  ).join("")
+}
+
+// The picture is binary, so the names in it don't count.
+pub fn Game.contents(self, level: Level) -> Text {
+  lines = @mentions[Int(level)].map(mention => mention.text()).join("\n")
+  "{lines}\n{if level is :b_picture { "\0" } else { "" }}"
+}
+
+pub fn Game.leads(self, from: Level, index: Size, to: Level) -> Bool {
+  from is not :b_picture and @mentions[Int(from)][index].leads(from, to)
+}
+
+pub fn Game.is_forbidden(self, level: Level) -> Bool { @forbids.any(line => line.covers(level)) }
+
+// The fewest references that lead from a start to each level that they can lead to.
+pub fn Game.distances(self) -> Map<Level, Int> {
+  var distances = Map<Level, Int>()
+  for level in Level.all {
+    if @starts.any(line => line.covers(level)) { distances[level] = 0 }
+  }
+
+  for distance in 0..Level.all.size {
+    for from in Level.all.filter(level => distances.get(level) == distance) {
+      for to in Level.all {
+        for index in 0..3 {
+          if @leads(from, index, to) { _ = distances.get_or_insert(to, distance + 1) }
+        }
+      }
+    }
+  }
+
+  distances
+}
+
+// Whether these printed lines are a real chain from a start, and as short as any.
+pub fn Game.is_shortest_chain(self, lines: [Text], to: Level) -> Bool {
+  @distances().get(to) == lines.size - 1 and @is_chain(lines, to)
+}
+
+fn Game.is_chain(self, lines: [Text], to: Level) -> Bool {
+  if lines.size == 1 {
+    return lines[0] == "  start at {to.path}" and @starts.any(line => line.covers(to))
+  }
+
+  for from in Level.all {
+    for index, mention in @mentions[Int(from)] {
+      if lines.last() == "  {from.path}:{index + 1}: \"{mention.spelling()}\" -> {to.path}" {
+        return @leads(from, index, to) and @is_chain(lines[..lines.size - 1], from)
+      }
+    }
+  }
+
+  false
+}

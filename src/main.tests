@@ -4,6 +4,7 @@ import server/scenarios {
   CommandResult, check_all_or_nothing, check_concurrent, main_host, read_file, run_command,
   write_file,
 }
+import ./games { Game }
 
 fn with_game(scene: fn()) {
   scenarios.run(
@@ -239,6 +240,109 @@ test "exports and chains agree with a model" (
       answer = run_command("why plan game '{level.path}'")
       expect answer.exit_code == if distances.has(level) { 0 } else { 1 }
       expect answer.stdout.count(" -> ") == (distances.get(level) else 0)
+    }
+  })
+}
+
+// Maps each line that isn't indented, and isn't a warning, to the indented lines below it.
+fn sections(output: Str) -> Map<Text, List<Text>> {
+  var found = Map<Text, List<Text>>(), heading = ""
+  for line in output.lines() {
+    if line.starts_with(" ") {
+      found[heading].push(line)
+    } else if not line.contains(": warning: ") {
+      heading = line
+      found[heading] = []
+    }
+  }
+
+  found
+}
+
+fn listed(levels: [games.Level]) -> Text { levels.map(level => "{level.path}\n").join("") }
+
+fn expect_explained(game: Game, reached: [games.Level]) {
+  chains = sections(run_command("why plan game").stdout)
+  expect chains.size == reached.size
+  for level in reached {
+    verdict = if game.is_forbidden(level) { "is forbidden, but is reached" } else { "is reached" }
+    expect chains.get("{level.path} {verdict}:") is some(chain)
+      and game.is_shortest_chain(chain, level)
+  }
+}
+
+// Each forbidden file that's reached gets a shortest chain, or is counted as lying behind another.
+fn expect_stopped(game: Game, forbidden: [games.Level]) {
+  export = run_command("export plan game out")
+  expect export.exit_code == 1 and export.stdout == ""
+  expect games.Level.all.all(level => read_file("out/{level.path}") is none)
+
+  var printed = sections(export.stderr), behind = 0
+  nearest = forbidden.map(level => game.distances()[level]).min()
+  for level in forbidden {
+    if printed.swap_remove("{level.path} is forbidden, but is reached:") is some(chain) {
+      expect game.is_shortest_chain(chain, level)
+    } else {
+      expect game.distances().get(level) != nearest
+      behind += 1
+    }
+  }
+
+  var others: Set<Text> = Set.of(["aboard: nothing was exported"])
+  if behind > 0 {
+    others.add(
+      "That leads on to {behind.with_noun("more forbidden file", "more forbidden files")}."
+    )
+  }
+
+  expect Set.of(printed.keys()) == others
+}
+
+fn expect_shipped(game: Game, reached: [games.Level]) {
+  left = games.Level.all.filter(level => not reached.has(level))
+  expect run_command("list plan game").stdout == listed(reached)
+  expect run_command("list plan game --left-behind").stdout == listed(left)
+
+  export = run_command("export plan game out")
+  expect export.exit_code == 0 and sections(export.stderr).is_empty()
+  expect export.stdout
+    == "Exported {reached.size.with_noun("file", "files")}, and left {left.size} behind.\n"
+  expect files_in("out") == listed(reached)
+  for level in reached { expect read_file("out/{level.path}") == game.contents(level) }
+}
+
+// Whenever the plan is refused, it's mended and tried again, so every game ends in an export.
+test "whole runs agree with a model, for relative names, patterns and plans of several lines" (
+  drawn: Game,
+  spare_start: games.Level,
+) with scenarios {
+  scenarios.run(main, autostart: false, () => {
+    var game = drawn
+    for level in games.Level.all { write_file("game/{level.path}", game.contents(level)) }
+
+    if game.starts.is_empty() or not (game.starts + game.forbids).all(line => line.covers_any()) {
+      write_file("plan", game.plan())
+      expect run_command("export plan game out").exit_code == 2
+      game.starts = game.starts.filter(line => line.covers_any())
+      game.forbids = game.forbids.filter(line => line.covers_any())
+      if game.starts.is_empty() { game.starts = [:file(spare_start)] }
+    }
+
+    write_file("plan", game.plan())
+    distances = game.distances()
+    reached = games.Level.all.filter(level => distances.has(level))
+    expect_explained(game, reached)
+
+    forbidden = reached.filter(level => game.is_forbidden(level))
+    if not forbidden.is_empty() {
+      expect_stopped(game, forbidden)
+      game.forbids = game.forbids.filter(line => not forbidden.any(level => line.covers(level)))
+      write_file("plan", game.plan())
+    }
+
+    expect_shipped(game, reached)
+    for level in games.Level.all {
+      expect read_file("game/{level.path}") == game.contents(level)
     }
   })
 }
