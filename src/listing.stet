@@ -52,7 +52,11 @@ fn examine(top_path: Path, top: io.Folder, folder: Pending, entry: Str) -> Found
   if stat.kind is :link {
     path = file_details.resolve_inside_text(top_path, path, :follow) catch e {
       return match e.reason {
-        :missing | :not_folder => :nothing
+        :missing | :not_folder => if is_dangling(top_path, path) {
+          :nothing
+        } else {
+          fail top.error(path, :changed)
+        }
         :denied => :unknown("the link is absolute, leaves the assets or may not be followed")
         :invalid => :unknown("its links form a loop")
         else => fail e
@@ -70,4 +74,10 @@ fn examine(top_path: Path, top: io.Folder, folder: Pending, entry: Str) -> Found
   }
 
   :folder(Pending { prefix: "{folder.prefix}{entry}/", trail: folder.trail + [path], link_count })
+}
+
+// Resolving a link also gives :missing if the disk fails, and then its files would be lost
+// silently.
+fn is_dangling(top_path: Path, link: Str) -> Bool {
+  io.stat(top_path.inside(link) else panic("a listed name is a plain path")) is none
 }
