@@ -31,6 +31,18 @@ test "ordinary format strings aren't patterns" {
   expect readings(text, "").all(pattern => pattern.parts.is_empty())
 }
 
+test "a digit or a letter of any alphabet is enough to make a pattern" {
+  (spelling, name) = each(("1/*", "1/a"), ("é.*", "é.png"), ("*.a", "b.a"))
+  expect readings(spelling, "").any(pattern => pattern.matches(name))
+}
+
+test "a file's own folder is never read as a pattern" {
+  patterns = readings("*.png", `{old}/`)
+  expect patterns.any(pattern => pattern.matches(`{old}/a.png`))
+  expect not patterns.any(pattern => pattern.matches("secret/a.png"))
+}
+
 expect readings(`caf\u00e9.png`, "") == exact(["café.png"])
 expect readings(`art\ui.png`, "") == exact(["art/ui.png"])
 expect readings("r&amp;b.ogg", "") == exact(["r&b.ogg"])
+expect readings("king&apos;s &#39;hall.lvl", "") == exact(["king's 'hall.lvl"])

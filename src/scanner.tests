@@ -27,9 +27,14 @@ test "names are found in the usual formats" {
 
 test "a quoted name is taken whole, whatever quotes come before it" {
   before = each("", "it's ", `"a" `, `5" `, "'x' ", `{`)
-  quote = each(`"`, "'")
+  quote = each(`"`, "'", "`")
   expect found("{before}{quote}big boss.png{quote}}", ["big boss.png", "boss.png"])
     == ["big boss.png"]
+}
+
+test "each punctuation mark ends a word" {
+  mark = each(",", ";", ":", "=", "(", ")", "[", "]", "}", "<", ">", "|", "#", "?", "!", "\r")
+  expect found("x{mark}a.png{mark}x", ["a.png"]) == ["a.png"]
 }
 
 test "a variable part doesn't end a word" {

@@ -11,6 +11,14 @@ test "printf's numbers match only numbers" {
   expect not frames.matches(each("run_.png", "run_draft.png", "run_1b.png"))
 }
 
+test "each of printf's other letters stands for any text" {
+  expect parse("run_%{each("s", "c", "x", "X", "o", "f", "g", "v")}.png").matches("run_a.5.png")
+}
+
+test "printf's flags, precisions and sizes belong to the variable part" {
+  expect parse("run_%{each("-3", "+", "#", ".2", "h", "ll", "z")}d.png").matches("run_7.png")
+}
+
 test "only two stars cross folders" {
   expect not parse("sfx/*.wav").matches("sfx/ui/click.wav")
   expect parse(each("sfx/**.wav", "sfx/**/*.wav")).matches(each("sfx/a.wav", "sfx/ui/x/click.wav"))

@@ -1,0 +1,25 @@
+import system { FakeDisk }
+
+with Fs, Disk, FileInfo, FileControl = FakeDisk.new()
+
+fn listed(top: io.Folder) -> Original {
+  Original { path: "a", stat: top.stat("a") else panic("the test made this file") }
+}
+
+test "only a zero in the first 8,000 bytes makes a file binary, and text is read to its end" {
+  (zero_at, is_text) = each((0, false), (7999, false), (8000, true))
+  contents = "{"x".repeat(zero_at)}\0{"x".repeat(100_000)} last.png"
+  Fs.files["game/a"] = contents.bytes
+  top = io.Folder.open_to_read("game")
+  expect read_text(top, listed(top)) == if is_text { contents } else { none }
+}
+
+test "a file that has changed since it was listed isn't used" {
+  Fs.files["game/a"] = "old".bytes
+  top = io.Folder.open_to_read("game")
+  original = listed(top)
+  io.save("game/a", "new")
+  var is_used = false
+  expect with_file(top, original, _ => { is_used = true }) fails io.Error { reason: :changed, .. }
+  expect not is_used
+}
