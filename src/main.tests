@@ -71,7 +71,28 @@ test "mistakes in the plan or the command line" with scenarios {
     expect run_command("list plan x") == failure("x: no such file or folder")
     write_file("plan", "start w1\nforbid world3")
     expect run_command("list plan game") == failure(`line 2 of the plan: "world3" matches no file`)
+    write_file("plan", "start w1\nforbit w3")
+    expect run_command("list plan game")
+      == failure("line 2 of the plan: expected start or forbid, and a path in the assets")
+    write_file("plan", "forbid w3")
+    expect run_command("list plan game") == failure("the plan has no start line")
     expect run_command("list plan").exit_code == 2
+  })
+}
+
+test "a plan may begin with a byte-order mark" with scenarios {
+  with_game(() => {
+    write_file("plan", concat([[0xef, 0xbb, 0xbf], "start w1/1.lvl"]))
+    expect run_command("list plan game") == CommandResult { stdout: demo }
+  })
+}
+
+test "a file's name can't forge a line of a chain" with scenarios {
+  with_game(() => {
+    write_file("game/x\n  start at y", "")
+    write_file("plan", "start x*")
+    shown = "x\u{fffd}  start at y"
+    expect run_command("why plan game").stdout == "{shown} is reached:\n  start at {shown}\n"
   })
 }
 
@@ -88,6 +109,8 @@ test "why shows a file's chain, or that it stays behind" with scenarios {
     expect run_command("why plan game w3/boss.lvl")
       == CommandResult { exit_code: 1, stdout: "w3/boss.lvl stays behind: no start leads to it\n" }
     expect run_command("why plan game x") == failure(`the assets have no file "x"`)
+    expect run_command("why plan game ../w1/1.lvl")
+      == failure(`the assets have no file "../w1/1.lvl"`)
 
     lines = run_command("why plan game").stdout.lines().map(line => "{line}")
     expect lines.filter_map(line => line.strip_suffix(" is reached:")) == demo.lines()
@@ -105,6 +128,17 @@ test "export copies just what's reached" with scenarios {
       == CommandResult { stdout: "Exported 5 files, and left 3 behind.\n" }
     expect files_in("out") == demo
     for name in demo.lines() { expect read_file("out/{name}") == read_file("game/{name}") }
+  })
+}
+
+test "a large file with a long, deep name is copied whole" with scenarios {
+  with_game(() => {
+    name = "art/{"folder/".repeat(200)}big.png"
+    contents = "\0{"0123456789".repeat(30_000)}"
+    write_file("game/{name}", contents)
+    write_file("plan", "start art/folder")
+    expect run_command("export plan game out").exit_code == 0
+    expect read_file("out/{name}") == contents
   })
 }
 

@@ -31,6 +31,8 @@ chmod +x game/launch.sh
 chmod 600 game/w1/1.lvl
 umask 027
 describe_assets > before
+mkdir empty
+expect_exit 0 "$PROGRAM" export plan game empty
 expect_exit 0 "$PROGRAM" export plan game/ demo/
 expect_text out 'Exported 5 files, and left 1 behind.'
 test "$(diff -r game demo)" = 'Only in game: w3'
@@ -47,10 +49,13 @@ expect_exit 0 "$PROGRAM" export --replace plan game demo
 
 # A signal in the middle of a copy leaves the earlier demo, and no unfinished one.
 truncate -s 4G game/art/run_3.png
-"$PROGRAM" export plan game demo --replace 2> err &
-while [ ! -e .partial-tree-of-demo ] && kill -0 $!; do sleep 0.01; done
-kill -TERM $!
-expect_exit 143 wait $!
-test ! -e .partial-tree-of-demo
+for signal in 1 2 15; do
+  # A background job, or one under nohup, would otherwise begin by ignoring some of these.
+  env --default-signal "$PROGRAM" export plan game demo --replace 2> err &
+  while [ ! -e .partial-tree-of-demo ] && kill -0 $!; do sleep 0.01; done
+  kill -$signal $!
+  expect_exit $((128 + signal)) wait $!
+  test ! -e .partial-tree-of-demo
+done
 rm game/art/run_3.png
 test "$(diff -r game demo)" = 'Only in game: w3'
