@@ -65,7 +65,6 @@ pub proof fn stays_at_its_depth(pattern: Pattern, name: [u8]) {
 
   spec rest = name[pattern.prefix.size..]
   counts_slashes(pattern.parts, rest, rest.size)
-  prove name == pattern.prefix.bytes + rest[..rest.size]
 }
 
 // This never backtracks, so many variable parts in one name can't make it slow.
@@ -134,7 +133,6 @@ pub fn Pattern.may_match_inside(self, folder: Str) -> Bool {
 
   inside = "{folder}/"
   proof inside_means_begun(self, folder.bytes)
-  prove inside.bytes == folder.bytes + ['/']
   if @prefix.starts_with(inside) { return true }
 
   // Try each beginning of the pattern that could end with a slash.
@@ -147,7 +145,6 @@ pub fn Pattern.may_match_inside(self, folder: Str) -> Bool {
 
     if part is :fixed(text) {
       for at, byte in text.bytes {
-        invariant beginning.prefix == @prefix and beginning.parts == @parts[..done]
         invariant every size in 1..=at {
           not (has_prefix and ends_in_text(@parts[..done], text.bytes, size, rest))
         }
@@ -155,23 +152,13 @@ pub fn Pattern.may_match_inside(self, folder: Str) -> Bool {
         if byte != '/' { continue }
         beginning.parts.push(:fixed(text[..at + 1]))
         prove beginning.parts[..beginning.parts.size - 1] == @parts[..done]
-        prove spells(beginning.parts, rest, rest.size)
-          == ends_in_text(@parts[..done], text.bytes, at + 1, rest)
-        if beginning.matches(inside) {
-          prove ends_within(@parts, done, rest)
-          return true
-        }
-
+        if beginning.matches(inside) { return true }
         _ = beginning.parts.pop()
       }
     }
 
     beginning.parts.push(part)
-    prove beginning.parts == @parts[..done + 1]
-    if beginning.matches(inside) {
-      prove ends_within(@parts, done, rest)
-      return true
-    }
+    if beginning.matches(inside) { return true }
   }
 
   false

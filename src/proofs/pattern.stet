@@ -19,6 +19,8 @@ spec fn ends_within(parts: [Part], index: Int, name: [u8]) -> Bool {
         and any size in 1..=text.size { ends_in_text(parts[..index], text.bytes, size, name) }))
 }
 
+// A pattern could match inside a folder just when the folder's name and slash run out within the
+// pattern's prefix, or within one of its parts.
 proof fn inside_means_begun(pattern: Pattern, folder: [u8]) {
   spec inside = folder + ['/']
   spec prefix = pattern.prefix.bytes
@@ -64,6 +66,7 @@ proof fn inside_means_begun(pattern: Pattern, folder: [u8]) {
   }
 }
 
+// This and `shows_ending` hand the prover the ending that an `any` asks for.
 proof fn shows_inside(pattern: Pattern, folder: [u8], ending: Ending) {
   require could_be(pattern, folder + ['/'] + ending.bytes)
   claim could_be_inside(pattern, folder)
@@ -80,7 +83,6 @@ proof fn ignores_rest(parts: [Part], short: [u8], long: [u8], end: Int) {
         and fits(last, short, cut, end) == fits(last, long, cut, end)
     } by {
       ignores_rest(parts[..parts.size - 1], short, long, cut)
-      prefix_read(short, long, cut, end)
     }
   }
 }
@@ -100,22 +102,8 @@ proof fn cut_short(parts: [Part], short: [u8], long: [u8], end: Int) {
   } by {
     if cut >= short.size {
       cut_short(before, short, long, cut)
-      prove every index in 0..before.size {
-        if ends_within(before, index, short) { ends_within(parts, index, short) }
-      } by {
-        prove before[..index] == parts[..index] and before[..index + 1] == parts[..index + 1]
-      }
     } else {
       ignores_rest(before, short, long, cut)
-      prove parts[..parts.size] == parts
-      if last is :fixed(text) {
-        prove ends_in_text(before, text.bytes, short.size - cut, short)
-      } else {
-        prove fits(last, short, cut, short.size)
-        prove spells(parts, short, short.size)
-      }
-
-      prove ends_within(parts, parts.size - 1, short)
     }
   }
 }
@@ -140,16 +128,12 @@ proof fn complete(parts: [Part], done: Int, name: [u8]) {
   if done < parts.size {
     spec before = parts[..parts.size - 1]
     spec shorter = name + sample(before[done..])
-    prove before[..done] == parts[..done]
     complete(before, done, name)
-    prove parts[done..][..parts.size - done - 1] == before[done..]
     ignores_rest(before, shorter, whole, shorter.size)
-    prove fits(parts[parts.size - 1], whole, shorter.size, whole.size)
-  } else {
-    prove whole == name and parts[..done] == parts
   }
 }
 
+// A name that runs out within a part is the beginning of one that all the parts spell.
 proof fn can_be_completed(parts: [Part], index: Int, name: [u8]) {
   require ends_within(parts, index, name)
   claim any ending: Ending {
@@ -199,8 +183,6 @@ proof fn counts_slashes(parts: [Part], name: [u8], end: Int) {
       }
     } by {
       counts_slashes(before, name, cut)
-      prove name[cut..end].count_of('/') == fixed_slashes(last)
-      prove name[..end] == name[..cut] + name[cut..end]
     }
   }
 }
