@@ -91,7 +91,8 @@ fn print_problems(survey: Survey) {
 fn export(plan_file: Path, folder: Path, out: Path, options: ExportOptions) -> u8 {
   // Nothing is written among the assets, or over them or the plan.
   claim before shipping.ship(_, _, to, may_replace) {
-    io.is_within(to, folder) returned false
+    to == out
+      and io.is_within(to, folder) returned false
       and io.is_within(folder, to) returned false
       and io.is_within(plan_file, to) returned false
       and may_replace == options.replace

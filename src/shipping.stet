@@ -35,9 +35,17 @@ pub fn ship(survey: Survey, top: io.Folder, out: Path, may_replace: Bool) -> Boo
     }
   }
 
+  // Nor is anything written once something that can't be read has been reached.
+  claim before file_trees.save_tree_with(_, _, _) {
+    every file in 0..survey.catalog.assets.size {
+      not (survey.reach.has(file) and survey.unreadable.has(file))
+    }
+  }
+
   // A file is only copied if it was reached and isn't forbidden.
-  claim before copy_asset(_, _, _, file) {
-    file < survey.catalog.assets.size
+  claim before copy_asset(_, _, catalog, file) {
+    catalog == survey.catalog
+      and file < survey.catalog.assets.size
       and survey.reach.has(file)
       and not is_forbidden(survey.plan, survey.catalog, survey.catalog.assets[file])
   }
