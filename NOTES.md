@@ -2,6 +2,7 @@
 
 ## Open questions
 - **Should text that could be either arithmetic or a reference bring files in?** Rule 7 says no, but rules 1 and 9 say yes, and we keep those, since a missing file breaks the demo. So the `2` in `frame % 2` brings in a file that's named just `2`. A pattern also counts if it follows `//` or `--` at the end of a name, or is added to a whole name, as in `"sky.png" + run_%d.png`.
+- **Should forbidding a place that can't be seen into stop every export?** Today it doesn't, so that unfinished worlds can be locked away. But we can't know what's there, so rule 2 has a gap: a file in it ships if it's reached by another name that isn't forbidden. That takes a link or a hard link inside a forbidden folder that can't be read, or a `forbid` line that names a link which we don't follow, such as one that leaves the assets and comes back.
 
 ## Rules that always hold
 1. Every file that a reference from our starting levels could match is in the demo, whatever a name's variable part turns out to be.

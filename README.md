@@ -60,14 +60,18 @@ Their pieces are read as names of their own, which **can ship too much or too li
 
 ## What's proved, and what's tested
 
-Proved, given the list of files and the references that were found in them:
-- A pattern matches exactly the names that its variable parts could spell, and looking it up misses no listed file.
-- A file is reached just when a chain of references leads to it from a start. So files that only refer to each other stay behind.
-- The chain that's worked out for a file is real, and none is shorter.
-- A file is forbidden just when a `forbid` pattern covers one of its listed names, or the path that a link to it leads to.
-- Nothing is written if a forbidden file is reached. Only that, or reaching a file that can't be read, makes it refuse to copy.
-- An export that succeeds has handed the copier exactly the files that were reached.
+| Proved | Where the proof stops |
+|-|-|
+| A pattern matches exactly the names that its variable parts could spell. Looking it up gives just those listed files, and the unreadable places where another could be. | Listing folders and links is only tested. |
+| Only `**` crosses folders, and a name with no `*`, `{`, `$` or `%` has no variable part. | Which pattern any other name becomes is only tested. |
+| The search starts from just the files that the `start` lines cover, and the unreadable places where another could be. A plan is refused if a `start` line has neither, or a `forbid` line covers nothing that was listed. | Turning the plan's text into patterns is only tested. |
+| A name that's looked up leads to just what its readings could match, even when the answer comes from the cache. | Finding names in text, skipping one that's repeated, working out its readings and handing them to the search are only tested. |
+| A file is reached just when a chain of references leads to it from a start. So files that only refer to each other stay behind. The chain that's worked out is real, and none is shorter. | That's for the references that were found. Printing a chain is only tested. |
+| A file is forbidden just when a `forbid` pattern covers one of its listed names, or the path that a link to it leads to. | A name inside an unreadable place isn't listed (see NOTES.md). |
+| Nothing is written if a forbidden file or an unreadable place is reached. Only that, or reaching a file that can't be read, makes it refuse to copy. | Noticing that a file can't be read is only tested. |
+| An export that succeeds has handed the copier exactly the files that were reached, each under its own name. | Copying bytes and permissions is only tested. |
+| Only `export` writes, and only by saving one tree at OUT. It first checks that OUT isn't inside the assets, and doesn't hold them or the plan. It only asks to replace OUT with `--replace`. | Comparing paths and saving a tree are done by Stet's library. That the assets are untouched, and that the demo appears whole or not at all despite kills, power cuts, failing disks and a second export, are only tested. |
 
-Only tested: reading the plan, listing folders and links, finding names in text and turning them into patterns, which characters each kind of variable part allows, printing chains, and copying bytes. So is that an export can't overwrite its input, and that it appears whole or not at all despite kills, power cuts, failing disks and a second export. Whole runs are compared with a simple model on generated games, and joined names are tried with generated arithmetic.
+How the commands put these parts together is only tested. Every short name and plan line is compared with a simple model of a small game. So are whole runs, on generated games with relative names, `**`, and plans of several files, folders and patterns, down to each line of each chain. Joined names are tried with generated arithmetic.
 
 Checked on every run: a file's size, time and inode are the same when it's searched and copied as when it was listed. If they aren't, the export fails.
