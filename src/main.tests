@@ -465,3 +465,18 @@ test "a chain shows arithmetic as one variable part" with scenarios {
     }
   })
 }
+
+test "a name counts when its quotes or its letters are escaped" with scenarios {
+  (line, file) = each(
+    (`<property value="show(&quot;title.png&quot;)"/>`, "title.png"),
+    (`<property value='show(&apos;title.png&apos;)'/>`, "title.png"),
+    (`<music>sfx/r&amp;b.wav</music>`, "sfx/r&b.wav"),
+    (`<sound source="sfx/caf&#233;.wav"/>`, "sfx/café.wav"),
+    (`play('sfx/king\'s hall.wav')`, "sfx/king's hall.wav"),
+  )
+
+  with_script(line, () => {
+    write_file("game/{file}", "x")
+    expect run_command("list plan game") == CommandResult { stdout: "hero/hero.script\n{file}\n" }
+  })
+}
