@@ -1,4 +1,5 @@
 import ./catalogs { catalog_of }
+import ./containers { Container }
 import ./formulas { Formula, Joiner }
 import ./games { Climb, Level, Mention, all_names }
 
@@ -126,5 +127,30 @@ test "every short name leads to just what the model says, from any folder" {
       targets = Level.all.filter(to => found.any(reference => reference.targets.has(Int(to))))
       expect (from, name, targets) == (from, name, Level.all.filter(to => mention.leads(from, to)))
     }
+  }
+}
+
+table Letter | text: Str {
+  plain      | "a"
+  space      | " "
+  accent     | "é"
+  ampersand  | "&"
+  apostrophe | "'"
+  bracket    | "("
+  less       | "<"
+}
+
+test "a quoted name is found whatever its letters, and however its level escapes them" (
+  letters: List<Letter>,
+  is_single_quoted: Bool,
+) {
+  name = "x{letters.map(letter => letter.text).join("")}.png"
+  quoted = if is_single_quoted { "'{name.replace("'", `\'`)}'" } else { "\"{name}\"" }
+  catalog = catalog_of(["level", name])
+  for container in Container.all {
+    var resolver = Resolver(catalog)
+    found = resolver.references_in(0, container.holding("show({quoted}, 2)"))
+    expect (container, found.any(reference => reference.targets.has(1))) == (container, true)
+    expect resolver.unmatched.is_empty()
   }
 }
