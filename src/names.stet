@@ -60,12 +60,11 @@ fn is_file_pattern(pattern: Pattern) -> Bool {
     and fixed.bytes.any(byte => byte.is_letter() or byte.is_digit() or byte >= 0x80)
 }
 
-// Undoes the escapes that the writers of JSON and XML put in names.
+// Undoes the \u escapes that the writers of JSON put in names.
 fn unescape(spelling: Str) -> Text {
   if spelling.contains(`\u`) and json.try_decode<Text>("\"{spelling}\"") is some(text) {
     return text
   }
 
-  if not spelling.has('&') { return spelling }
-  spelling.replace("&apos;", "'").replace("&#39;", "'").replace("&amp;", "&")
+  spelling
 }

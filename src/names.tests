@@ -44,5 +44,3 @@ test "a file's own folder is never read as a pattern" {
 
 expect readings(`caf\u00e9.png`, "") == exact(["café.png"])
 expect readings(`art\ui.png`, "") == exact(["art/ui.png"])
-expect readings("r&amp;b.ogg", "") == exact(["r&b.ogg"])
-expect readings("king&apos;s &#39;hall.lvl", "") == exact(["king's 'hall.lvl"])

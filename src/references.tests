@@ -154,3 +154,13 @@ test "a quoted name is found whatever its letters, and however its level escapes
     expect resolver.unmatched.is_empty()
   }
 }
+
+test "XML's escapes are undone inside either kind of quote" {
+  (spelling, name) =
+    each(("r&amp;b.ogg", "r&b.ogg"), ("king&apos;s &#39;hall.lvl", "king's 'hall.lvl"))
+  quote = each(`"`, "'")
+  catalog = catalog_of(["a", name])
+  var resolver = Resolver(catalog)
+  found = resolver.references_in(0, "<file source={quote}{spelling}{quote}/>")
+  expect found.map(reference => reference.spelling) == [name] and found[0].targets.has(1)
+}

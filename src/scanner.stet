@@ -1,5 +1,6 @@
 // Finds the pieces of a text that might be names, without knowing its format.
 import system
+import ./escapes
 import ./variables { end_of_braces }
 
 pub const quotes = ascii_set("\"'`")
@@ -29,8 +30,8 @@ pub fn decode(contents: [u8]) -> Text {
 pub fn scan_line(line: Str, try_name: fn(Str) -> Bool) {
   var at: Size = 0
   while at < line.size {
-    if quoted_at(line, at) is some(quoted) and try_name(quoted) {
-      at += quoted.size + 2
+    if offer_string(line, at, try_name) is some(after) {
+      at = after
       continue
     }
 
@@ -45,6 +46,17 @@ pub fn scan_line(line: Str, try_name: fn(Str) -> Bool) {
     if word.has('{') { scan_inside_braces(word, try_name) }
     at = end
   }
+}
+
+// Returns the end of the string that opens here, if it names a file. We can't tell whether the
+// format has escapes, so a string with a backslash is offered both ways.
+fn offer_string(line: Str, at: Size, try_name: fn(Str) -> Bool) -> Size? {
+  plain = try quoted_at(line, at)
+  if plain.has('\\') and escapes.string_at(line, at) is some(string) and try_name(string.text) {
+    return string.end
+  }
+
+  if try_name(plain.trim_suffix(`\`)) { at + plain.size + 2 } else { none }
 }
 
 // Braces may hold a list, as in {a.png, b.png}, and not a variable.

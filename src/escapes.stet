@@ -1,0 +1,62 @@
+// Undoes the escapes that hide a name, or the quotes around it, inside another format's string.
+
+const backslash = ascii_set(`\`)
+
+// A string's text without its escapes, and the position after its closing quote.
+pub data Quoted { text: Text, end: Size }
+
+// Reads the string that opens with the quote at `at`. A quote with more backslashes than that one
+// is part of the text, so this reads both 'king\'s hall' and the \"sky\" in "show(\"sky\")".
+pub fn string_at(line: Str, at: Size) -> Quoted? {
+  quote = line[at]
+  depth = at - line[..at].trim_end_chars(backslash).size
+  var text = "", from = at + 1
+  loop {
+    next = from + try line.bytes[from..].find(quote)
+    piece = line[from..next].trim_end_chars(backslash)
+    text.add(piece)
+    if next - from - piece.size <= depth {
+      return Quoted { text: text.replace(`\'`, "'"), end: next + 1 }
+    }
+
+    text.add(line[next..next + 1])
+    from = next + 1
+  }
+}
+
+// Replaces XML's &amp;, &#233; and the like. A quote gets a backslash, so that it doesn't end the
+// attribute that it's in.
+pub fn from_xml(line: Str) -> Text {
+  (first, some(others)) = line.cut('&') else return line
+  var text: Text = first
+  for piece in others.split('&') {
+    if piece.cut(';') is (name, some(rest)) and xml_letter(name) is some(letter) {
+      if letter is '"' | '\'' { text.add(`\`) }
+      text.add("{letter}{rest}")
+    } else {
+      text.add("&{piece}")
+    }
+  }
+
+  text
+}
+
+fn xml_letter(name: Str) -> Char? {
+  match name {
+    "amp" => '&'
+    "apos" => '\''
+    "gt" => '>'
+    "lt" => '<'
+    "quot" => '"'
+    else => {
+      digits = try name.strip_prefix("#")
+      code = if digits.strip_prefix("x") is some(hex) {
+        hex.parse_digits(16)
+      } else {
+        digits.parse_digits(10)
+      }
+
+      Char.of(try u32.of(try code))
+    }
+  }
+}
