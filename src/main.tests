@@ -480,3 +480,18 @@ test "a name counts when its quotes or its letters are escaped" with scenarios {
     expect run_command("list plan game") == CommandResult { stdout: "hero/hero.script\n{file}\n" }
   })
 }
+
+test "a join is followed inside another string, or after a stray quote" with scenarios {
+  line = each(
+    `<property name="enter" value="load('run_' .. n .. '.png')"/>`,
+    `{"enter": "load(\"run_\" + n + \".png\")"}`,
+    `print("5\" disk"); load("run_" .. n .. ".png")`,
+    `s = s.replace(/"/g, ""); load("run_" + n + ".png")`,
+    `load(r'run_' + str(n) + '.png')`,
+    `load("hero/" + f"run_{n}.png")`,
+  )
+
+  with_script(line, () => {
+    expect run_command("list plan game") == CommandResult { stdout: "hero/hero.script\n{frames}" }
+  })
+}
