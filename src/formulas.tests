@@ -63,11 +63,11 @@ pub fn Formula.source(self) -> Text {
 pub data Joiner { before: Blank, is_plus: Bool, after: Blank }
 
 // Writes a name such as run_{}.png as a script would join it, with this variable part.
-pub fn Joiner.source(self, name: Str, variable: Str) -> Text {
+pub fn Joiner.source(self, name: Str, variable: Str, prefix: Str = "") -> Text {
   var operands = List<Text>()
   for index, fixed in name.split_text(`{}`).list() {
     if index > 0 { operands.push(variable) }
-    if not fixed.is_empty() { operands.push("\"{fixed}\"") }
+    if not fixed.is_empty() { operands.push("{prefix}\"{fixed}\"") }
   }
 
   operands.join("{@before.text}{if @is_plus { "+" } else { ".." }}{@after.text}")

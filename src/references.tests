@@ -164,3 +164,40 @@ test "XML's escapes are undone inside either kind of quote" {
   found = resolver.references_in(0, "<file source={quote}{spelling}{quote}/>")
   expect found.map(reference => reference.spelling) == [name] and found[0].targets.has(1)
 }
+
+// What may come before a name on its line. None of it names a file.
+table Neighbor  | text: Str {
+  call          | `say("hi"); `
+  escaped_quote | `say("5\" disk"); `
+  escaped_slash | `top = "C:\\"; `
+  raw_slash     | `say(@"C:\"); `
+  expression    | `s.replace(/"/g, ""); `
+  apostrophe    | "/* it's */ "
+  decade        | "/* the '90s */ "
+  plus_sign     | `say("a", "+"); `
+  dots          | `say("wait...", "../up"); `
+  other_join    | `say("got " + n + "!"); `
+}
+
+table Prefix | text: Str {
+  plain      | ""
+  raw        | "r"
+  format     | "f"
+  verbatim   | "@"
+}
+
+test "a join brings in the same files wherever on a line it is, and however it's quoted" (
+  neighbors: List<Neighbor>,
+  formula: Formula,
+  joiner: Joiner,
+  prefix: Prefix,
+  is_single_quoted: Bool,
+  container: Container,
+) {
+  for name in [`run_{}.png`, `../art/run_{}.png`, `art/run_{}`, `{}_1.png`] {
+    join = joiner.source(name, formula.source(), prefix.text)
+    var script = "{neighbors.map(neighbor => neighbor.text).join("")}load({join}, \"x\")"
+    if is_single_quoted { script = script.replace("\"", "'") }
+    expect Set.of(outcome(container.holding(script)).files) == Set.of(outcome("\"{name}\"").files)
+  }
+}
