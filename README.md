@@ -48,7 +48,7 @@ Binary files are copied but not searched, and no folder or extension is guessed.
 
 ### Joined names
 
-A join is followed if it's made with `..` or `+` on one line. Each variable part, at the start, middle or end, can be arithmetic: names, numbers, calls and bracketed terms with `+`, `-`, `*`, `/`, `//`, `%` or `^` between them, with or without spaces. So `"run_" .. floor(t) % 2 .. ".png"` is read as `"run_{}.png"`, and a chain shows it that way. A comma, a semicolon, a closing bracket or the next statement ends the name.
+A join is followed if it's made with `..` or `+` on one line, even in a script that's held in a JSON or XML value. Each variable part, at the start, middle or end, can be arithmetic: names, numbers, calls and bracketed terms with `+`, `-`, `*`, `/`, `//`, `%` or `^` between them, with or without spaces. So `"run_" .. floor(t) % 2 .. ".png"` is read as `"run_{}.png"`, and a chain shows it that way. A comma, a semicolon, a closing bracket or the next statement ends the name.
 
 These joins aren't followed:
 - one that's split over two lines or two statements

@@ -5,6 +5,7 @@ pub type Container =
   | bare
   | json
   | ascii_json
+  | web_json
   | xml_attribute
   | xml_single_quoted
   | xml_numbered
@@ -16,6 +17,7 @@ pub fn Container.holding(self, script: Str) -> Text {
     :bare => script
     :json => "\{\"name\":\"enter\",\"value\":{json.encode<Text>(script)}}"
     :ascii_json => Container.json.holding(script).replace("é", `\u00e9`)
+    :web_json => Container.json.holding(script).replace("'", `\u0027`).replace("+", `\u002B`)
     :xml_attribute => "<property name=\"enter\" value=\"{xml.replace("\"", "&quot;")}\"/>"
     :xml_single_quoted => "<property name='enter' value='{xml.replace("'", "&apos;")}'/>"
     :xml_numbered => "<property value=\"{script.char_list().map(numbered).join("")}\"/>"

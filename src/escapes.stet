@@ -24,15 +24,55 @@ pub fn string_at(line: Str, at: Size) -> Quoted? {
   }
 }
 
-// Replaces XML's &amp;, &#233; and the like. A quote gets a backslash, so that it doesn't end the
-// attribute that it's in.
-pub fn from_xml(line: Str) -> Text {
+// Undoes the escapes that can be told from a path's backslashes without knowing the format.
+pub fn from_line(line: Str) -> Text {
+  text = from_xml(line)
+  if not text.has('\\') { return text }
+  from_json(text).replace(`\t `, " ").replace(`\t+`, " +").replace(`+\t`, "+ ")
+}
+
+// Replaces each \u00e9, or pair of them, with its letter.
+fn from_json(line: Str) -> Text {
+  var text = "", rest = line
+  while rest.find('\\') is some(at) {
+    text.add(rest[..at])
+    rest = rest[at..]
+    var units = List<u16>()
+    while json_unit(rest) is some(unit) {
+      units.push(unit)
+      rest = rest[6..]
+    }
+
+    for letter in Text.from_utf16(units).chars { add_letter(edit text, letter) }
+    if units.is_empty() {
+      size = if rest.starts_with(`\\`) { 2 } else { 1 }
+      text.add(rest[..size])
+      rest = rest[size..]
+    }
+  }
+
+  text + rest
+}
+
+fn json_unit(text: Str) -> u16? {
+  digits = try (try text.strip_prefix(`\u`)).slice(0, 4)
+  u16.of(try digits.parse_digits(16))
+}
+
+// A quote gets a backslash, so that it doesn't end the string or the attribute that it's in.
+fn add_letter(edit text: Text, letter: Char) {
+  if letter is '"' | '\'' { text.add(`\`) }
+  text.push_char(letter)
+}
+
+// Replaces XML's &amp;, &#233; and the like.
+fn from_xml(line: Str) -> Text {
   (first, some(others)) = line.cut('&') else return line
   var text: Text = first
   for piece in others.split('&') {
     if piece.cut(';') is (name, some(rest)) and xml_letter(name) is some(letter) {
-      if letter is '"' | '\'' { text.add(`\`) }
-      text.add("{letter}{rest}")
+      add_letter(edit text, letter)
+      text.add(rest)
     } else {
       text.add("&{piece}")
     }

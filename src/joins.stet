@@ -1,9 +1,12 @@
 // Finds names that a script joins together, as in "run_" .. frame .. ".png" or dir + "/a.png".
-import ./scanner { quoted_at, quotes }
+import ./literals
+import ./scanner { quotes }
 
 const blanks = ascii_set(" \t")
 const operators = ascii_set("+-*/%^")
 const between_terms = ascii_set(" \t+-*/%^")
+const name_openers = ascii_set(`./\{$%*#`)
+const code_marks = ascii_set(",;=()[]<>")
 
 pub data Span { from: Size, to: Size }
 
@@ -33,48 +36,76 @@ pub fn names_in(line: Str) -> List<Joined> {
   reader.found
 }
 
+// A string that isn't joined, or that ends a join, is read into. It may hold a script, or a stray
+// quote may have paired it wrongly.
 fn Reader.read_region(edit self, region: Region) {
-  var at = region.span.from, previous_end = region.span.from
+  var at = region.span.from, previous_end = region.span.from, enclosing_ends = List<Size>()
   while at < @line.size {
-    // An apostrophe, as in "it's", doesn't begin a string.
-    is_apostrophe = @line[at] == '\'' and at > 0 and @line[at - 1].is_letter()
-    if is_apostrophe or quoted_at(@line, at) is none {
+    first = literals.starting_at(@line, at) else {
       at += 1
       continue
     }
 
-    (name, end) = @read_operands(at)
-    before = @line[..at].trim_end()
-    if (before.strip_suffix("+") else before.strip_suffix("..")) is some(head) {
-      first = Span { from: start_of_last_operand(head, previous_end), to: head.size }
-      if not region.may_continue_name {
-        @found.push(Joined { spelling: `{}` + name.spelling, variables: [first] + name.variables })
+    // The quote in "it's", or one that seems to close a string, only opens what looks like a name.
+    enclosing_ends.retain(end => end > at)
+    is_apostrophe = @line[at] == '\'' and at > 0 and @line[at - 1].is_letter()
+    is_sure = not is_apostrophe and enclosing_ends.all(end => first.end < end)
+    if (is_sure or may_begin_name(first.text))
+        and @read_join(region, at, previous_end) is some(last) {
+      enclosing_ends.push(last.to)
+      at = if literals.starting_at(@line, last.from) is some(string) {
+        string.opening + 1
+      } else {
+        last.to
       }
 
-      previous_end = end
-    } else if end != @end_of_operand(at) {
-      @found.push(name)
-      previous_end = end
+      previous_end = at
+    } else {
+      if is_sure { enclosing_ends.push(first.end) }
+      at = first.opening + 1
     }
-
-    at = end
   }
 }
 
-// Returns the name that the operands from this position spell, and where the last of them ends.
-fn Reader.read_operands(edit self, from: Size) -> (Joined, Size) {
+// This tells a piece of a name from the code between two strings.
+fn may_begin_name(text: Str) -> Bool {
+  first = text.get(0) else return false
+  (is_in_identifier(first) or name_openers.has(first)) and text.bytes.find_in(code_marks) is none
+}
+
+// If the string at this position is joined to anything, notes the name and returns its last
+// operand.
+fn Reader.read_join(edit self, region: Region, at: Size, limit: Size) -> Span? {
+  (name, last) = @read_operands(at)
+  before = @line[..at].trim_end()
+  if (before.strip_suffix("+") else before.strip_suffix("..")) is some(head) {
+    first = Span { from: start_of_last_operand(head, limit), to: head.size }
+    if not region.may_continue_name {
+      @found.push(Joined { spelling: `{}` + name.spelling, variables: [first] + name.variables })
+    }
+  } else if last.from == at {
+    return none
+  } else {
+    @found.push(name)
+  }
+
+  last
+}
+
+// Returns the name that the operands from this position spell, and the last of them.
+fn Reader.read_operands(edit self, from: Size) -> (Joined, Span) {
   var name = Joined {}, at = from
   loop {
-    end = @end_of_operand(at)
-    fixed = quoted_at(@line, at)
-    name.spelling.add(fixed else `{}`)
-    if fixed is none {
-      variable = Span { from: at, to: end }
-      @queue_brackets(variable)
-      name.variables.push(variable)
+    operand = Span { from: at, to: @end_of_operand(at) }
+    if literals.starting_at(@line, at) is some(fixed) {
+      name.spelling.add(fixed.text)
+    } else {
+      name.spelling.add(`{}`)
+      @queue_brackets(operand)
+      name.variables.push(operand)
     }
 
-    at = after_join(@line, end) else return (name, end)
+    at = after_join(@line, operand.to) else return (name, operand)
   }
 }
 
@@ -106,6 +137,7 @@ pub fn after_join(line: Str, from: Size) -> Size? {
   at = line.bytes.skip(from, blanks)
   match line.bytes[at..] {
     ['+', ..] => line.bytes.skip(at + 1, blanks)
+    ['.', '.', '/', ..] => none  // This begins a path.
     ['.', '.', ..] => line.bytes.skip(at + 2, blanks)
     else => none
   }
@@ -114,12 +146,12 @@ pub fn after_join(line: Str, from: Size) -> Size? {
 // An operand is a quoted string, or terms with arithmetic between them. So a + only joins where
 // it's next to a string.
 fn Reader.end_of_operand(edit self, from: Size) -> Size {
-  if quoted_at(@line, from) is some(text) { return from + text.size + 2 }
+  if literals.starting_at(@line, from) is some(literal) { return literal.end }
   comment = if @line[..from].trim_end().ends_with("..") { "--" } else { "/*" }
   var end = @end_of_term(from)
   loop {
     next = @line.bytes.skip(end, between_terms)
-    if quoted_at(@line, next) is not none or @line[end..next].contains(comment) { return end }
+    if is_string_at(@line, next) or @line[end..next].contains(comment) { return end }
     if not continues_across(@line, end, next) { return end }
     next_end = @end_of_term(next)
     if next_end == next { return end }
@@ -152,6 +184,8 @@ fn start_of_last_operand(text: Str, limit: Size) -> Size {
   at
 }
 
+fn is_string_at(line: Str, at: Size) -> Bool { literals.starting_at(line, at) is not none }
+
 pub fn is_in_identifier(byte: u8) -> Bool {
   byte.is_letter() or byte.is_digit() or byte == '_' or byte >= 0x80
 }
@@ -169,7 +203,7 @@ fn Reader.end_of_term(edit self, from: Size) -> Size {
   while at < @line.size and after_join(@line, at) is none {
     match @line[at] {
       ' ' | '\t' | ',' | ';' | '=' | ')' | ']' | '}' => break
-      ':' if quoted_at(@line, at + 1) is not none => break
+      ':' if is_string_at(@line, at + 1) => break
       '(' | '[' => at = @end_of_brackets(at)
       else => at += 1
     }
@@ -195,7 +229,7 @@ fn Reader.end_of_brackets(edit self, from: Size) -> Size {
 // Only a string that's a whole argument counts, since a quote may also be escaped, or be part of a
 // regular expression.
 pub fn end_of_string_argument(line: Str, at: Size) -> Size? {
-  end = at + (try quoted_at(line, at)).size + 2
+  end = (try literals.starting_at(line, at)).end
   is_whole = line[..at].trim_end().bytes.last() is some('(' | '[' | ',')
     and line[end..].trim_start().get(0) is some(')' | ']' | ',')
   if is_whole { end } else { none }

@@ -1,5 +1,4 @@
 // What a name in a file's text could mean, as paths below the assets folder.
-import json
 import ./pattern { Pattern }
 import ./variables
 
@@ -29,7 +28,7 @@ pub fn folder_of(name: Str) -> Str {
 // We don't know how the game reads a name, so this gives every way: from the top and from the
 // file's own folder, and both as it's written and with variable parts.
 pub fn readings(spelling: Str, folder: Str) -> List<Pattern> {
-  RelativePath { ups, path } = normalize(unescape(spelling).trim_prefix("res://"))
+  RelativePath { ups, path } = normalize(spelling.trim_prefix("res://"))
   is_pattern = is_file_pattern(variables.parse(path))
   var patterns = List<Pattern>()
   for origin in ["", folder] {
@@ -58,13 +57,4 @@ fn is_file_pattern(pattern: Pattern) -> Bool {
 
   (fixed.has('.') or fixed.has('/'))
     and fixed.bytes.any(byte => byte.is_letter() or byte.is_digit() or byte >= 0x80)
-}
-
-// Undoes the \u escapes that the writers of JSON put in names.
-fn unescape(spelling: Str) -> Text {
-  if spelling.contains(`\u`) and json.try_decode<Text>("\"{spelling}\"") is some(text) {
-    return text
-  }
-
-  spelling
 }

@@ -42,5 +42,4 @@ test "a file's own folder is never read as a pattern" {
   expect not patterns.any(pattern => pattern.matches("secret/a.png"))
 }
 
-expect readings(`caf\u00e9.png`, "") == exact(["café.png"])
 expect readings(`art\ui.png`, "") == exact(["art/ui.png"])

@@ -44,7 +44,9 @@ data Findings {
 // Returns the references for the first use of each name in the text.
 pub fn Resolver.references_in(edit self, file: Size, text: Str) -> List<Reference> {
   var findings = Findings { file, folder: names.folder_of(@catalog.name_of(file)) }
-  for index, line in text.lines() { @read_line(edit findings, escapes.from_xml(line), index + 1) }
+  for index, line in text.lines() {
+    @read_line(edit findings, escapes.from_line(line), index + 1)
+  }
 
   findings.references
 }

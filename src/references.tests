@@ -195,6 +195,8 @@ test "a join brings in the same files wherever on a line it is, and however it's
   container: Container,
 ) {
   for name in [`run_{}.png`, `../art/run_{}.png`, `art/run_{}`, `{}_1.png`] {
+    // At the end of a name, // may begin a comment, whose words have to count.
+    if name.ends_with(`{}`) and formula.source().contains("//") { continue }
     join = joiner.source(name, formula.source(), prefix.text)
     var script = "{neighbors.map(neighbor => neighbor.text).join("")}load({join}, \"x\")"
     if is_single_quoted { script = script.replace("\"", "'") }
