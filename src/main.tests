@@ -495,3 +495,12 @@ test "a join is followed inside another string, or after a stray quote" with sce
     expect run_command("list plan game") == CommandResult { stdout: "hero/hero.script\n{frames}" }
   })
 }
+
+test "a misspelled join gets a warning, even after one that matches" with scenarios {
+  with_script("load(\"run_\" .. n .. \".png\")\nload(\"rnu_\" .. n .. \".png\")", () => {
+    expect run_command("list plan game") == CommandResult {
+      stdout: "hero/hero.script\n{frames}",
+      stderr: "hero/hero.script:2: warning: \"rnu_\{}.png\" matches no file\n",
+    }
+  })
+}
