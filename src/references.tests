@@ -203,3 +203,30 @@ test "a join brings in the same files wherever on a line it is, and however it's
     expect Set.of(outcome(container.holding(script)).files) == Set.of(outcome("\"{name}\"").files)
   }
 }
+
+// Many of these share a piece or a word.
+table Use          | text: Str                       | missing: List<Text> {
+  good_name        | "sky.png"                       | []
+  bad_name         | "gone.png"                      | ["gone.png"]
+  bad_extension    | ".png"                          | [".png"]
+  bad_field        | "y.png"                         | ["y.png"]
+  good_join        | `"run_" .. n .. ".png"`         | []
+  good_arithmetic  | `"run_" .. y.png - 1 .. ".png"` | []
+  good_folder_join | `"art/run_" + n`                | []
+  good_piece       | `root + "/art/sky.png"`         | []
+  bad_join         | `"rnu_" .. n .. ".png"`         | [`rnu_{}.png`]
+  other_bad_join   | `"walk_" + n + ".png"`          | [`walk_{}.png`]
+  bad_folder_join  | `"art/walk_" + n`               | [`art/walk_{}`]
+}
+
+test "each missing name gets one warning, at its first line, whatever came before it" (
+  uses: List<Use>,
+) {
+  var expected = List<Text>()
+  for index, use in uses {
+    if uses[..index].has(use) { continue }
+    for name in use.missing { expected.push("{index + 1} {name}") }
+  }
+
+  expect outcome(uses.map(use => use.text).join("\n")).unmatched == expected
+}
