@@ -24,7 +24,7 @@
 - A name with a variable part is only a pattern if its fixed text has a letter or a digit, and a dot or a slash. So `"%s"` and `w*h` bring nothing in.
 - `a/**/b` also matches `a/b`, but `a**/b` doesn't match `ab`.
 - Names are case-sensitive. A backslash counts as a slash, a leading `/` or `res://` is dropped, and JSON's `\u` escapes, a backslash before a quote and XML's `&quot;`, `&#233;` and the like are undone. A chain shows a name with those undone.
-- A name that matches nothing gets a warning if it has an extension, or begins with a top-level folder, that the assets have. A joined name that matches gets none about its pieces.
+- A name that matches nothing gets a warning if it has an extension, or begins with a top-level folder, that the assets have. A joined name gets its warning as a whole, unless one of its pieces names a file. One that matches gets none about its pieces.
 - In a joined name, `a + b` is one variable part, and `a .. b` is two.
 - A file is text if it has no zero in its first 8,000 bytes, or begins with UTF-16's byte-order mark.
 - Links that stay inside the assets are followed, and shipped as plain files and folders. A dangling link counts as missing.

@@ -39,6 +39,7 @@ data Findings {
   folder: Text,
   references: List<Reference> = [],
   has_matched: Map<Text, Bool> = Map(),
+  warned: Set<Text> = Set(),
 }
 
 // Returns the references for the first use of each name in the text.
@@ -52,21 +53,23 @@ pub fn Resolver.references_in(edit self, file: Size, text: Str) -> List<Referenc
 }
 
 fn Resolver.read_line(edit self, edit findings: Findings, text: Str, line: Size) {
-  var joined = joins.names_in(text), variables = List<joins.Span>()
-  joined.retain(
-    name => findings.has_matched.get(name.spelling)
-      else @resolve(edit findings, name.spelling, line)
-  )
-
-  for name in joined {
-    if not @may_be_list(name.spelling, findings.folder) { variables.extend(name.variables) }
+  // The pieces of a join get no warning if the whole name matched, or got one itself.
+  var settled = List<Text>(), variables = List<joins.Span>()
+  for name in joins.names_in(text) {
+    if @look_up(edit findings, name.spelling, line) {
+      settled.push(name.spelling)
+      if not @may_be_list(name.spelling, findings.folder) { variables.extend(name.variables) }
+    } else if not name.spelling.split_text(`{}`).any(piece => @look_up(edit findings, piece, line))
+        and @looks_like_asset(name.spelling) {
+      settled.push(name.spelling)
+      @warn(edit findings, name.spelling, line)
+    }
   }
 
   scanner.scan_line(arithmetic.blank_out(text, variables), spelling => {
-    if findings.has_matched.get(spelling) is some(has_matched) { return has_matched }
-    if @resolve(edit findings, spelling, line) { return true }
-    if @looks_like_asset(spelling) and not joined.any(name => name.spelling.contains(spelling)) {
-      @unmatched.push(Unmatched { file: findings.file, line, spelling })
+    if @look_up(edit findings, spelling, line) { return true }
+    if @looks_like_asset(spelling) and not settled.any(name => name.contains(spelling)) {
+      @warn(edit findings, spelling, line)
     }
 
     false
@@ -78,6 +81,17 @@ fn Resolver.read_line(edit self, edit findings: Findings, text: Str, line: Size)
     if findings.has_matched.get(spelling) is some(has_matched) { return has_matched }
     not spelling.has('*') and not spelling.has('%') and @resolve(edit findings, spelling, line)
   })
+}
+
+// Says whether the name matches anything. Only its first use adds references.
+fn Resolver.look_up(edit self, edit findings: Findings, spelling: Str, line: Size) -> Bool {
+  findings.has_matched.get(spelling) else @resolve(edit findings, spelling, line)
+}
+
+fn Resolver.warn(edit self, edit findings: Findings, spelling: Str, line: Size) {
+  if findings.warned.has(spelling) { return }
+  findings.warned.add(spelling)
+  @unmatched.push(Unmatched { file: findings.file, line, spelling })
 }
 
 // In "sky.png" + run_%d.png the string is a whole name already, so the rest may be another one.
