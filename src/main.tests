@@ -504,3 +504,10 @@ test "a misspelled join gets a warning, even after one that matches" with scenar
     }
   })
 }
+
+test "a joined name counts when it's only part of what's joined" with scenarios {
+  line = each(`html = '<img src="run_' + n + '.png">'`, `send("show run_" .. n .. ".png now")`)
+  with_script(line, () => {
+    expect run_command("list plan game") == CommandResult { stdout: "hero/hero.script\n{frames}" }
+  })
+}
