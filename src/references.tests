@@ -230,3 +230,15 @@ test "each missing name gets one warning, at its first line, whatever came befor
 
   expect outcome(uses.map(use => use.text).join("\n")).unmatched == expected
 }
+
+test "a join brings in the same files as one string does, whatever text is around its name" (
+  formula: Formula,
+  joiner: Joiner,
+) {
+  for around in ["show X", "X, 2", "<img src='X'>", "url(X)", "X sky.png", `frame {}: X`] {
+    text = around.replace("X", `run_{}.png`)
+    joined = outcome(joiner.source(text, formula.source()))
+    expect Set.of(joined.files) == Set.of(outcome("\"{text}\"").files)
+    expect joined.unmatched.is_empty()
+  }
+}
