@@ -55,6 +55,7 @@ These joins aren't followed:
 - one that's made another way, such as by PHP's `.` or by `concat(a, b)`
 - one with another spaced operator outside brackets, as in `n << 1`, `n or 0` or `"%02d" % n`. Brackets around that part mend it.
 - one that begins with a variable inside another name's call or brackets, as in `"art/" .. lower(name .. ".png")`, which is read as just `"art/{}"`
+- one that begins with a variable after other text, as in `"show " .. name .. ".png"`
 
 Their pieces are read as names of their own, which **can ship too much or too little**. If `"run_" .. n` is on one line and `.. ".png"` on the next, the second is read as `"{}.png"`. That brings in every .png at the top and beside the script, with no warning. Pieces such as `"worlds/w"` and `"/sky.png"` may match nothing, and then get a warning at most. So keep a join on one line, or name what it misses in a comment, such as `-- worlds/w*/sky.png`.
 

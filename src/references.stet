@@ -56,8 +56,9 @@ fn Resolver.read_line(edit self, edit findings: Findings, text: Str, line: Size)
   // The pieces of a join get no warning if the whole name matched, or got one itself.
   var settled = List<Text>(), variables = List<joins.Span>()
   for name in joins.names_in(text) {
-    if @look_up(edit findings, name.spelling, line) {
-      settled.push(name.spelling)
+    matched = @look_up_joined(edit findings, name.spelling, line)
+    if not matched.is_empty() {
+      settled.append(matched)
       if not @may_be_list(name.spelling, findings.folder) { variables.extend(name.variables) }
     } else if not name.spelling.split_text(`{}`).any(piece => @look_up(edit findings, piece, line))
         and @looks_like_asset(name.spelling) {
@@ -86,6 +87,27 @@ fn Resolver.read_line(edit self, edit findings: Findings, text: Str, line: Size)
 // Says whether the name matches anything. Only its first use adds references.
 fn Resolver.look_up(edit self, edit findings: Findings, spelling: Str, line: Size) -> Bool {
   findings.has_matched.get(spelling) else @resolve(edit findings, spelling, line)
+}
+
+// Returns the joined name if it matches, or else its words that do, as in <img src="run_{}.png">.
+// One that begins with a variable doesn't count, or "can't load " .. name .. ".png" would bring in
+// every picture.
+fn Resolver.look_up_joined(
+  edit self,
+  edit findings: Findings,
+  spelling: Str,
+  line: Size,
+) -> List<Text> {
+  if @look_up(edit findings, spelling, line) { return [spelling] }
+  var matched = List<Text>()
+  scanner.scan_line(spelling, part => {
+    is_match =
+      part.contains(`{}`) and not part.starts_with(`{}`) and @look_up(edit findings, part, line)
+    if is_match { matched.push(part) }
+    is_match
+  })
+
+  matched
 }
 
 fn Resolver.warn(edit self, edit findings: Findings, spelling: Str, line: Size) {

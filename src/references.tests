@@ -242,3 +242,6 @@ test "a join brings in the same files as one string does, whatever text is aroun
     expect joined.unmatched.is_empty()
   }
 }
+
+expect outcome(`error("can't load " .. name .. ".png")`).files.is_empty()
+expect outcome(`"gone.png, run_" .. n .. ".png"`).unmatched == ["1 gone.png"]
