@@ -511,3 +511,11 @@ test "a joined name counts when it's only part of what's joined" with scenarios 
     expect run_command("list plan game") == CommandResult { stdout: "hero/hero.script\n{frames}" }
   })
 }
+
+test "a variable part in braces may have a string in it" with scenarios {
+  line =
+    each("load(`run_$\{n.toString().padStart(2, \"0\")}.png`)", `load("run_#{hero["frame"]}.png")`)
+  with_script(line, () => {
+    expect run_command("list plan game") == CommandResult { stdout: "hero/hero.script\n{frames}" }
+  })
+}
