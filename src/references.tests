@@ -245,3 +245,15 @@ test "a join brings in the same files as one string does, whatever text is aroun
 
 expect outcome(`error("can't load " .. name .. ".png")`).files.is_empty()
 expect outcome(`"gone.png, run_" .. n .. ".png"`).unmatched == ["1 gone.png"]
+
+test "any expression in braces is one variable part, and the names in it count too" (
+  formula: Formula,
+) {
+  for template in ["`run_$\{X}.png`", `"run_#{X}.png"`, `f'run_{X}.png'`, `run_{{ X }}.png`] {
+    for expression in [formula.source(), `a ? "1" : "x"`, `pick("lib.so.1")`, `pick('lib.so.1')`] {
+      files = outcome(template.replace("X", expression)).files
+      expect files.has("1 art/run_1.png") and files.has("1 art/run_x.png")
+      expect files.has("1 lib.so.1") == expression.contains("lib.so.1")
+    }
+  }
+}
