@@ -31,6 +31,8 @@ pub fn scan_line(line: Str, try_name: fn(Str) -> Bool) {
   var at: Size = 0
   while at < line.size {
     if offer_string(line, at, try_name) is some(after) {
+      string = line[at + 1..after - 1]
+      if string.bytes.find_in(quotes) is not none { scan_inside_braces(string, try_name) }
       at = after
       continue
     }
@@ -59,7 +61,7 @@ fn offer_string(line: Str, at: Size, try_name: fn(Str) -> Bool) -> Size? {
   if try_name(plain.trim_suffix(`\`)) { at + plain.size + 2 } else { none }
 }
 
-// Braces may hold a list, as in {a.png, b.png}, and not a variable.
+// Braces may hold a list, as in {a.png, b.png}, or a variable part with names of its own.
 fn scan_inside_braces(word: Str, try_name: fn(Str) -> Bool) {
   for piece in word.split('{') {
     (inside, some(_)) = piece.cut('}') else continue

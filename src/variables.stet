@@ -3,7 +3,8 @@ import ./pattern { Part, Pattern, may_cross_folders }
 
 const identifier_bytes = ascii_set_where(c => c is 'a'..='z' | 'A'..='Z' | '0'..='9' | '_')
 const printf_options = ascii_set("0123456789$-+#.hlz")
-const inside_braces = ascii_set("\{}\"")
+const braces = ascii_set(`{}`)
+const before_key = ascii_set(" \t\\")
 
 // One variable part, and the position just after it.
 data Variable { parts: List<Part>, end: Size }
@@ -69,10 +70,12 @@ fn printf_variable(name: Str, at: Size) -> Variable? {
   }
 }
 
-// Returns the position after the {frame} or {{frame}} that begins at `at`, if one does.
+// Returns the position after the {frame} or {{frame}} that begins at `at`, if one does. Braces
+// that begin with a string are JSON's.
 pub fn end_of_braces(text: Str, at: Size) -> Size? {
   closing = if text.bytes[at..].starts_with(`{{`) { "}}" } else { "}" }
   inside = at + closing.size
-  close_at = inside + try text.bytes[inside..].find_in(inside_braces)
+  if text.get(text.bytes.skip(inside, before_key)) == '"' { return none }
+  close_at = inside + try text.bytes[inside..].find_in(braces)
   if text.bytes[close_at..].starts_with(closing) { close_at + closing.size } else { none }
 }
