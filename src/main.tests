@@ -519,3 +519,18 @@ test "a variable part in braces may have a string in it" with scenarios {
     expect run_command("list plan game") == CommandResult { stdout: "hero/hero.script\n{frames}" }
   })
 }
+
+test "a name counts at the end of a sentence, after a comment's dashes or beside a line break"
+    with scenarios {
+  line = each(
+    "# The menu needs title.png.",
+    "--title.png",
+    `{"enter": "show title.png\nwait 2"}`,
+    `{"enter": "wait 2\ntitle.png"}`,
+  )
+
+  with_script(line, () => {
+    expect run_command("list plan game")
+      == CommandResult { stdout: "hero/hero.script\ntitle.png\n" }
+  })
+}
