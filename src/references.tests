@@ -257,3 +257,16 @@ test "any expression in braces is one variable part, and the names in it count t
     }
   }
 }
+
+test "what ordinary text puts right beside a name doesn't hide it, or change its warning" {
+  before = each("", "# ", "#", "--", "---", "//", "(", "a,", `a\n`, `a\r\n\t`, `sky.png\n`)
+  after = each("", ".", ". A", "...", ").", "!", `\n`, `\r\na`, `\ta`, `.\nA`)
+  name = each("art/run_1.png", "run_%d.png", "art/run_*")
+  found = outcome("{before}{name}{after}")
+  expect found.files.has("1 art/run_1.png") and found.unmatched.is_empty()
+  expect outcome("{before}art/gone.png{after}").unmatched.size == 1
+}
+
+// The \r here is no line break, since the whole word names a file.
+expect outcome(`art\run_1.png`) == Outcome { files: ["1 art/run_1.png"] }
+expect outcome(`art\run_2.png`) == Outcome { unmatched: [`1 art\run_2.png`] }
