@@ -23,6 +23,7 @@
 - A stopped export shows a chain for each forbidden file, but only counts those whose chains come straight from another forbidden file.
 - A name with a variable part is only a pattern if its fixed text has a letter or a digit, and a dot or a slash. So `"%s"` and `w*h` bring nothing in.
 - `a/**/b` also matches `a/b`, but `a**/b` doesn't match `ab`.
+- A word that names no file is tried again without a leading `--` or the dots at its end, and in parts if it has `\n`, `\r` or `\t`.
 - Names are case-sensitive. A backslash counts as a slash, a leading `/` or `res://` is dropped, and JSON's `\u` escapes, a backslash before a quote and XML's `&quot;`, `&#233;` and the like are undone. A chain shows a name with those undone.
 - A name that matches nothing gets a warning if it has an extension, or begins with a top-level folder, that the assets have. A joined name gets its warning as a whole, unless one of its pieces names a file. One that matches gets none about its pieces.
 - In a joined name, `a + b` is one variable part, and `a .. b` is two.

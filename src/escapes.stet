@@ -24,6 +24,24 @@ pub fn string_at(line: Str, at: Size) -> Quoted? {
   }
 }
 
+// Splits the text at each \n, \r and \t.
+pub fn split_at_blanks(text: Str) -> List<Str> {
+  var parts = List<Str>(), from: Size = 0, at: Size = 0
+  while at < text.size {
+    match text.bytes[at..] {
+      ['\\', 'n' | 'r' | 't', ..] => {
+        parts.push(text[from..at])
+        (from, at) = (at + 2, at + 2)
+      }
+      ['\\', '\\', ..] => at += 2
+      else => at += 1
+    }
+  }
+
+  parts.push(text[from..])
+  parts
+}
+
 // Undoes the escapes that can be told from a path's backslashes without knowing the format.
 pub fn from_line(line: Str) -> Text {
   text = from_xml(line)

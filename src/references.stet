@@ -69,8 +69,8 @@ fn Resolver.read_line(edit self, edit findings: Findings, text: Str, line: Size)
 
   scanner.scan_line(arithmetic.blank_out(text, variables), spelling => {
     if @look_up(edit findings, spelling, line) { return true }
-    if @looks_like_asset(spelling) and not settled.any(name => name.contains(spelling)) {
-      @warn(edit findings, spelling, line)
+    for missing in @look_within(edit findings, spelling, line) {
+      if not settled.any(name => name.contains(missing)) { @warn(edit findings, missing, line) }
     }
 
     false
@@ -87,6 +87,21 @@ fn Resolver.read_line(edit self, edit findings: Findings, text: Str, line: Size)
 // Says whether the name matches anything. Only its first use adds references.
 fn Resolver.look_up(edit self, edit findings: Findings, spelling: Str, line: Size) -> Bool {
   findings.has_matched.get(spelling) else @resolve(edit findings, spelling, line)
+}
+
+// For a word that names no file, looks up the names within it. Returns what deserves a warning.
+fn Resolver.look_within(edit self, edit findings: Findings, word: Str, line: Size) -> List<Text> {
+  if not scanner.is_word(word) { return [] }
+  var missing = List<Text>(), has_matched = false
+  for name in scanner.names_within(word) {
+    if @look_up(edit findings, name, line) {
+      has_matched = true
+    } else if @looks_like_asset(name) {
+      missing.push(name)
+    }
+  }
+
+  if not has_matched and @looks_like_asset(word) { [word] } else { missing }
 }
 
 // Returns the joined name if it matches, or else its words that do, as in <img src="run_{}.png">.

@@ -79,6 +79,21 @@ pub fn quoted_at(line: Str, at: Size) -> Str? {
 
 pub fn is_word(text: Str) -> Bool { end_of_word(text, 0) == text.size }
 
+// What a word may mean if it isn't a name itself: its lines, if it has an escape such as \n, each
+// without a comment's dashes or a sentence's dots.
+pub fn names_within(word: Str) -> List<Str> {
+  if not word.has('\\') and not word.starts_with("--") and not word.ends_with(".") { return [] }
+  escapes.split_at_blanks(word)
+    .map(
+      part => (if part.starts_with("--") {
+        part.trim_start_chars("-")
+      } else {
+        part
+      }).trim_end_chars(".")
+    )
+    .filter(part => not part.is_empty() and part != word)
+}
+
 fn end_of_word(line: Str, from: Size) -> Size {
   var at = from
   while at < line.size {
