@@ -534,3 +534,10 @@ test "a name counts at the end of a sentence, after a comment's dashes or beside
       == CommandResult { stdout: "hero/hero.script\ntitle.png\n" }
   })
 }
+
+test "a pattern counts if its only slash is in the ../ that begins it" with scenarios {
+  with_script(`load("../title" .. suffix)`, () => {
+    expect run_command("list plan game")
+      == CommandResult { stdout: "hero/hero.script\ntitle.png\n" }
+  })
+}
