@@ -43,3 +43,12 @@ test "a file's own folder is never read as a pattern" {
 }
 
 expect readings(`art\ui.png`, "") == exact(["art/ui.png"])
+
+test "a path's variable part matches wherever the plain path would lead" {
+  path = each("./X", "../X", `..\X`, "res://X", "x/../X", "./a/X", "../../X", "a/X")
+  (variable, plain) = each(("level%d", "level1"), (`{n}_map`, "1_map"), ("w*", "w1.lvl"))
+  patterns = readings(path.replace("X", variable), "a/b/")
+  for reading in readings(path.replace("X", plain), "a/b/") {
+    expect patterns.any(pattern => pattern.matches(reading.prefix))
+  }
+}
