@@ -29,7 +29,7 @@ pub fn folder_of(name: Str) -> Str {
 // file's own folder, and both as it's written and with variable parts.
 pub fn readings(spelling: Str, folder: Str) -> List<Pattern> {
   RelativePath { ups, path } = normalize(spelling.trim_prefix("res://"))
-  is_pattern = is_file_pattern(variables.parse(path))
+  is_pattern = is_file_pattern(spelling, path)
   var patterns = List<Pattern>()
   for origin in ["", folder] {
     base = folder_above(origin, ups) else continue
@@ -47,14 +47,20 @@ fn folder_above(folder: Str, ups: Size) -> Str? {
 }
 
 // Text such as "%s", "{x}/{y}" or "w*h" is everywhere, and would match files by accident. So the
-// fixed text needs a letter or a digit, and a dot or a slash.
-fn is_file_pattern(pattern: Pattern) -> Bool {
-  if pattern.parts.is_empty() { return false }
+// fixed text needs a letter or a digit, and a dot or a slash, which may be in a leading ../ too.
+fn is_file_pattern(spelling: Str, path: Str) -> Bool {
+  pattern = variables.parse(path)
+  not pattern.parts.is_empty()
+    and fixed_text(pattern).bytes.any(byte => byte.is_letter() or byte.is_digit() or byte >= 0x80)
+    and fixed_text(variables.parse(spelling.trim_chars(slashes))).bytes
+      .any(byte => byte == '.' or slashes.has(byte))
+}
+
+fn fixed_text(pattern: Pattern) -> Text {
   var fixed = copy pattern.prefix
   for part in pattern.parts {
     if part is :fixed(text) { fixed.add(text) }
   }
 
-  (fixed.has('.') or fixed.has('/'))
-    and fixed.bytes.any(byte => byte.is_letter() or byte.is_digit() or byte >= 0x80)
+  fixed
 }
