@@ -541,3 +541,16 @@ test "a pattern counts if its only slash is in the ../ that begins it" with scen
       == CommandResult { stdout: "hero/hero.script\ntitle.png\n" }
   })
 }
+
+test "a file whose name looks like a pattern can be explained, started from and forbidden"
+    with scenarios {
+  with_script("hero%20down.png", () => {
+    write_file("game/hero%20down.png", "x")
+    expect run_command("why plan game hero%20down.png").stdout
+      .starts_with("hero%20down.png is reached:")
+    write_file("plan", "start hero%20down.png")
+    expect run_command("list plan game") == CommandResult { stdout: "hero%20down.png\n" }
+    write_file("plan", "start hero\nforbid hero%20down.png")
+    expect run_command("list plan game").exit_code == 1
+  })
+}
