@@ -554,3 +554,29 @@ test "a file whose name looks like a pattern can be explained, started from and 
     expect run_command("list plan game").exit_code == 1
   })
 }
+
+table Sign  | text: Str {
+  number    | "%20d"
+  word      | "$a"
+  braces    | `{n}`
+  star      | "*"
+  backslash | `\`
+  space     | " "
+  folder    | "/x"
+}
+
+type Signs = List<Sign> where it.size <= 4
+
+test "any file can be named by what list prints" (signs: Signs) with scenarios {
+  name = "x{signs.map(sign => sign.text).join("")}.png"
+  with_script("", () => {
+    write_file("game/{name}", "x")
+    write_file("game/x_other.png", "x")
+    expect run_command("why plan game '{name}'")
+      == CommandResult { exit_code: 1, stdout: "{name} stays behind: no start leads to it\n" }
+    write_file("plan", "start {name}")
+    expect run_command("list plan game").stdout.lines().has(name)
+    write_file("plan", "start **\nforbid {name}")
+    expect run_command("list plan game").stderr.contains("{name} is forbidden")
+  })
+}

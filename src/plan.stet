@@ -31,6 +31,9 @@ pub fn parse(text: Str) -> Plan {
 }
 
 fn parse_rule(line: Size, spelling: Str) -> Rule? {
+  // A line covers the file whose name it spells, even if that looks like a pattern.
+  claim if result is some(rule) { covers(rule, spelling) }
+
   names.RelativePath { ups, path } = names.normalize(spelling)
   if ups > 0 or path.is_empty() { return none }
   Rule { line, spelling, itself: variables.parse(path), inside: variables.parse("{path}/**") }
