@@ -19,6 +19,7 @@
 
 ## Other rules
 - A plan line that matches no file is an error, since a misspelled `forbid` would protect nothing. A `forbid` line has to match something that can be seen, so it may name a folder that can't be read, but not just what's inside one. A `#` begins a comment only at the start of a line.
+- A plan line is read both as it's written and as a pattern. A name that's given to `why` is only a pattern if no file has it.
 - A start that's also forbidden stops the export.
 - A stopped export shows a chain for each forbidden file, but only counts those whose chains come straight from another forbidden file.
 - A name with a variable part is only a pattern if its fixed text has a letter or a digit, and a dot or a slash. So `"%s"` and `w*h` bring nothing in.

@@ -4,8 +4,10 @@ import error
 import io
 import sockets
 import system
+import ./catalog { Catalog }
 import ./listing
 import ./names
+import ./pattern { Pattern }
 import ./plan { PlanError }
 import ./report
 import ./scanner
@@ -138,19 +140,28 @@ fn list(plan_file: Path, folder: Path, options: ListOptions) -> u8 {
 fn why(plan_file: Path, folder: Path, asked: [Text]) -> u8 {
   survey = take_survey(plan_file, folder, io.Folder.open_to_read(folder))
   var files = if asked.is_empty() { survey.reach.files() } else { [] }
-  for spelling in asked {
-    name = names.normalize(spelling)
-    matches = survey.catalog.targets(variables.parse(name.path))
-    if name.ups > 0 or matches.is_empty() {
-      fail Mistake { message: "the assets have no file \"{spelling}\"" }
-    }
-
-    files.append(matches)
-  }
+  for spelling in asked { files.append(files_named(survey.catalog, spelling)) }
 
   for file in files {
     for line in report.explanation(survey, file) { Console.print(line) }
   }
 
   if files.all(file => survey.reach.has(file)) { 0 } else { exit_refused }
+}
+
+// A name is only a pattern if no file has it.
+fn files_named(catalog: Catalog, spelling: Str) -> List<Size> {
+  name = names.normalize(spelling)
+  if name.ups == 0 {
+    for pattern in [
+      Pattern { prefix: spelling },
+      Pattern { prefix: name.path },
+      variables.parse(name.path),
+    ] {
+      files = catalog.targets(pattern)
+      if not files.is_empty() { return files }
+    }
+  }
+
+  fail Mistake { message: "the assets have no file \"{spelling}\"" }
 }

@@ -5,7 +5,7 @@ import ./pattern { Pattern, could_be, could_be_inside }
 import ./variables
 
 // One line of the plan. It covers what has the name, and all that's inside a folder of that name.
-pub data Rule { line: Size, spelling: Text, itself: Pattern, inside: Pattern }
+pub data Rule { line: Size, spelling: Text, patterns: List<Pattern> }
 
 pub data Plan { starts: List<Rule>, forbids: List<Rule> }
 
@@ -36,14 +36,19 @@ fn parse_rule(line: Size, spelling: Str) -> Rule? {
 
   names.RelativePath { ups, path } = names.normalize(spelling)
   if ups > 0 or path.is_empty() { return none }
-  Rule { line, spelling, itself: variables.parse(path), inside: variables.parse("{path}/**") }
+  var patterns: List<Pattern> = [Pattern { prefix: spelling }]
+  patterns.push_unique(variables.parse(path))
+  patterns.push_unique(variables.parse("{path}/**"))
+  patterns.push_unique(Pattern { prefix: path })
+  patterns.push_unique(Pattern { prefix: "{path}/", parts: [:run(:anything)] })
+  Rule { line, spelling, patterns }
 }
 
 pub spec fn covers(rule: Rule, name: Str) -> Bool {
-  could_be(rule.itself, name.bytes) or could_be(rule.inside, name.bytes)
+  any pattern in rule.patterns { could_be(pattern, name.bytes) }
 }
 
-fn Rule.matches(self, name: Str) -> Bool { @itself.matches(name) or @inside.matches(name) }
+fn Rule.matches(self, name: Str) -> Bool { @patterns.any(pattern => pattern.matches(name)) }
 
 // The line covers the asset's name, or the one that its links lead to.
 spec fn covers_asset(rule: Rule, asset: Asset) -> Bool {
@@ -58,8 +63,7 @@ fn Rule.matches_asset(self, asset: Asset) -> Bool {
 spec fn may_cover(rule: Rule, asset: Asset) -> Bool {
   covers(rule, asset.name)
     or (asset.content is :unknown(_)
-      and (could_be_inside(rule.itself, asset.name.bytes)
-        or could_be_inside(rule.inside, asset.name.bytes)))
+      and any pattern in rule.patterns { could_be_inside(pattern, asset.name.bytes) })
 }
 
 fn Rule.targets(self, catalog: Catalog) -> List<Size> {
@@ -67,7 +71,7 @@ fn Rule.targets(self, catalog: Catalog) -> List<Size> {
     result.has(file) == (file < catalog.assets.size and may_cover(self, catalog.assets[file]))
   }
 
-  catalog.targets(@itself) + catalog.targets(@inside)
+  @patterns.flat_map(pattern => catalog.targets(pattern))
 }
 
 // Fails if a line matches nothing, since a misspelled `forbid` would protect nothing. It isn't
