@@ -270,3 +270,15 @@ test "what ordinary text puts right beside a name doesn't hide it, or change its
 // The \r here is no line break, since the whole word names a file.
 expect outcome(`art\run_1.png`) == Outcome { files: ["1 art/run_1.png"] }
 expect outcome(`art\run_2.png`) == Outcome { unmatched: [`1 art\run_2.png`] }
+
+// This runs out of time if each level's words cost a pass over the catalog.
+test "a level's words that match nothing cost little in a large game" {
+  levels = 5000
+  names = List.filled_by(50_000, n => if n < levels { "a/{n}.lvl" } else { "art/{n}.png" })
+  catalog = catalog_of(names.map(name => name[..]))
+  var resolver = Resolver(catalog)
+  for level in 0..levels {
+    expect resolver.references_in(level, `a = "" .. 1 / 2, {who}_run.png, name .. ".ogg"`)
+      .is_empty()
+  }
+}
