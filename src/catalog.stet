@@ -63,6 +63,11 @@ fn Catalog.matching(self, pattern: Pattern) -> List<Size> {
   claim every file, asset in @assets { result.has(file) == could_be(pattern, asset.name.bytes) }
   claim every file in result { file < @assets.size }
 
+  // A plain word isn't compared with all the names that it begins.
+  claim before Pattern.matches(_, name) {
+    if pattern.parts.is_empty() { name == pattern.prefix.bytes }
+  }
+
   var found = List<Size>()
   (first, end) = @range_with_prefix(pattern.prefix)
   for at in first..end {

@@ -173,6 +173,10 @@ fn Resolver.targets_of(edit self, pattern: Pattern) -> Frozen<List<Size>>? {
   claim if result is some(files) { are_targets(@catalog, pattern, files) }
   claim (result is none) == are_targets(@catalog, pattern, [])
 
+  // The catalog is only searched once for a pattern with a variable part.
+  claim if not pattern.parts.is_empty() { @known_targets.has(pattern) }
+  claim if (old @known_targets).has(pattern) { Catalog.targets never called }
+
   if @known_targets.get(pattern) is some(known) { return known }
   targets = @catalog.targets(pattern)
   if targets.is_empty() { return none }
