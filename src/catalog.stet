@@ -69,7 +69,7 @@ fn Catalog.matching(self, pattern: Pattern) -> List<Size> {
   }
 
   var found = List<Size>()
-  (first, end) = @range_with_prefix(pattern.prefix)
+  (first, end) = @candidates(pattern)
   for at in first..end {
     if pattern.matches(@assets[at].name) { found.push(at) }
   }
@@ -78,15 +78,19 @@ fn Catalog.matching(self, pattern: Pattern) -> List<Size> {
 }
 
 // In sorted order, the names with a prefix come together, straight after the prefix itself.
-fn Catalog.range_with_prefix(self, prefix: Str) -> (Size, Size) {
+fn Catalog.candidates(self, pattern: Pattern) -> (Size, Size) {
   claim result.0 <= result.1 <= @assets.size
   claim every file, asset in @assets {
-    if asset.name.bytes.starts_with(prefix.bytes) { result.0 <= file < result.1 }
+    is_candidate(pattern, asset.name) == (result.0 <= file < result.1)
   }
 
-  first = @assets.partition_point(asset => asset.name < prefix)
+  first = @assets.partition_point(asset => asset.name < pattern.prefix)
   var end = first
-  while end < @assets.size and @assets[end].name.starts_with(prefix) { end += 1 }
+  while end < @assets.size and is_candidate(pattern, @assets[end].name) { end += 1 }
 
   (first, end)
+}
+
+fn is_candidate(pattern: Pattern, name: Str) -> Bool {
+  if pattern.parts.is_empty() { name == pattern.prefix } else { name.starts_with(pattern.prefix) }
 }

@@ -19,9 +19,7 @@ pub type Resolver {
   pub readonly unmatched: List<Unmatched> = [],
 }
   // What's remembered about a pattern is never wrong.
-  claim every pattern, targets in @known_targets {
-    not targets.is_empty() and are_targets(@catalog, pattern, targets)
-  }
+  claim every pattern, targets in @known_targets { are_targets(@catalog, pattern, targets) }
 
 pub fn Resolver.new(catalog: Catalog) -> Resolver {
   var extensions = Set<Text>(), top_folders = Set<Text>()
@@ -168,7 +166,7 @@ fn Resolver.resolve(edit self, edit findings: Findings, spelling: Str, line: Siz
   has_matched
 }
 
-// Most words match nothing, so only matches are remembered.
+// Most plain words match nothing and are quick to look up, so those aren't remembered.
 fn Resolver.targets_of(edit self, pattern: Pattern) -> Frozen<List<Size>>? {
   claim if result is some(files) { are_targets(@catalog, pattern, files) }
   claim (result is none) == are_targets(@catalog, pattern, [])
@@ -177,10 +175,14 @@ fn Resolver.targets_of(edit self, pattern: Pattern) -> Frozen<List<Size>>? {
   claim if not pattern.parts.is_empty() { @known_targets.has(pattern) }
   claim if (old @known_targets).has(pattern) { Catalog.targets never called }
 
-  if @known_targets.get(pattern) is some(known) { return known }
-  targets = @catalog.targets(pattern)
-  if targets.is_empty() { return none }
-  @known_targets.get_or_insert(pattern, Frozen.of(targets))
+  if not @known_targets.has(pattern) {
+    found = @catalog.targets(pattern)
+    if found.is_empty() and pattern.parts.is_empty() { return none }
+    @known_targets[pattern] = Frozen.of(found)
+  }
+
+  targets = @known_targets[pattern]
+  if targets.is_empty() { none } else { targets }
 }
 
 // A quoted string of several words doesn't count, since each of its words is tried too.
