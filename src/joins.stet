@@ -11,7 +11,7 @@ const code_marks = ascii_set(",;=()[]<>")
 pub data Span { from: Size, to: Size }
 
 // The spelling has {} for every part that isn't a quoted string.
-pub data Joined { spelling: Text = "", variables: List<Span> = [] }
+pub data Joined { spelling: Text = "", strings: List<Text> = [], variables: List<Span> = [] }
 
 // A line, or what's between brackets in a variable part. In "art/" .. lower(name .. ".png"), what
 // the brackets hold continues a name, and read alone it would match every picture.
@@ -81,7 +81,11 @@ fn Reader.read_join(edit self, region: Region, at: Size, limit: Size) -> Span? {
   if (before.strip_suffix("+") else before.strip_suffix("..")) is some(head) {
     first = Span { from: start_of_last_operand(head, limit), to: head.size }
     if not region.may_continue_name {
-      @found.push(Joined { spelling: `{}` + name.spelling, variables: [first] + name.variables })
+      @found.push(Joined {
+        ..name,
+        spelling: `{}` + name.spelling,
+        variables: [first] + name.variables,
+      })
     }
   } else if last.from == at {
     return none
@@ -99,6 +103,7 @@ fn Reader.read_operands(edit self, from: Size) -> (Joined, Span) {
     operand = Span { from: at, to: @end_of_operand(at) }
     if literals.starting_at(@line, at) is some(fixed) {
       name.spelling.add(fixed.text)
+      name.strings.push(fixed.text)
     } else {
       name.spelling.add(`{}`)
       @queue_brackets(operand)

@@ -52,15 +52,15 @@ pub fn Resolver.references_in(edit self, file: Size, text: Str) -> List<Referenc
 
 fn Resolver.read_line(edit self, edit findings: Findings, text: Str, line: Size) {
   // The pieces of a join get no warning if the whole name matched, or got one itself.
-  var settled = List<Text>(), variables = List<joins.Span>()
+  var excused = Set<Text>(), variables = List<joins.Span>()
   for name in joins.names_in(text) {
     matched = @look_up_joined(edit findings, name.spelling, line)
     if not matched.is_empty() {
-      settled.append(matched)
+      excused.extend(pieces_of(name, matched))
       if not @may_be_list(name.spelling, findings.folder) { variables.extend(name.variables) }
-    } else if not name.spelling.split_text(`{}`).any(piece => @look_up(edit findings, piece, line))
+    } else if not name.strings.any(string => @look_up(edit findings, string, line))
         and @looks_like_asset(name.spelling) {
-      settled.push(name.spelling)
+      excused.extend(pieces_of(name, [name.spelling]))
       @warn(edit findings, name.spelling, line)
     }
   }
@@ -68,7 +68,7 @@ fn Resolver.read_line(edit self, edit findings: Findings, text: Str, line: Size)
   scanner.scan_line(arithmetic.blank_out(text, variables), spelling => {
     if @look_up(edit findings, spelling, line) { return true }
     for missing in @look_within(edit findings, spelling, line) {
-      if not settled.any(name => name.contains(missing)) { @warn(edit findings, missing, line) }
+      if not excused.has(missing) { @warn(edit findings, missing, line) }
     }
 
     false
@@ -80,6 +80,19 @@ fn Resolver.read_line(edit self, edit findings: Findings, text: Str, line: Size)
     if findings.has_matched.get(spelling) is some(has_matched) { return has_matched }
     not spelling.has('*') and not spelling.has('%') and @resolve(edit findings, spelling, line)
   })
+}
+
+// Returns the words in a join's strings that are pieces of these names.
+fn pieces_of(join: joins.Joined, wholes: [Text]) -> List<Text> {
+  var pieces = List<Text>()
+  for string in join.strings {
+    scanner.scan_line(string, word => {
+      if wholes.any(whole => whole.contains(word)) { pieces.push(word) }
+      false
+    })
+  }
+
+  pieces
 }
 
 // Says whether the name matches anything. Only its first use adds references.

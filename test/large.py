@@ -66,3 +66,9 @@ write(
 write("plan", "start long.script\n")
 joined = run(0, "list", "plan", "game")
 assert (joined.stdout, joined.stderr) == ("art/e0_01.png\nart/e1_01.png\nlong.script\n", "")
+
+# A minified script, with every join and as many missing names on one line.
+calls = (f'f("art/e{n}_0"+n+".png");f("art/gone{n}.png");' for n in range(LEVELS))
+write("game/long.script", "".join(calls))
+minified = run(0, "list", "plan", "game")
+assert minified.stdout.count("\n") == LEVELS + 1 and minified.stderr.count("\n") == LEVELS
