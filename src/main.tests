@@ -87,6 +87,14 @@ test "a plan may begin with a byte-order mark" with scenarios {
   })
 }
 
+test "a plan may be in UTF-16" with scenarios {
+  with_game(() => {
+    units = "\u{feff}start w1/1.lvl\r\nforbid w3\r\n".to_utf16()
+    write_file("plan", units.flat_map(unit => copy unit.le_bytes()[..]))
+    expect run_command("list plan game") == CommandResult { stdout: demo }
+  })
+}
+
 test "a file's name can't forge a line of a chain" with scenarios {
   with_game(() => {
     write_file("game/x\n  start at y", "")
