@@ -83,15 +83,12 @@ pub fn is_word(text: Str) -> Bool { end_of_word(text, 0) == text.size }
 // without a comment's dashes or a sentence's dots.
 pub fn names_within(word: Str) -> List<Str> {
   if not word.has('\\') and not word.starts_with("--") and not word.ends_with(".") { return [] }
-  escapes.split_at_blanks(word)
-    .map(
-      part => (if part.starts_with("--") {
-        part.trim_start_chars("-")
-      } else {
-        part
-      }).trim_end_chars(".")
-    )
-    .filter(part => not part.is_empty() and part != word)
+  escapes.split_at_blanks(word).map(trim_marks).filter(part => not part.is_empty() and part != word)
+}
+
+fn trim_marks(word: Str) -> Str {
+  text = if word.starts_with("--") { word.trim_start_chars("-") } else { word }
+  text.trim_end_chars(".")
 }
 
 fn end_of_word(line: Str, from: Size) -> Size {
