@@ -31,7 +31,7 @@ Each command takes the plan and the assets folder:
 - `why` with no file explains every file that's reached.
 - `list` is a dry run, which prints what would be copied.
 
-The exit code is 1 if a forbidden or unreadable file is reached, or for `why` if a file stays behind. It's 2 for a mistake in the command or the plan, or a failed copy.
+The exit code of `export` and `list` is 1 if a forbidden or unreadable file is reached. That of `why` is 1 only if a file stays behind. It's 2 for a mistake in the command or the plan, or a failed copy.
 
 ## References
 
@@ -44,7 +44,7 @@ In any text file (JSON, XML, Lua or a format of your own), a word or a quoted st
 | the `n` in `"run_" .. n .. ".png"` or `"run_" + n + ".png"`, on one line | the same |
 | `**` | any text, across folders |
 
-Binary files are copied but not searched, and no folder or extension is guessed. For what the game finds in such ways, add a `start` line, or a comment such as `# sounds/ui/**` in the file that needs it.
+Other ways to write a variable part, such as `%(n)d`, `%0*d` and braces inside braces, aren't read. Binary files are copied but not searched, and no folder or extension is guessed. For what the game finds in such ways, add a `start` line, or a comment such as `# sounds/ui/**` in the file that needs it.
 
 ### Joined names
 
@@ -53,7 +53,8 @@ A join is followed if it's made with `..` or `+` on one line, even in a script t
 These joins aren't followed:
 - one that's split over two lines or two statements
 - one that's made another way, such as by PHP's `.` or by `concat(a, b)`
-- one with another spaced operator outside brackets, as in `n << 1`, `n or 0` or `"%02d" % n`. Brackets around that part mend it.
+- one with another spaced operator outside brackets, as in `n << 1`, `n or 0`, `await f()` or `"%02d" % n`. Brackets around that part mend it.
+- one whose first piece is in brackets or a call, or has a method, as in `string("run_") + n + ".png"` or `"run_{}".format(n) + ".png"`, which are read as `"{}.png"`
 - one that begins with a variable inside another name's call or brackets, as in `"art/" .. lower(name .. ".png")`, which is read as just `"art/{}"`
 - one that begins with a variable after other text, as in `"show " .. name .. ".png"`
 
@@ -65,7 +66,7 @@ Their pieces are read as names of their own, which **can ship too much or too li
 |-|-|
 | A pattern matches exactly the names that its variable parts could spell. Looking it up gives just those listed files, and the unreadable places where another could be. | Listing folders and links is only tested. |
 | Only `**` crosses folders, and a name with no `*`, `{`, `$` or `%` has no variable part. | Which pattern any other name becomes is only tested. |
-| The search starts from just the files that the `start` lines cover, and the unreadable places where another could be. A plan is refused if a `start` line has neither, or a `forbid` line covers nothing that was listed. | Turning the plan's text into patterns is only tested. |
+| The search starts from just the files that the `start` lines cover, and the unreadable places where another could be. A plan is refused if a `start` line has neither, or a `forbid` line covers nothing that was listed. | A line covers the file whose name it spells, but the rest of turning the plan's text into patterns is only tested. |
 | A name that's looked up leads to just what its readings could match, even when the answer comes from the cache. | Finding names in text, skipping one that's repeated, working out its readings and handing them to the search are only tested. |
 | A file is reached just when a chain of references leads to it from a start. So files that only refer to each other stay behind. The chain that's worked out is real, and none is shorter. | That's for the references that were found. Printing a chain is only tested. |
 | A file is forbidden just when a `forbid` pattern covers one of its listed names, or the path that a link to it leads to. | A name inside an unreadable place isn't listed (see NOTES.md). |
@@ -73,6 +74,6 @@ Their pieces are read as names of their own, which **can ship too much or too li
 | An export that succeeds has handed the copier exactly the files that were reached, each under its own name. | Copying bytes and permissions is only tested. |
 | Only `export` writes, and only by saving one tree at OUT. It first checks that OUT isn't inside the assets, and doesn't hold them or the plan. It only asks to replace OUT with `--replace`. | Comparing paths and saving a tree are done by Stet's library. That the assets are untouched, and that the demo appears whole or not at all despite kills, power cuts, failing disks and a second export, are only tested. |
 
-How the commands put these parts together is only tested. Every short name and plan line is compared with a simple model of a small game. So are whole runs, on generated games with relative names, `**`, and plans of several files, folders and patterns, down to each line of each chain. Joined names are tried with generated arithmetic.
+How the commands put these parts together is only tested. Every short name and plan line is compared with a simple model of a small game. So are whole runs, on generated games with relative names, `**`, and plans of several files, folders and patterns, down to each line of each chain. Joined names are tried with generated arithmetic, quotes and neighbors, alone and inside JSON and XML.
 
 Checked on every run: a file's size, time and inode are the same when it's searched and copied as when it was listed. If they aren't, the export fails.
