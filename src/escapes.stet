@@ -8,6 +8,8 @@ pub data Quoted { text: Text, end: Size }
 // Reads the string that opens with the quote at `at`. A quote with more backslashes than that one
 // is part of the text, so this reads both 'king\'s hall' and the \"sky\" in "show(\"sky\")".
 pub fn string_at(line: Str, at: Size) -> Quoted? {
+  require line.get(at) is some('"' | '\'' | '`')
+
   quote = line[at]
   depth = at - line[..at].trim_end_chars(backslash).size
   var text = "", from = at + 1
