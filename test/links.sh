@@ -38,6 +38,10 @@ test "$(find demo ! -type d -printf '%y %P\n' | sort | xargs)" \
   = 'f w1/1.lvl f w1/backdrop.png f w1/shared/sky.png'
 cmp demo/w1/backdrop.png game/art/sky.png
 
+# Nor do they print anything.
+export_level 0 ''
+diff /dev/null err
+
 for name in soft.lvl hard.lvl absolute.lvl next/boss.lvl; do
   export_level 1 $name
   expect_text err "w1/$name is forbidden as w3/boss.lvl"
