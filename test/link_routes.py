@@ -1,0 +1,74 @@
+#!/usr/bin/env python3
+"""Tries each way to spell a link's target, from each depth, and through another link."""
+import itertools
+import os
+import subprocess
+
+HERE = os.getcwd()
+
+# Each route ends at game/w3 if the system follows it. UP climbs from the link to the game's top.
+STAYING = ["UPw3", "UP./art/..//w3/", f"{HERE}/game/w3", f"/{HERE}/./game/art/../w3", "UPtop/w3"]
+LEAVING = [
+    "UP../game/w3",
+    "UPart/../../game/w3",
+    "UPtop/../game/w3",
+    "UP../games/w3",
+    f"{HERE}/game/../game/w3",
+    f"{HERE}/games/w3",
+    f"{HERE}/outside/game/w3",
+]
+FOLDERS = ["", "w4/", "w4/deep/"]
+
+
+def write(path, text):
+    os.makedirs(os.path.dirname(path) or ".", exist_ok=True)
+    with open(path, "w") as file:
+        file.write(text)
+
+
+def run(plan, command="list", assets="game", *more):
+    write("plan", plan)
+    arguments = [os.environ["PROGRAM"], command, "plan", assets, *more]
+    result = subprocess.run(arguments, capture_output=True, text=True)
+    return result.returncode, result.stdout, result.stderr
+
+
+def check(link, level, leaves, assets="game"):
+    """The link is what's listed, and the level is w3/boss.lvl as it's named through that."""
+    assert os.path.samefile(f"game/{level}", "game/w3/boss.lvl")
+    assert run("start w3", "list", assets) == (0, "w3/boss.lvl\n", "")
+
+    code, listed, problems = run(f"start {level}", "list", assets)
+    if leaves:
+        assert code == 1 and problems.startswith(f"{link} is reached, but can't be read"), problems
+    else:
+        assert (code, listed, problems) == (0, f"{level}\n", "")
+
+
+for name in ["w3/boss.lvl", "art/sky.png", "w4/deep/1.lvl"]:
+    write(f"game/{name}", "x")
+os.makedirs("outside")
+os.symlink("../game", "outside/game")
+os.symlink("game", "games")
+os.symlink(f"{HERE}/game", "game/top")
+
+for route, folder, is_file, is_indirect in itertools.product(
+    STAYING + LEAVING, FOLDERS, [False, True], [False, True]
+):
+    up = "../" * folder.count("/")
+    link = f"{folder}link"
+    os.symlink(route.replace("UP", "../"), "game/art/hop")
+    target = f"{up}art/hop" if is_indirect else route.replace("UP", up)
+    os.symlink(target + "/boss.lvl" * is_file, f"game/{link}")
+    print(f"{link} -> {os.readlink(f'game/{link}')}, by {route}")
+    check(link, link if is_file else f"{link}/boss.lvl", route in LEAVING)
+    os.remove(f"game/{link}")
+    os.remove("game/art/hop")
+
+# An absolute link may also name the assets as the command line does, through a link.
+os.remove("game/top")
+for assets in ["games", "./games/", f"{HERE}/games", "outside/game"]:
+    os.symlink(os.path.join(HERE, assets, "w3"), "game/link")
+    print(f"link -> {os.readlink('game/link')}, in {assets}")
+    check("link", "link/boss.lvl", False, assets)
+    os.remove("game/link")
