@@ -7,6 +7,7 @@
 - **Should a name that's exactly a file's still be a pattern too?** Today it's both, so `"$Hero.png"` in a level, or `start $Hero.png`, brings in every .png in its folder, with no warning. Taking the file alone would break rule 1 where `$Hero` really is a variable.
 - **Should `..` in a file that's reached through a link to a folder climb from the folder's real place?** Today it climbs from the link. So with `w1/shared -> ../art`, the `../sfx/jump.wav` in w1/shared/hero.sprite only warns, though the game finds it among the assets. Shipping it wouldn't be enough, since the demo has a plain folder in the link's place.
 - **Should the joins that README.md lists as not followed get a warning?** Several are read as `"{}.png"`, and ship every picture at the top and beside the script without a word.
+- **May the program read the working folder, to be rid of the last of the advice about package.stet?** We didn't allow it. So the advice is still printed in one case: ASSETS is a relative path that's a link or has several folders, as `src/game` does, and an absolute link that leaves the assets has that same path in it, as `/backup/src/game/art` does. Only the runtime can tell such a link from one that stays inside, and asking it prints the advice.
 
 ## Rules that always hold
 1. Every file that a reference from our starting levels could match is in the demo, whatever a name's variable part turns out to be.
@@ -33,7 +34,7 @@
 - A name that matches nothing gets a warning if it has an extension, or begins with a top-level folder, that the assets have. A joined name gets its warning as a whole, unless one of its pieces names a file. One that matches gets none about its pieces.
 - In a joined name, `a + b` is one variable part, and `a .. b` is two.
 - A file is text if it has no zero in its first 8,000 bytes, or begins with UTF-16's byte-order mark.
-- Links that stay inside the assets are followed, and shipped as plain files and folders. A dangling link counts as missing.
+- Links that stay inside the assets are followed, and shipped as plain files and folders. A dangling link counts as missing. An absolute link stays inside if it begins with the assets' real path, or with the one on the command line.
 - A link in a forbidden folder makes its target forbidden too, as a hard link does.
 - The export stops if a reference could lead to something that can't be read: a pipe, a file or folder without permission, a link that leaves the assets or loops, or a path through more than three links to folders.
 - Copies follow the umask, but a private file stays private and a program stays executable. Times and empty folders aren't kept.

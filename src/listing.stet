@@ -2,9 +2,13 @@
 import file_details
 import io
 import ./catalog { Asset, Catalog, Original }
+import ./links
 
 // Folders that all link to each other have more names than could ever be listed.
 const max_folder_links = 3
+
+const not_followed = "the link is absolute, leaves the assets or may not be followed"
+const leads_back = "it leads back to a folder above it"
 
 // A folder to list. `prefix` goes before its entries' names, and `trail` has the real path of each
 // folder on the way to it, ending with its own.
@@ -50,6 +54,9 @@ fn examine(top_path: Path, top: io.Folder, folder: Pending, entry: Str) -> Found
   var stat = top.stat(path) else return :nothing
   var link_count = folder.link_count
   if stat.kind is :link {
+    route = links.route(top_path, top, path)
+    if route is :outside { return :unknown(not_followed) }
+    if route is :to_top { return :unknown(leads_back) }
     path = file_details.resolve_inside_text(top_path, path, :follow) catch e {
       return match e.reason {
         :missing | :not_folder => if is_dangling(top_path, path) {
@@ -57,7 +64,7 @@ fn examine(top_path: Path, top: io.Folder, folder: Pending, entry: Str) -> Found
         } else {
           fail top.error(path, :changed)
         }
-        :denied => :unknown("the link is absolute, leaves the assets or may not be followed")
+        :denied => :unknown(not_followed)
         :invalid => :unknown("its links form a loop")
         else => fail e
       }
@@ -68,7 +75,7 @@ fn examine(top_path: Path, top: io.Folder, folder: Pending, entry: Str) -> Found
   }
 
   if stat.kind is not :folder { return :file(Original { path, stat }) }
-  if folder.trail.has(path) { return :unknown("it leads back to a folder above it") }
+  if folder.trail.has(path) { return :unknown(leads_back) }
   if link_count > max_folder_links {
     return :unknown("it goes through more than {max_folder_links} links to folders")
   }

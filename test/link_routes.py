@@ -72,3 +72,8 @@ for assets in ["games", "./games/", f"{HERE}/games", "outside/game"]:
     print(f"link -> {os.readlink('game/link')}, in {assets}")
     check("link", "link/boss.lvl", False, assets)
     os.remove("game/link")
+
+# A folder elsewhere that has the same name isn't taken for the assets.
+os.symlink(f"{HERE}/outside/game/w3", "game/link")
+for assets in ["./game", "game/", f"{HERE}/game"]:
+    check("link", "link/boss.lvl", True, assets)
