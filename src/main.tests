@@ -400,6 +400,19 @@ test "what can't be read stops the export only if it's reached" with scenarios {
   })
 }
 
+test "a forbid line that can't be checked in a locked folder gets a warning" with scenarios {
+  with_game(() => {
+    spelling = each("w3", "**/*_draft.png")
+    write_file("plan", "start w1/1.lvl\nforbid {spelling}")
+    main_host().edit_disk((edit disk) => disk.denied.push("game/w3"))
+    stderr = "line 2 of the plan: warning: \"{spelling}\" can't be checked at w3"
+      + " (game/w3: access is denied)\n"
+    expect run_command("list plan game") == CommandResult { stdout: demo, stderr }
+    expect run_command("export plan game out")
+      == CommandResult { stdout: "Exported 5 files, and left 2 behind.\n", stderr }
+  })
+}
+
 // A game that starts at hero/hero.script, which holds this line.
 fn with_script(line: Str, scene: fn()) {
   scenarios.run(main, autostart: false, () => {

@@ -69,6 +69,23 @@ for spelling in '**/bos.lvl' w1/up/w3; do
   expect_text err "\"$spelling\" matches no file"
 done
 
+# A forbid line that covers a link which leaves the assets stops the export, whatever is reached.
+mkdir game/w4
+ln -s ../game/w3 game/secret
+ln -s ../../game/w3/boss.lvl game/w4/boss.lvl
+for link in secret w4/boss.lvl; do
+  spelling=${link%/*}
+  printf 'start w1/1.lvl\nforbid %s\n' $spelling > blind
+  for text in '' w3/boss.lvl; do
+    echo "$text" > game/w1/1.lvl
+    expect_exit 1 "$PROGRAM" export blind game demo
+    expect_text err "line 2 of the plan: \"$spelling\" can't be checked, as $link is a link that"
+    test ! -e demo
+  done
+  expect_exit 0 "$PROGRAM" why blind game w3/boss.lvl
+  expect_text out 'w3/boss.lvl is reached:'
+done
+
 # A link doesn't hide that OUT is among the assets.
 ln -s game/art alias
 : > game/w1/1.lvl
