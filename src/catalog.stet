@@ -5,9 +5,10 @@ import ./pattern { Pattern, could_be, could_be_inside }
 // Where a file really is once links are followed, and how it looked when it was listed.
 pub data Original { path: Text, stat: io.Stat }
 
-pub type Content =
-  | file(Original)
-  | unknown(reason: Text)  // a folder or a link that we can't see into
+// Why we can't see into a folder or a link.
+pub data Obstacle { reason: Text, leaves_assets: Bool = false }
+
+pub type Content = file(Original) | unknown(Obstacle)
 
 // `name` is the path below the assets folder, as the game would open it.
 pub data Asset { name: Text, content: Content }

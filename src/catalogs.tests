@@ -1,7 +1,7 @@
 // A helper for tests that need a catalog but no disk.
 import io
 import system { FileTime }
-import ./catalog { Asset, Catalog, Original }
+import ./catalog { Asset, Catalog, Obstacle, Original }
 
 // A name that ends in a slash is a folder that can't be read.
 pub fn catalog_of(names: [Str]) -> Catalog {
@@ -10,7 +10,7 @@ pub fn catalog_of(names: [Str]) -> Catalog {
     stat = io.Stat { kind: :file, size: 0, modified: FileTime.from_seconds(0), device: 0, inode }
     assets.push(
       if name.strip_suffix("/") is some(folder) {
-        Asset { name: folder, content: :unknown("permission denied") }
+        Asset { name: folder, content: :unknown(Obstacle { reason: "permission denied" }) }
       } else {
         Asset { name, content: :file(Original { path: name, stat }) }
       }

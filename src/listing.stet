@@ -1,7 +1,7 @@
 // Lists the assets folder as the game would see it, following the links that stay inside it.
 import file_details
 import io
-import ./catalog { Asset, Catalog, Original }
+import ./catalog { Asset, Catalog, Obstacle, Original }
 import ./links
 
 // Folders that all link to each other have more names than could ever be listed.
@@ -14,7 +14,11 @@ const leads_back = "it leads back to a folder above it"
 // folder on the way to it, ending with its own.
 data Pending { prefix: Text, trail: List<Text>, link_count: Size }
 
-type Found = file(Original) | folder(Pending) | unknown(reason: Text) | nothing
+type Found = file(Original) | folder(Pending) | unknown(Obstacle) | nothing
+
+fn unknown(reason: Str, leaves_assets: Bool = false) -> Found {
+  :unknown(Obstacle { reason, leaves_assets })
+}
 
 // What can't be seen into is listed as unknown, and only matters if a reference could lead there.
 pub fn list(top_path: Path, top: io.Folder) -> Catalog {
@@ -24,7 +28,7 @@ pub fn list(top_path: Path, top: io.Folder) -> Catalog {
     entries = top.list_names(folder.real_path()) catch e {
       name = folder.prefix.strip_suffix("/") else fail e
       if e.reason is not :denied { fail e }
-      assets.push(Asset { name, content: :unknown(e.unquoted()) })
+      assets.push(Asset { name, content: :unknown(Obstacle { reason: e.unquoted() }) })
       continue
     }
 
@@ -32,13 +36,13 @@ pub fn list(top_path: Path, top: io.Folder) -> Catalog {
       name = folder.prefix + entry
       found = examine(top_path, top, folder, entry) catch e {
         if e.reason is not :denied { fail e }
-        Found.unknown(e.unquoted())
+        unknown(e.unquoted())
       }
 
       match found {
         :file(original) => assets.push(Asset { name, content: :file(original) })
         :folder(inner) => pending.push(inner)
-        :unknown(reason) => assets.push(Asset { name, content: :unknown(reason) })
+        :unknown(obstacle) => assets.push(Asset { name, content: :unknown(obstacle) })
         :nothing => {}
       }
     }
@@ -55,8 +59,8 @@ fn examine(top_path: Path, top: io.Folder, folder: Pending, entry: Str) -> Found
   var link_count = folder.link_count
   if stat.kind is :link {
     route = links.route(top_path, top, path)
-    if route is :outside { return :unknown(not_followed) }
-    if route is :to_top { return :unknown(leads_back) }
+    if route is :outside { return unknown(not_followed, leaves_assets: true) }
+    if route is :to_top { return unknown(leads_back) }
     path = file_details.resolve_inside_text(top_path, path, :follow) catch e {
       return match e.reason {
         :missing | :not_folder => if is_dangling(top_path, path) {
@@ -64,8 +68,8 @@ fn examine(top_path: Path, top: io.Folder, folder: Pending, entry: Str) -> Found
         } else {
           fail top.error(path, :changed)
         }
-        :denied => :unknown(not_followed)
-        :invalid => :unknown("its links form a loop")
+        :denied => unknown(not_followed, leaves_assets: route is :unsure)
+        :invalid => unknown("its links form a loop")
         else => fail e
       }
     }
@@ -75,9 +79,9 @@ fn examine(top_path: Path, top: io.Folder, folder: Pending, entry: Str) -> Found
   }
 
   if stat.kind is not :folder { return :file(Original { path, stat }) }
-  if folder.trail.has(path) { return :unknown(leads_back) }
+  if folder.trail.has(path) { return unknown(leads_back) }
   if link_count > max_folder_links {
-    return :unknown("it goes through more than {max_folder_links} links to folders")
+    return unknown("it goes through more than {max_folder_links} links to folders")
   }
 
   :folder(Pending { prefix: "{folder.prefix}{entry}/", trail: folder.trail + [path], link_count })

@@ -413,6 +413,28 @@ test "a forbid line that can't be checked in a locked folder gets a warning" wit
   })
 }
 
+test "a forbid line never passes in silence over a file that's locked away" (name: games.Name)
+    with scenarios {
+  locked = each("a", "a/deep", "b/a")
+  hidden = games.Level.all.filter(level => level.path.starts_with("{locked}/"))
+  if not hidden.any(level => name.covers(level)) { return }
+  scenarios.run(main, autostart: false, () => {
+    for level in games.Level.all { write_file("game/{level.path}", "") }
+    write_file("plan", "start a1.lvl\nforbid {name.text()}")
+    main_host().edit_disk((edit disk) => disk.denied.push("game/{locked}"))
+
+    answer = run_command("list plan game")
+    line = "\"{name.text()}\""
+    if answer.exit_code == 2 {
+      expect answer == failure("line 2 of the plan: {line} matches no file")
+      expect games.Level.all.all(level => hidden.has(level) or not name.covers(level))
+    } else {
+      expect answer.exit_code == if name.covers(:top_a1) { 1 } else { 0 }
+      expect answer.stderr.contains("warning: {line} can't be checked at {locked} (")
+    }
+  })
+}
+
 // A game that starts at hero/hero.script, which holds this line.
 fn with_script(line: Str, scene: fn()) {
   scenarios.run(main, autostart: false, () => {

@@ -136,6 +136,17 @@ pub spec fn is_forbidden(plan: Plan, catalog: Catalog, asset: Asset) -> Bool {
   }
 }
 
+// Such a link may come back into the assets, or lead to a hard link, so any file may be forbidden.
+pub spec fn forbids_link_out(plan: Plan, catalog: Catalog) -> Bool {
+  any rule in plan.forbids {
+    any asset in catalog.assets { covers_link_out(rule, asset) }
+  }
+}
+
+spec fn covers_link_out(rule: Rule, asset: Asset) -> Bool {
+  asset.content is :unknown(obstacle) and obstacle.leaves_assets and covers(rule, asset.name)
+}
+
 fn Plan.forbids_name(self, name: Str) -> Bool { @forbids.any(rule => rule.matches(name)) }
 
 // Says for each file whether it's forbidden.

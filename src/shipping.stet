@@ -5,7 +5,7 @@ import io
 import system
 import ./assets
 import ./catalog { Catalog }
-import ./plan { is_forbidden }
+import ./plan { forbids_link_out, is_forbidden }
 import ./survey { Survey }
 
 // Copies the cargo into a new folder, which is built aside, synced and then renamed into place.
@@ -40,6 +40,11 @@ pub fn ship(survey: Survey, top: io.Folder, out: Path, may_replace: Bool) -> Boo
     every file in 0..survey.catalog.assets.size {
       not (survey.reach.has(file) and survey.unreadable.has(file))
     }
+  }
+
+  // Nor if a `forbid` line covers a link that leaves the assets, whatever was reached.
+  claim before file_trees.save_tree_with(_, _, _) {
+    not forbids_link_out(survey.plan, survey.catalog)
   }
 
   // A file is only copied if it was reached and isn't forbidden.

@@ -42,7 +42,9 @@ pub fn Survey.new(top: io.Folder, take catalog: Catalog, plan: Plan) -> Survey {
   })
 
   for file, asset in catalog.assets {
-    if reach.has(file) and asset.content is :unknown(reason) { unreadable[file] = reason }
+    if reach.has(file) and asset.content is :unknown(obstacle) {
+      unreadable[file] = obstacle.reason
+    }
   }
 
   forbidden = plan.forbidden_files(catalog)

@@ -44,6 +44,18 @@ def check(link, level, leaves, assets="game"):
     else:
         assert (code, listed, problems) == (0, f"{level}\n", "")
 
+    # However the link is forbidden, the level doesn't ship under its own name.
+    for spelling in {link, link.split("/")[0], "**/l*k"}:
+        code, listed, problems = run(f"start w3\nforbid {spelling}", "list", assets)
+        stop = f'line 2 of the plan: "{spelling}" can\'t be checked, as {link} is a link that leaves'
+        assert (code, listed) == (1, "")
+        assert (stop if leaves else "w3/boss.lvl is forbidden as ") in problems, problems
+
+    # A line that could only match inside it gets a warning.
+    code, listed, problems = run("start w3\nforbid **/sky.png", "list", assets)
+    assert (code, listed) == (0, "w3/boss.lvl\n")
+    assert (f'warning: "**/sky.png" can\'t be checked at {link} (' in problems) == leaves, problems
+
 
 for name in ["w3/boss.lvl", "art/sky.png", "w4/deep/1.lvl"]:
     write(f"game/{name}", "x")
