@@ -2,7 +2,7 @@
 
 ## Open questions
 - **Should text that could be either arithmetic or a reference bring files in?** Rule 7 says no, but rules 1 and 9 say yes, and we keep those, since a missing file breaks the demo. So the `2` in `frame % 2` brings in a file that's named just `2`. A pattern also counts if it follows `//` or `--` at the end of a name, or is added to a whole name, as in `"sky.png" + run_%d.png`.
-- **Should forbidding a place that can't be seen into stop every export?** Today it doesn't, so that unfinished worlds can be locked away. But we can't know what's there, so rule 2 has a gap: a file in it ships if it's reached by another name that isn't forbidden. That takes a link or a hard link inside a forbidden folder that can't be read, or a `forbid` line that names a link which we don't follow, such as one that leaves the assets and comes back. So with `secret -> ../game/w3`, `forbid secret` is accepted and w3/boss.lvl ships. We could stop, or warn, whenever a `forbid` line covers such a place.
+- **Should a `forbid` line that only names something inside a place that can't be seen into warn, and go on?** It's still refused as matching no file, with exit 2. Otherwise one bad link would excuse a misspelled `forbid **/bos.lvl`, and `forbid secret/boss.lvl`, with `secret -> ../game/w3`, would let w3/boss.lvl ship.
 - **Should a variable that begins a path also stand for the assets folder itself?** Today it's one folder's name, so `"{root}/art/run_%d.png"` only warns, and the demo lacks those frames. If it could be the top too, `"{world}/boss.lvl"` would also bring in a boss.lvl that's at the top or beside the script.
 - **Should a name that's exactly a file's still be a pattern too?** Today it's both, so `"$Hero.png"` in a level, or `start $Hero.png`, brings in every .png in its folder, with no warning. Taking the file alone would break rule 1 where `$Hero` really is a variable.
 - **Should `..` in a file that's reached through a link to a folder climb from the folder's real place?** Today it climbs from the link. So with `w1/shared -> ../art`, the `../sfx/jump.wav` in w1/shared/hero.sprite only warns, though the game finds it among the assets. Shipping it wouldn't be enough, since the demo has a plain folder in the link's place.
@@ -11,7 +11,7 @@
 
 ## Rules that always hold
 1. Every file that a reference from our starting levels could match is in the demo, whatever a name's variable part turns out to be.
-2. No forbidden file is ever shipped, under any name. Reaching one stops the export.
+2. No file that's forbidden under a name that can be seen is shipped, under any name. Reaching one stops the export. Where a `forbid` line can't be checked, we're stopped or warned: stopped if it covers a link that leaves the assets, and warned wherever else it covers, or could match inside, a place that can't be seen into. After a warning, a file may ship that's forbidden only by a name in that place.
 3. Nothing else is in the demo: files that only refer to each other stay behind.
 4. A chain that we're shown is real, begins at a starting level, and is as short as any.
 5. The demo's folder appears whole or not at all, with nothing left over from an earlier export.

@@ -31,7 +31,19 @@ Each command takes the plan and the assets folder:
 - `why` with no file explains every file that's reached.
 - `list` is a dry run, which prints what would be copied.
 
-The exit code of `export` and `list` is 1 if a forbidden or unreadable file is reached. That of `why` is 1 only if a file stays behind. It's 2 for a mistake in the command or the plan, or a failed copy.
+The exit code of `export` and `list` is 1 if a forbidden or unreadable file is reached, or if a `forbid` line covers a link that leaves the assets. That of `why` is 1 only if a file stays behind. It's 2 for a mistake in the command or the plan, or a failed copy.
+
+### Links and locked folders
+
+Links that stay inside the assets are followed, and a file that's forbidden under one name is forbidden under all. But **a `forbid` line can only be checked against names that can be seen.**
+
+- If it covers a link that leaves the assets, even one that comes back as `secret -> ../game/w3` does, `export` and `list` stop, whether or not anything reaches the link. Remove the link, or make it stay inside. `why` still answers.
+- Wherever else it covers, or could match inside, a place that can't be seen into, they warn and go on. That's a locked folder, or a link that isn't followed. If there's a link or a hard link in such a place, its file can still ship under another name.
+
+Both name the line and the place:
+
+    line 3 of the plan: "secret" can't be checked, as secret is a link that leaves the assets
+    line 4 of the plan: warning: "w3" can't be checked at w3 (game/w3: access is denied)
 
 ## References
 
@@ -69,8 +81,9 @@ Their pieces are read as names of their own, which **can ship too much or too li
 | The search starts from just the files that the `start` lines cover, and the unreadable places where another could be. A plan is refused if a `start` line has neither, or a `forbid` line covers nothing that was listed. | A line covers the file whose name it spells, but the rest of turning the plan's text into patterns is only tested. |
 | A name that's looked up leads to just what its readings could match, even when the answer comes from the cache. | Finding names in text, skipping one that's repeated, working out its readings and handing them to the search are only tested. |
 | A file is reached just when a chain of references leads to it from a start. So files that only refer to each other stay behind. The chain that's worked out is real, and none is shorter. | That's for the references that were found. Printing a chain is only tested. |
-| A file is forbidden just when a `forbid` pattern covers one of its listed names, or the path that a link to it leads to. | A name inside an unreadable place isn't listed (see NOTES.md). |
-| Nothing is written if a forbidden file or an unreadable place is reached. Only that, or reaching a file that can't be read, makes it refuse to copy. | Noticing that a file can't be read is only tested. |
+| A file is forbidden just when a `forbid` pattern covers one of its listed names, or the path that a link to it leads to. | A name inside an unreadable place isn't listed. |
+| The places where a `forbid` line can't be checked are all found: just the unreadable ones that it covers or could match inside. | Printing the warning or the stop for each is only tested. |
+| Nothing is written if a forbidden file or an unreadable place is reached, or if a `forbid` line covers a link that leaves the assets. Only that, or reaching a file that can't be read, makes it refuse to copy. | Noticing that a file can't be read, or that a link leaves the assets, is only tested. |
 | An export that succeeds has handed the copier exactly the files that were reached, each under its own name. | Copying bytes and permissions is only tested. |
 | Only `export` writes, and only by saving one tree at OUT. It first checks that OUT isn't inside the assets, and doesn't hold them or the plan. It only asks to replace OUT with `--replace`. | Comparing paths and saving a tree are done by Stet's library. That the assets are untouched, and that the demo appears whole or not at all despite kills, power cuts, failing disks and a second export, are only tested. |
 

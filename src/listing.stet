@@ -20,7 +20,8 @@ fn unknown(reason: Str, leaves_assets: Bool = false) -> Found {
   :unknown(Obstacle { reason, leaves_assets })
 }
 
-// What can't be seen into is listed as unknown, and only matters if a reference could lead there.
+// What can't be seen into is listed as unknown, and only matters if a reference or a line of the
+// plan could lead there.
 pub fn list(top_path: Path, top: io.Folder) -> Catalog {
   var assets = List<Asset>()
   var pending: List<Pending> = [Pending { prefix: "", trail: [""], link_count: 0 }]

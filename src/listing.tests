@@ -63,4 +63,7 @@ test "a link into a folder that can't be entered is unknown, and not dangling" {
   add_link("link", "locked/b")
   file_details.chmod("game/locked", 0o000)
   expect listed() == ["link ?", "locked ?"]
+
+  link = list("game", io.Folder.open_to_read("game")).assets[0]
+  expect link.content is :unknown(obstacle) and not obstacle.leaves_assets
 }

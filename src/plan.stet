@@ -187,3 +187,43 @@ pub fn Plan.forbidden_alias(self, catalog: Catalog, file: Size) -> Text? {
 
   alias.name
 }
+
+// An unknown place that a `forbid` line covers, or could match inside.
+pub data BlindSpot { rule: Rule, place: Size, stops_export: Bool }
+
+pub spec fn are_blind_spots(plan: Plan, catalog: Catalog, spots: [BlindSpot]) -> Bool {
+  (every rule in plan.forbids {
+    every place, asset in catalog.assets {
+      if is_blind(rule, asset) {
+        any spot in spots { spot.rule == rule and spot.place == place }
+      }
+    }
+  })
+    and every spot in spots {
+      plan.forbids.has(spot.rule)
+        and spot.place < catalog.assets.size
+        and is_blind(spot.rule, catalog.assets[spot.place])
+        and spot.stops_export == covers_link_out(spot.rule, catalog.assets[spot.place])
+    }
+}
+
+spec fn is_blind(rule: Rule, asset: Asset) -> Bool {
+  asset.content is :unknown(_) and may_cover(rule, asset)
+}
+
+pub fn Plan.blind_spots(self, catalog: Catalog) -> List<BlindSpot> {
+  claim are_blind_spots(self, catalog, result)
+
+  var spots = List<BlindSpot>()
+  for rule in @forbids {
+    for place, asset in catalog.assets {
+      :unknown(obstacle) = asset.content else continue
+      is_covered = rule.matches(asset.name)
+      if is_covered or rule.patterns.any(pattern => pattern.may_match_inside(asset.name)) {
+        spots.push(BlindSpot { rule, place, stops_export: is_covered and obstacle.leaves_assets })
+      }
+    }
+  }
+
+  spots
+}

@@ -1,6 +1,7 @@
 // Puts what a survey found into lines for people to read.
 import printf
 import ./chains
+import ./plan { BlindSpot }
 import ./survey { Survey }
 
 // A name can hold a line break, or a code that a terminal would act on.
@@ -46,6 +47,10 @@ fn chain(survey: Survey, file: Size) -> List<Text> {
 // only counted, or one door into an unfinished world would be lost among all that world's files.
 pub fn stops(survey: Survey) -> List<Text> {
   var lines = List<Text>(), behind = 0
+  for spot in survey.blind_spots {
+    if spot.stops_export { lines.push(describe_blind_spot(survey, spot)) }
+  }
+
   for file, maybe_visit in survey.reach.visits {
     visit = maybe_visit else continue
     if survey.forbidden[file] and visit.hop is some(hop) and survey.forbidden[hop.from] {
@@ -65,10 +70,24 @@ pub fn stops(survey: Survey) -> List<Text> {
 }
 
 pub fn warnings(survey: Survey) -> List<Text> {
-  survey.unmatched.map(unmatched => {
+  spots = survey.blind_spots.filter(spot => not spot.stops_export)
+  spots.map(spot => describe_blind_spot(survey, spot)) + survey.unmatched.map(unmatched => {
     place = "{name(survey, unmatched.file)}:{unmatched.line}"
     "{place}: warning: \"{shown(unmatched.spelling)}\" matches no file"
   })
+}
+
+fn describe_blind_spot(survey: Survey, spot: BlindSpot) -> Text {
+  line = "line {spot.rule.line} of the plan"
+  problem = "\"{shown(spot.rule.spelling)}\" can't be checked"
+  place = name(survey, spot.place)
+  if spot.stops_export {
+    return "{line}: {problem}, as {place} is a link that leaves the assets"
+  }
+
+  content = survey.catalog.assets[spot.place].content
+  :unknown(obstacle) = content else panic("a blind spot is an unknown place")
+  "{line}: warning: {problem} at {place} ({shown(obstacle.reason)})"
 }
 
 pub fn summary(survey: Survey) -> Text {

@@ -11,9 +11,10 @@ import ./survey { Survey }
 // Copies the cargo into a new folder, which is built aside, synced and then renamed into place.
 // Returns false, and writes nothing, if the survey found a reason to stop.
 pub fn ship(survey: Survey, top: io.Folder, out: Path, may_replace: Bool) -> Bool {
-  // An export is only refused for a file that was reached, and is forbidden or couldn't be read.
+  // An export is only refused for a file that was reached, and is forbidden or couldn't be read,
+  // or for a forbidden link that leaves the assets.
   claim if succeeds and not result {
-    any file, asset in survey.catalog.assets {
+    forbids_link_out(survey.plan, survey.catalog) or any file, asset in survey.catalog.assets {
       survey.reach.has(file)
         and (is_forbidden(survey.plan, survey.catalog, asset) or survey.unreadable.has(file))
     }

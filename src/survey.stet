@@ -2,7 +2,9 @@
 import io
 import ./assets
 import ./catalog { Catalog }
-import ./plan { Plan, are_starts, is_all_matched, is_forbidden }
+import ./plan {
+  BlindSpot, Plan, are_blind_spots, are_starts, forbids_link_out, is_all_matched, is_forbidden,
+}
 import ./reach { Reach, search }
 import ./references { Resolver, Unmatched }
 
@@ -11,6 +13,7 @@ pub type Survey {
   pub readonly catalog: Catalog,
   pub readonly reach: Reach,
   pub readonly forbidden: List<Bool>,
+  pub readonly blind_spots: List<BlindSpot>,
   pub readonly unreadable: Map<Size, Text>,  // the reason, for each such file that was reached
   pub readonly unmatched: List<Unmatched>,
 }
@@ -20,6 +23,7 @@ pub type Survey {
   claim every file, asset in @catalog.assets {
     @forbidden[file] == is_forbidden(@plan, @catalog, asset)
   }
+  claim are_blind_spots(@plan, @catalog, @blind_spots)
   // An unknown place that's reached counts as unreadable, so it stops the export.
   claim every file, asset in @catalog.assets {
     if @reach.has(file) and asset.content is :unknown(_) { @unreadable.has(file) }
@@ -48,16 +52,19 @@ pub fn Survey.new(top: io.Folder, take catalog: Catalog, plan: Plan) -> Survey {
   }
 
   forbidden = plan.forbidden_files(catalog)
+  blind_spots = plan.blind_spots(catalog)
   unmatched = copy resolver.unmatched
-  Survey { plan, catalog, reach, forbidden, unreadable, unmatched }
+  Survey { plan, catalog, reach, forbidden, blind_spots, unreadable, unmatched }
 }
 
 // Returns the files to ship, in order of their names, or none if the export has to stop.
 pub fn Survey.cargo(self) -> List<Size>? {
-  // It stops just when a file that was reached is forbidden, or couldn't be read.
-  claim (result is none) == any file, asset in @catalog.assets {
-    @reach.has(file) and (is_forbidden(@plan, @catalog, asset) or @unreadable.has(file))
-  }
+  // It stops just when a file that was reached is forbidden, or couldn't be read, or when a
+  // `forbid` line covers a link that leaves the assets.
+  claim (result is none)
+    == (forbids_link_out(@plan, @catalog) or any file, asset in @catalog.assets {
+      @reach.has(file) and (is_forbidden(@plan, @catalog, asset) or @unreadable.has(file))
+    })
 
   // Otherwise it ships all that was reached, and nothing else.
   claim if result is some(files) {
@@ -66,6 +73,7 @@ pub fn Survey.cargo(self) -> List<Size>? {
     }
   }
 
+  if @blind_spots.any(spot => spot.stops_export) { return none }
   files = @reach.files()
   if files.any(file => @forbidden[file] or @unreadable.has(file)) { none } else { files }
 }

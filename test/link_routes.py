@@ -89,3 +89,9 @@ for assets in ["games", "./games/", f"{HERE}/games", "outside/game"]:
 os.symlink(f"{HERE}/outside/game/w3", "game/link")
 for assets in ["./game", "game/", f"{HERE}/game"]:
     check("link", "link/boss.lvl", True, assets)
+
+# Nor is it when only the runtime can tell them apart.
+os.remove("game/link")
+os.symlink(f"{HERE}/elsewhere/games/w3", "game/link")
+code, _, problems = run("start w3\nforbid link", "list", "games")
+assert code == 1 and "as link is a link that leaves the assets" in problems, problems

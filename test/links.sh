@@ -86,6 +86,16 @@ for link in secret w4/boss.lvl; do
   expect_text out 'w3/boss.lvl is reached:'
 done
 
+# One that covers a link which isn't followed for another reason only warns.
+: > game/w1/1.lvl
+ln -s "$PWD/game" game/w1/top
+for link in w1/loop w1/up w1/top; do
+  printf 'start w1/1.lvl\nforbid %s\n' $link > blind
+  expect_exit 0 "$PROGRAM" list blind game
+  expect_text err "line 2 of the plan: warning: \"$link\" can't be checked at $link ("
+  test "$(wc -l < err)" = 1
+done
+
 # A link doesn't hide that OUT is among the assets.
 ln -s game/art alias
 : > game/w1/1.lvl
