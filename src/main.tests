@@ -623,3 +623,43 @@ test "any file can be named by what list prints" (signs: Signs) with scenarios {
     expect run_command("list plan game").stderr.contains("{name} is forbidden")
   })
 }
+
+// A game that has just these files, and this plan.
+fn with_files(plan_text: Str, files: [(Str, Str)], scene: fn()) {
+  scenarios.run(main, autostart: false, () => {
+    write_file("plan", plan_text)
+    for (name, contents) in files { write_file("game/{name}", contents) }
+    scene()
+  })
+}
+
+test "a level that ends in a zero byte is searched, and copied exactly" with scenarios {
+  level = "tiles map.bin\nhero art/hero.png\0"
+  with_files(
+    "start 1.lvl\n",
+    [
+      ("1.lvl", level),
+      ("map.bin", "art/boss.png\n\0end\0"),
+      ("art/hero.png", "x"),
+      ("art/boss.png", "x"),
+    ],
+    () => {
+      expect run_command("list plan game")
+        == CommandResult { stdout: "1.lvl\nart/hero.png\nmap.bin\n" }
+      expect run_command("export plan game demo").exit_code == 0
+      expect read_file("demo/1.lvl") == level
+    },
+  )
+}
+
+test "a level that ends in zero bytes can lead to a forbidden file" with scenarios {
+  with_files(
+    "start 1.lvl\nforbid w2\n",
+    [("1.lvl", "exit w2/1.lvl\n\0\0\0"), ("w2/1.lvl", "x")],
+    () => {
+      export = run_command("export plan game demo")
+      expect export.exit_code == 1 and export.stdout == ""
+      expect export.stderr.contains("w2/1.lvl is forbidden")
+    },
+  )
+}
