@@ -14,6 +14,20 @@ test "only a zero in the first 8,000 bytes makes a file binary, and text is read
   expect read_text(top, listed(top)) == if is_text { contents } else { none }
 }
 
+test "zeros only make a file binary if something follows them, however many there are" {
+  text = "x".repeat(each(1, 20, 7998, 7999, 8000))
+  zeros = "\0".repeat(each(1, 2, 7980, 7999, 8000, 200_000))
+  after = each("", "y", "\n", "y\0")
+  Fs.files["game/a"] = "{text}{zeros}{after}".bytes
+  top = io.Folder.open_to_read("game")
+  found = read_text(top, listed(top))
+  if after.is_empty() or text.size == 8000 {
+    expect found is some(contents) and contents.starts_with(text)
+  } else {
+    expect found is none
+  }
+}
+
 test "a file that has changed since it was listed isn't used" {
   Fs.files["game/a"] = "old".bytes
   top = io.Folder.open_to_read("game")

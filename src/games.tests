@@ -154,10 +154,14 @@ pub fn Game.plan(self) -> Text {
   ).join("")
 }
 
-// The picture is binary, so the names in it don't count.
+// The picture is binary, so the names in it don't count. The bosses are only padded with zeros.
 pub fn Game.contents(self, level: Level) -> Text {
   lines = @mentions[Int(level)].map(mention => mention.text()).join("\n")
-  "{lines}\n{if level is :b_picture { "\0" } else { "" }}"
+  match level {
+    :b_picture => "{lines}\n\0end\0"
+    :b_boss | :a_deep_boss => "{lines}\0\0"
+    else => "{lines}\n"
+  }
 }
 
 pub fn Game.leads(self, from: Level, index: Size, to: Level) -> Bool {
