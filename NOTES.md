@@ -33,7 +33,7 @@
 - Names are case-sensitive. A backslash counts as a slash, a leading `/` or `res://` is dropped, and JSON's `\u` escapes, a backslash before a quote and XML's `&quot;`, `&#233;` and the like are undone. A chain shows a name with those undone.
 - A name that matches nothing gets a warning if it has an extension, or begins with a top-level folder, that the assets have. A joined name gets its warning as a whole, unless one of its pieces names a file. One that matches gets none about its pieces.
 - In a joined name, `a + b` is one variable part, and `a .. b` is two.
-- A file is text if it has no zero in its first 8,000 bytes, or begins with UTF-16's byte-order mark.
+- A file is text if it has no zero in its first 8,000 bytes, has only zeros after its first one, or begins with UTF-16's byte-order mark.
 - Links that stay inside the assets are followed, and shipped as plain files and folders. A dangling link counts as missing. An absolute link stays inside if it begins with the assets' real path, or with the one on the command line.
 - A link in a forbidden folder makes its target forbidden too, as a hard link does.
 - The export stops if a reference could lead to something that can't be read: a pipe, a file or folder without permission, a link that leaves the assets or loops, or a path through more than three links to folders.

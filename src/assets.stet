@@ -17,7 +17,7 @@ pub fn with_file<T: Owned, E>(
   value
 }
 
-// Returns none for a binary file, of which it reads only the beginning.
+// Returns none for a file with no text. It reads a binary file only as far as it takes to tell.
 pub fn read_text(top: io.Folder, original: Original) -> Text? {
   with_file(top, original, file => text_in(file))
 }
@@ -25,5 +25,22 @@ pub fn read_text(top: io.Folder, original: Original) -> Text? {
 fn text_in(file: io.File) -> Text? {
   var head = List<u8>()
   file.read_with(max_bytes: scanner.sniffed_bytes, piece => head.extend(piece))
-  if scanner.is_text(head) { scanner.decode(file.read_all()) } else { none }
+  if scanner.is_text(head) { return scanner.decode(file.read_all()) }
+
+  // Zeros with nothing else after them only pad the text.
+  (text, _) = head.cut(0)
+  is_padded =
+    not text.is_empty() and are_zeros(head[text.size..]) and are_zeros_from(file, head.size)
+  if is_padded { scanner.decode(text) } else { none }
+}
+
+fn are_zeros(bytes: [u8]) -> Bool { bytes.all(byte => byte == 0) }
+
+fn are_zeros_from(file: io.File, from: Size) -> Bool {
+  var at = from
+  while file.next_at(edit at) is some(piece) {
+    if not are_zeros(piece) { return false }
+  }
+
+  true
 }

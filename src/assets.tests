@@ -28,6 +28,14 @@ test "zeros only make a file binary if something follows them, however many ther
   }
 }
 
+test "a file that begins with a zero has no text, so the rest isn't read" {
+  Fs.files["game/a"] = "\0".repeat(100_000).bytes
+  top = io.Folder.open_to_read("game")
+  expect read_text(top, listed(top)) is none
+  expect Disk.read_at.calls.all(call => call.args.at < 8000)
+  expect Disk.read_at_yielding.calls.all(call => call.args.at < 8000)
+}
+
 test "a file that has changed since it was listed isn't used" {
   Fs.files["game/a"] = "old".bytes
   top = io.Folder.open_to_read("game")

@@ -6,7 +6,7 @@ import ./variables { end_of_braces }
 pub const quotes = ascii_set("\"'`")
 const punctuation = ascii_set(",;:=()[]\{}<>|#?!")
 
-// As in git, a file is binary if it has a zero byte this near its start.
+// As in git, a file with no zero byte this near its start is text.
 pub const sniffed_bytes = 8000
 
 pub fn is_text(head: [u8]) -> Bool { is_utf16(head) or not head.first_items(sniffed_bytes).has(0) }
