@@ -663,3 +663,72 @@ test "a level that ends in zero bytes can lead to a forbidden file" with scenari
     },
   )
 }
+
+// A game whose script finds its files below a variable.
+fn with_root(plan_text: Str, line: Str, scene: fn()) {
+  with_files(
+    plan_text,
+    [
+      ("scripts/hero.lua", line),
+      ("art/run_1.png", "x"),
+      ("art/run_2.png", "x"),
+      ("art/boss.png", "x"),
+      ("w2/1.lvl", "x"),
+    ],
+    scene,
+  )
+}
+
+test "a variable that begins a name may stand for the top of the assets" with scenarios {
+  line = each(`load(ROOT .. "/art/run_" .. n .. ".png")`, `load("{root}/art/run_%d.png")`)
+  with_root("start scripts/hero.lua\nforbid w2\n", line, () => {
+    expect run_command("list plan game")
+      == CommandResult { stdout: "art/run_1.png\nart/run_2.png\nscripts/hero.lua\n" }
+  })
+}
+
+test "a forbidden file below a leading variable stops the export" with scenarios {
+  with_root("start scripts/hero.lua\nforbid w2\n", `go("{root}/w2/1.lvl")`, () => {
+    export = run_command("export plan game demo")
+    expect export.exit_code == 1 and export.stdout == ""
+    expect export.stderr.contains("w2/1.lvl is forbidden")
+  })
+}
+
+test "a chain shows a leading variable as it was written" with scenarios {
+  with_root("start scripts/hero.lua\n", `load("{root}/art/run_%d.png")`, () => {
+    expect run_command("why plan game art/run_2.png art/boss.png") == CommandResult {
+      exit_code: 1,
+      stdout: """
+        art/run_2.png is reached:
+          start at scripts/hero.lua
+          scripts/hero.lua:1: "\{root}/art/run_%d.png" -> art/run_2.png
+        art/boss.png stays behind: no start leads to it
+
+        """,
+    }
+  })
+}
+
+test "only a reference's whole first folder may be a dot, and only if it's any text"
+    with scenarios {
+  with_files(
+    "start */menu.lvl\n",
+    [("ui/menu.lvl", "\"\{world}/boss.lvl\"\n\"%d/sky.png\"\n\"w\{n}/sea.png\"\n")],
+    () => {
+      for name in [
+        "menu.lvl", "boss.lvl", "ui/boss.lvl", "w1/boss.lvl", "w1/deep/boss.lvl", "sky.png",
+        "1/sky.png", "sea.png", "w1/sea.png",
+      ] {
+        write_file("game/{name}", "x")
+      }
+
+      expect run_command("list plan game") == CommandResult {
+        stdout: "1/sky.png\nboss.lvl\nui/boss.lvl\nui/menu.lvl\nw1/boss.lvl\nw1/sea.png\n",
+      }
+
+      expect run_command("why plan game */menu.lvl")
+        == CommandResult { stdout: "ui/menu.lvl is reached:\n  start at ui/menu.lvl\n" }
+    },
+  )
+}
