@@ -108,10 +108,15 @@ pub fn Mention.text(self) -> Text {
   if @style is :quoted or @name.last is :bonus { "\"{@spelling()}\"" } else { @spelling() }
 }
 
-// It's read from the top, and from its own level's folder.
+// It's read from the top, and from its own level's folder. A variable that begins it may be a dot.
 pub fn Mention.leads(self, from: Level, to: Level) -> Bool {
   if not @name.last.has_letter and not @name.folders.any(folder => folder.has_letter) {
     return false
+  }
+
+  if @climb is :stay and @name.folders.first() == :variable {
+    rest = Name { folders: @name.folders[1..], last: @name.last }
+    if (Mention { ..self, climb: :here, name: rest }).leads(from, to) { return true }
   }
 
   steps = to.path.split('/').list()

@@ -52,3 +52,15 @@ test "a path's variable part matches wherever the plain path would lead" {
     expect patterns.any(pattern => pattern.matches(reading.prefix))
   }
 }
+
+test "a leading variable for any text leads wherever a dot would, however it's written" {
+  variable = each(`{root}`, `{}`, `{{ root }}`, `${dir("a/b")}`, `#{root}`, "$root", "%s", "*")
+  rest = each("/x.png", `\x.png`, `\/x.png`, "/a/x_%d.png", "/../x.png", "/level%d", "/**/*.png")
+  patterns = readings(variable + rest, "a/b/")
+  expect readings("." + rest, "a/b/").all(pattern => patterns.has(pattern))
+}
+
+test "no other variable stands for a dot" {
+  folder = each("%d", "%03d", `w{n}`, `{n}w`, `{a}{b}`, `{a}/{b}`, `./{a}`, `res://{a}`, `//{host}`)
+  expect not readings("{folder}/x.png", "").any(pattern => pattern.matches("x.png"))
+}

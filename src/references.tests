@@ -53,6 +53,7 @@ test "any arithmetic brings in the same files as a plain word, with no warning" 
   frames = Outcome { files: ["1 art/run_1.png", "1 art/run_x.png"] }
   expect outcome(joiner.source(`{}_1.png`, source)) == Outcome { files: ["1 art/run_1.png"] }
   expect outcome(joiner.source(`run_{}.png`, source)) == frames
+  expect outcome("root .. {joiner.source(`/art/run_{}.png`, source)}") == frames
 
   // At the end of a name, // may begin a comment, whose words have to count.
   if not source.contains("//") {
