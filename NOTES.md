@@ -3,7 +3,6 @@
 ## Open questions
 - **Should text that could be either arithmetic or a reference bring files in?** Rule 7 says no, but rules 1 and 9 say yes, and we keep those, since a missing file breaks the demo. So the `2` in `frame % 2` brings in a file that's named just `2`. A pattern also counts if it follows `//` or `--` at the end of a name, or is added to a whole name, as in `"sky.png" + run_%d.png`.
 - **Should a `forbid` line that only names something inside a place that can't be seen into warn, and go on?** It's still refused as matching no file, with exit 2. Otherwise one bad link would excuse a misspelled `forbid **/bos.lvl`, and `forbid secret/boss.lvl`, with `secret -> ../game/w3`, would let w3/boss.lvl ship.
-- **Should a variable that begins a path also stand for the assets folder itself?** Today it's one folder's name, so `"{root}/art/run_%d.png"` only warns, and the demo lacks those frames. If it could be the top too, `"{world}/boss.lvl"` would also bring in a boss.lvl that's at the top or beside the script.
 - **Should a name that's exactly a file's still be a pattern too?** Today it's both, so `"$Hero.png"` in a level, or `start $Hero.png`, brings in every .png in its folder, with no warning. Taking the file alone would break rule 1 where `$Hero` really is a variable.
 - **Should `..` in a file that's reached through a link to a folder climb from the folder's real place?** Today it climbs from the link. So with `w1/shared -> ../art`, the `../sfx/jump.wav` in w1/shared/hero.sprite only warns, though the game finds it among the assets. Shipping it wouldn't be enough, since the demo has a plain folder in the link's place.
 - **Should the joins that README.md lists as not followed get a warning?** Several are read as `"{}.png"`, and ship every picture at the top and beside the script without a word.
@@ -28,6 +27,7 @@
 - A start that's also forbidden stops the export.
 - A stopped export shows a chain for each forbidden file, but only counts those whose chains come straight from another forbidden file.
 - A name with a variable part is only a pattern if its fixed text has a letter or a digit, and a dot or a slash. So `"%s"` and `w*h` bring nothing in.
+- A leading variable only stands for `.` if it's the very first thing in the name, and alone before the slash. So that doesn't happen in `res://{world}/boss.lvl`, `//{host}/a.png` or `a .. b .. "/boss.lvl"`.
 - `a/**/b` also matches `a/b`, but `a**/b` doesn't match `ab`.
 - A word that names no file is tried again without a leading `--` or the dots at its end, and in parts if it has `\n`, `\r` or `\t`.
 - Names are case-sensitive. A backslash counts as a slash, a leading `/` or `res://` is dropped, and JSON's `\u` escapes, a backslash before a quote and XML's `&quot;`, `&#233;` and the like are undone. A chain shows a name with those undone.

@@ -56,6 +56,8 @@ In any text file (JSON, XML, Lua or a format of your own), a word or a quoted st
 | the `n` in `"run_" .. n .. ".png"` or `"run_" + n + ".png"`, on one line | the same |
 | `**` | any text, across folders |
 
+If a name begins with a variable part for any text without a slash, and then a slash, it's also read with `.` in that variable's place. So `"{root}/art/run_%d.png"` finds art/run_1.png, and `"{world}/boss.lvl"` also brings in a boss.lvl at the top or beside its own file. This doesn't apply to `%d`, to `w{n}/boss.lvl`, to plan lines or to names that are given to `why`.
+
 Other ways to write a variable part, such as `%(n)d`, `%0*d` and braces inside braces, aren't read. Binary files are copied but not searched, and no folder or extension is guessed. For what the game finds in such ways, add a `start` line, or a comment such as `# sounds/ui/**` in the file that needs it.
 
 ### Joined names

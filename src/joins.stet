@@ -10,8 +10,19 @@ const code_marks = ascii_set(",;=()[]<>")
 
 pub data Span { from: Size, to: Size }
 
-// The spelling has {} for every part that isn't a quoted string.
-pub data Joined { spelling: Text = "", strings: List<Text> = [], variables: List<Span> = [] }
+// The spelling has {} for every part that isn't a quoted string. `quoted` runs from the first of
+// those strings to the last.
+pub data Joined {
+  spelling: Text = "",
+  strings: List<Text> = [],
+  variables: List<Span> = [],
+  quoted: Span,
+}
+
+// The variable parts that have a string on each side.
+pub fn Joined.inner_variables(self) -> List<Span> {
+  @variables.filter(variable => @quoted.from <= variable.from < @quoted.to)
+}
 
 // A line, or what's between brackets in a variable part. In "art/" .. lower(name .. ".png"), what
 // the brackets hold continues a name, and read alone it would match every picture.
@@ -98,12 +109,13 @@ fn Reader.read_join(edit self, region: Region, at: Size, limit: Size) -> Span? {
 
 // Returns the name that the operands from this position spell, and the last of them.
 fn Reader.read_operands(edit self, from: Size) -> (Joined, Span) {
-  var name = Joined {}, at = from
+  var name = Joined { quoted: Span { from, to: from } }, at = from
   loop {
     operand = Span { from: at, to: @end_of_operand(at) }
     if literals.starting_at(@line, at) is some(fixed) {
       name.spelling.add(fixed.text)
       name.strings.push(fixed.text)
+      name.quoted.to = operand.to
     } else {
       name.spelling.add(`{}`)
       @queue_brackets(operand)

@@ -26,8 +26,18 @@ pub fn folder_of(name: Str) -> Str {
 }
 
 // We don't know how the game reads a name, so this gives every way: from the top and from the
-// file's own folder, and both as it's written and with variable parts.
+// file's own folder, and both as it's written and with variable parts. A variable that's its
+// whole first folder may also be a dot, as in "{root}/art/sky.png".
 pub fn readings(spelling: Str, folder: Str) -> List<Pattern> {
+  var patterns = readings_as_spelled(spelling, folder)
+  if variables.after_leading_text(spelling) is some(rest) and rest.bytes is ['/' | '\\', ..] {
+    for pattern in readings_as_spelled(".{rest}", folder) { patterns.push_unique(pattern) }
+  }
+
+  patterns
+}
+
+fn readings_as_spelled(spelling: Str, folder: Str) -> List<Pattern> {
   RelativePath { ups, path } = normalize(spelling.trim_prefix("res://"))
   is_pattern = is_file_pattern(spelling, path)
   var patterns = List<Pattern>()

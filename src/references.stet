@@ -57,7 +57,8 @@ fn Resolver.read_line(edit self, edit findings: Findings, text: Str, line: Size)
     matched = @look_up_joined(edit findings, name.spelling, line)
     if not matched.is_empty() {
       excused.extend(pieces_of(name, matched))
-      if not @may_be_list(name.spelling, findings.folder) { variables.extend(name.variables) }
+      may_be_list = @may_be_list(name.spelling, findings.folder)
+      variables.extend(if may_be_list { name.inner_variables() } else { name.variables })
     } else if not name.strings.any(string => @look_up(edit findings, string, line))
         and @looks_like_asset(name.spelling) {
       excused.extend(pieces_of(name, [name.spelling]))

@@ -73,6 +73,8 @@ test "a pattern or a missing file beside a joined name still counts" {
     `X n - 1 .. "/sky.png"`,
     `"sky.png" + X`,
     `X + "sky.png"`,
+    `X + "/art/sky.png"`,
+    `root + "/art/s" + n + ".png" + X`,
   )
   pattern = each("art/run_%d.png", "run_*.png", "art/**", "r*1.png")
   expect outcome(line.replace("X", pattern)).files.has("1 art/run_1.png")

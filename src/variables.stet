@@ -37,6 +37,12 @@ pub fn parse(name: Str, folder: Str = "") -> Pattern {
   pattern
 }
 
+// If the name begins with a variable part for any text without a slash, returns what follows that.
+pub fn after_leading_text(name: Str) -> Str? {
+  variable = try variable_at(name, 0)
+  if variable.parts is [:run(:within_name)] { name[variable.end..] } else { none }
+}
+
 fn add_fixed(edit pattern: Pattern, text: Str) {
   if text.is_empty() { return }
   if pattern.parts.is_empty() { pattern.prefix.add(text) } else { pattern.parts.push(:fixed(text)) }
