@@ -732,3 +732,25 @@ test "only a reference's whole first folder may be a dot, and only if it's any t
     },
   )
 }
+
+test "a join that's known only by its extension gets a warning" with scenarios {
+  with_files(
+    "start hero/h.cpp\n",
+    [
+      ("hero/h.cpp", `load(string("art/run_") + n + ".png");`),
+      ("art/run_1.png", "x"),
+      ("hero/secret.png", "x"),
+      ("title.png", "x"),
+    ],
+    () => {
+      expect run_command("list plan game") == CommandResult {
+        stdout: "hero/h.cpp\nhero/secret.png\ntitle.png\n",
+        stderr: """
+        hero/h.cpp:1: warning: "\{}.png" is known only by its extension
+        hero/h.cpp:1: warning: "art/run_" matches no file
+
+        """,
+      }
+    },
+  )
+}
