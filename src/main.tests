@@ -746,11 +746,59 @@ test "a join that's known only by its extension gets a warning" with scenarios {
       expect run_command("list plan game") == CommandResult {
         stdout: "hero/h.cpp\nhero/secret.png\ntitle.png\n",
         stderr: """
-        hero/h.cpp:1: warning: "\{}.png" is known only by its extension
-        hero/h.cpp:1: warning: "art/run_" matches no file
+          hero/h.cpp:1: warning: "\{}.png" is known only by its extension
+          hero/h.cpp:1: warning: "art/run_" matches no file
 
-        """,
+          """,
       }
     },
   )
+}
+
+// Each line, and the name in it that deserves a warning for having only an extension.
+table Load     | text: Str                      | vague: Str {
+  plain_join   | `load(name .. ".png")`         | `{}.png`
+  in_call      | `string("run_") + n + ".png"`  | `{}.png`
+  after_method | `"run_{}".format(n) + ".png"`  | `{}.png`
+  second_line  | `  .. ".png"`                  | `{}.png`
+  arithmetic   | `load(n % 2 + "." + "png")`    | `{}.png`
+  in_json      | `{"enter": "f(n + \".png\")"}` | `{}.png`
+  sound        | `play(name + ".wav")`          | `{}.wav`
+  two_parts    | `"" .. a .. b .. ".png"`       | `{}{}.png`
+  suffix       | `name .. ".png" .. suffix`     | `{}.png{}`
+  star_join    | `name .. "*.png"`              | `{}*.png`
+  star         | `"*.png"`                      | ""
+  braces       | `"{name}.png"`                 | ""
+  bare_braces  | `"{}.png"`                     | ""
+  has_start    | `"ti" .. n .. ".png"`          | ""
+  has_ending   | `n .. "le.png"`                | ""
+  has_folder   | `"art/" .. n .. ".png"`        | ""
+  two_dots     | `n .. ".old.png"`              | ""
+  no_match     | `n .. ".ogg"`                  | ""
+}
+
+test "each script gets one warning for each join that's only an extension, at its first line" (
+  scripts: [List<Load>; 2],
+) with scenarios {
+  with_files("start *.lua", [], () => {
+    for name in ["title.png", "title.old.png", "jump.wav", "art/run_1.png"] {
+      write_file("game/{name}", "x")
+    }
+
+    var expected = ""
+    for number, loads in scripts {
+      write_file("game/{number}.lua", loads.map(load => load.text).join("\n"))
+      for index, load in loads {
+        if load.vague.is_empty() or loads[..index].any(other => other.vague == load.vague) {
+          continue
+        }
+
+        place = "{number}.lua:{index + 1}"
+        expected.add("{place}: warning: \"{load.vague}\" is known only by its extension\n")
+      }
+    }
+
+    answer = run_command("list plan game")
+    expect answer.exit_code == 0 and answer.stderr == expected
+  })
 }
