@@ -5,7 +5,6 @@
 - **Should a `forbid` line that only names something inside a place that can't be seen into warn, and go on?** It's still refused as matching no file, with exit 2. Otherwise one bad link would excuse a misspelled `forbid **/bos.lvl`, and `forbid secret/boss.lvl`, with `secret -> ../game/w3`, would let w3/boss.lvl ship.
 - **Should a name that's exactly a file's still be a pattern too?** Today it's both, so `"$Hero.png"` in a level, or `start $Hero.png`, brings in every .png in its folder, with no warning. Taking the file alone would break rule 1 where `$Hero` really is a variable.
 - **Should `..` in a file that's reached through a link to a folder climb from the folder's real place?** Today it climbs from the link. So with `w1/shared -> ../art`, the `../sfx/jump.wav` in w1/shared/hero.sprite only warns, though the game finds it among the assets. Shipping it wouldn't be enough, since the demo has a plain folder in the link's place.
-- **Should the joins that README.md lists as not followed get a warning?** Several are read as `"{}.png"`, and ship every picture at the top and beside the script without a word.
 - **May the program read the working folder, to be rid of the last of the advice about package.stet?** We didn't allow it. So the advice is still printed in one case: ASSETS is a relative path that's a link or has several folders, as `src/game` does, and an absolute link that leaves the assets has that same path in it, as `/backup/src/game/art` does. Only the runtime can tell such a link from one that stays inside, and asking it prints the advice.
 
 ## Rules that always hold
@@ -32,6 +31,7 @@
 - A word that names no file is tried again without a leading `--` or the dots at its end, and in parts if it has `\n`, `\r` or `\t`.
 - Names are case-sensitive. A backslash counts as a slash, a leading `/` or `res://` is dropped, and JSON's `\u` escapes, a backslash before a quote and XML's `&quot;`, `&#233;` and the like are undone. A chain shows a name with those undone.
 - A name that matches nothing gets a warning if it has an extension, or begins with a top-level folder, that the assets have. A joined name gets its warning as a whole, unless one of its pieces names a file. One that matches gets none about its pieces.
+- For the warning that a joined name is known only by its extension, that's what follows the last dot, and a slash is fixed text too. So `name .. ".old.png"` and `dir .. "/" .. name .. ".png"` don't get it.
 - In a joined name, `a + b` is one variable part, and `a .. b` is two.
 - A file is text if it has no zero in its first 8,000 bytes, has only zeros after its first one, or begins with UTF-16's byte-order mark.
 - Links that stay inside the assets are followed, and shipped as plain files and folders. A dangling link counts as missing. An absolute link stays inside if it begins with the assets' real path, or with the one on the command line.

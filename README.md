@@ -72,7 +72,11 @@ These joins aren't followed:
 - one that begins with a variable inside another name's call or brackets, as in `"art/" .. lower(name .. ".png")`, which is read as just `"art/{}"`
 - one that begins with a variable after other text, as in `"show " .. name .. ".png"`
 
-Their pieces are read as names of their own, which **can ship too much or too little**. If `"run_" .. n` is on one line and `.. ".png"` on the next, the second is read as `"{}.png"`. That brings in every .png at the top and beside the script, with no warning. Pieces such as `"worlds/w"` and `"/sky.png"` may match nothing, and then get a warning at most. So keep a join on one line, or name what it misses in a comment, such as `-- worlds/w*/sky.png`.
+Their pieces are read as names of their own, which **can ship too much or too little**. If `"run_" .. n` is on one line and `.. ".png"` on the next, the second is read as `"{}.png"`. That brings in every .png at the top and beside the script. Pieces such as `"worlds/w"` and `"/sky.png"` may match nothing, and then get a warning at most. So keep a join on one line, or name what it misses in a comment, such as `-- worlds/w*/sky.png`.
+
+A joined name whose only fixed text is a dot and an extension, even a plain `name .. ".png"`, gets a warning if it matches anything, once for each file that holds it. What it matches is still shipped. A name that's written out, such as `"*.png"` or `"{name}.png"`, gets none.
+
+    hero/h.cpp:1: warning: "{}.png" is known only by its extension
 
 ## What's proved, and what's tested
 

@@ -66,6 +66,17 @@ fn is_file_pattern(spelling: Str, path: Str) -> Bool {
       .any(byte => byte == '.' or slashes.has(byte))
 }
 
+// Whether the name's fixed text is just a dot and an extension, after a variable part.
+pub fn has_only_extension(spelling: Str) -> Bool {
+  pattern = variables.parse(spelling)
+  [:fixed(text)] = pattern.parts.filter(part => part is :fixed(_)) else return false
+  extension = text.strip_prefix(".") else return false
+  pattern.prefix.is_empty()
+    and not extension.is_empty()
+    and not extension.has('.')
+    and extension.bytes.find_in(slashes) is none
+}
+
 fn fixed_text(pattern: Pattern) -> Text {
   var fixed = copy pattern.prefix
   for part in pattern.parts {

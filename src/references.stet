@@ -8,15 +8,19 @@ import ./pattern { Pattern }
 import ./reach { Reference }
 import ./scanner
 
-// A name that looks like an asset's, but matches nothing.
-pub data Unmatched { file: Size, line: Size, spelling: Text }
+pub table Doubt  | message: Str {
+  unmatched      | "matches no file"                 // It looks like an asset's name, though.
+  only_extension | "is known only by its extension"  // It's joined, so the rest may have been lost.
+}
+
+pub data Warning { file: Size, line: Size, spelling: Text, doubt: Doubt }
 
 pub type Resolver {
   catalog: read Catalog,
   extensions: Set<Text>,
   top_folders: Set<Text>,
   known_targets: Map<Pattern, Frozen<List<Size>>> = Map(),
-  pub readonly unmatched: List<Unmatched> = [],
+  pub readonly warnings: List<Warning> = [],
 }
   // What's remembered about a pattern is never wrong.
   claim every pattern, targets in @known_targets { are_targets(@catalog, pattern, targets) }
@@ -56,20 +60,24 @@ fn Resolver.read_line(edit self, edit findings: Findings, text: Str, line: Size)
   for name in joins.names_in(text) {
     matched = @look_up_joined(edit findings, name.spelling, line)
     if not matched.is_empty() {
+      for whole in matched {
+        if names.has_only_extension(whole) { @warn(edit findings, whole, line, :only_extension) }
+      }
+
       excused.extend(pieces_of(name, matched))
       may_be_list = @may_be_list(name.spelling, findings.folder)
       variables.extend(if may_be_list { name.inner_variables() } else { name.variables })
     } else if not name.strings.any(string => @look_up(edit findings, string, line))
         and @looks_like_asset(name.spelling) {
       excused.extend(pieces_of(name, [name.spelling]))
-      @warn(edit findings, name.spelling, line)
+      @warn(edit findings, name.spelling, line, :unmatched)
     }
   }
 
   scanner.scan_line(arithmetic.blank_out(text, variables), spelling => {
     if @look_up(edit findings, spelling, line) { return true }
     for missing in @look_within(edit findings, spelling, line) {
-      if not excused.has(missing) { @warn(edit findings, missing, line) }
+      if not excused.has(missing) { @warn(edit findings, missing, line, :unmatched) }
     }
 
     false
@@ -137,10 +145,10 @@ fn Resolver.look_up_joined(
   matched
 }
 
-fn Resolver.warn(edit self, edit findings: Findings, spelling: Str, line: Size) {
+fn Resolver.warn(edit self, edit findings: Findings, spelling: Str, line: Size, doubt: Doubt) {
   if findings.warned.has(spelling) { return }
   findings.warned.add(spelling)
-  @unmatched.push(Unmatched { file: findings.file, line, spelling })
+  @warnings.push(Warning { file: findings.file, line, spelling, doubt })
 }
 
 // In "sky.png" + run_%d.png the string is a whole name already, so the rest may be another one.

@@ -3,7 +3,7 @@ import ./containers { Container }
 import ./formulas { Formula, Joiner }
 import ./games { Climb, Level, Mention, all_names }
 
-data Outcome { files: List<Text> = [], unmatched: List<Text> = [] }
+data Outcome { files: List<Text> = [], warnings: List<Text> = [] }
 
 // Reads the text as if it were in art/a.sprite.
 fn outcome(text: Str) -> Outcome {
@@ -15,7 +15,7 @@ fn outcome(text: Str) -> Outcome {
     reference.targets.map(file => "{reference.line} {catalog.name_of(file)}")
   })
 
-  Outcome { files, unmatched: resolver.unmatched.map(name => "{name.line} {name.spelling}") }
+  Outcome { files, warnings: resolver.warnings.map(name => "{name.line} {name.spelling}") }
 }
 
 test "a name that could mean two files refers to both, from its first line" {
@@ -27,7 +27,7 @@ expect outcome(`"art/run_{n}.png"`) == Outcome { files: ["1 art/run_1.png", "1 a
 
 test "a name that looks like an asset's is reported once if nothing matches" {
   name = each("gone.png", "Sky.PNG", "art/run_", "walk_%d.png", "../../sky.png")
-  expect outcome("a\n\"{name}\"\n{name}") == Outcome { unmatched: ["2 {name}"] }
+  expect outcome("a\n\"{name}\"\n{name}") == Outcome { warnings: ["2 {name}"] }
 }
 
 test "other text is passed over" {
@@ -78,7 +78,7 @@ test "a pattern or a missing file beside a joined name still counts" {
   )
   pattern = each("art/run_%d.png", "run_*.png", "art/**", "r*1.png")
   expect outcome(line.replace("X", pattern)).files.has("1 art/run_1.png")
-  expect outcome(line.replace("X", "gone.png")).unmatched == ["1 gone.png"]
+  expect outcome(line.replace("X", "gone.png")).warnings == ["1 gone.png"]
 }
 
 test "what's arithmetic on one line can be a pattern on the next" {
@@ -154,7 +154,7 @@ test "a quoted name is found whatever its letters, and however its level escapes
     var resolver = Resolver(catalog)
     found = resolver.references_in(0, container.holding("show({quoted}, 2)"))
     expect (container, found.any(reference => reference.targets.has(1))) == (container, true)
-    expect resolver.unmatched.is_empty()
+    expect resolver.warnings.is_empty()
   }
 }
 
@@ -231,7 +231,7 @@ test "each missing name gets one warning, at its first line, whatever came befor
     for name in use.missing { expected.push("{index + 1} {name}") }
   }
 
-  expect outcome(uses.map(use => use.text).join("\n")).unmatched == expected
+  expect outcome(uses.map(use => use.text).join("\n")).warnings == expected
 }
 
 test "a join brings in the same files as one string does, whatever text is around its name" (
@@ -242,12 +242,12 @@ test "a join brings in the same files as one string does, whatever text is aroun
     text = around.replace("X", `run_{}.png`)
     joined = outcome(joiner.source(text, formula.source()))
     expect Set.of(joined.files) == Set.of(outcome("\"{text}\"").files)
-    expect joined.unmatched.is_empty()
+    expect joined.warnings.is_empty()
   }
 }
 
 expect outcome(`error("can't load " .. name .. ".png")`).files.is_empty()
-expect outcome(`"gone.png, run_" .. n .. ".png"`).unmatched == ["1 gone.png"]
+expect outcome(`"gone.png, run_" .. n .. ".png"`).warnings == ["1 gone.png"]
 
 test "any expression in braces is one variable part, and the names in it count too" (
   formula: Formula,
@@ -266,13 +266,13 @@ test "what ordinary text puts right beside a name doesn't hide it, or change its
   after = each("", ".", ". A", "...", ").", "!", `\n`, `\r\na`, `\ta`, `.\nA`)
   name = each("art/run_1.png", "run_%d.png", "art/run_*")
   found = outcome("{before}{name}{after}")
-  expect found.files.has("1 art/run_1.png") and found.unmatched.is_empty()
-  expect outcome("{before}art/gone.png{after}").unmatched.size == 1
+  expect found.files.has("1 art/run_1.png") and found.warnings.is_empty()
+  expect outcome("{before}art/gone.png{after}").warnings.size == 1
 }
 
 // The \r here is no line break, since the whole word names a file.
 expect outcome(`art\run_1.png`) == Outcome { files: ["1 art/run_1.png"] }
-expect outcome(`art\run_2.png`) == Outcome { unmatched: [`1 art\run_2.png`] }
+expect outcome(`art\run_2.png`) == Outcome { warnings: [`1 art\run_2.png`] }
 
 // This runs out of time if each level's words cost a pass over the catalog.
 test "a level's words that match nothing cost little in a large game" {

@@ -71,9 +71,9 @@ pub fn stops(survey: Survey) -> List<Text> {
 
 pub fn warnings(survey: Survey) -> List<Text> {
   spots = survey.blind_spots.filter(spot => not spot.stops_export)
-  spots.map(spot => describe_blind_spot(survey, spot)) + survey.unmatched.map(unmatched => {
-    place = "{name(survey, unmatched.file)}:{unmatched.line}"
-    "{place}: warning: \"{shown(unmatched.spelling)}\" matches no file"
+  spots.map(spot => describe_blind_spot(survey, spot)) + survey.warnings.map(warning => {
+    place = "{name(survey, warning.file)}:{warning.line}"
+    "{place}: warning: \"{shown(warning.spelling)}\" {warning.doubt.message}"
   })
 }
 

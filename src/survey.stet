@@ -6,7 +6,7 @@ import ./plan {
   BlindSpot, Plan, are_blind_spots, are_starts, forbids_link_out, is_all_matched, is_forbidden,
 }
 import ./reach { Reach, search }
-import ./references { Resolver, Unmatched }
+import ./references { Resolver, Warning }
 
 pub type Survey {
   pub readonly plan: Plan,
@@ -15,7 +15,7 @@ pub type Survey {
   pub readonly forbidden: List<Bool>,
   pub readonly blind_spots: List<BlindSpot>,
   pub readonly unreadable: Map<Size, Text>,  // the reason, for each such file that was reached
-  pub readonly unmatched: List<Unmatched>,
+  pub readonly warnings: List<Warning>,
 }
   claim @reach.visits.size == @catalog.assets.size and @forbidden.size == @catalog.assets.size
   claim is_all_matched(@plan, @catalog)
@@ -53,8 +53,8 @@ pub fn Survey.new(top: io.Folder, take catalog: Catalog, plan: Plan) -> Survey {
 
   forbidden = plan.forbidden_files(catalog)
   blind_spots = plan.blind_spots(catalog)
-  unmatched = copy resolver.unmatched
-  Survey { plan, catalog, reach, forbidden, blind_spots, unreadable, unmatched }
+  warnings = copy resolver.warnings
+  Survey { plan, catalog, reach, forbidden, blind_spots, unreadable, warnings }
 }
 
 // Returns the files to ship, in order of their names, or none if the export has to stop.
