@@ -61,6 +61,13 @@ for name in key.png away/key.png 'a{x}/key.png' up/art/sky.png loop; do
   test ! -e demo
 done
 
+# What's behind a link that isn't followed might lead anywhere.
+echo art/sky.png > outside/hero.sprite
+echo away/hero.sprite > game/w1/1.lvl
+expect_exit 1 "$PROGRAM" why plan game art/sky.png
+echo "art/sky.png stays behind: no start leads to it, unless through a file that can't be read" \
+  | diff - out
+
 # A bad link doesn't excuse a forbid line that would protect nothing.
 echo w3/boss.lvl > game/w1/1.lvl
 for spelling in '**/bos.lvl' w1/up/w3; do
