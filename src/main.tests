@@ -1,4 +1,5 @@
 // These tests run the real main on a simulated machine.
+import file_details
 import sim
 import server/scenarios {
   CommandResult, check_all_or_nothing, check_concurrent, main_host, read_file, run_command,
@@ -397,6 +398,10 @@ test "what can't be read stops the export only if it's reached" with scenarios {
     export = run_command("export plan game out")
     expect export.exit_code == exit_code
     expect export.stderr.contains("{path} is reached, but can't be read") == (exit_code == 1)
+
+    write_file("game/spare", "")
+    expect run_command("why plan game spare").stdout.contains(", unless through")
+      == (exit_code == 1)
   })
 }
 
@@ -800,5 +805,25 @@ test "each script gets one warning for each join that's only an extension, at it
 
     answer = run_command("list plan game")
     expect answer.exit_code == 0 and answer.stderr == expected
+  })
+}
+
+test "why is only sure that a file stays behind if all that's reached can be read" (
+  drawn: Game,
+  start: games.Level,
+  locked: games.Level,
+) with scenarios {
+  game = Game { ..drawn, starts: [:file(start)], forbids: [] }
+  doubt = if game.distances().has(locked) {
+    ", unless through a file that can't be read"
+  } else {
+    ""
+  }
+
+  with_files(game.plan(), [("spare", "")], () => {
+    for level in games.Level.all { write_file("game/{level.path}", game.contents(level)) }
+    file_details.chmod("game/{locked.path}", 0o000)
+    expect run_command("why plan game spare")
+      == CommandResult { exit_code: 1, stdout: "spare stays behind: no start leads to it{doubt}\n" }
   })
 }
