@@ -28,7 +28,7 @@ Each command takes the plan and the assets folder:
     levels/world2/lava.lvl
 
 - `export` needs a new or empty folder. With `--replace` it swaps out an existing one, and **deletes all that it held**. If a forbidden file is reached, it writes nothing and shows a shortest chain to that file.
-- `why` with no file explains every file that's reached.
+- `why` with no file explains every file that's reached. If something that's reached can't be read, it says of a file that stays behind that no start leads to it, "unless through a file that can't be read".
 - `list` is a dry run, which prints what would be copied.
 
 The exit code of `export` and `list` is 1 if a forbidden or unreadable file is reached, or if a `forbid` line covers a link that leaves the assets. That of `why` is 1 only if a file stays behind. It's 2 for a mistake in the command or the plan, or a failed copy.

@@ -822,7 +822,7 @@ test "why is only sure that a file stays behind if all that's reached can be rea
 
   with_files(game.plan(), [("spare", "")], () => {
     for level in games.Level.all { write_file("game/{level.path}", game.contents(level)) }
-    file_details.chmod("game/{locked.path}", 0o000)
+    file_details.set_metadata(io.Folder.open_to_edit("game"), locked.path, mode: 0o000)
     expect run_command("why plan game spare")
       == CommandResult { exit_code: 1, stdout: "spare stays behind: no start leads to it{doubt}\n" }
   })

@@ -12,7 +12,13 @@ pub fn name(survey: Survey, file: Size) -> Text { shown(survey.catalog.name_of(f
 // Says whether the file is reached, and by what chain.
 pub fn explanation(survey: Survey, file: Size) -> List<Text> {
   if not survey.reach.has(file) {
-    return ["{name(survey, file)} stays behind: no start leads to it"]
+    doubt = if survey.unreadable.is_empty() {
+      ""
+    } else {
+      ", unless through a file that can't be read"
+    }
+
+    return ["{name(survey, file)} stays behind: no start leads to it{doubt}"]
   }
 
   verdict = if survey.forbidden[file] {
