@@ -1,10 +1,7 @@
 # Notes
 
 ## Open questions
-- **Should text that could be either arithmetic or a reference bring files in?** Rule 7 says no, but rules 1 and 9 say yes, and we keep those, since a missing file breaks the demo. So the `2` in `frame % 2` brings in a file that's named just `2`. A pattern also counts if it follows `//` or `--` at the end of a name, or is added to a whole name, as in `"sky.png" + run_%d.png`.
 - **Should a `forbid` line that only names something inside a place that can't be seen into warn, and go on?** It's still refused as matching no file, with exit 2. Otherwise one bad link would excuse a misspelled `forbid **/bos.lvl`, and `forbid secret/boss.lvl`, with `secret -> ../game/w3`, would let w3/boss.lvl ship.
-- **Should a name that's exactly a file's still be a pattern too?** Today it's both, so `"$Hero.png"` in a level, or `start $Hero.png`, brings in every .png in its folder, with no warning. Taking the file alone would break rule 1 where `$Hero` really is a variable.
-- **Should `..` in a file that's reached through a link to a folder climb from the folder's real place?** Today it climbs from the link. So with `w1/shared -> ../art`, the `../sfx/jump.wav` in w1/shared/hero.sprite only warns, though the game finds it among the assets. Shipping it wouldn't be enough, since the demo has a plain folder in the link's place.
 - **May the program read the working folder, to be rid of the last of the advice about package.stet?** We didn't allow it. So the advice is still printed in one case: ASSETS is a relative path that's a link or has several folders, as `src/game` does, and an absolute link that leaves the assets has that same path in it, as `/backup/src/game/art` does. Only the runtime can tell such a link from one that stays inside, and asking it prints the advice.
 
 ## Rules that always hold
@@ -14,11 +11,14 @@
 4. A chain that we're shown is real, begins at a starting level, and is as short as any.
 5. The demo's folder appears whole or not at all, with nothing left over from an earlier export.
 6. Our own assets are never changed.
-7. A joined name brings in the same files whether its variable part is a plain word or arithmetic, however that's spaced.
+7. A joined name brings in the same files whether its variable part is a plain word or arithmetic, however that's spaced. This yields to rule 12.
 8. A variable name that could match a forbidden file stops the export.
 9. Any word or quoted string that names a file counts, in any text file, even in a comment.
 10. Only `**` crosses folders.
 11. A name that matches nothing only warns.
+12. Text that could be either arithmetic or a reference counts as a reference. So the `2` in `frame % 2` brings in a file that's named just `2`. A pattern also counts if it follows `//` or `--` at the end of a name, or is added to a whole name, as in `"sky.png" + run_%d.png`.
+13. A name such as `$Hero.png` is both a file's name and a pattern.
+14. `..` climbs from a link, and not from its folder's real place.
 
 ## Other rules
 - A plan line that matches no file is an error, since a misspelled `forbid` would protect nothing. A `forbid` line has to match something that can be seen, so it may name a folder that can't be read, but not just what's inside one. A `#` begins a comment only at the start of a line.
@@ -31,7 +31,7 @@
 - A word that names no file is tried again without a leading `--` or the dots at its end, and in parts if it has `\n`, `\r` or `\t`.
 - Names are case-sensitive. A backslash counts as a slash, a leading `/` or `res://` is dropped, and JSON's `\u` escapes, a backslash before a quote and XML's `&quot;`, `&#233;` and the like are undone. A chain shows a name with those undone.
 - A name that matches nothing gets a warning if it has an extension, or begins with a top-level folder, that the assets have. A joined name gets its warning as a whole, unless one of its pieces names a file. One that matches gets none about its pieces.
-- For the warning that a joined name is known only by its extension, that's what follows the last dot, and a slash is fixed text too. So `name .. ".old.png"` and `dir .. "/" .. name .. ".png"` don't get it.
+- For the warning that a joined name is known only by its extension, an extension has no second dot, and a slash counts as fixed text. So `name .. ".old.png"` and `dir .. "/" .. name .. ".png"` don't get it.
 - In a joined name, `a + b` is one variable part, and `a .. b` is two.
 - A file is text if it has no zero in its first 8,000 bytes, has only zeros after its first one, or begins with UTF-16's byte-order mark.
 - Links that stay inside the assets are followed, and shipped as plain files and folders. A dangling link counts as missing. An absolute link stays inside if it begins with the assets' real path, or with the one on the command line.

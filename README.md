@@ -39,8 +39,9 @@ Links that stay inside the assets are followed, and a file that's forbidden unde
 
 - If it covers a link that leaves the assets, even one that comes back as `secret -> ../game/w3` does, `export` and `list` stop, whether or not anything reaches the link. Remove the link, or make it stay inside. `why` still answers.
 - Wherever else it covers, or could match inside, a place that can't be seen into, they warn and go on. That's a locked folder, or a link that isn't followed. If there's a link or a hard link in such a place, its file can still ship under another name.
+- A line that covers nothing that can be seen, such as `forbid locked/boss.lvl`, is refused, as a misspelled one is.
 
-Both name the line and the place:
+The stop and the warning name the line and the place:
 
     line 3 of the plan: "secret" can't be checked, as secret is a link that leaves the assets
     line 4 of the plan: warning: "w3" can't be checked at w3 (game/w3: access is denied)
@@ -57,6 +58,10 @@ In any text file (JSON, XML, Lua or a format of your own), a word or a quoted st
 | `**` | any text, across folders |
 
 If a name begins with a variable part for any text without a slash, and then a slash, it's also read with `.` in that variable's place. So `"{root}/art/run_%d.png"` finds art/run_1.png, and `"{world}/boss.lvl"` also brings in a boss.lvl at the top or beside its own file. This doesn't apply to `%d`, to `w{n}/boss.lvl`, to plan lines or to names that are given to `why`.
+
+A name such as `$Hero.png` is both a file's name and a pattern, in a level or in the plan. So it brings in that file, and every other .png in its folder too.
+
+In a file that's reached through a link to a folder, `..` climbs from the link, and not from the folder's real place. With `w1/shared -> ../art`, the `../sfx/jump.wav` in w1/shared/hero.sprite means w1/sfx/jump.wav, as it will in the demo, where the link is a plain folder.
 
 Other ways to write a variable part, such as `%(n)d`, `%0*d` and braces inside braces, aren't read. Binary files are copied but not searched, and no folder or extension is guessed. For what the game finds in such ways, add a `start` line, or a comment such as `# sounds/ui/**` in the file that needs it.
 
@@ -93,6 +98,6 @@ A joined name whose only fixed text is a dot and an extension, even a plain `nam
 | An export that succeeds has handed the copier exactly the files that were reached, each under its own name. | Copying bytes and permissions is only tested. |
 | Only `export` writes, and only by saving one tree at OUT. It first checks that OUT isn't inside the assets, and doesn't hold them or the plan. It only asks to replace OUT with `--replace`. | Comparing paths and saving a tree are done by Stet's library. That the assets are untouched, and that the demo appears whole or not at all despite kills, power cuts, failing disks and a second export, are only tested. |
 
-How the commands put these parts together is only tested. Every short name and plan line is compared with a simple model of a small game. So are whole runs, on generated games with relative names, `**`, and plans of several files, folders and patterns, down to each line of each chain. Joined names are tried with generated arithmetic, quotes and neighbors, alone and inside JSON and XML.
+How the commands put these parts together is only tested. Every short name and plan line is compared with a simple model of a small game. So are whole runs, on generated games with relative names, `**`, and plans of several files, folders and patterns, down to each line of each chain. Joined names are tried with generated arithmetic, quotes and neighbors, alone and inside JSON and XML. Links are tried on a real disk, spelled in each way, and locked folders only on a simulated one.
 
 Checked on every run: a file's size, time and inode are the same when it's searched and copied as when it was listed. If they aren't, the export fails.

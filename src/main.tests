@@ -827,3 +827,19 @@ test "why is only sure that a file stays behind if all that's reached can be rea
       == CommandResult { exit_code: 1, stdout: "spare stays behind: no start leads to it{doubt}\n" }
   })
 }
+
+test "a name that a file has is a pattern too" with scenarios {
+  with_files(
+    "start 1.lvl\n",
+    [
+      ("1.lvl", `"chars/$Hero.png"`),
+      ("chars/$Hero.png", "x"),
+      ("chars/boss.png", "x"),
+      ("title.png", "x"),
+    ],
+    () => {
+      expect run_command("list plan game")
+        == CommandResult { stdout: "1.lvl\nchars/$Hero.png\nchars/boss.png\n" }
+    },
+  )
+}

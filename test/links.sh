@@ -112,6 +112,12 @@ expect_exit 2 "$PROGRAM" export plan game game/w1/away --replace
 test -L game/w1/away
 test -e outside/key.png
 
+# A name climbs from the link that its file was reached through.
+echo ../fire/ash.png ../backdrop.png > game/art/hero.sprite
+export_level 0 shared/hero.sprite
+expect_text err '"../fire/ash.png" matches no file'
+test -e demo/w1/backdrop.png
+
 # Folders that all link to each other don't make the listing endless.
 for a in $(seq 12); do
   mkdir game/m$a
