@@ -48,7 +48,8 @@ fn add_fixed(edit pattern: Pattern, text: Str) {
   if pattern.parts.is_empty() { pattern.prefix.add(text) } else { pattern.parts.push(:fixed(text)) }
 }
 
-fn variable_at(name: Str, at: Size) -> Variable? {
+// `parse` calls this for every byte.
+inline fn variable_at(name: Str, at: Size) -> Variable? {
   match name.bytes[at..] {
     ['*', '*', '/', ..] if at == 0 or name[at - 1] == '/' => Variable {
       parts: [:folders],
