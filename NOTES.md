@@ -1,28 +1,35 @@
 # Notes
 
 ## Open questions
-- **Should a `forbid` line that only names something inside a place that can't be seen into warn, and go on?** It's still refused as matching no file, with exit 2. Otherwise one bad link would excuse a misspelled `forbid **/bos.lvl`, and `forbid secret/boss.lvl`, with `secret -> ../game/w3`, would let w3/boss.lvl ship.
-- **May the program read the working folder, to be rid of the last of the advice about package.stet?** We didn't allow it. So the advice is still printed in one case: ASSETS is a relative path that's a link or has several folders, as `src/game` does, and an absolute link that leaves the assets has that same path in it, as `/backup/src/game/art` does. Only the runtime can tell such a link from one that stays inside, and asking it prints the advice.
+- **Should the export still stop if a shut door leads to a locked folder that a `forbid` line covers?** We warn and go on, as for any such folder that isn't reached, so rule 15 yields to the last sentence of rule 2. With w3 locked, `forbid w3` and `shut w1 -> w3`, a hard link in w1 to w3/boss.lvl can ship after the warning. Without the `shut` line, reaching w3 would have stopped that export.
 
 ## Rules that always hold
-1. Every file that a reference from our starting levels could match is in the demo, whatever a name's variable part turns out to be.
+1. Every file that a chain of open doors leads to from our starting levels is in the demo, whatever a name's variable part turns out to be. A door leads from a text file to each file that a reference in it could match, and is open unless a `shut` line shuts it.
 2. No file that's forbidden under a name that can be seen is shipped, under any name. Reaching one stops the export. Where a `forbid` line can't be checked, we're stopped or warned: stopped if it covers a link that leaves the assets, and warned wherever else it covers, or could match inside, a place that can't be seen into. After a warning, a file may ship that's forbidden only by a name in that place.
-3. Nothing else is in the demo: files that only refer to each other stay behind.
-4. A chain that we're shown is real, begins at a starting level, and is as short as any.
+3. Nothing else is in the demo: files that only refer to each other, or that only shut doors lead to, stay behind.
+4. A chain that we're shown is real, begins at a starting level, goes through open doors, and is as short as any that does. The one that `why` shows "with every door open" is as short as any at all, and has each shut door marked.
 5. The demo's folder appears whole or not at all, with nothing left over from an earlier export.
 6. Our own assets are never changed.
 7. A joined name brings in the same files whether its variable part is a plain word or arithmetic, however that's spaced. This yields to rule 12.
-8. A variable name that could match a forbidden file stops the export.
+8. A variable name that could match a forbidden file through an open door stops the export.
 9. Any word or quoted string that names a file counts, in any text file, even in a comment.
 10. Only `**` crosses folders.
 11. A name that matches nothing only warns.
 12. Text that could be either arithmetic or a reference counts as a reference. So the `2` in `frame % 2` brings in a file that's named just `2`. A pattern also counts if it follows `//` or `--` at the end of a name, or is added to a whole name, as in `"sky.png" + run_%d.png`.
 13. A name such as `$Hero.png` is both a file's name and a pattern.
 14. `..` climbs from a link, and not from its folder's real place.
+15. No `shut` line lets a forbidden file ship, in the sense of rule 2.
+16. Every file that a reference in the demo could match is either in the demo or listed as a dead end.
+17. A `forbid` line that covers nothing that can be seen is refused, even if it names something inside a place that can't be seen into.
+18. The working folder isn't read.
 
 ## Other rules
-- A plan line that matches no file is an error, since a misspelled `forbid` would protect nothing. A `forbid` line has to match something that can be seen, so it may name a folder that can't be read, but not just what's inside one. A `#` begins a comment only at the start of a line.
+- A plan line that matches no file is an error, since a misspelled `forbid` would protect nothing. A `forbid` line, and each side of a `shut` line, has to match something that can be seen, so it may name a folder that can't be read, but not just what's inside one. A `#` begins a comment only at the start of a line.
 - A plan line is read both as it's written and as a pattern. A name that's given to `why` is only a pattern if no file has it.
+- The arrow of a `shut` line needs a space on each side, and further spaces are dropped. `a -> -> b` has two arrows. A file with ` -> ` in its name can be covered by a pattern or by its folder.
+- A `shut` line gets no warning if it shuts any door of a reached file, even one to that same file, or to a file that ships anyway. The warning is also printed when the export stops.
+- A shut door to a place that can't be read is one dead end, under that place's name, however many files are inside.
+- `why` only says "unless through a file that can't be read" if open doors lead to such a file.
 - A start that's also forbidden stops the export.
 - A stopped export shows a chain for each forbidden file, but only counts those whose chains come straight from another forbidden file.
 - A name with a variable part is only a pattern if its fixed text has a letter or a digit, and a dot or a slash. So `"%s"` and `w*h` bring nothing in.
@@ -35,7 +42,8 @@
 - In a joined name, `a + b` is one variable part, and `a .. b` is two.
 - A file is text if it has no zero in its first 8,000 bytes, has only zeros after its first one, or begins with UTF-16's byte-order mark.
 - Links that stay inside the assets are followed, and shipped as plain files and folders. A dangling link counts as missing. An absolute link stays inside if it begins with the assets' real path, or with the one on the command line.
+- The runtime prints advice about package.stet in one case, as only it may read the working folder: ASSETS is a relative path that's a link or has several folders, as `src/game` does, and an absolute link that leaves the assets has that same path in it, as `/backup/src/game/art` does.
 - A link in a forbidden folder makes its target forbidden too, as a hard link does.
-- The export stops if a reference could lead to something that can't be read: a pipe, a file or folder without permission, a link that leaves the assets or loops, or a path through more than three links to folders.
+- The export stops if an open door could lead to something that can't be read: a pipe, a file or folder without permission, a link that leaves the assets or loops, or a path through more than three links to folders.
 - Copies follow the umask, but a private file stays private and a program stays executable. Times and empty folders aren't kept.
 - Control characters and bytes that aren't UTF-8 are copied exactly in names, but are printed as U+FFFD.
