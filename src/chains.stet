@@ -1,10 +1,12 @@
 // The chains of references that bring files in.
+import ./doors { is_shut }
 import ./reach { Hop, Reach, depth_of, found_in, leads_to }
 
-// These references lead one after another from a starting file to `file`.
+// These references lead one after another from a starting file to `file`, through open doors.
 pub spec fn is_chain(found: Reach, hops: [Hop], file: Size) -> Bool {
   last = hops.last() else return found.starts.has(file)
   leads_to(found_in(found.references, last.from), last.reference, file)
+    and not is_shut(found.barriers, last.from, file)
     and is_chain(found, hops[..hops.size - 1], last.from)
 }
 

@@ -1,4 +1,5 @@
 // A breadth-first search from the starting files. Files are known here by their numbers.
+import ./doors { Barrier, blocks, is_shut }
 
 // A name in a file's text, and the files that it could match. Many files may have the same wide
 // pattern in them, so they share one list of its matches.
@@ -11,17 +12,20 @@ pub data Hop { from: Size, reference: Size }
 pub data Visit { depth: Size, hop: Hop? }
 
 // What a search found. `visits` and `references` have an item for every file, which is none if the
-// file wasn't reached.
+// file wasn't reached. A reference keeps all of its targets, even those behind shut doors.
 pub type Reach {
   pub readonly starts: List<Size>,
+  pub readonly barriers: List<Barrier>,
   pub readonly visits: List<Visit?>,
   pub readonly references: List<List<Reference>?>,
 }
   claim @references.size == @visits.size
   claim every start in @starts { depth_of(@visits, start) == 0 }
   claim every file, visit in @visits { (visit is none) == (@references[file] is none) }
-  claim every file in 0..@visits.size { is_followed(@visits, @references, file) }
-  claim every file in 0..@visits.size { is_explained(@starts, @visits, @references, file) }
+  claim every file in 0..@visits.size { is_followed(@barriers, @visits, @references, file) }
+  claim every file in 0..@visits.size {
+    is_explained(@starts, @barriers, @visits, @references, file)
+  }
 
 // This is -1 for a file that wasn't reached.
 pub spec fn depth_of(visits: [Visit?], file: Int) -> Int {
@@ -36,28 +40,35 @@ pub spec fn leads_to(found: [Reference], index: Int, file: Int) -> Bool {
   0 <= index < found.size and any target in found[index].targets { target == file }
 }
 
-// All that the file refers to was reached, at most one step later than the file itself.
-spec fn is_followed(visits: [Visit?], references: [List<Reference>?], file: Int) -> Bool {
+// All that the file's open doors lead to was reached, at most one step later than the file itself.
+spec fn is_followed(
+  barriers: [Barrier],
+  visits: [Visit?],
+  references: [List<Reference>?],
+  file: Size,
+) -> Bool {
   every reference in found_in(references, file) {
     every target in reference.targets {
-      0 <= depth_of(visits, target) <= depth_of(visits, file) + 1
+      is_shut(barriers, file, target) or 0 <= depth_of(visits, target) <= depth_of(visits, file) + 1
     }
   }
 }
 
-// If the file was reached, it's a start, or its hop is a reference to it from one step nearer.
+// If the file was reached, it's a start, or its hop is an open door to it from one step nearer.
 spec fn is_explained(
   starts: [Size],
+  barriers: [Barrier],
   visits: [Visit?],
   references: [List<Reference>?],
-  file: Int,
+  file: Size,
 ) -> Bool {
-  if not (0 <= file < visits.size) { return true }
+  if file >= visits.size { return true }
   visit = visits[file] else return true
   hop = visit.hop else return visit.depth == 0 and any start in starts { start == file }
   visit.depth > 0
     and depth_of(visits, hop.from) == visit.depth - 1
     and leads_to(found_in(references, hop.from), hop.reference, file)
+    and not is_shut(barriers, hop.from, file)
 }
 
 // The visits so far. The deepest of them are the ones whose files are still to be read.
@@ -76,41 +87,54 @@ spec fn lists_depth(files: [Size], visits: [Visit?], depth: Int) -> Bool {
     }
 }
 
-// Visits each of these files that has no visit yet.
-fn Frontier.add(edit self, files: [Size], hop: Hop?) {
+// Visits each of these files that has no visit yet, unless one of the barriers is in the way.
+fn Frontier.add(edit self, files: [Size], nearby: [Barrier], hop: Hop?) {
   claim @depth == old @depth and @visits.size == old @visits.size
-  claim every file in files { depth_of(@visits, file) >= 0 }
-  claim only_adds(old @visits, @visits, files, Visit { depth: @depth, hop })
+  claim every file in files { blocks(nearby, file) or depth_of(@visits, file) >= 0 }
+  claim only_adds(old @visits, @visits, files, nearby, Visit { depth: @depth, hop })
 
   for file in files {
-    if @visits[file] is none {
+    if @visits[file] is none and not blocks(nearby, file) {
       @visits[file] = Visit { depth: @depth, hop }
       @deepest.push(file)
     }
   }
 }
 
-spec fn only_adds(before: [Visit?], after: [Visit?], files: [Size], visit: Visit) -> Bool {
+spec fn only_adds(
+  before: [Visit?],
+  after: [Visit?],
+  files: [Size],
+  nearby: [Barrier],
+  visit: Visit,
+) -> Bool {
   after.size == before.size and every file in 0..after.size {
     after[file] == before[file]
-      or (before[file] is none and after[file] == visit and files.has(file))
+      or (before[file] is none
+        and after[file] == visit
+        and files.has(file)
+        and not blocks(nearby, file))
   }
 }
 
-// Visits all that one file refers to.
-fn Frontier.follow(edit self, from: Size, found: [Reference]) {
+// Visits all that one file's open doors lead to.
+fn Frontier.follow(edit self, barriers: [Barrier], from: Size, found: [Reference]) {
   claim @depth == old @depth
-  claim only_follows(old @visits, @visits, @depth, from, found)
-  claim are_reached(@visits, found)
+  claim only_follows(old @visits, @visits, @depth, barriers, from, found)
+  claim are_reached(@visits, barriers, from, found)
 
-  for index, reference in found { @add(reference.targets, Hop { from, reference: index }) }
+  nearby = doors.around(barriers, from)
+  for index, reference in found {
+    @add(reference.targets, nearby, Hop { from, reference: index })
+  }
 }
 
 spec fn only_follows(
   before: [Visit?],
   after: [Visit?],
   depth: Int,
-  from: Int,
+  barriers: [Barrier],
+  from: Size,
   found: [Reference],
 ) -> Bool {
   after.size == before.size and every file in 0..after.size {
@@ -120,13 +144,16 @@ spec fn only_follows(
         and visit.depth == depth
         and visit.hop is some(hop)
         and hop.from == from
-        and leads_to(found, hop.reference, file))
+        and leads_to(found, hop.reference, file)
+        and not is_shut(barriers, from, file))
   }
 }
 
-spec fn are_reached(visits: [Visit?], found: [Reference]) -> Bool {
+spec fn are_reached(visits: [Visit?], barriers: [Barrier], from: Size, found: [Reference]) -> Bool {
   every reference in found {
-    every target in reference.targets { depth_of(visits, target) >= 0 }
+    every target in reference.targets {
+      is_shut(barriers, from, target) or depth_of(visits, target) >= 0
+    }
   }
 }
 
@@ -136,24 +163,30 @@ fn Frontier.advance(edit self) -> List<Size> {
   replace(edit @deepest, [])
 }
 
-// Follows references from the starts. It calls `references_in` once for each file that it reaches.
+// Follows open doors from the starts. It calls `references_in` once for each file that it reaches.
 pub fn search<E>(
   file_count: Size,
   starts: [Size],
+  barriers: [Barrier],
   references_in: fn(Size) -> List<Reference> fails E,
 ) -> Reach {
-  claim if succeeds { result.starts == starts and result.visits.size == file_count }
+  claim if succeeds {
+    result.starts == starts and result.barriers == barriers and result.visits.size == file_count
+  }
 
   var references = List.filled<List<Reference>?>(file_count, none)
   var frontier = Frontier { visits: List.filled<Visit?>(file_count, none) }
-  frontier.add(starts, none)
+  frontier.add(starts, [], none)
 
   while not frontier.deepest.is_empty() {
     invariant frontier.visits.size == file_count and references.size == file_count
     invariant every start in starts { depth_of(frontier.visits, start) == 0 }
-    invariant every file in 0..file_count { is_followed(frontier.visits, references, file) }
     invariant every file in 0..file_count {
-      is_explained(starts, frontier.visits, references, file)
+      is_followed(barriers, frontier.visits, references, file)
+    }
+
+    invariant every file in 0..file_count {
+      is_explained(starts, barriers, frontier.visits, references, file)
     }
 
     invariant every file in 0..file_count {
@@ -165,9 +198,12 @@ pub fn search<E>(
       invariant frontier.visits.size == file_count and references.size == file_count
       invariant frontier.depth > 0 and lists_depth(layer, frontier.visits, frontier.depth - 1)
       invariant every start in starts { depth_of(frontier.visits, start) == 0 }
-      invariant every file in 0..file_count { is_followed(frontier.visits, references, file) }
       invariant every file in 0..file_count {
-        is_explained(starts, frontier.visits, references, file)
+        is_followed(barriers, frontier.visits, references, file)
+      }
+
+      invariant every file in 0..file_count {
+        is_explained(starts, barriers, frontier.visits, references, file)
       }
 
       invariant every file in 0..file_count {
@@ -177,12 +213,12 @@ pub fn search<E>(
 
       prove references[from] is none
       found = references_in(from)
-      frontier.follow(from, found)
+      frontier.follow(barriers, from, found)
       references[from] = found
     }
   }
 
-  Reach { starts, visits: frontier.visits, references }
+  Reach { starts, barriers, visits: frontier.visits, references }
 }
 
 pub fn Reach.has(self, file: Size) -> Bool { @visits[file] is not none }

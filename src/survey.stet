@@ -35,7 +35,7 @@ pub fn Survey.new(top: io.Folder, take catalog: Catalog, plan: Plan) -> Survey {
 
   plan.check_against(catalog)
   var resolver = Resolver(catalog), unreadable = Map<Size, Text>()
-  reach = search(catalog.assets.size, plan.starting_files(catalog), file => {
+  reach = search(catalog.assets.size, plan.starting_files(catalog), [], file => {
     :file(original) = catalog.assets[file].content else return []
     text = assets.read_text(top, original) catch e {
       unreadable[file] = e.unquoted()
