@@ -60,7 +60,8 @@ pub fn Catalog.targets(self, pattern: Pattern) -> List<Size> {
   @matching(pattern) + @unknowns.filter(place => pattern.may_match_inside(@name_of(place)))
 }
 
-fn Catalog.matching(self, pattern: Pattern) -> List<Size> {
+// Returns just what has a name that the pattern matches.
+pub fn Catalog.matching(self, pattern: Pattern) -> List<Size> {
   claim every file, asset in @assets { result.has(file) == could_be(pattern, asset.name.bytes) }
   claim every file in result { file < @assets.size }
 

@@ -24,7 +24,8 @@ const exit_refused: u8 = 1
 const exit_failed: u8 = 2
 
 // Ships only the assets that a game's starting levels can reach. PLAN is a file of lines such as
-// "start levels/1.lvl" and "forbid levels/world3", whose paths are below the folder ASSETS.
+// "start levels/1.lvl", "forbid levels/world3" and "shut levels/8.lvl -> levels/world3", whose
+// paths are below the folder ASSETS. "shut FROM -> TO" stops references from FROM leading to TO.
 type Command =
   // copy all that's reached into the new folder OUT
   | export(plan: cli.File, assets: cli.File, out: cli.File, ExportOptions)
@@ -67,6 +68,8 @@ fn main() -> u8 {
 fn describe(problem: PlanError) -> Text {
   match problem {
     :bad_line(line) => "line {line} of the plan: expected start or forbid, and a path in the assets"
+    :bad_shut(line) =>
+      "line {line} of the plan: expected shut FROM -> TO, with two paths in the assets"
     :no_match(line, spelling) => "line {line} of the plan: \"{spelling}\" matches no file"
     :no_start => "the plan has no start line"
   }

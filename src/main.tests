@@ -843,3 +843,121 @@ test "a name that a file has is a pattern too" with scenarios {
     },
   )
 }
+
+// A game whose loader could ask for any world, and whose first world exits to the second.
+fn with_worlds(plan_text: Str, scene: fn()) {
+  with_files(
+    plan_text,
+    [
+      ("main.lua", "load(\"levels/\" .. world .. \"/1.lvl\")\n"),
+      ("levels/w1/1.lvl", "art/grass.png\nexit 8.lvl\n"),
+      ("levels/w1/8.lvl", "art/grass.png\nexit levels/w2/1.lvl\n"),
+      ("levels/w2/1.lvl", "art/lava.png\nart/grass.png\n"),
+      ("levels/w3/1.lvl", "art/ice.png\n"),
+      ("art/grass.png", "x"),
+      ("art/lava.png", "x"),
+      ("art/ice.png", "x"),
+      ("art/old.png", "x"),
+    ],
+    scene,
+  )
+}
+
+const first_world_plan = """
+  start main.lua
+  forbid levels/w2
+  forbid levels/w3
+  shut main.lua -> levels/w2
+  shut *.lua -> levels/w3/*.lvl
+  shut levels/w1 -> levels/w2
+  """
+
+const first_world = "art/grass.png\nlevels/w1/1.lvl\nlevels/w1/8.lvl\nmain.lua\n"
+
+test "shut doors keep the later worlds out, and the files are copied as they are" with scenarios {
+  with_worlds(first_world_plan, () => {
+    expect run_command("export plan game demo")
+      == CommandResult { stdout: "Exported 4 files, and left 5 behind.\n" }
+    expect files_in("demo") == first_world
+    for name in first_world.lines() { expect read_file("demo/{name}") == read_file("game/{name}") }
+  })
+}
+
+test "a forbidden file still stops it if one door is left open" with scenarios {
+  with_worlds(first_world_plan.trim_suffix("shut levels/w1 -> levels/w2"), () => {
+    expect run_command("list plan game") == CommandResult {
+      exit_code: 1,
+      stderr: """
+        levels/w2/1.lvl is forbidden, but is reached:
+          start at main.lua
+          main.lua:1: "levels/\{}/1.lvl" -> levels/w1/1.lvl
+          levels/w1/1.lvl:2: "8.lvl" -> levels/w1/8.lvl
+          levels/w1/8.lvl:2: "levels/w2/1.lvl" -> levels/w2/1.lvl
+
+        """,
+    }
+  })
+}
+
+test "a file behind a shut door ships by the shortest open way" with scenarios {
+  files = [("1.lvl", "song.ogg\n2.lvl\n"), ("2.lvl", "# boss\nsong.ogg\n"), ("song.ogg", "x")]
+  with_files("start 1.lvl\nshut 1.lvl -> song.ogg\n", files, () => {
+    expect run_command("why plan game song.ogg") == CommandResult {
+      stdout: """
+        song.ogg is reached:
+          start at 1.lvl
+          1.lvl:2: "2.lvl" -> 2.lvl
+          2.lvl:2: "song.ogg" -> song.ogg
+
+        """,
+    }
+  })
+}
+
+test "mistakes in a shut line" with scenarios {
+  (sides, message) = each(
+    ("levels/w1 -> levels/w9", `"levels/w9" matches no file`),
+    ("levels/w0 -> levels/w2", `"levels/w0" matches no file`),
+    ("levels/w1 levels/w2", "expected shut FROM -> TO, with two paths in the assets"),
+  )
+
+  with_worlds("start levels/w1/1.lvl\n\nshut {sides}\n", () => {
+    expect run_command(each("list plan game", "why plan game", "export plan game demo"))
+      == failure("line 3 of the plan: {message}")
+  })
+}
+
+test "shutting a file's doors neither adds to its warnings nor takes from them" with scenarios {
+  with_files(
+    "start hero/h.lua\nforbid hero/secret.png\nshut hero/h.lua -> *.png\nshut hero -> hero/secret.png\n",
+    [
+      ("hero/h.lua", "load(pose .. \".png\")\ntitle.png\n"),
+      ("hero/idle.png", "x"),
+      ("hero/run.png", "x"),
+      ("hero/secret.png", "x"),
+      ("title.png", "gone.png"),
+    ],
+    () => {
+      expect run_command("list plan game") == CommandResult {
+        stdout: "hero/h.lua\nhero/idle.png\nhero/run.png\n",
+        stderr: "hero/h.lua:1: warning: \"\{}.png\" is known only by its extension\n",
+      }
+    },
+  )
+}
+
+test "a door to a locked folder is only shut by that folder's own name" with scenarios {
+  (side, is_shut) = each(("levels/w3", true), ("levels/*3", true), ("levels/*/1.lvl", false))
+  with_worlds("start main.lua\nshut main.lua -> {side}", () => {
+    main_host().edit_disk((edit disk) => disk.denied.push("game/levels/w3"))
+    answer = run_command("list plan game")
+    expect answer.exit_code == if is_shut { 0 } else { 1 }
+    expect answer.stderr.contains("levels/w3 is reached, but can't be read") == not is_shut
+  })
+}
+
+test "the help shows the shut line" with scenarios {
+  with_game(() => {
+    expect run_command("--help").stdout.contains("shut FROM -> TO")
+  })
+}

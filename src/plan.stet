@@ -1,24 +1,38 @@
-// The plan file, which names the starting levels and the forbidden ones.
+// The plan file, which names the starting levels, the forbidden ones and the doors that are shut.
 import ./catalog { Asset, Catalog }
+import ./doors { Barrier }
 import ./names
 import ./pattern { Pattern, could_be, could_be_inside }
 import ./variables
 
-// One line of the plan. It covers what has the name, and all that's inside a folder of that name.
+// A name in a line of the plan. It covers what has that name, and all that's inside such a folder.
 pub data Rule { line: Size, spelling: Text, patterns: List<Pattern> }
 
-pub data Plan { starts: List<Rule>, forbids: List<Rule> }
+pub data Shut { from: Rule, to: Rule }
 
-pub type PlanError = bad_line(line: Size) | no_match(line: Size, spelling: Text) | no_start
+pub data Plan { starts: List<Rule>, forbids: List<Rule>, shuts: List<Shut> }
+
+pub type PlanError =
+  | bad_line(line: Size)
+  | bad_shut(line: Size)
+  | no_match(line: Size, spelling: Text)
+  | no_start
+
+const arrow = " -> "
 
 pub fn parse(text: Str) -> Plan {
-  var plan = Plan { starts: [], forbids: [] }
+  var plan = Plan { starts: [], forbids: [], shuts: [] }
   for index, raw_line in text.lines() {
     line = raw_line.trim()
     keyword = line.words().first() else continue
     if keyword.starts_with("#") { continue }
-    rule =
-      parse_rule(index + 1, line[keyword.size..].trim()) else fail PlanError.bad_line(index + 1)
+    rest = line[keyword.size..]
+    if keyword == "shut" {
+      plan.shuts.push(parse_shut(index + 1, rest) else fail PlanError.bad_shut(index + 1))
+      continue
+    }
+
+    rule = parse_rule(index + 1, rest.trim()) else fail PlanError.bad_line(index + 1)
     match keyword {
       "start" => plan.starts.push(rule)
       "forbid" => plan.forbids.push(rule)
@@ -28,6 +42,12 @@ pub fn parse(text: Str) -> Plan {
 
   if plan.starts.is_empty() { fail PlanError.no_start }
   plan
+}
+
+fn parse_shut(line: Size, sides: Str) -> Shut? {
+  (from, some(to)) = sides.cut_text(arrow) else return none
+  if " {to}".contains(arrow) { return none }  // Two arrows may share a space.
+  Shut { from: try parse_rule(line, from.trim()), to: try parse_rule(line, to.trim()) }
 }
 
 fn parse_rule(line: Size, spelling: Str) -> Rule? {
@@ -91,14 +111,34 @@ pub fn Plan.check_against(self, catalog: Catalog) {
       fail PlanError.no_match(rule.line, rule.spelling)
     }
   }
+
+  for shut in @shuts {
+    shut.from.check_side(catalog)
+    shut.to.check_side(catalog)
+  }
+}
+
+fn Rule.check_side(self, catalog: Catalog) {
+  claim succeeds == covers_a_name(self, catalog)
+
+  if not catalog.assets.any(asset => @matches(asset.name)) {
+    fail PlanError.no_match(@line, @spelling)
+  }
+}
+
+spec fn covers_a_name(rule: Rule, catalog: Catalog) -> Bool {
+  any asset in catalog.assets { covers(rule, asset.name) }
 }
 
 pub spec fn is_all_matched(plan: Plan, catalog: Catalog) -> Bool {
   (every rule in plan.starts {
     any asset in catalog.assets { may_cover(rule, asset) }
   })
-    and every rule in plan.forbids {
+    and (every rule in plan.forbids {
       any asset in catalog.assets { covers_asset(rule, asset) }
+    })
+    and every shut in plan.shuts {
+      covers_a_name(shut.from, catalog) and covers_a_name(shut.to, catalog)
     }
 }
 
@@ -116,6 +156,37 @@ pub fn Plan.starting_files(self, catalog: Catalog) -> List<Size> {
   claim are_starts(self, catalog, result)
 
   @starts.flat_map(rule => rule.targets(catalog))
+}
+
+// There's a barrier for each `shut` line, in the plan's order.
+pub spec fn are_barriers(plan: Plan, catalog: Catalog, barriers: [Barrier]) -> Bool {
+  barriers.size == plan.shuts.size and every index, shut in plan.shuts {
+    barriers[index].line == shut.from.line
+      and is_side(shut.from, catalog, barriers[index].from)
+      and is_side(shut.to, catalog, barriers[index].to)
+  }
+}
+
+// A side covers only the names that it matches: not a linked file's other names, nor an unknown
+// place for what could be inside it.
+spec fn is_side(rule: Rule, catalog: Catalog, files: Set<Size>) -> Bool {
+  every file: Size {
+    files.has(file) == (file < catalog.assets.size and covers(rule, catalog.assets[file].name))
+  }
+}
+
+pub fn Plan.barriers(self, catalog: Catalog) -> List<Barrier> {
+  claim are_barriers(self, catalog, result)
+
+  @shuts.map(shut => {
+    Barrier { line: shut.from.line, from: shut.from.side(catalog), to: shut.to.side(catalog) }
+  })
+}
+
+fn Rule.side(self, catalog: Catalog) -> Frozen<Set<Size>> {
+  claim is_side(self, catalog, result)
+
+  Frozen.of(Set.of(@patterns.flat_map(pattern => catalog.matching(pattern))))
 }
 
 pub spec fn is_named_forbidden(plan: Plan, asset: Asset) -> Bool {

@@ -49,13 +49,50 @@ test "a forbid line has to match something that can be seen" {
   expect parse("start w3\nforbid {each("locked", "*/secret.lvl")}").check_against(catalog) succeeds
 }
 
+test "a shut line has one arrow, with a path in the assets on each side" {
+  sides = each(
+    "",
+    "a",
+    "a b",
+    "a->b",
+    "a ->b",
+    "a\t->\tb",
+    "a -> ",
+    "-> b",
+    "a -> b -> c",
+    "a -> -> b",
+    "-> a -> b",
+    "../a -> b",
+    "a -> .",
+  )
+
+  expect parse("start a\nshut {sides}") fails :bad_shut(2)
+}
+
+test "the sides of a shut line may have spaces in and around them" {
+  barriers = parse("start w3\r\n shut\ta b.lvl  ->  ./w3/ \r\n").barriers(worlds())
+  expect barriers
+    == [Barrier { line: 2, from: Frozen.of(Set.of([0])), to: Frozen.of(Set.of([2, 3])) }]
+}
+
+test "each side of a shut line has to match something that can be seen" {
+  catalog = catalog_of(["locked/", "w3/secret.lvl"])
+  unseen = each("w4", "*/secrt.lvl", "locked/w3", "locked/**")
+  sides = each("{unseen} -> w3", "w3 -> {unseen}")
+  expect parse("start w3\nshut {sides}").check_against(catalog) fails :no_match(2, _)
+  expect parse("start w3\nshut locked -> locked").check_against(catalog) succeeds
+}
+
 test "every short plan line covers just what the model says" {
   catalog = catalog_of(Level.all.map(level => level.path))
   for name in all_names() {
     covered = Level.all.map(level => name.covers(level))
-    plan = parse("start {name.text()}\nforbid {name.text()}")
+    plan = parse("start {name.text()}\nforbid {name.text()}\nshut {name.text()} -> {name.text()}")
     starts = plan.starting_files(catalog)
     expect (name, Level.all.map(level => starts.has(Int(level)))) == (name, covered)
     expect (name, plan.forbidden_files(catalog)) == (name, covered)
+    barrier = plan.barriers(catalog)[0]
+    expect (name, Level.all.map(level => barrier.from.has(Int(level)))) == (name, covered)
+    expect barrier.to == barrier.from
   }
 }

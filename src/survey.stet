@@ -3,7 +3,8 @@ import io
 import ./assets
 import ./catalog { Catalog }
 import ./plan {
-  BlindSpot, Plan, are_blind_spots, are_starts, forbids_link_out, is_all_matched, is_forbidden,
+  BlindSpot, Plan, are_barriers, are_blind_spots, are_starts, forbids_link_out, is_all_matched,
+  is_forbidden,
 }
 import ./reach { Reach, search }
 import ./references { Resolver, Warning }
@@ -20,6 +21,7 @@ pub type Survey {
   claim @reach.visits.size == @catalog.assets.size and @forbidden.size == @catalog.assets.size
   claim is_all_matched(@plan, @catalog)
   claim are_starts(@plan, @catalog, @reach.starts)
+  claim are_barriers(@plan, @catalog, @reach.barriers)
   claim every file, asset in @catalog.assets {
     @forbidden[file] == is_forbidden(@plan, @catalog, asset)
   }
@@ -35,15 +37,20 @@ pub fn Survey.new(top: io.Folder, take catalog: Catalog, plan: Plan) -> Survey {
 
   plan.check_against(catalog)
   var resolver = Resolver(catalog), unreadable = Map<Size, Text>()
-  reach = search(catalog.assets.size, plan.starting_files(catalog), [], file => {
-    :file(original) = catalog.assets[file].content else return []
-    text = assets.read_text(top, original) catch e {
-      unreadable[file] = e.unquoted()
-      none
-    }
+  reach = search(
+    catalog.assets.size,
+    plan.starting_files(catalog),
+    plan.barriers(catalog),
+    file => {
+      :file(original) = catalog.assets[file].content else return []
+      text = assets.read_text(top, original) catch e {
+        unreadable[file] = e.unquoted()
+        none
+      }
 
-    if text is some(contents) { resolver.references_in(file, contents) } else { [] }
-  })
+      if text is some(contents) { resolver.references_in(file, contents) } else { [] }
+    },
+  )
 
   for file, asset in catalog.assets {
     if reach.has(file) and asset.content is :unknown(obstacle) {

@@ -61,6 +61,35 @@ for name in key.png away/key.png 'a{x}/key.png' up/art/sky.png loop; do
   test ! -e demo
 done
 
+# Exports a level that has this text, with its doors to one name shut.
+export_shut() {
+  rm -rf demo
+  echo "$2" > game/w1/1.lvl
+  printf 'start w1/1.lvl\nforbid w3\nshut w1/1.lvl -> %s\n' "$3" > doors
+  expect_exit "$1" "$PROGRAM" export doors game demo
+}
+
+# A door is only shut by the name that it leads to, so no link lets a forbidden file through.
+for name in soft.lvl hard.lvl next/boss.lvl; do
+  export_shut 1 $name w3
+  expect_text err "w1/$name is forbidden as w3/boss.lvl"
+  export_shut 1 "$name w3/boss.lvl" w1/$name
+  expect_text err 'w3/boss.lvl is forbidden'
+  export_shut 0 $name w1/$name
+  test "$(find demo ! -type d)" = demo/w1/1.lvl
+done
+
+# The same goes for the name that it leads from.
+ln -s 1.lvl game/w1/again.lvl
+export_shut 1 'again.lvl w3/boss.lvl' w3
+expect_text err 'w1/again.lvl:1: "w3/boss.lvl" -> w3/boss.lvl'
+rm game/w1/again.lvl
+
+# A door to a link that isn't followed can be shut, but not by what may be behind it.
+export_shut 0 away/key.png w1/away
+export_shut 1 away/key.png '**/key.png'
+export_shut 2 away/key.png w1/away/key.png
+
 # What's behind a link that isn't followed might lead anywhere.
 echo art/sky.png > outside/hero.sprite
 echo away/hero.sprite > game/w1/1.lvl
