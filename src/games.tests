@@ -150,12 +150,23 @@ pub fn Line.covers_any(self) -> Bool { Level.all.any(level => @covers(level)) }
 
 type Lines = List<Line> where it.size <= 2
 
-// Every level has a few mentions, each on a line of its own.
-pub data Game { starts: Lines, forbids: Lines, mentions: [[Mention; 3]; 11] }
+pub data Shut { from: Line, to: Line }
 
+pub fn Shut.covers_any(self) -> Bool { @from.covers_any() and @to.covers_any() }
+
+pub fn Shut.covers(self, from: Level, to: Level) -> Bool { @from.covers(from) and @to.covers(to) }
+
+type Shuts = List<Shut> where it.size <= 6
+
+// Every level has a few mentions, each on a line of its own.
+pub data Game { starts: Lines, forbids: Lines, shuts: Shuts, mentions: [[Mention; 3]; 11] }
+
+// The `shut` lines come first, so each one's number is its place among them.
 pub fn Game.plan(self) -> Text {
   (
-    @starts.map(line => "start {line.text()}\n") + @forbids.map(line => "forbid {line.text()}\n")
+    @shuts.map(shut => "shut {shut.from.text()} -> {shut.to.text()}\n")
+      + @starts.map(line => "start {line.text()}\n")
+      + @forbids.map(line => "forbid {line.text()}\n")
   ).join("")
 }
 
@@ -173,9 +184,30 @@ pub fn Game.leads(self, from: Level, index: Size, to: Level) -> Bool {
   from is not :b_picture and @mentions[Int(from)][index].leads(from, to)
 }
 
+// Every door, whether it's open or shut, in order of the first level and then the second.
+pub fn Game.doors(self) -> List<(Level, Level)> {
+  Level.all.flat_map(from => {
+    Level.all.filter(to => [0, 1, 2].any(index => @leads(from, index, to))).map(to => (from, to))
+  })
+}
+
+fn Game.is_open(self, from: Level, to: Level) -> Bool {
+  not @shuts.any(shut => shut.covers(from, to))
+}
+
+// Few drawn lines are in the way of anything, so this shuts one of the doors that a reached level
+// has.
+pub fn Game.shut_a_door(edit self, pick: u8) {
+  distances = @distances()
+  doors = @doors().filter(door => distances.has(door.0))
+  if doors.is_empty() or @shuts.size == 6 { return }
+  (from, to) = doors[pick % doors.size]
+  @shuts.push(Shut { from: :file(from), to: :file(to) })
+}
+
 pub fn Game.is_forbidden(self, level: Level) -> Bool { @forbids.any(line => line.covers(level)) }
 
-// The fewest references that lead from a start to each level that they can lead to.
+// The fewest open doors that lead from a start to each level that they can lead to.
 pub fn Game.distances(self) -> Map<Level, Int> {
   var distances = Map<Level, Int>()
   for level in Level.all {
@@ -184,7 +216,7 @@ pub fn Game.distances(self) -> Map<Level, Int> {
 
   for distance in 0..Level.all.size {
     for from in Level.all.filter(level => distances.get(level) == distance) {
-      for to in Level.all {
+      for to in Level.all.filter(level => @is_open(from, level)) {
         for index in 0..3 {
           if @leads(from, index, to) { _ = distances.get_or_insert(to, distance + 1) }
         }
@@ -208,7 +240,9 @@ fn Game.is_chain(self, lines: [Text], to: Level) -> Bool {
   for from in Level.all {
     for index, mention in @mentions[Int(from)] {
       if lines.last() == "  {from.path}:{index + 1}: \"{mention.spelling()}\" -> {to.path}" {
-        return @leads(from, index, to) and @is_chain(lines[..lines.size - 1], from)
+        return @leads(from, index, to)
+          and @is_open(from, to)
+          and @is_chain(lines[..lines.size - 1], from)
       }
     }
   }

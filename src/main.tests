@@ -354,23 +354,25 @@ fn expect_shipped(game: Game, reached: [games.Level]) {
   for level in reached { expect read_file("out/{level.path}") == game.contents(level) }
 }
 
-// Whenever the plan is refused, it's mended and tried again, so every game ends in an export.
-test "whole runs agree with a model, for relative names, patterns and plans of several lines" (
-  drawn: Game,
-  spare_start: games.Level,
-) with scenarios {
+// Whenever the plan is refused, it's mended and tried again, so every game ends in an export. Each
+// of `picks` shuts one more door.
+fn expect_whole_run(drawn: Game, spare_start: games.Level, picks: [u8]) {
   scenarios.run(main, autostart: false, () => {
     var game = drawn
     for level in games.Level.all { write_file("game/{level.path}", game.contents(level)) }
 
-    if game.starts.is_empty() or not (game.starts + game.forbids).all(line => line.covers_any()) {
+    if game.starts.is_empty()
+        or not (game.starts + game.forbids).all(line => line.covers_any())
+        or not game.shuts.all(shut => shut.covers_any()) {
       write_file("plan", game.plan())
       expect run_command("export plan game out").exit_code == 2
       game.starts = game.starts.filter(line => line.covers_any())
       game.forbids = game.forbids.filter(line => line.covers_any())
+      game.shuts = game.shuts.filter(shut => shut.covers_any())
       if game.starts.is_empty() { game.starts = [:file(spare_start)] }
     }
 
+    for pick in picks { game.shut_a_door(pick) }
     write_file("plan", game.plan())
     distances = game.distances()
     reached = games.Level.all.filter(level => distances.has(level))
@@ -388,6 +390,21 @@ test "whole runs agree with a model, for relative names, patterns and plans of s
       expect read_file("game/{level.path}") == game.contents(level)
     }
   })
+}
+
+test "whole runs agree with a model, for relative names, patterns and plans of several lines" (
+  drawn: Game,
+  spare_start: games.Level,
+) with scenarios {
+  expect_whole_run(Game { ..drawn, shuts: [] }, spare_start, [])
+}
+
+test "whole runs agree with the model when doors are shut" (
+  drawn: Game,
+  spare_start: games.Level,
+  picks: [u8; 3],
+) with scenarios {
+  expect_whole_run(drawn, spare_start, picks)
 }
 
 test "what can't be read stops the export only if it's reached" with scenarios {
@@ -813,7 +830,8 @@ test "why is only sure that a file stays behind if all that's reached can be rea
   start: games.Level,
   locked: games.Level,
 ) with scenarios {
-  game = Game { ..drawn, starts: [:file(start)], forbids: [] }
+  shuts = drawn.shuts.filter(shut => shut.covers_any())
+  game = Game { ..drawn, starts: [:file(start)], forbids: [], shuts }
   doubt = if game.distances().has(locked) {
     ", unless through a file that can't be read"
   } else {
