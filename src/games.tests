@@ -205,6 +205,18 @@ pub fn Game.shut_a_door(edit self, pick: u8) {
   @shuts.push(Shut { from: :file(from), to: :file(to) })
 }
 
+// The numbers of the `shut` lines that cover no door of a reached level.
+pub fn Game.idle_lines(self) -> List<Int> {
+  distances = @distances()
+  doors = @doors().filter(door => distances.has(door.0))
+  var lines = List<Int>()
+  for index, shut in @shuts {
+    if not doors.any(door => shut.covers(door.0, door.1)) { lines.push(index + 1) }
+  }
+
+  lines
+}
+
 pub fn Game.is_forbidden(self, level: Level) -> Bool { @forbids.any(line => line.covers(level)) }
 
 // The fewest open doors that lead from a start to each level that they can lead to.

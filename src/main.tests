@@ -314,10 +314,16 @@ fn expect_explained(game: Game, reached: [games.Level]) {
   }
 }
 
+fn expect_idle_lines(game: Game, stderr: Str) {
+  expect stderr.lines().filter(line => line.contains("shuts no door")).map(line => "{line}")
+    == game.idle_lines().map(line => "line {line} of the plan: warning: this shuts no door")
+}
+
 // Each forbidden file that's reached gets a shortest chain, or is counted as lying behind another.
 fn expect_stopped(game: Game, forbidden: [games.Level]) {
   export = run_command("export plan game out")
   expect export.exit_code == 1 and export.stdout == ""
+  expect_idle_lines(game, export.stderr)
   expect games.Level.all.all(level => read_file("out/{level.path}") is none)
 
   var printed = sections(export.stderr), behind = 0
@@ -348,6 +354,7 @@ fn expect_shipped(game: Game, reached: [games.Level]) {
 
   export = run_command("export plan game out")
   expect export.exit_code == 0 and sections(export.stderr).is_empty()
+  expect_idle_lines(game, export.stderr)
   expect export.stdout
     == "Exported {reached.size.with_noun("file", "files")}, and left {left.size} behind.\n"
   expect files_in("out") == listed(reached)
@@ -971,6 +978,25 @@ test "a door to a locked folder is only shut by that folder's own name" with sce
     answer = run_command("list plan game")
     expect answer.exit_code == if is_shut { 0 } else { 1 }
     expect answer.stderr.contains("levels/w3 is reached, but can't be read") == not is_shut
+  })
+}
+
+test "a line that shuts no door of a reached file gets a warning" with scenarios {
+  idle = each("levels/w2 -> art/lava.png", "levels/w1 -> art/old.png", "art -> levels")
+  stderr = "line 3 of the plan: warning: this shuts no door\n"
+  with_worlds("start levels/w1\nshut ** -> levels\nshut {idle}\n", () => {
+    expect run_command("export plan game demo")
+      == CommandResult { stdout: "Exported 3 files, and left 6 behind.\n", stderr }
+    expect run_command("list plan game")
+      == CommandResult { stdout: first_world.trim_suffix("main.lua\n"), stderr }
+    expect run_command("why plan game").stderr == ""
+  })
+}
+
+test "a line counts if its door is shut already, or leads to a file that ships" with scenarios {
+  line = each("shut levels/w1 -> levels/w2", "shut levels/w1/8.lvl -> art")
+  with_worlds("{first_world_plan}\n{line}", () => {
+    expect run_command("list plan game") == CommandResult { stdout: first_world }
   })
 }
 

@@ -234,3 +234,21 @@ pub fn Reach.files(self) -> List<Size> {
 
   files
 }
+
+// Whether the barrier shuts a door of a file that was reached, whatever the other barriers do.
+pub fn Reach.meets(self, barrier: Barrier) -> Bool {
+  claim result == any from in barrier.from {
+    any reference in found_in(@references, from) {
+      any target in reference.targets { barrier.to.has(target) }
+    }
+  }
+
+  for from in barrier.from {
+    found = @references[from] else continue
+    if found.any(reference => reference.targets.any(target => barrier.to.has(target))) {
+      return true
+    }
+  }
+
+  false
+}

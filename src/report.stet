@@ -77,7 +77,10 @@ pub fn stops(survey: Survey) -> List<Text> {
 
 pub fn warnings(survey: Survey) -> List<Text> {
   spots = survey.blind_spots.filter(spot => not spot.stops_export)
-  spots.map(spot => describe_blind_spot(survey, spot)) + survey.warnings.map(warning => {
+  idle = survey.reach.barriers.filter(barrier => not survey.reach.meets(barrier))
+  about_plan = spots.map(spot => describe_blind_spot(survey, spot))
+    + idle.map(barrier => "line {barrier.line} of the plan: warning: this shuts no door")
+  about_plan + survey.warnings.map(warning => {
     place = "{name(survey, warning.file)}:{warning.line}"
     "{place}: warning: \"{shown(warning.spelling)}\" {warning.doubt.message}"
   })
