@@ -28,7 +28,7 @@
 - A plan line is read both as it's written and as a pattern. A name that's given to `why` is only a pattern if no file has it.
 - The arrow of a `shut` line needs a space on each side, and further spaces are dropped. `a -> -> b` has two arrows. A file with ` -> ` in its name can be covered by a pattern or by its folder.
 - A `shut` line gets no warning if it shuts any door of a reached file, even one to that same file, or to a file that ships anyway. The warning is also printed when the export stops.
-- A shut door to a place that can't be read is one dead end, under that place's name, however many files are inside.
+- A shut door to a place that can't be read is one dead end, under that place's name, however many files are inside. The count of dead ends has commas from 1,000 up, as that of exported files does.
 - `why` only says "unless through a file that can't be read" if open doors lead to such a file.
 - A start that's also forbidden stops the export.
 - A stopped export shows a chain for each forbidden file, but only counts those whose chains come straight from another forbidden file.

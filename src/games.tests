@@ -217,6 +217,15 @@ pub fn Game.idle_lines(self) -> List<Int> {
   lines
 }
 
+// Each door from a reached level to one that isn't, by the first mention that could match it.
+pub fn Game.dead_ends(self) -> List<Text> {
+  distances = @distances()
+  @doors().filter(door => distances.has(door.0) and not distances.has(door.1)).map(((from, to)) => {
+    index = [0, 1, 2].find_where(at => @leads(from, at, to)) else panic("a door has a mention")
+    "{from.path}:{index + 1}: \"{@mentions[Int(from)][index].spelling()}\" -> {to.path}"
+  })
+}
+
 pub fn Game.is_forbidden(self, level: Level) -> Bool { @forbids.any(line => line.covers(level)) }
 
 // The fewest open doors that lead from a start to each level that they can lead to.

@@ -40,7 +40,8 @@ data ExportOptions {
 
 data ListOptions {
   left_behind: Bool,  // print the files that stay behind instead
-}
+  dead_ends: Bool,    // print the shut doors to files that stay behind instead
+} where not (left_behind and dead_ends), "--dead-ends can't be used with --left-behind"
 
 Command is cli.Cli
 ExportOptions is cli.Cli
@@ -124,7 +125,7 @@ fn export(plan_file: Path, folder: Path, out: Path, options: ExportOptions) -> u
     return io.report(exit_refused, "aboard: nothing was exported")
   }
 
-  Console.print(report.summary(survey))
+  for line in report.summary(survey) { Console.print(line) }
   0
 }
 
@@ -133,7 +134,11 @@ fn list(plan_file: Path, folder: Path, options: ListOptions) -> u8 {
   print_problems(survey)
   if survey.cargo() is none { return exit_refused }
   for file in 0..survey.catalog.assets.size {
-    if survey.reach.has(file) != options.left_behind { Console.print(report.name(survey, file)) }
+    if options.dead_ends {
+      for line in report.dead_ends_of(survey, file) { Console.print(line) }
+    } else if survey.reach.has(file) != options.left_behind {
+      Console.print(report.name(survey, file))
+    }
   }
 
   0

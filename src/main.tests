@@ -324,6 +324,11 @@ fn expect_stopped(game: Game, forbidden: [games.Level]) {
   export = run_command("export plan game out")
   expect export.exit_code == 1 and export.stdout == ""
   expect_idle_lines(game, export.stderr)
+  expect run_command("list plan game --dead-ends") == CommandResult {
+    exit_code: 1,
+    stderr: export.stderr.trim_suffix("aboard: nothing was exported\n"),
+  }
+
   expect games.Level.all.all(level => read_file("out/{level.path}") is none)
 
   var printed = sections(export.stderr), behind = 0
@@ -351,12 +356,15 @@ fn expect_shipped(game: Game, reached: [games.Level]) {
   left = games.Level.all.filter(level => not reached.has(level))
   expect run_command("list plan game").stdout == listed(reached)
   expect run_command("list plan game --left-behind").stdout == listed(left)
+  ends = game.dead_ends()
+  expect run_command("list plan game --dead-ends").stdout == ends.map(end => "{end}\n").join("")
 
   export = run_command("export plan game out")
   expect export.exit_code == 0 and sections(export.stderr).is_empty()
   expect_idle_lines(game, export.stderr)
   expect export.stdout
     == "Exported {reached.size.with_noun("file", "files")}, and left {left.size} behind.\n"
+      + if ends.is_empty() { "" } else { "The demo has {ends.size.with_noun("dead end")}.\n" }
   expect files_in("out") == listed(reached)
   for level in reached { expect read_file("out/{level.path}") == game.contents(level) }
 }
@@ -901,8 +909,10 @@ const first_world = "art/grass.png\nlevels/w1/1.lvl\nlevels/w1/8.lvl\nmain.lua\n
 
 test "shut doors keep the later worlds out, and the files are copied as they are" with scenarios {
   with_worlds(first_world_plan, () => {
-    expect run_command("export plan game demo")
-      == CommandResult { stdout: "Exported 4 files, and left 5 behind.\n" }
+    expect run_command("export plan game demo") == CommandResult {
+      stdout: "Exported 4 files, and left 5 behind.\nThe demo has 3 dead ends.\n",
+    }
+
     expect files_in("demo") == first_world
     for name in first_world.lines() { expect read_file("demo/{name}") == read_file("game/{name}") }
   })
@@ -985,8 +995,11 @@ test "a line that shuts no door of a reached file gets a warning" with scenarios
   idle = each("levels/w2 -> art/lava.png", "levels/w1 -> art/old.png", "art -> levels")
   stderr = "line 3 of the plan: warning: this shuts no door\n"
   with_worlds("start levels/w1\nshut ** -> levels\nshut {idle}\n", () => {
-    expect run_command("export plan game demo")
-      == CommandResult { stdout: "Exported 3 files, and left 6 behind.\n", stderr }
+    expect run_command("export plan game demo") == CommandResult {
+      stdout: "Exported 3 files, and left 6 behind.\nThe demo has 1 dead end.\n",
+      stderr,
+    }
+
     expect run_command("list plan game")
       == CommandResult { stdout: first_world.trim_suffix("main.lua\n"), stderr }
     expect run_command("why plan game").stderr == ""
@@ -997,6 +1010,47 @@ test "a line counts if its door is shut already, or leads to a file that ships" 
   line = each("shut levels/w1 -> levels/w2", "shut levels/w1/8.lvl -> art")
   with_worlds("{first_world_plan}\n{line}", () => {
     expect run_command("list plan game") == CommandResult { stdout: first_world }
+  })
+}
+
+test "each dead end is listed once, in order, by its earliest line" with scenarios {
+  with_files(
+    "start menu.txt\nshut menu.txt -> art\nshut menu.txt -> art/z.png\nshut 1.lvl -> the end.lvl\n",
+    [
+      ("menu.txt", "art/z.png\nplay 1.lvl\nart/*.png\nart/b.png\n"),
+      ("1.lvl", "art/a.png\nexit \"the end.lvl\"\n"),
+      ("the end.lvl", "art/b.png\n"),
+      ("art/a.png", "x"),
+      ("art/b.png", "x"),
+      ("art/z.png", "x"),
+    ],
+    () => {
+      expect run_command("list plan game --dead-ends") == CommandResult {
+        stdout: """
+          1.lvl:2: "the end.lvl" -> the end.lvl
+          menu.txt:3: "art/*.png" -> art/b.png
+          menu.txt:1: "art/z.png" -> art/z.png
+
+          """,
+      }
+    },
+  )
+}
+
+test "a locked folder behind a shut door is one dead end" with scenarios {
+  with_worlds("start main.lua\nshut main.lua -> levels/w3", () => {
+    write_file("game/main.lua", "levels/w3**")
+    main_host().edit_disk((edit disk) => disk.denied.push("game/levels/w3"))
+    expect run_command("list plan game --dead-ends")
+      == CommandResult { stdout: "main.lua:1: \"levels/w3**\" -> levels/w3\n" }
+  })
+}
+
+test "dead ends can't be listed beside what's left behind" with scenarios {
+  with_worlds(first_world_plan, () => {
+    answer = run_command("list plan game --dead-ends --left-behind")
+    expect answer.exit_code == 2 and answer.stdout == ""
+    expect answer.stderr.contains("--dead-ends can't be used with --left-behind")
   })
 }
 

@@ -1,7 +1,9 @@
 // Puts what a survey found into lines for people to read.
 import printf
 import ./chains
+import ./dead_ends
 import ./plan { BlindSpot }
+import ./reach { Hop }
 import ./survey { Survey }
 
 // A name can hold a line break, or a code that a terminal would act on.
@@ -39,14 +41,22 @@ fn chain(survey: Survey, file: Size) -> List<Text> {
   hops = chains.shortest(survey.reach, file) else panic("only a reached file's chain is shown")
   files = hops.map(hop => hop.from) + [file]
   var lines: List<Text> = ["  start at {name(survey, files[0])}"]
-  for index, hop in hops {
-    found = survey.reach.references[hop.from] else panic("a hop comes from a file that was read")
-    reference = found[hop.reference]
-    place = "{name(survey, hop.from)}:{reference.line}"
-    lines.push("  {place}: \"{shown(reference.spelling)}\" -> {name(survey, files[index + 1])}")
-  }
+  for index, hop in hops { lines.push("  {door(survey, hop, files[index + 1])}") }
 
   lines
+}
+
+fn door(survey: Survey, hop: Hop, to: Size) -> Text {
+  found = survey.reach.references[hop.from] else panic("a hop comes from a file that was read")
+  reference = found[hop.reference]
+  place = "{name(survey, hop.from)}:{reference.line}"
+  "{place}: \"{shown(reference.spelling)}\" -> {name(survey, to)}"
+}
+
+// Describes one file's dead ends, in order of the names that they lead to.
+pub fn dead_ends_of(survey: Survey, from: Size) -> List<Text> {
+  ends = dead_ends.of(survey.reach, from)
+  ends.keys().sorted().map(to => door(survey, Hop { from, reference: ends[to] }, to))
 }
 
 // Says why the export has to stop. A forbidden file whose chain comes straight from another one is
@@ -99,7 +109,11 @@ fn describe_blind_spot(survey: Survey, spot: BlindSpot) -> Text {
   "{line}: warning: {problem} at {place} ({shown(obstacle.reason)})"
 }
 
-pub fn summary(survey: Survey) -> Text {
+pub fn summary(survey: Survey) -> List<Text> {
   count = survey.reach.files().size
-  "Exported {count.with_noun("file", "files")}, and left {survey.catalog.assets.size - count} behind."
+  left = survey.catalog.assets.size - count
+  var lines: List<Text> = ["Exported {count.with_noun("file", "files")}, and left {left} behind."]
+  ends = dead_ends.count(survey.reach)
+  if ends > 0 { lines.push("The demo has {ends.with_noun("dead end")}.") }
+  lines
 }
