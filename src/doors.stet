@@ -16,3 +16,10 @@ pub fn around(barriers: [Barrier], from: Size) -> List<Barrier> {
 
 // Whether one of the barriers around a file shuts its door to `to`.
 pub fn blocks(nearby: [Barrier], to: Size) -> Bool { nearby.any(barrier => barrier.to.has(to)) }
+
+// Returns the plan line of the first barrier that shuts the door.
+pub fn line_that_shuts(barriers: [Barrier], from: Size, to: Size) -> Size? {
+  claim (result is not none) == is_shut(barriers, from, to)
+
+  barriers.first_where(barrier => barrier.from.has(from) and barrier.to.has(to))?.line
+}

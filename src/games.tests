@@ -250,20 +250,30 @@ pub fn Game.distances(self) -> Map<Level, Int> {
 
 // Whether these printed lines are a real chain from a start, and as short as any.
 pub fn Game.is_shortest_chain(self, lines: [Text], to: Level) -> Bool {
-  @distances().get(to) == lines.size - 1 and @is_chain(lines, to)
+  @distances().get(to) == lines.size - 1
+    and @is_chain(lines, to)
+    and not lines.any(line => line.contains("(shut by"))
 }
 
+pub fn Game.opened(self) -> Game { Game { ..self, shuts: [] } }
+
+// The same, for a chain that may go through shut doors.
+pub fn Game.is_shortest_opened_chain(self, lines: [Text], to: Level) -> Bool {
+  @opened().distances().get(to) == lines.size - 1 and @is_chain(lines, to)
+}
+
+// Each shut door has to be marked with the first line that shuts it.
 fn Game.is_chain(self, lines: [Text], to: Level) -> Bool {
   if lines.size == 1 {
     return lines[0] == "  start at {to.path}" and @starts.any(line => line.covers(to))
   }
 
   for from in Level.all {
+    first = @shuts.find_where(shut => shut.covers(from, to))
+    mark = if first is some(at) { " (shut by line {at + 1})" } else { "" }
     for index, mention in @mentions[Int(from)] {
-      if lines.last() == "  {from.path}:{index + 1}: \"{mention.spelling()}\" -> {to.path}" {
-        return @leads(from, index, to)
-          and @is_open(from, to)
-          and @is_chain(lines[..lines.size - 1], from)
+      if lines.last() == "  {from.path}:{index + 1}: \"{mention.spelling()}\" -> {to.path}{mark}" {
+        return @leads(from, index, to) and @is_chain(lines[..lines.size - 1], from)
       }
     }
   }

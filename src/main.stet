@@ -146,15 +146,26 @@ fn list(plan_file: Path, folder: Path, options: ListOptions) -> u8 {
 
 // This answers even when an export would stop, since that's when it's most needed.
 fn why(plan_file: Path, folder: Path, asked: [Text]) -> u8 {
-  survey = take_survey(plan_file, folder, io.Folder.open_to_read(folder))
+  top = io.Folder.open_to_read(folder)
+  survey = take_survey(plan_file, folder, top)
   var files = if asked.is_empty() { survey.reach.files() } else { [] }
   for spelling in asked { files.append(files_named(survey.catalog, spelling)) }
 
-  for file in files {
-    for line in report.explanation(survey, file) { Console.print(line) }
+  are_all_reached = files.all(file => survey.reach.has(file))
+  opened: Survey? = if are_all_reached or survey.plan.shuts.is_empty() {
+    none
+  } else {
+    survey.with_doors_open(top)
   }
 
-  if files.all(file => survey.reach.has(file)) { 0 } else { exit_refused }
+  for file in files {
+    for line in report.explanation(survey, file) { Console.print(line) }
+    if opened is some(wider) {
+      for line in report.way_through_shut_doors(survey, wider, file) { Console.print(line) }
+    }
+  }
+
+  if are_all_reached { 0 } else { exit_refused }
 }
 
 // A name is only a pattern if no file has it.

@@ -314,6 +314,22 @@ fn expect_explained(game: Game, reached: [games.Level]) {
   }
 }
 
+fn expect_left_explained(game: Game, left: [games.Level]) {
+  opened = game.opened().distances()
+  for level in left {
+    answer = run_command("why plan game '{level.path}'")
+    lines = answer.stdout.lines().map(line => "{line}")
+    expect answer.exit_code == 1 and answer.stderr == ""
+    expect lines[0] == "{level.path} stays behind: no start leads to it"
+    if opened.has(level) {
+      expect lines.get(1) == "With every door open, it would be reached:"
+      expect game.is_shortest_opened_chain(lines[2..], level)
+    } else {
+      expect lines.size == 1
+    }
+  }
+}
+
 fn expect_idle_lines(game: Game, stderr: Str) {
   expect stderr.lines().filter(line => line.contains("shuts no door")).map(line => "{line}")
     == game.idle_lines().map(line => "line {line} of the plan: warning: this shuts no door")
@@ -392,6 +408,7 @@ fn expect_whole_run(drawn: Game, spare_start: games.Level, picks: [u8]) {
     distances = game.distances()
     reached = games.Level.all.filter(level => distances.has(level))
     expect_explained(game, reached)
+    expect_left_explained(game, games.Level.all.filter(level => not distances.has(level)))
 
     forbidden = reached.filter(level => game.is_forbidden(level))
     if not forbidden.is_empty() {
@@ -1051,6 +1068,52 @@ test "dead ends can't be listed beside what's left behind" with scenarios {
     answer = run_command("list plan game --dead-ends --left-behind")
     expect answer.exit_code == 2 and answer.stdout == ""
     expect answer.stderr.contains("--dead-ends can't be used with --left-behind")
+  })
+}
+
+test "why shows the way through shut doors, and the first line that shuts each" with scenarios {
+  plan_text = """
+    start levels/w1/1.lvl
+    # The demo ends here.
+    shut levels/w1/8.lvl -> levels/w2
+    shut levels/w1 -> levels/w2/1.lvl
+    shut levels/w2 -> art
+    """
+
+  with_worlds(plan_text, () => {
+    expect run_command("why plan game art/lava.png art/old.png levels/w1/1.lvl") == CommandResult {
+      exit_code: 1,
+      stdout: """
+        art/lava.png stays behind: no start leads to it
+        With every door open, it would be reached:
+          start at levels/w1/1.lvl
+          levels/w1/1.lvl:2: "8.lvl" -> levels/w1/8.lvl
+          levels/w1/8.lvl:2: "levels/w2/1.lvl" -> levels/w2/1.lvl (shut by line 3)
+          levels/w2/1.lvl:1: "art/lava.png" -> art/lava.png (shut by line 5)
+        art/old.png stays behind: no start leads to it
+        levels/w1/1.lvl is reached:
+          start at levels/w1/1.lvl
+
+        """,
+    }
+  })
+}
+
+test "a locked level behind a shut door stops nothing, and leaves why in no doubt" with scenarios {
+  with_worlds(first_world_plan, () => {
+    var stderr = ""
+    if each(false, true) {
+      file_details.set_metadata(io.Folder.open_to_edit("game"), "levels/w2/1.lvl", mode: 0o000)
+    } else {
+      // The level can't even be looked at, so its `forbid` line can't be checked there.
+      main_host().edit_disk((edit disk) => disk.denied.push("game/levels/w2/1.lvl"))
+      stderr = "line 2 of the plan: warning: \"levels/w2\" can't be checked at levels/w2/1.lvl"
+        + " (game/levels/w2/1.lvl: access is denied)\n"
+    }
+
+    expect run_command("list plan game") == CommandResult { stdout: first_world, stderr }
+    expect run_command("why plan game art/lava.png")
+      == CommandResult { exit_code: 1, stdout: "art/lava.png stays behind: no start leads to it\n" }
   })
 }
 

@@ -2,6 +2,7 @@
 import printf
 import ./chains
 import ./dead_ends
+import ./doors { Barrier }
 import ./plan { BlindSpot }
 import ./reach { Hop }
 import ./survey { Survey }
@@ -37,11 +38,22 @@ pub fn explanation(survey: Survey, file: Size) -> List<Text> {
   ["{name(survey, file)} {verdict}:"] + chain(survey, file)
 }
 
-fn chain(survey: Survey, file: Size) -> List<Text> {
+// For a file that stays behind, shows any chain that it has in the survey with every door open.
+pub fn way_through_shut_doors(survey: Survey, opened: Survey, file: Size) -> List<Text> {
+  if survey.reach.has(file) or not opened.reach.has(file) { return [] }
+  ["With every door open, it would be reached:"] + chain(opened, file, survey.reach.barriers)
+}
+
+// Each door that one of `marked` shuts is shown with that line's number.
+fn chain(survey: Survey, file: Size, marked: [Barrier] = []) -> List<Text> {
   hops = chains.shortest(survey.reach, file) else panic("only a reached file's chain is shown")
   files = hops.map(hop => hop.from) + [file]
   var lines: List<Text> = ["  start at {name(survey, files[0])}"]
-  for index, hop in hops { lines.push("  {door(survey, hop, files[index + 1])}") }
+  for index, hop in hops {
+    to = files[index + 1]
+    mark = doors.line_that_shuts(marked, hop.from, to).map(line => " (shut by line {line})") else ""
+    lines.push("  {door(survey, hop, to)}{mark}")
+  }
 
   lines
 }

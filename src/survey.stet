@@ -64,6 +64,17 @@ pub fn Survey.new(top: io.Folder, take catalog: Catalog, plan: Plan) -> Survey {
   Survey { plan, catalog, reach, forbidden, blind_spots, unreadable, warnings }
 }
 
+// Searches again, as if the plan had no `shut` lines. The files keep their numbers.
+pub fn Survey.with_doors_open(self, top: io.Folder) -> Survey {
+  claim if succeeds {
+    result.catalog == @catalog
+      and result.plan.starts == @plan.starts
+      and result.reach.barriers.is_empty()
+  }
+
+  Survey(top, @catalog, Plan { ..@plan, shuts: [] })
+}
+
 // Returns the files to ship, in order of their names, or none if the export has to stop.
 pub fn Survey.cargo(self) -> List<Size>? {
   // It stops just when a file that was reached is forbidden, or couldn't be read, or when a
