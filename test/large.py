@@ -56,6 +56,21 @@ write("plan", f"start levels/0.lvl\nforbid {last}\n")
 assert run(1, "export", "plan", "game", "stopped").stderr.count(" -> ") == LEVELS
 assert not os.path.exists("stopped")
 
+# Every level has a shut door to every sound, and a line of its own for its frame.
+frames = "".join(f"shut levels/{n}.lvl -> art/e{n}_01.png\n" for n in range(LEVELS))
+write("plan", f"start levels/0.lvl\nforbid sfx\nshut levels -> sfx\n{frames}shut ** -> levels/0.lvl\n")
+silent = run(0, "export", "plan", "game", "silent")
+assert silent.stdout.endswith(f"The demo has {LEVELS * (LEVELS + 1):,} dead ends.\n")
+assert silent.stderr == f"line {LEVELS + 4} of the plan: warning: this shuts no door\n"
+assert sorted(os.listdir("silent")) == ["levels", "map.json", "tiles.png"]
+
+# The second half of the levels is behind one door.
+half = LEVELS // 2
+write("plan", f"start levels/0.lvl\nshut levels -> levels/{half}.lvl\nshut levels -> sfx/0.wav\n")
+assert run(0, "list", "plan", "game", "--dead-ends").stdout.count("\n") == half + 1
+opened = run(1, "why", "plan", "game", last).stdout
+assert (opened.count(" -> "), opened.count("(shut by line 2)")) == (LEVELS, 1)
+
 # Very long arithmetic at each place in a name, and names nested deep inside each other.
 formula = "n" + " - f(2)" * (LEVELS * 50)
 nested = '"x" .. f(' * (LEVELS * 10)
