@@ -6,7 +6,7 @@ Copies just the assets that a game's starting levels can reach, and says why eac
 
 ## Use
 
-A plan names the starting levels and the forbidden ones. Each line takes a file, a folder or a pattern, below the assets folder. This is example/demo.plan:
+A plan names the starting levels and the forbidden ones, and may [shut doors](#shut-doors). Each line takes a file, a folder or a pattern, below the assets folder. This is example/demo.plan:
 
     # The demo has the first world.
     start levels/world1/meadow.lvl
@@ -32,6 +32,30 @@ Each command takes the plan and the assets folder:
 - `list` is a dry run, which prints what would be copied.
 
 The exit code of `export` and `list` is 1 if a forbidden or unreadable file is reached, or if a `forbid` line covers a link that leaves the assets. That of `why` is 1 only if a file stays behind. It's 2 for a mistake in the command or the plan, or a failed copy.
+
+### Shut doors
+
+A door leads from a text file to a file that a reference in it could match. If the demo never goes through one, the plan can say so, and the assets needn't be edited:
+
+    shut levels/w1/8.lvl -> levels/w2
+
+`shut FROM -> TO` shuts each door from a file that FROM covers to one that TO covers. Each side is a file, a folder or a pattern, and has to cover something that can be seen.
+
+- Only open doors are followed. A reference still brings in its other matches. A file still ships if it's a start or any open door leads to it, and still stops the export if it's also forbidden.
+- Unlike `forbid`, a side covers only the names that it matches, and not a linked file's other names. A door to a place that can't be read is shut only if TO covers that place's own name.
+- If a line shuts no door of a reached file, `export` and `list` warn and go on.
+
+A shut door from a reached file to one that stays behind is a **dead end**, where the demo could ask for a missing file. `export` counts them, as in `The demo has 1 dead end.`, and `list --dead-ends` prints them in place of the files. That can't be used with `--left-behind`.
+
+    levels/w1/8.lvl:2: "levels/w2/1.lvl" -> levels/w2/1.lvl
+
+If only shut doors keep a file out, `why` shows a shortest way through them:
+
+    art/lava.png stays behind: no start leads to it
+    With every door open, it would be reached:
+      start at levels/w1/8.lvl
+      levels/w1/8.lvl:2: "levels/w2/1.lvl" -> levels/w2/1.lvl (shut by line 3)
+      levels/w2/1.lvl:1: "art/lava.png" -> art/lava.png
 
 ### Links and locked folders
 
@@ -89,15 +113,18 @@ A joined name whose only fixed text is a dot and an extension, even a plain `nam
 |-|-|
 | A pattern matches exactly the names that its variable parts could spell. Looking it up gives just those listed files, and the unreadable places where another could be. | Listing folders and links is only tested. |
 | Only `**` crosses folders, and a name with no `*`, `{`, `$` or `%` has no variable part. | Which pattern any other name becomes is only tested. |
-| The search starts from just the files that the `start` lines cover, and the unreadable places where another could be. A plan is refused if a `start` line has neither, or a `forbid` line covers nothing that was listed. | A line covers the file whose name it spells, but the rest of turning the plan's text into patterns is only tested. |
+| The search starts from just the files that the `start` lines cover, and the unreadable places where another could be. A plan is refused if a `start` line has neither, or a `forbid` line or a side of a `shut` line covers nothing that was listed. | A line covers the file whose name it spells, but the rest of turning the plan's text into patterns is only tested. |
 | A name that's looked up leads to just what its readings could match, even when the answer comes from the cache. | Finding names in text, skipping one that's repeated, working out its readings and handing them to the search are only tested. |
-| A file is reached just when a chain of references leads to it from a start. So files that only refer to each other stay behind. The chain that's worked out is real, and none is shorter. | That's for the references that were found. Printing a chain is only tested. |
+| A door is shut just when one `shut` line's FROM covers the listed name that it leads from, and its TO covers the one that it leads to. | Splitting the line at its arrow is only tested. |
+| A file is reached just when a chain of open doors leads to it from a start. So files that only refer to each other stay behind. The chain that's worked out is real and open, and no open one is shorter. | That's for the references that were found. Printing a chain is only tested, and so is marking its shut doors. |
+| Whatever a reached file's references could match is either reached or one of its dead ends. Each dead end is a real door that's shut, to a file that stays behind, and comes with the first reference that could match that file. | That's for the references that were found. That the first is on the earliest line is only tested, as are sorting, counting and printing them. |
+| Whether a `shut` line shuts any door of a reached file is worked out rightly. | Printing the warning is only tested. |
 | A file is forbidden just when a `forbid` pattern covers one of its listed names, or the path that a link to it leads to. | A name inside an unreadable place isn't listed. |
 | The places where a `forbid` line can't be checked are all found: just the unreadable ones that it covers or could match inside. | Printing the warning or the stop for each is only tested. |
-| Nothing is written if a forbidden file or an unreadable place is reached, or if a `forbid` line covers a link that leaves the assets. Only that, or reaching a file that can't be read, makes it refuse to copy. | Noticing that a file can't be read, or that a link leaves the assets, is only tested. |
+| Whatever doors are shut, nothing is written if a forbidden file or an unreadable place is reached, or if a `forbid` line covers a link that leaves the assets. Only that, or reaching a file that can't be read, makes it refuse to copy. | Noticing that a file can't be read, or that a link leaves the assets, is only tested. |
 | An export that succeeds has handed the copier exactly the files that were reached, each under its own name. | Copying bytes and permissions is only tested. |
 | Only `export` writes, and only by saving one tree at OUT. It first checks that OUT isn't inside the assets, and doesn't hold them or the plan. It only asks to replace OUT with `--replace`. | Comparing paths and saving a tree are done by Stet's library. That the assets are untouched, and that the demo appears whole or not at all despite kills, power cuts, failing disks and a second export, are only tested. |
 
-How the commands put these parts together is only tested. Every short name and plan line is compared with a simple model of a small game. So are whole runs, on generated games with relative names, `**`, and plans of several files, folders and patterns, down to each line of each chain. Joined names are tried with generated arithmetic, quotes and neighbors, alone and inside JSON and XML. Links are tried on a real disk, spelled in each way, and locked folders only on a simulated one.
+How the commands put these parts together is only tested. Every short name and plan line is compared with a simple model of a small game. So are whole runs, on generated games with relative names, `**`, and plans of several files, folders, patterns and shut doors, down to each line of each chain and each dead end. Joined names are tried with generated arithmetic, quotes and neighbors, alone and inside JSON and XML. Links are tried on a real disk, spelled in each way, and locked folders only on a simulated one.
 
 Checked on every run: a file's size, time and inode are the same when it's searched and copied as when it was listed. If they aren't, the export fails.
