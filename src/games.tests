@@ -33,17 +33,17 @@ table Folder | text: Str | means: List<Text> | goes_deeper: Bool | has_letter: B
 }
 
 // Any number of folders if `is_deep`, and then one of these names.
-table Last   | text: Str         | means: List<Text>        | is_deep: Bool | has_letter: Bool {
-  one        | "1.lvl"           | ["1.lvl"]                | false         | true
-  boss       | "boss.lvl"        | ["boss.lvl"]             | false         | true
-  bonus      | "bonus stage.lvl" | ["bonus stage.lvl"]      | false         | true
-  number     | "%d.lvl"          | numbered                 | false         | true
-  any_level  | "*.lvl"           | levels                   | false         | true
-  any_boss   | "boss.$kind"      | ["boss.lvl", "boss.png"] | false         | true
-  deep_level | "**.lvl"          | levels                   | true          | true
-  stars      | "**"              | everything               | true          | false
-  a          | "a"               | ["a"]                    | false         | true
-  deep       | "deep"            | ["deep"]                 | false         | true
+pub table Last | text: Str         | means: List<Text>        | is_deep: Bool | has_letter: Bool {
+  one          | "1.lvl"           | ["1.lvl"]                | false         | true
+  boss         | "boss.lvl"        | ["boss.lvl"]             | false         | true
+  bonus        | "bonus stage.lvl" | ["bonus stage.lvl"]      | false         | true
+  number       | "%d.lvl"          | numbered                 | false         | true
+  any_level    | "*.lvl"           | levels                   | false         | true
+  any_boss     | "boss.$kind"      | ["boss.lvl", "boss.png"] | false         | true
+  deep_level   | "**.lvl"          | levels                   | true          | true
+  stars        | "**"              | everything               | true          | false
+  a            | "a"               | ["a"]                    | false         | true
+  deep         | "deep"            | ["deep"]                 | false         | true
 }
 
 type Folders = List<Folder> where it.size <= 2

@@ -439,6 +439,23 @@ test "whole runs agree with the model when doors are shut" (
   expect_whole_run(drawn, spare_start, picks)
 }
 
+// Whole runs seldom have a level with several dead ends, or two names for one of them.
+test "dead ends agree with the model when all of a level's doors are shut" (drawn: Game)
+    with scenarios {
+  everything = games.Line.name(games.Name { folders: [], last: :stars })
+  with_files("", [], () => {
+    for level in games.Level.all { write_file("game/{level.path}", drawn.contents(level)) }
+    for start in games.Level.all {
+      shut = games.Shut { from: :file(start), to: everything }
+      game = Game { ..drawn, starts: [:file(start)], forbids: [], shuts: [shut] }
+      write_file("plan", game.plan())
+      answer = run_command("list plan game --dead-ends")
+      expect answer.exit_code == 0
+        and answer.stdout == game.dead_ends().map(end => "{end}\n").join("")
+    }
+  })
+}
+
 test "what can't be read stops the export only if it's reached" with scenarios {
   with_game(() => {
     (path, exit_code) =

@@ -58,7 +58,8 @@ assert not os.path.exists("stopped")
 
 # Every level has a shut door to every sound, and a line of its own for its frame.
 frames = "".join(f"shut levels/{n}.lvl -> art/e{n}_01.png\n" for n in range(LEVELS))
-write("plan", f"start levels/0.lvl\nforbid sfx\nshut levels -> sfx\n{frames}shut ** -> levels/0.lvl\n")
+idle = "shut ** -> levels/0.lvl\n"
+write("plan", f"start levels/0.lvl\nforbid sfx\nshut levels -> sfx\n{frames}{idle}")
 silent = run(0, "export", "plan", "game", "silent")
 assert silent.stdout.endswith(f"The demo has {LEVELS * (LEVELS + 1):,} dead ends.\n")
 assert silent.stderr == f"line {LEVELS + 4} of the plan: warning: this shuts no door\n"
