@@ -1,37 +1,44 @@
 # Notes
 
 ## Open questions
-- **Should the export still stop if a shut door leads to a locked folder that a `forbid` line covers?** We warn and go on, as for any such folder that isn't reached, so rule 15 yields to the last sentence of rule 2. With w3 locked, `forbid w3` and `shut w1 -> w3`, a hard link in w1 to w3/boss.lvl can ship after the warning. Without the `shut` line, reaching w3 would have stopped that export.
+- **May a stand-in be forbidden?** We say no, by rule 2: if its NAME is reached, the export stops. So a thank-you level can't be kept in a forbidden folder.
+- **Should a file be refused as its own stand-in?** We allow `swap a <- a`, and a stand-in that's a link to NAME, as neither is among the mistakes that are refused. The stand-in's bytes are then the real file's, which is the one exception to rule 19. If that file is forbidden, the export still stops.
 
 ## Rules that always hold
-1. Every file that a chain of open doors leads to from our starting levels is in the demo, whatever a name's variable part turns out to be. A door leads from a text file to each file that a reference in it could match, and is open unless a `shut` line shuts it.
-2. No file that's forbidden under a name that can be seen is shipped, under any name. Reaching one stops the export. Where a `forbid` line can't be checked, we're stopped or warned: stopped if it covers a link that leaves the assets, and warned wherever else it covers, or could match inside, a place that can't be seen into. After a warning, a file may ship that's forbidden only by a name in that place.
+1. Every file that a chain of open doors leads to from our starting levels is in the demo, whatever a name's variable part turns out to be. A door leads from a text file to each file that a reference in it could match, and is open unless a `shut` line shuts it. A swapped name has its stand-in's references, and not the real file's.
+2. No file that's forbidden under a name that can be seen is shipped, under any name. Reaching one stops the export, unless that name is swapped, and so does reaching a name that it stands in for. Where a `forbid` line can't be checked, we're stopped or warned: stopped if it covers a link that leaves the assets, and warned wherever else it covers, or could match inside, a place that can't be seen into. After a warning, a file may ship that's forbidden only by a name in that place.
 3. Nothing else is in the demo: files that only refer to each other, or that only shut doors lead to, stay behind.
 4. A chain that we're shown is real, begins at a starting level, goes through open doors, and is as short as any that does. The one that `why` shows "with every door open" is as short as any at all, and has each shut door marked.
 5. The demo's folder appears whole or not at all, with nothing left over from an earlier export.
 6. Our own assets are never changed.
 7. A joined name brings in the same files whether its variable part is a plain word or arithmetic, however that's spaced. This yields to rule 12.
-8. A variable name that could match a forbidden file through an open door stops the export.
+8. A variable name that could match a forbidden file through an open door stops the export, unless that name is swapped.
 9. Any word or quoted string that names a file counts, in any text file, even in a comment.
 10. Only `**` crosses folders.
 11. A name that matches nothing only warns.
 12. Text that could be either arithmetic or a reference counts as a reference. So the `2` in `frame % 2` brings in a file that's named just `2`. A pattern also counts if it follows `//` or `--` at the end of a name, or is added to a whole name, as in `"sky.png" + run_%d.png`.
-13. A name such as `$Hero.png` is both a file's name and a pattern.
+13. A name such as `$Hero.png` is both a file's name and a pattern, except in a `swap` line, which has no patterns.
 14. `..` climbs from a link, and not from its folder's real place.
-15. No `shut` line lets a forbidden file ship, in the sense of rule 2.
+15. No `shut` or `swap` line lets a forbidden file ship, in the sense of rule 2. So a forbidden, locked folder behind a shut door only warns.
 16. Every file that a reference in the demo could match is either in the demo or listed as a dead end.
 17. A `forbid` line that covers nothing that can be seen is refused, even if it names something inside a place that can't be seen into.
 18. The working folder isn't read.
+19. A swapped name in the demo holds exactly its stand-in's own bytes, and never the real file's.
+20. Every other file in the demo is an exact copy of its own.
 
 ## Other rules
 - A plan line that matches no file is an error, since a misspelled `forbid` would protect nothing. A `forbid` line, and each side of a `shut` line, has to match something that can be seen, so it may name a folder that can't be read, but not just what's inside one. A `#` begins a comment only at the start of a line.
-- A plan line is read both as it's written and as a pattern. A name that's given to `why` is only a pattern if no file has it.
+- A `start`, `forbid` or `shut` line is read both as it's written and as a pattern. A name that's given to `why` is only a pattern if no file has it.
 - The arrow of a `shut` line needs a space on each side, and further spaces are dropped. `a -> -> b` has two arrows. A file with ` -> ` in its name can be covered by a pattern or by its folder.
 - A `shut` line gets no warning if it shuts any door of a reached file, even one to that same file, or to a file that ships anyway. The warning is also printed when the export stops.
 - A shut door to a place that can't be read is one dead end, under that place's name, however many files are inside. The count of dead ends has commas from 1,000 up, as that of exported files does.
+- The arrow of a `swap` line is read as that of a `shut` line is, so a file with ` <- ` in its name can't be a side. A side is the file that it spells exactly, or else the one that it spells once `.`, `..` and backslashes are worked out. Two spellings of one name count as the same NAME, but a linked file's two names don't.
+- A side of a `swap` line can't be a locked folder, something inside one, or a link that isn't followed. NAME may be a file that can't be opened, since it's never read.
+- Chains, dead ends and warnings show a stand-in's references under NAME, with the stand-in's line numbers.
+- The warning that a line swaps no file is also printed when the export stops. That line's stand-in isn't read, and may be forbidden. `list --left-behind` prints its NAME with no arrow.
 - `why` only says "unless through a file that can't be read" if open doors lead to such a file.
 - A start that's also forbidden stops the export.
-- A stopped export shows a chain for each forbidden file, but only counts those whose chains come straight from another forbidden file.
+- A stopped export shows a chain for each forbidden file, but only counts those whose chains come straight from another forbidden file. For this, a swapped name is forbidden just when its stand-in is.
 - A name with a variable part is only a pattern if its fixed text has a letter or a digit, and a dot or a slash. So `"%s"` and `w*h` bring nothing in.
 - A leading variable only stands for `.` if it's the very first thing in the name, and alone before the slash. So that doesn't happen in `res://{world}/boss.lvl`, `//{host}/a.png` or `a .. b .. "/boss.lvl"`.
 - `a/**/b` also matches `a/b`, but `a**/b` doesn't match `ab`.
