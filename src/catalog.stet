@@ -35,6 +35,23 @@ pub fn Catalog.new(take assets: List<Asset>) -> Catalog {
 
 pub fn Catalog.name_of(self, file: Size) -> Str { @assets[file].name }
 
+// Finds the file that has just this name. An unknown place isn't a file.
+pub fn Catalog.file_named(self, name: Str) -> Size? {
+  claim if result is some(file) { file < @assets.size and is_file_named(@assets[file], name) }
+  claim (result is not none) == any asset in @assets { is_file_named(asset, name) }
+
+  (first, end) = @candidates(Pattern { prefix: name })
+  for file in first..end {
+    if @assets[file].content is :file(_) { return file }
+  }
+
+  none
+}
+
+spec fn is_file_named(asset: Asset, name: Str) -> Bool {
+  asset.name == name and asset.content is :file(_)
+}
+
 // The pattern could match the asset's name, or a name inside it that we can't see.
 pub spec fn is_target(pattern: Pattern, asset: Asset) -> Bool {
   could_be(pattern, asset.name.bytes)

@@ -71,7 +71,12 @@ fn describe(problem: PlanError) -> Text {
     :bad_line(line) => "line {line} of the plan: expected start or forbid, and a path in the assets"
     :bad_shut(line) =>
       "line {line} of the plan: expected shut FROM -> TO, with two paths in the assets"
+    :bad_swap(line) =>
+      "line {line} of the plan: expected swap NAME <- FILE, with two files in the assets"
     :no_match(line, spelling) => "line {line} of the plan: \"{spelling}\" matches no file"
+    :not_a_file(line, spelling) =>
+      "line {line} of the plan: \"{spelling}\" isn't the name of one file in the assets"
+    :swapped_twice(line, spelling) => "line {line} of the plan: \"{spelling}\" is already swapped"
     :no_start => "the plan has no start line"
   }
 }

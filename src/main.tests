@@ -1139,3 +1139,35 @@ test "the help shows the shut line" with scenarios {
     expect run_command("--help").stdout.contains("shut FROM -> TO")
   })
 }
+
+// A game whose level asks for any of the hero's frames.
+fn with_frames(plan_text: Str, scene: fn()) {
+  with_files(
+    plan_text,
+    [
+      ("1.lvl", "art/hero_%d.png\n"),
+      ("art/hero_1.png", "ONE"),
+      ("art/hero_2.png", "TWO"),
+      ("art/hero_3.png", "THREE"),
+      ("art/blank.png", "BLANK"),
+      ("my notes.txt", "N\n"),
+    ],
+    scene,
+  )
+}
+
+test "mistakes in a swap line" with scenarios {
+  not_a_file = "isn't the name of one file in the assets"
+  (sides, message) = each<(Str, Text)>(
+    ("art/hero_1.png <- art/hero_2.png", `"art/hero_1.png" is already swapped`),
+    ("art/hero_*.png <- art/blank.png", "\"art/hero_*.png\" {not_a_file}"),
+    ("art/hero_2.png <- art", "\"art\" {not_a_file}"),
+    ("<- art/blank.png", "\"\" {not_a_file}"),
+    ("art/hero_2.png art/blank.png", "expected swap NAME <- FILE, with two files in the assets"),
+  )
+
+  with_frames("start 1.lvl\nswap art/hero_1.png <- art/blank.png\nswap {sides}\n", () => {
+    expect run_command(each("list plan game", "why plan game", "export plan game demo"))
+      == failure("line 3 of the plan: {message}")
+  })
+}

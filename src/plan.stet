@@ -1,4 +1,5 @@
-// The plan file, which names the starting levels, the forbidden ones and the doors that are shut.
+// The plan file, which names the starting levels, the forbidden ones, the doors that are shut and
+// the names that are swapped.
 import ./catalog { Asset, Catalog }
 import ./doors { Barrier }
 import ./names
@@ -10,18 +11,22 @@ pub data Rule { line: Size, spelling: Text, patterns: List<Pattern> }
 
 pub data Shut { from: Rule, to: Rule }
 
-pub data Plan { starts: List<Rule>, forbids: List<Rule>, shuts: List<Shut> }
+// The sides are as they were spelled, and are never patterns.
+pub data Swap { line: Size, name: Text, stand_in: Text }
+
+pub data Plan { starts: List<Rule>, forbids: List<Rule>, shuts: List<Shut>, swaps: List<Swap> }
 
 pub type PlanError =
   | bad_line(line: Size)
   | bad_shut(line: Size)
+  | bad_swap(line: Size)
   | no_match(line: Size, spelling: Text)
+  | not_a_file(line: Size, spelling: Text)
+  | swapped_twice(line: Size, spelling: Text)
   | no_start
 
-const arrow = " -> "
-
 pub fn parse(text: Str) -> Plan {
-  var plan = Plan { starts: [], forbids: [], shuts: [] }
+  var plan = Plan { starts: [], forbids: [], shuts: [], swaps: [] }
   for index, raw_line in text.lines() {
     line = raw_line.trim()
     keyword = line.words().first() else continue
@@ -29,6 +34,12 @@ pub fn parse(text: Str) -> Plan {
     rest = line[keyword.size..]
     if keyword == "shut" {
       plan.shuts.push(parse_shut(index + 1, rest) else fail PlanError.bad_shut(index + 1))
+      continue
+    }
+
+    if keyword == "swap" {
+      (name, stand_in) = sides_of(rest, " <- ") else fail PlanError.bad_swap(index + 1)
+      plan.swaps.push(Swap { line: index + 1, name, stand_in })
       continue
     }
 
@@ -44,10 +55,16 @@ pub fn parse(text: Str) -> Plan {
   plan
 }
 
+// Returns none unless there's just one arrow.
+fn sides_of(text: Str, arrow: Str) -> (Str, Str)? {
+  (left, some(right)) = text.cut_text(arrow) else return none
+  if " {right}".contains(arrow) { return none }  // Two arrows may share a space.
+  (left.trim(), right.trim())
+}
+
 fn parse_shut(line: Size, sides: Str) -> Shut? {
-  (from, some(to)) = sides.cut_text(arrow) else return none
-  if " {to}".contains(arrow) { return none }  // Two arrows may share a space.
-  Shut { from: try parse_rule(line, from.trim()), to: try parse_rule(line, to.trim()) }
+  (from, to) = try sides_of(sides, " -> ")
+  Shut { from: try parse_rule(line, from), to: try parse_rule(line, to) }
 }
 
 fn parse_rule(line: Size, spelling: Str) -> Rule? {

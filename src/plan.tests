@@ -69,6 +69,12 @@ test "a shut line has one arrow, with a path in the assets on each side" {
   expect parse("start a\nshut {sides}") fails :bad_shut(2)
 }
 
+test "a swap line has one arrow, with a space on each side" {
+  sides =
+    each("", "a b", "a<-b", "a <-b", "a\t<-\tb", "a <- ", "a -> b", "a <- b <- c", "a <- <- b")
+  expect parse("start a\nswap {sides}") fails :bad_swap(2)
+}
+
 test "the sides of a shut line may have spaces in and around them" {
   barriers = parse("start w3\r\n shut\ta b.lvl  ->  ./w3/ \r\n").barriers(worlds())
   expect barriers

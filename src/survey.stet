@@ -8,10 +8,12 @@ import ./plan {
 }
 import ./reach { Reach, search }
 import ./references { Resolver, Warning }
+import ./swaps { StandIn, are_stand_ins }
 
 pub type Survey {
   pub readonly plan: Plan,
   pub readonly catalog: Catalog,
+  pub readonly stand_ins: Map<Size, StandIn>,  // for each swapped name, even if it wasn't reached
   pub readonly reach: Reach,
   pub readonly forbidden: List<Bool>,
   pub readonly blind_spots: List<BlindSpot>,
@@ -20,6 +22,7 @@ pub type Survey {
 }
   claim @reach.visits.size == @catalog.assets.size and @forbidden.size == @catalog.assets.size
   claim is_all_matched(@plan, @catalog)
+  claim are_stand_ins(@plan.swaps, @catalog, @stand_ins)
   claim are_starts(@plan, @catalog, @reach.starts)
   claim are_barriers(@plan, @catalog, @reach.barriers)
   claim every file, asset in @catalog.assets {
@@ -36,6 +39,7 @@ pub fn Survey.new(top: io.Folder, take catalog: Catalog, plan: Plan) -> Survey {
   claim if succeeds { result.plan == plan and result.catalog == old catalog }
 
   plan.check_against(catalog)
+  stand_ins = swaps.stand_ins(plan.swaps, catalog)
   var resolver = Resolver(catalog), unreadable = Map<Size, Text>()
   reach = search(
     catalog.assets.size,
@@ -61,7 +65,7 @@ pub fn Survey.new(top: io.Folder, take catalog: Catalog, plan: Plan) -> Survey {
   forbidden = plan.forbidden_files(catalog)
   blind_spots = plan.blind_spots(catalog)
   warnings = copy resolver.warnings
-  Survey { plan, catalog, reach, forbidden, blind_spots, unreadable, warnings }
+  Survey { plan, catalog, stand_ins, reach, forbidden, blind_spots, unreadable, warnings }
 }
 
 // Searches again, as if the plan had no `shut` lines. The files keep their numbers.

@@ -1,0 +1,53 @@
+// Which file's bytes the demo holds at each name that the plan swaps.
+import ./catalog { Catalog }
+import ./names
+import ./plan { PlanError, Swap }
+
+// The file that's copied in another's place, and the line of the plan that says so.
+pub data StandIn { line: Size, file: Size }
+
+// The one file that a side of a `swap` line names.
+fn file_at(catalog: Catalog, spelling: Str) -> Size? {
+  if catalog.file_named(spelling) is some(file) { return file }
+  name = names.normalize(spelling)
+  if name.ups == 0 { catalog.file_named(name.path) } else { none }
+}
+
+// Each side names a file, and no two lines swap the same name.
+spec fn are_valid(swaps: [Swap], catalog: Catalog) -> Bool {
+  every index, swap in swaps {
+    file_at(catalog, swap.name) is not none
+      and file_at(catalog, swap.stand_in) is not none
+      and every earlier in swaps[..index] {
+        file_at(catalog, earlier.name) != file_at(catalog, swap.name)
+      }
+  }
+}
+
+// Each line's name has that line's stand-in, and no other name has one.
+pub spec fn are_stand_ins(swaps: [Swap], catalog: Catalog, found: Map<Size, StandIn>) -> Bool {
+  (every swap in swaps {
+    file_at(catalog, swap.name) is some(name)
+      and file_at(catalog, swap.stand_in) is some(file)
+      and found.get(name) == StandIn { line: swap.line, file }
+  })
+    and every name, _ in found {
+      any swap in swaps { file_at(catalog, swap.name) == name }
+    }
+}
+
+// Maps the number of each swapped name to its stand-in, in the plan's order.
+pub fn stand_ins(swaps: [Swap], catalog: Catalog) -> Map<Size, StandIn> {
+  claim succeeds == are_valid(swaps, catalog)
+  claim if succeeds { are_stand_ins(swaps, catalog, result) }
+
+  var found = Map<Size, StandIn>()
+  for swap in swaps {
+    name = file_at(catalog, swap.name) else fail PlanError.not_a_file(swap.line, swap.name)
+    file = file_at(catalog, swap.stand_in) else fail PlanError.not_a_file(swap.line, swap.stand_in)
+    if found.has(name) { fail PlanError.swapped_twice(swap.line, swap.name) }
+    found[name] = StandIn { line: swap.line, file }
+  }
+
+  found
+}
