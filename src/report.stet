@@ -24,11 +24,12 @@ pub fn explanation(survey: Survey, file: Size) -> List<Text> {
     return ["{name(survey, file)} stays behind: no start leads to it{doubt}"]
   }
 
+  if survey.stand_ins.get(file) is some(stand_in) {
+    return swap_explanation(survey, file, stand_in.file)
+  }
+
   verdict = if survey.forbidden[file] {
-    match survey.plan.forbidden_alias(survey.catalog, file) {
-      some(alias) => "is forbidden as {shown(alias)}, but is reached"
-      none => "is forbidden, but is reached"
-    }
+    "{forbidden_verdict(survey, file)}, but is reached"
   } else if survey.unreadable.get(file) is some(reason) {
     "is reached, but can't be read ({shown(reason)})"
   } else {
@@ -36,6 +37,27 @@ pub fn explanation(survey: Survey, file: Size) -> List<Text> {
   }
 
   ["{name(survey, file)} {verdict}:"] + chain(survey, file)
+}
+
+// The real file isn't copied, so only its stand-in can stop the export.
+fn swap_explanation(survey: Survey, file: Size, stand_in: Size) -> List<Text> {
+  other = name(survey, stand_in)
+  var lines: List<Text> = ["{name(survey, file)} is reached, and swapped for {other}:"]
+  lines.append(chain(survey, file))
+  if survey.forbidden[stand_in] {
+    lines.push("But the stand-in {other} {forbidden_verdict(survey, stand_in)}.")
+  } else if survey.unreadable.get(file) is some(reason) {
+    lines.push("But the stand-in {other} can't be read ({shown(reason)}).")
+  }
+
+  lines
+}
+
+fn forbidden_verdict(survey: Survey, file: Size) -> Text {
+  match survey.plan.forbidden_alias(survey.catalog, file) {
+    some(alias) => "is forbidden as {shown(alias)}"
+    none => "is forbidden"
+  }
 }
 
 // For a file that stays behind, shows any chain that it has in the survey with every door open.
@@ -81,9 +103,10 @@ pub fn stops(survey: Survey) -> List<Text> {
 
   for file, maybe_visit in survey.reach.visits {
     visit = maybe_visit else continue
-    if survey.forbidden[file] and visit.hop is some(hop) and survey.forbidden[hop.from] {
+    is_forbidden = survey.holds_forbidden(file)
+    if is_forbidden and visit.hop is some(hop) and survey.holds_forbidden(hop.from) {
       behind += 1
-    } else if survey.forbidden[file] or survey.unreadable.has(file) {
+    } else if is_forbidden or survey.unreadable.has(file) {
       lines.append(explanation(survey, file))
     }
   }

@@ -7,16 +7,16 @@ import ./assets
 import ./catalog { Catalog }
 import ./plan { forbids_link_out, is_forbidden }
 import ./survey { Survey }
+import ./swaps { is_source }
 
 // Copies the cargo into a new folder, which is built aside, synced and then renamed into place.
 // Returns false, and writes nothing, if the survey found a reason to stop.
 pub fn ship(survey: Survey, top: io.Folder, out: Path, may_replace: Bool) -> Bool {
-  // An export is only refused for a file that was reached, and is forbidden or couldn't be read,
-  // or for a forbidden link that leaves the assets.
+  // An export is only refused for a name that was reached, and would hold a file that's forbidden
+  // or couldn't be read, or for a forbidden link that leaves the assets.
   claim if succeeds and not result {
-    forbids_link_out(survey.plan, survey.catalog) or any file, asset in survey.catalog.assets {
-      survey.reach.has(file)
-        and (is_forbidden(survey.plan, survey.catalog, asset) or survey.unreadable.has(file))
+    forbids_link_out(survey.plan, survey.catalog) or any file in 0..survey.catalog.assets.size {
+      survey.reach.has(file) and (survey.holds_forbidden(file) or survey.unreadable.has(file))
     }
   }
 
@@ -29,10 +29,10 @@ pub fn ship(survey: Survey, top: io.Folder, out: Path, may_replace: Bool) -> Boo
     to == out and options.replace_target == may_replace and options.durable
   }
 
-  // Nothing is written once a forbidden file has been reached.
+  // Nothing is written once a name that would hold a forbidden file has been reached.
   claim before file_trees.save_tree_with(_, _, _) {
-    every file, asset in survey.catalog.assets {
-      not (survey.reach.has(file) and is_forbidden(survey.plan, survey.catalog, asset))
+    every file in 0..survey.catalog.assets.size {
+      not (survey.reach.has(file) and survey.holds_forbidden(file))
     }
   }
 
@@ -48,12 +48,18 @@ pub fn ship(survey: Survey, top: io.Folder, out: Path, may_replace: Bool) -> Boo
     not forbids_link_out(survey.plan, survey.catalog)
   }
 
-  // A file is only copied if it was reached and isn't forbidden.
-  claim before copy_asset(_, _, catalog, file) {
+  // A name is only written if it was reached, and what's copied there is never forbidden.
+  claim before copy_asset(_, _, catalog, file, source) {
     catalog == survey.catalog
       and file < survey.catalog.assets.size
       and survey.reach.has(file)
-      and not is_forbidden(survey.plan, survey.catalog, survey.catalog.assets[file])
+      and source < survey.catalog.assets.size
+      and not is_forbidden(survey.plan, survey.catalog, survey.catalog.assets[source])
+  }
+
+  // A swapped name gets the stand-in that its own line names, and any other gets its own file.
+  claim before copy_asset(_, _, _, file, source) {
+    is_source(survey.plan.swaps, survey.catalog, file, source)
   }
 
   // Every file that was reached is among those to copy.
@@ -65,7 +71,7 @@ pub fn ship(survey: Survey, top: io.Folder, out: Path, may_replace: Bool) -> Boo
 
   cargo = survey.cargo() else return false
   file_trees.save_tree_with(out, tree_options(may_replace), (edit tree) => {
-    copy_all(edit tree, top, survey.catalog, cargo)
+    copy_all(edit tree, top, survey, cargo)
   })
 
   true
@@ -86,30 +92,32 @@ fn tree_options(may_replace: Bool) -> system.TreeOptions {
   }
 }
 
-fn copy_all(edit tree: TreeWriter, top: io.Folder, catalog: Catalog, files: [Size]) {
+fn copy_all(edit tree: TreeWriter, top: io.Folder, survey: Survey, files: [Size]) {
   // No file is skipped, and no failure is passed over.
   claim if succeeds {
     every wanted in files { copy_asset(file: wanted) returned _ }
   }
 
-  for file in files { copy_asset(edit tree, top, catalog, file) }
+  for file in files {
+    copy_asset(edit tree, top, survey.catalog, file, survey.source_of(file))
+  }
 }
 
-fn copy_asset(edit tree: TreeWriter, top: io.Folder, catalog: Catalog, file: Size) {
-  // The file is added under its own name, from what was listed under that name.
+fn copy_asset(edit tree: TreeWriter, top: io.Folder, catalog: Catalog, file: Size, source: Size) {
+  // The file is added under its own name, from what was listed under the source's name.
   claim if succeeds { TreeWriter.add_file returned _ }
   claim before TreeWriter.add_file(_, name, _, _) {
     file < catalog.assets.size and name == catalog.assets[file].name
   }
 
-  claim before assets.with_file(_, source, _) {
-    file < catalog.assets.size and catalog.assets[file].content == :file(source)
+  claim before assets.with_file(_, listed, _) {
+    source < catalog.assets.size and catalog.assets[source].content == :file(listed)
   }
 
-  asset = catalog.assets[file]
-  :file(original) = asset.content else panic("reaching an unknown place stops the export")
-  assets.with_file(top, original, source => {
-    mode = file_details.metadata_of(source).mode
-    tree.add_file(asset.name, mode, add => source.read_with(add))
+  content = catalog.assets[source].content
+  :file(original) = content else panic("reaching an unknown place stops the export")
+  assets.with_file(top, original, opened => {
+    mode = file_details.metadata_of(opened).mode
+    tree.add_file(catalog.name_of(file), mode, add => opened.read_with(add))
   })
 }

@@ -8,7 +8,7 @@ import ./plan {
 }
 import ./reach { Reach, search }
 import ./references { Resolver, Warning }
-import ./swaps { StandIn, are_stand_ins }
+import ./swaps { StandIn, are_stand_ins, is_source }
 
 pub type Survey {
   pub readonly plan: Plan,
@@ -34,7 +34,8 @@ pub type Survey {
     if @reach.has(file) and asset.content is :unknown(_) { @unreadable.has(file) }
   }
 
-// The search goes on through forbidden files, so that every file's chain can be shown.
+// The search goes on through forbidden files, so that every file's chain can be shown. A swapped
+// name has its stand-in's references, which are read from the name's folder, as in the demo.
 pub fn Survey.new(top: io.Folder, take catalog: Catalog, plan: Plan) -> Survey {
   claim if succeeds { result.plan == plan and result.catalog == old catalog }
 
@@ -46,7 +47,8 @@ pub fn Survey.new(top: io.Folder, take catalog: Catalog, plan: Plan) -> Survey {
     plan.starting_files(catalog),
     plan.barriers(catalog),
     file => {
-      :file(original) = catalog.assets[file].content else return []
+      source = swaps.source_of(stand_ins, file)
+      :file(original) = catalog.assets[source].content else return []
       text = assets.read_text(top, original) catch e {
         unreadable[file] = e.unquoted()
         none
@@ -73,19 +75,34 @@ pub fn Survey.with_doors_open(self, top: io.Folder) -> Survey {
   claim if succeeds {
     result.catalog == @catalog
       and result.plan.starts == @plan.starts
+      and result.plan.swaps == @plan.swaps
       and result.reach.barriers.is_empty()
   }
 
   Survey(top, @catalog, Plan { ..@plan, shuts: [] })
 }
 
+pub fn Survey.source_of(self, file: Size) -> Size {
+  claim is_source(@plan.swaps, @catalog, file, result)
+
+  swaps.source_of(@stand_ins, file)
+}
+
+// Whether the demo would hold a forbidden file at this name.
+pub fn Survey.holds_forbidden(self, file: Size) -> Bool {
+  require file < @catalog.assets.size
+  claim result == is_forbidden(@plan, @catalog, @catalog.assets[@source_of(file)])
+
+  @forbidden[@source_of(file)]
+}
+
 // Returns the files to ship, in order of their names, or none if the export has to stop.
 pub fn Survey.cargo(self) -> List<Size>? {
-  // It stops just when a file that was reached is forbidden, or couldn't be read, or when a
-  // `forbid` line covers a link that leaves the assets.
+  // It stops just when a name that was reached would hold a file that's forbidden, or couldn't be
+  // read, or when a `forbid` line covers a link that leaves the assets.
   claim (result is none)
-    == (forbids_link_out(@plan, @catalog) or any file, asset in @catalog.assets {
-      @reach.has(file) and (is_forbidden(@plan, @catalog, asset) or @unreadable.has(file))
+    == (forbids_link_out(@plan, @catalog) or any file in 0..@catalog.assets.size {
+      @reach.has(file) and (@holds_forbidden(file) or @unreadable.has(file))
     })
 
   // Otherwise it ships all that was reached, and nothing else.
@@ -97,5 +114,5 @@ pub fn Survey.cargo(self) -> List<Size>? {
 
   if @blind_spots.any(spot => spot.stops_export) { return none }
   files = @reach.files()
-  if files.any(file => @forbidden[file] or @unreadable.has(file)) { none } else { files }
+  if files.any(file => @holds_forbidden(file) or @unreadable.has(file)) { none } else { files }
 }

@@ -51,3 +51,15 @@ pub fn stand_ins(swaps: [Swap], catalog: Catalog) -> Map<Size, StandIn> {
 
   found
 }
+
+// `source` is the stand-in that a line gives for `file`, or is `file` itself if no line swaps it.
+pub spec fn is_source(swaps: [Swap], catalog: Catalog, file: Size, source: Size) -> Bool {
+  (every swap in swaps {
+    if file_at(catalog, swap.name) == file { file_at(catalog, swap.stand_in) == source }
+  }) and (source == file or any swap in swaps { file_at(catalog, swap.name) == file })
+}
+
+// The file whose bytes belong at this one's name. A stand-in's own swap doesn't count.
+pub fn source_of(stand_ins: Map<Size, StandIn>, file: Size) -> Size {
+  stand_ins.get(file)?.file else file
+}
