@@ -142,7 +142,7 @@ fn list(plan_file: Path, folder: Path, options: ListOptions) -> u8 {
     if options.dead_ends {
       for line in report.dead_ends_of(survey, file) { Console.print(line) }
     } else if survey.reach.has(file) != options.left_behind {
-      Console.print(report.name(survey, file))
+      Console.print(report.entry(survey, file))
     }
   }
 

@@ -1323,3 +1323,61 @@ test "a stand-in has to be readable, but the real file doesn't" with scenarios {
     }
   })
 }
+
+test "list shows each stand-in beside its name, in order of the names" with scenarios {
+  with_stand_ins(thanks_plan, () => {
+    expect run_command("list plan game") == CommandResult {
+      stdout: """
+        art/grass.png
+        levels/w1/8.lvl
+        levels/w2/1.lvl <- demo/thanks.lvl
+        menu.txt
+        ui/title.png <- demo/title.png
+
+        """,
+    }
+
+    expect run_command("list plan game --left-behind")
+      == CommandResult { stdout: "demo/thanks.lvl\ndemo/title.png\n" }
+  })
+}
+
+test "list shows a stand-in that's swapped itself, or serves several names" with scenarios {
+  with_frames(frames_plan, () => {
+    expect run_command("list plan game") == CommandResult {
+      stdout: """
+        1.lvl
+        art/hero_1.png <- art/blank.png
+        art/hero_2.png
+        art/hero_3.png <- art/hero_1.png
+        my notes.txt <- art/blank.png
+
+        """,
+    }
+  })
+}
+
+const shut_out_plan = """
+  start menu.txt
+  shut levels/w1 -> levels/w2
+  swap levels/w2/1.lvl <- demo/thanks.lvl
+  """
+
+test "a swap doesn't bring its name in, and then only gets a warning" with scenarios {
+  stderr = "line 3 of the plan: warning: this swaps no file\n"
+  with_stand_ins("{shut_out_plan}\n{each("", "forbid demo")}", () => {
+    expect run_command("list plan game --dead-ends") == CommandResult {
+      stdout: "levels/w1/8.lvl:2: \"levels/w2/1.lvl\" -> levels/w2/1.lvl\n",
+      stderr,
+    }
+
+    expect run_command("list plan game --left-behind")
+      == CommandResult { stdout: "demo/thanks.lvl\ndemo/title.png\nlevels/w2/1.lvl\n", stderr }
+    expect run_command("export plan game out") == CommandResult {
+      stdout: "Exported 4 files, and left 3 behind.\nThe demo has 1 dead end.\n",
+      stderr,
+    }
+
+    expect run_command("why plan game").stderr == ""
+  })
+}

@@ -10,7 +10,16 @@ import ./survey { Survey }
 // A name can hold a line break, or a code that a terminal would act on.
 fn shown(text: Str) -> Text { printf.replace_control_chars(text) }
 
-pub fn name(survey: Survey, file: Size) -> Text { shown(survey.catalog.name_of(file)) }
+fn name(survey: Survey, file: Size) -> Text { shown(survey.catalog.name_of(file)) }
+
+// A file's line in a list, with the stand-in that's shipped in its place.
+pub fn entry(survey: Survey, file: Size) -> Text {
+  if survey.reach.has(file) and survey.stand_ins.get(file) is some(stand_in) {
+    "{name(survey, file)} <- {name(survey, stand_in.file)}"
+  } else {
+    name(survey, file)
+  }
+}
 
 // Says whether the file is reached, and by what chain.
 pub fn explanation(survey: Survey, file: Size) -> List<Text> {
@@ -123,8 +132,10 @@ pub fn stops(survey: Survey) -> List<Text> {
 pub fn warnings(survey: Survey) -> List<Text> {
   spots = survey.blind_spots.filter(spot => not spot.stops_export)
   idle = survey.reach.barriers.filter(barrier => not survey.reach.meets(barrier))
+  unused = survey.stand_ins.filter((file, _) => not survey.reach.has(file)).values()
   about_plan = spots.map(spot => describe_blind_spot(survey, spot))
     + idle.map(barrier => "line {barrier.line} of the plan: warning: this shuts no door")
+    + unused.map(stand_in => "line {stand_in.line} of the plan: warning: this swaps no file")
   about_plan + survey.warnings.map(warning => {
     place = "{name(survey, warning.file)}:{warning.line}"
     "{place}: warning: \"{shown(warning.spelling)}\" {warning.doubt.message}"
