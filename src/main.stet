@@ -26,6 +26,7 @@ const exit_failed: u8 = 2
 // Ships only the assets that a game's starting levels can reach. PLAN is a file of lines such as
 // "start levels/1.lvl", "forbid levels/world3" and "shut levels/8.lvl -> levels/world3", whose
 // paths are below the folder ASSETS. "shut FROM -> TO" stops references from FROM leading to TO.
+// "swap NAME <- FILE" ships a copy of FILE in the place of NAME.
 type Command =
   // copy all that's reached into the new folder OUT
   | export(plan: cli.File, assets: cli.File, out: cli.File, ExportOptions)
@@ -68,6 +69,7 @@ fn main() -> u8 {
 
 fn describe(problem: PlanError) -> Text {
   match problem {
+    :bad_keyword(line) => "line {line} of the plan: expected start, forbid, shut or swap"
     :bad_line(line) => "line {line} of the plan: expected start or forbid, and a path in the assets"
     :bad_shut(line) =>
       "line {line} of the plan: expected shut FROM -> TO, with two paths in the assets"

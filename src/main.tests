@@ -72,7 +72,10 @@ test "mistakes in the plan or the command line" with scenarios {
     expect run_command("list plan x") == failure("x: no such file or folder")
     write_file("plan", "start w1\nforbid world3")
     expect run_command("list plan game") == failure(`line 2 of the plan: "world3" matches no file`)
-    write_file("plan", "start w1\nforbit w3")
+    write_file("plan", "start w1\n{each("forbit w3", "swop art/run_1.png <- art/run_2.png")}")
+    expect run_command("list plan game")
+      == failure("line 2 of the plan: expected start, forbid, shut or swap")
+    write_file("plan", "start w1\nforbid ../w3")
     expect run_command("list plan game")
       == failure("line 2 of the plan: expected start or forbid, and a path in the assets")
     write_file("plan", "forbid w3")
@@ -1134,9 +1137,9 @@ test "a locked level behind a shut door stops nothing, and leaves why in no doub
   })
 }
 
-test "the help shows the shut line" with scenarios {
+test "the help shows the shut and swap lines" with scenarios {
   with_game(() => {
-    expect run_command("--help").stdout.contains("shut FROM -> TO")
+    expect run_command("--help").stdout.contains(each("shut FROM -> TO", "swap NAME <- FILE"))
   })
 }
 

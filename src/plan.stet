@@ -17,6 +17,7 @@ pub data Swap { line: Size, name: Text, stand_in: Text }
 pub data Plan { starts: List<Rule>, forbids: List<Rule>, shuts: List<Shut>, swaps: List<Swap> }
 
 pub type PlanError =
+  | bad_keyword(line: Size)
   | bad_line(line: Size)
   | bad_shut(line: Size)
   | bad_swap(line: Size)
@@ -32,22 +33,18 @@ pub fn parse(text: Str) -> Plan {
     keyword = line.words().first() else continue
     if keyword.starts_with("#") { continue }
     rest = line[keyword.size..]
-    if keyword == "shut" {
-      plan.shuts.push(parse_shut(index + 1, rest) else fail PlanError.bad_shut(index + 1))
-      continue
-    }
-
-    if keyword == "swap" {
-      (name, stand_in) = sides_of(rest, " <- ") else fail PlanError.bad_swap(index + 1)
-      plan.swaps.push(Swap { line: index + 1, name, stand_in })
-      continue
-    }
-
-    rule = parse_rule(index + 1, rest.trim()) else fail PlanError.bad_line(index + 1)
+    number = index + 1
     match keyword {
-      "start" => plan.starts.push(rule)
-      "forbid" => plan.forbids.push(rule)
-      else => fail PlanError.bad_line(index + 1)
+      "start" | "forbid" => {
+        rule = parse_rule(number, rest.trim()) else fail PlanError.bad_line(number)
+        if keyword == "start" { plan.starts.push(rule) } else { plan.forbids.push(rule) }
+      }
+      "shut" => plan.shuts.push(parse_shut(number, rest) else fail PlanError.bad_shut(number))
+      "swap" => {
+        (name, stand_in) = sides_of(rest, " <- ") else fail PlanError.bad_swap(number)
+        plan.swaps.push(Swap { line: number, name, stand_in })
+      }
+      else => fail PlanError.bad_keyword(number)
     }
   }
 
