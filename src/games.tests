@@ -158,13 +158,24 @@ pub fn Shut.covers(self, from: Level, to: Level) -> Bool { @from.covers(from) an
 
 type Shuts = List<Shut> where it.size <= 6
 
-// Every level has a few mentions, each on a line of its own.
-pub data Game { starts: Lines, forbids: Lines, shuts: Shuts, mentions: [[Mention; 3]; 11] }
+pub data Swap { name: Level, stand_in: Level }
 
-// The `shut` lines come first, so each one's number is its place among them.
+type Swaps = List<Swap> where it.size <= 6
+
+// Every level has a few mentions, each on a line of its own.
+pub data Game {
+  starts: Lines,
+  forbids: Lines,
+  shuts: Shuts,
+  swaps: Swaps,
+  mentions: [[Mention; 3]; 11],
+}
+
+// The `shut` lines come first, so each one's number is its place among them. The swaps are next.
 pub fn Game.plan(self) -> Text {
   (
     @shuts.map(shut => "shut {shut.from.text()} -> {shut.to.text()}\n")
+      + @swaps.map(swap => "swap {swap.name.path} <- {swap.stand_in.path}\n")
       + @starts.map(line => "start {line.text()}\n")
       + @forbids.map(line => "forbid {line.text()}\n")
   ).join("")
@@ -180,8 +191,38 @@ pub fn Game.contents(self, level: Level) -> Text {
   }
 }
 
+pub fn Game.stand_in(self, level: Level) -> Level? {
+  @swaps.first_where(swap => swap.name == level)?.stand_in
+}
+
+// The level whose contents the demo has at this one's name.
+pub fn Game.held_at(self, level: Level) -> Level { @stand_in(level) else level }
+
+// The swaps that are left once each name's later lines are dropped.
+pub fn Game.first_swaps(self) -> Swaps {
+  var kept: Swaps = []
+  for swap in @swaps {
+    if not kept.any(earlier => earlier.name == swap.name) { kept.push(swap) }
+  }
+
+  kept
+}
+
+// The numbers of the `swap` lines whose names aren't reached.
+pub fn Game.unused_swaps(self) -> List<Int> {
+  distances = @distances()
+  var lines = List<Int>()
+  for index, swap in @swaps {
+    if not distances.has(swap.name) { lines.push(@shuts.size + index + 1) }
+  }
+
+  lines
+}
+
+fn Game.mentions_at(self, level: Level) -> [Mention] { @mentions[Int(@held_at(level))] }
+
 pub fn Game.leads(self, from: Level, index: Size, to: Level) -> Bool {
-  from is not :b_picture and @mentions[Int(from)][index].leads(from, to)
+  @held_at(from) is not :b_picture and @mentions_at(from)[index].leads(from, to)
 }
 
 // Every door, whether it's open or shut, in order of the first level and then the second.
@@ -222,11 +263,13 @@ pub fn Game.dead_ends(self) -> List<Text> {
   distances = @distances()
   @doors().filter(door => distances.has(door.0) and not distances.has(door.1)).map(((from, to)) => {
     index = [0, 1, 2].find_where(at => @leads(from, at, to)) else panic("a door has a mention")
-    "{from.path}:{index + 1}: \"{@mentions[Int(from)][index].spelling()}\" -> {to.path}"
+    "{from.path}:{index + 1}: \"{@mentions_at(from)[index].spelling()}\" -> {to.path}"
   })
 }
 
-pub fn Game.is_forbidden(self, level: Level) -> Bool { @forbids.any(line => line.covers(level)) }
+pub fn Game.holds_forbidden(self, level: Level) -> Bool {
+  @forbids.any(line => line.covers(@held_at(level)))
+}
 
 // The fewest open doors that lead from a start to each level that they can lead to.
 pub fn Game.distances(self) -> Map<Level, Int> {
@@ -271,7 +314,7 @@ fn Game.is_chain(self, lines: [Text], to: Level) -> Bool {
   for from in Level.all {
     first = @shuts.find_where(shut => shut.covers(from, to))
     mark = if first is some(at) { " (shut by line {at + 1})" } else { "" }
-    for index, mention in @mentions[Int(from)] {
+    for index, mention in @mentions_at(from) {
       if lines.last() == "  {from.path}:{index + 1}: \"{mention.spelling()}\" -> {to.path}{mark}" {
         return @leads(from, index, to) and @is_chain(lines[..lines.size - 1], from)
       }

@@ -307,13 +307,26 @@ fn sections(output: Str) -> Map<Text, List<Text>> {
 
 fn listed(levels: [games.Level]) -> Text { levels.map(level => "{level.path}\n").join("") }
 
+fn heading_of(game: Game, level: games.Level) -> Text {
+  match game.stand_in(level) {
+    some(stand_in) => "{level.path} is reached, and swapped for {stand_in.path}:"
+    none if game.holds_forbidden(level) => "{level.path} is forbidden, but is reached:"
+    none => "{level.path} is reached:"
+  }
+}
+
+// The line that follows the chain of a name whose stand-in is forbidden.
+fn objection_to(game: Game, level: games.Level) -> Text? {
+  stand_in = try game.stand_in(level)
+  if game.holds_forbidden(level) { "But the stand-in {stand_in.path} is forbidden." } else { none }
+}
+
 fn expect_explained(game: Game, reached: [games.Level]) {
   chains = sections(run_command("why plan game").stdout)
-  expect chains.size == reached.size
+  objections = reached.filter_map(level => objection_to(game, level))
+  expect Set.of(chains.keys()) == Set.of(reached.map(level => heading_of(game, level)) + objections)
   for level in reached {
-    verdict = if game.is_forbidden(level) { "is forbidden, but is reached" } else { "is reached" }
-    expect chains.get("{level.path} {verdict}:") is some(chain)
-      and game.is_shortest_chain(chain, level)
+    expect game.is_shortest_chain(chains[heading_of(game, level)], level)
   }
 }
 
@@ -336,6 +349,8 @@ fn expect_left_explained(game: Game, left: [games.Level]) {
 fn expect_idle_lines(game: Game, stderr: Str) {
   expect stderr.lines().filter(line => line.contains("shuts no door")).map(line => "{line}")
     == game.idle_lines().map(line => "line {line} of the plan: warning: this shuts no door")
+  expect stderr.lines().filter(line => line.contains("swaps no file")).map(line => "{line}")
+    == game.unused_swaps().map(line => "line {line} of the plan: warning: this swaps no file")
 }
 
 // Each forbidden file that's reached gets a shortest chain, or is counted as lying behind another.
@@ -351,17 +366,18 @@ fn expect_stopped(game: Game, forbidden: [games.Level]) {
   expect games.Level.all.all(level => read_file("out/{level.path}") is none)
 
   var printed = sections(export.stderr), behind = 0
+  var others: Set<Text> = Set.of(["aboard: nothing was exported"])
   nearest = forbidden.map(level => game.distances()[level]).min()
   for level in forbidden {
-    if printed.swap_remove("{level.path} is forbidden, but is reached:") is some(chain) {
+    if printed.swap_remove(heading_of(game, level)) is some(chain) {
       expect game.is_shortest_chain(chain, level)
+      if objection_to(game, level) is some(objection) { others.add(objection) }
     } else {
       expect game.distances().get(level) != nearest
       behind += 1
     }
   }
 
-  var others: Set<Text> = Set.of(["aboard: nothing was exported"])
   if behind > 0 {
     others.add(
       "That leads on to {behind.with_noun("more forbidden file", "more forbidden files")}."
@@ -373,7 +389,14 @@ fn expect_stopped(game: Game, forbidden: [games.Level]) {
 
 fn expect_shipped(game: Game, reached: [games.Level]) {
   left = games.Level.all.filter(level => not reached.has(level))
-  expect run_command("list plan game").stdout == listed(reached)
+  expect run_command("list plan game").stdout
+    == reached
+      .map(level => {
+        arrow = game.stand_in(level).map(stand_in => " <- {stand_in.path}") else ""
+        "{level.path}{arrow}\n"
+      })
+      .join("")
+
   expect run_command("list plan game --left-behind").stdout == listed(left)
   ends = game.dead_ends()
   expect run_command("list plan game --dead-ends").stdout == ends.map(end => "{end}\n").join("")
@@ -385,7 +408,9 @@ fn expect_shipped(game: Game, reached: [games.Level]) {
     == "Exported {reached.size.with_noun("file", "files")}, and left {left.size} behind.\n"
       + if ends.is_empty() { "" } else { "The demo has {ends.size.with_noun("dead end")}.\n" }
   expect files_in("out") == listed(reached)
-  for level in reached { expect read_file("out/{level.path}") == game.contents(level) }
+  for level in reached {
+    expect read_file("out/{level.path}") == game.contents(game.held_at(level))
+  }
 }
 
 // Whenever the plan is refused, it's mended and tried again, so every game ends in an export. Each
@@ -397,12 +422,14 @@ fn expect_whole_run(drawn: Game, spare_start: games.Level, picks: [u8]) {
 
     if game.starts.is_empty()
         or not (game.starts + game.forbids).all(line => line.covers_any())
-        or not game.shuts.all(shut => shut.covers_any()) {
+        or not game.shuts.all(shut => shut.covers_any())
+        or game.swaps != game.first_swaps() {
       write_file("plan", game.plan())
       expect run_command("export plan game out").exit_code == 2
       game.starts = game.starts.filter(line => line.covers_any())
       game.forbids = game.forbids.filter(line => line.covers_any())
       game.shuts = game.shuts.filter(shut => shut.covers_any())
+      game.swaps = game.first_swaps()
       if game.starts.is_empty() { game.starts = [:file(spare_start)] }
     }
 
@@ -413,10 +440,11 @@ fn expect_whole_run(drawn: Game, spare_start: games.Level, picks: [u8]) {
     expect_explained(game, reached)
     expect_left_explained(game, games.Level.all.filter(level => not distances.has(level)))
 
-    forbidden = reached.filter(level => game.is_forbidden(level))
+    forbidden = reached.filter(level => game.holds_forbidden(level))
     if not forbidden.is_empty() {
       expect_stopped(game, forbidden)
-      game.forbids = game.forbids.filter(line => not forbidden.any(level => line.covers(level)))
+      held = forbidden.map(level => game.held_at(level))
+      game.forbids = game.forbids.filter(line => not held.any(level => line.covers(level)))
       write_file("plan", game.plan())
     }
 
@@ -431,7 +459,7 @@ test "whole runs agree with a model, for relative names, patterns and plans of s
   drawn: Game,
   spare_start: games.Level,
 ) with scenarios {
-  expect_whole_run(Game { ..drawn, shuts: [] }, spare_start, [])
+  expect_whole_run(Game { ..drawn, shuts: [], swaps: [] }, spare_start, [])
 }
 
 test "whole runs agree with the model when doors are shut" (
@@ -439,7 +467,18 @@ test "whole runs agree with the model when doors are shut" (
   spare_start: games.Level,
   picks: [u8; 3],
 ) with scenarios {
-  expect_whole_run(drawn, spare_start, picks)
+  expect_whole_run(Game { ..drawn, swaps: [] }, spare_start, picks)
+}
+
+// A drawn `forbid` line seldom covers just one side of a swap, so most runs have their own.
+test "whole runs agree with the model when names are swapped" (
+  drawn: Game,
+  swap: games.Swap,
+  picks: [u8; 1],
+) with scenarios {
+  forbids = each<List<games.Line>>(drawn.forbids, [:file(swap.name)], [:file(swap.stand_in)])
+  swaps = [swap] + drawn.swaps.first_items(5)
+  expect_whole_run(Game { ..drawn, forbids, swaps }, swap.name, picks)
 }
 
 // Whole runs seldom have a level with several dead ends, or two names for one of them.
@@ -450,7 +489,14 @@ test "dead ends agree with the model when all of a level's doors are shut" (draw
     for level in games.Level.all { write_file("game/{level.path}", drawn.contents(level)) }
     for start in games.Level.all {
       shut = games.Shut { from: :file(start), to: everything }
-      game = Game { ..drawn, starts: [:file(start)], forbids: [], shuts: [shut] }
+      game = Game {
+        ..drawn,
+        starts: [:file(start)],
+        forbids: [],
+        shuts: [shut],
+        swaps: drawn.first_swaps(),
+      }
+
       write_file("plan", game.plan())
       answer = run_command("list plan game --dead-ends")
       expect answer.exit_code == 0
@@ -883,8 +929,8 @@ test "why is only sure that a file stays behind if all that's reached can be rea
   locked: games.Level,
 ) with scenarios {
   shuts = drawn.shuts.filter(shut => shut.covers_any())
-  game = Game { ..drawn, starts: [:file(start)], forbids: [], shuts }
-  doubt = if game.distances().has(locked) {
+  game = Game { ..drawn, starts: [:file(start)], forbids: [], shuts, swaps: drawn.first_swaps() }
+  doubt = if game.distances().keys().any(level => game.held_at(level) == locked) {
     ", unless through a file that can't be read"
   } else {
     ""
