@@ -1,5 +1,6 @@
 #!/usr/bin/env python3
 """Runs each command on a large game. An argument sets the number of levels."""
+import filecmp
 import os
 import subprocess
 import sys
@@ -71,6 +72,16 @@ write("plan", f"start levels/0.lvl\nshut levels -> levels/{half}.lvl\nshut level
 assert run(0, "list", "plan", "game", "--dead-ends").stdout.count("\n") == half + 1
 opened = run(1, "why", "plan", "game", last).stdout
 assert (opened.count(" -> "), opened.count("(shut by line 2)")) == (LEVELS, 1)
+
+# Each level stands in for the one after it, and one sound for all the frames.
+levels = "".join(f"swap levels/{n + 1}.lvl <- levels/{n}.lvl\n" for n in range(LEVELS))
+frames = "".join(f"swap art/e{n}_01.png <- sfx/0.wav\n" for n in range(LEVELS))
+write("plan", f"start levels\n{levels}{frames}")
+assert run(0, "list", "plan", "game").stdout.count(" <- ") == 2 * LEVELS
+assert run(0, "why", "plan", "game").stdout.count(", and swapped for ") == 2 * LEVELS
+assert run(0, "export", "plan", "game", "swapped").stderr == ""
+for level in range(LEVELS):
+    assert filecmp.cmp(f"swapped/levels/{level + 1}.lvl", f"game/levels/{level}.lvl", shallow=False)
 
 # Very long arithmetic at each place in a name, and names nested deep inside each other.
 formula = "n" + " - f(2)" * (LEVELS * 50)
