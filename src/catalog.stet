@@ -48,7 +48,7 @@ pub fn Catalog.file_named(self, name: Str) -> Size? {
   none
 }
 
-spec fn is_file_named(asset: Asset, name: Str) -> Bool {
+pub spec fn is_file_named(asset: Asset, name: Str) -> Bool {
   asset.name == name and asset.content is :file(_)
 }
 

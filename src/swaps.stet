@@ -1,5 +1,5 @@
 // Which file's bytes the demo holds at each name that the plan swaps.
-import ./catalog { Catalog }
+import ./catalog { Catalog, is_file_named }
 import ./names
 import ./plan { PlanError, Swap }
 
@@ -8,6 +8,18 @@ pub data StandIn { line: Size, file: Size }
 
 // The one file that a side of a `swap` line names.
 fn file_at(catalog: Catalog, spelling: Str) -> Size? {
+  // It's never a folder, nor a file that the side only matches as a pattern.
+  claim if result is some(file) {
+    file < catalog.assets.size
+      and (is_file_named(catalog.assets[file], spelling)
+        or is_file_named(catalog.assets[file], names.normalize(spelling).path))
+  }
+
+  // Any file can be named by spelling it exactly.
+  claim if any asset in catalog.assets { is_file_named(asset, spelling) } {
+    result is some(file) and catalog.assets[file].name == spelling
+  }
+
   if catalog.file_named(spelling) is some(file) { return file }
   name = names.normalize(spelling)
   if name.ups == 0 { catalog.file_named(name.path) } else { none }
