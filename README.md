@@ -6,7 +6,7 @@ Copies just the assets that a game's starting levels can reach, and says why eac
 
 ## Use
 
-A plan names the starting levels and the forbidden ones, and may [shut doors](#shut-doors). Each line takes a file, a folder or a pattern, below the assets folder. This is example/demo.plan:
+A plan names the starting levels and the forbidden ones, and may [shut doors](#shut-doors) and [swap in stand-ins](#stand-ins). A `start` or `forbid` line takes a file, a folder or a pattern, below the assets folder. This is example/demo.plan:
 
     # The demo has the first world.
     start levels/world1/meadow.lvl
@@ -27,11 +27,11 @@ Each command takes the plan and the assets folder:
     levels/world2/lair.lvl
     levels/world2/lava.lvl
 
-- `export` needs a new or empty folder. With `--replace` it swaps out an existing one, and **deletes all that it held**. If a forbidden file is reached, it writes nothing and shows a shortest chain to that file.
+- `export` needs a new or empty folder. With `--replace` it swaps out an existing one, and **deletes all that it held**. If a forbidden file is reached, and isn't swapped, it writes nothing and shows a shortest chain to that file.
 - `why` with no file explains every file that's reached. If something that's reached can't be read, it says of a file that stays behind that no start leads to it, "unless through a file that can't be read".
 - `list` is a dry run, which prints what would be copied.
 
-The exit code of `export` and `list` is 1 if a forbidden or unreadable file is reached, or if a `forbid` line covers a link that leaves the assets. That of `why` is 1 only if a file stays behind. It's 2 for a mistake in the command or the plan, or a failed copy.
+The exit code of `export` and `list` is 1 if a name that's reached would hold a forbidden or unreadable file, or if a `forbid` line covers a link that leaves the assets. That of `why` is 1 only if a file stays behind. It's 2 for a mistake in the command or the plan, or a failed copy.
 
 ### Shut doors
 
@@ -56,6 +56,28 @@ If only shut doors keep a file out, `why` shows a shortest way through them:
       start at levels/w1/8.lvl
       levels/w1/8.lvl:2: "levels/w2/1.lvl" -> levels/w2/1.lvl (shut by line 3)
       levels/w2/1.lvl:1: "art/lava.png" -> art/lava.png
+
+### Stand-ins
+
+The demo can have its own title picture, or a thank-you level in the place of a forbidden one:
+
+    swap ui/title.png <- demo/title.png
+
+`swap NAME <- FILE` makes the demo hold a copy of FILE, the stand-in, at NAME. Each side names exactly one file, never a folder or a pattern, and a NAME can only have one line.
+
+- A swap doesn't bring NAME in. If NAME isn't reached, `export` and `list` warn and go on.
+- The copy has FILE's own bytes and permissions, even if another line swaps FILE. One stand-in may serve several names. Only NAME is swapped, and not a linked file's other names.
+- **The stand-in's references are followed as if it were at NAME,** since that's where the game will find it. So a relative name in it is read from NAME's folder, and its doors are shut by a FROM that covers NAME. The real file's references aren't followed.
+- NAME may be forbidden, since the real file isn't copied. But if NAME is reached, a stand-in that's forbidden or can't be read stops the export.
+- A reached NAME counts as exported. FILE ships under its own name only if it's reached, and otherwise counts as left behind.
+
+`list` prints `ui/title.png <- demo/title.png`, and `why` prints:
+
+    ui/title.png is reached, and swapped for demo/title.png:
+      start at menu.txt
+      menu.txt:1: "ui/title.png" -> ui/title.png
+
+If the stand-in stops the export, a line after the chain says why, as in `But the stand-in demo/title.png is forbidden.`
 
 ### Links and locked folders
 
@@ -121,10 +143,11 @@ A joined name whose only fixed text is a dot and an extension, even a plain `nam
 | Whether a `shut` line shuts any door of a reached file is worked out rightly. | Printing the warning is only tested. |
 | A file is forbidden just when a `forbid` pattern covers one of its listed names, or the path that a link to it leads to. | A name inside an unreadable place isn't listed. |
 | The places where a `forbid` line can't be checked are all found: just the unreadable ones that it covers or could match inside. | Printing the warning or the stop for each is only tested. |
-| Whatever doors are shut, nothing is written if a forbidden file or an unreadable place is reached, or if a `forbid` line covers a link that leaves the assets. Only that, or reaching a file that can't be read, makes it refuse to copy. | Noticing that a file can't be read, or that a link leaves the assets, is only tested. |
-| An export that succeeds has handed the copier exactly the files that were reached, each under its own name. | Copying bytes and permissions is only tested. |
+| Each side of a `swap` line is one listed file, with the name that it spells. The lines are refused just when a side has none, or a name is swapped twice. | Splitting the line at its arrow, and working out `.`, `..` and backslashes, are only tested. |
+| Whatever is shut or swapped, no forbidden file is copied, even as a stand-in. Nothing is written if a reached name would hold a forbidden file, if an unreadable place is reached, or if a `forbid` line covers a link that leaves the assets. Only that, or reaching a file that can't be read, makes it refuse to copy. | Noticing that a file can't be read, or that a link leaves the assets, is only tested. |
+| An export that succeeds has handed the copier exactly the names that were reached: a swapped one with the stand-in that its own line names, and every other with its own file. | Copying bytes and permissions is only tested. So is that a swapped name's references come from its stand-in, and what's printed about swaps. |
 | Only `export` writes, and only by saving one tree at OUT. It first checks that OUT isn't inside the assets, and doesn't hold them or the plan. It only asks to replace OUT with `--replace`. | Comparing paths and saving a tree are done by Stet's library. That the assets are untouched, and that the demo appears whole or not at all despite kills, power cuts, failing disks and a second export, are only tested. |
 
-How the commands put these parts together is only tested. Every short name and plan line is compared with a simple model of a small game. So are whole runs, on generated games with relative names, `**`, and plans of several files, folders, patterns and shut doors, down to each line of each chain and each dead end. Joined names are tried with generated arithmetic, quotes and neighbors, alone and inside JSON and XML. Links are tried on a real disk, spelled in each way, and locked folders only on a simulated one.
+How the commands put these parts together is only tested. Every short name and plan line is compared with a simple model of a small game. So are whole runs, on generated games with relative names, `**`, and plans of several files, folders, patterns, shut doors and swaps, down to each line of each chain and each dead end. Joined names are tried with generated arithmetic, quotes and neighbors, alone and inside JSON and XML. Links are tried on a real disk, spelled in each way, and locked folders only on a simulated one.
 
 Checked on every run: a file's size, time and inode are the same when it's searched and copied as when it was listed. If they aren't, the export fails.
