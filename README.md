@@ -131,23 +131,46 @@ A joined name whose only fixed text is a dot and an extension, even a plain `nam
 
 ## What's proved, and what's tested
 
-| Proved | Where the proof stops |
-|-|-|
-| A pattern matches exactly the names that its variable parts could spell. Looking it up gives just those listed files, and the unreadable places where another could be. | Listing folders and links is only tested. |
-| Only `**` crosses folders, and a name with no `*`, `{`, `$` or `%` has no variable part. | Which pattern any other name becomes is only tested. |
-| The search starts from just the files that the `start` lines cover, and the unreadable places where another could be. A plan is refused if a `start` line has neither, or a `forbid` line or a side of a `shut` line covers nothing that was listed. | A line covers the file whose name it spells, but the rest of turning the plan's text into patterns is only tested. |
-| A name that's looked up leads to just what its readings could match, even when the answer comes from the cache. | Finding names in text, skipping one that's repeated, working out its readings and handing them to the search are only tested. |
-| A door is shut just when one `shut` line's FROM covers the listed name that it leads from, and its TO covers the one that it leads to. | Splitting the line at its arrow is only tested. |
-| A file is reached just when a chain of open doors leads to it from a start. So files that only refer to each other stay behind. The chain that's worked out is real and open, and no open one is shorter. | That's for the references that were found. Printing a chain is only tested, and so is marking its shut doors. |
-| Whatever a reached file's references could match is either reached or one of its dead ends. Each dead end is a real door that's shut, to a file that stays behind, and comes with the first reference that could match that file. | That's for the references that were found. That the first is on the earliest line is only tested, as are sorting, counting and printing them. |
-| Whether a `shut` line shuts any door of a reached file is worked out rightly. | Printing the warning is only tested. |
-| A file is forbidden just when a `forbid` pattern covers one of its listed names, or the path that a link to it leads to. | A name inside an unreadable place isn't listed. |
-| The places where a `forbid` line can't be checked are all found: just the unreadable ones that it covers or could match inside. | Printing the warning or the stop for each is only tested. |
-| Each side of a `swap` line is one listed file, with the name that it spells. The lines are refused just when a side has none, or a name is swapped twice. | Splitting the line at its arrow, and working out `.`, `..` and backslashes, are only tested. |
-| Whatever is shut or swapped, no forbidden file is copied, even as a stand-in. Nothing is written if a reached name would hold a forbidden file, if an unreadable place is reached, or if a `forbid` line covers a link that leaves the assets. Only that, or reaching a file that can't be read, makes it refuse to copy. | Noticing that a file can't be read, or that a link leaves the assets, is only tested. |
-| An export that succeeds has handed the copier exactly the names that were reached: a swapped one with the stand-in that its own line names, and every other with its own file. | Copying bytes and permissions is only tested. So is that a swapped name's references come from its stand-in, and what's printed about swaps. |
-| Only `export` writes, and only by saving one tree at OUT. It first checks that OUT isn't inside the assets, and doesn't hold them or the plan. It only asks to replace OUT with `--replace`. | Comparing paths and saving a tree are done by Stet's library. That the assets are untouched, and that the demo appears whole or not at all despite kills, power cuts, failing disks and a second export, are only tested. |
+The proofs are about choosing files, once the plan, the assets and their references have been read. **That reading is only tested, so it isn't proved that the demo has all that the game needs.** If a reference is missed, its file stays behind, and doesn't stop the export even if it's forbidden. [REVIEWS.md](REVIEWS.md) has known cases.
 
-How the commands put these parts together is only tested. Every short name and plan line is compared with a simple model of a small game. So are whole runs, on generated games with relative names, `**`, and plans of several files, folders, patterns, shut doors and swaps, down to each line of each chain and each dead end. Joined names are tried with generated arithmetic, quotes and neighbors, alone and inside JSON and XML. Links are tried on a real disk, spelled in each way, and locked folders only on a simulated one.
+Every rule below relies on some of these jobs, which are only tested:
 
-Checked on every run: a file's size, time and inode are the same when it's searched and copied as when it was listed. If they aren't, the export fails.
+- Reading the plan: splitting up its lines, and turning a folder or a pattern into the names that it covers. It's proved only that a `start`, `forbid` or `shut` line covers a file whose name it spells exactly.
+- Listing the assets, following links, and noticing what can't be read or leaves the assets.
+- Finding the references in a file, or in its stand-in, and working out which paths and patterns each could mean.
+- Putting these parts together in each command, and all that's printed: lists, chains, counts and warnings.
+
+Here an *unseen place* is a locked folder, or a link that isn't followed.
+
+### Proved
+
+**Names**
+- A pattern matches exactly the names that its variable parts could spell. Looking it up finds just those files, and the unseen places where another could be.
+- Of the variable parts, only `**` crosses folders. But a plan line that matches a folder covers all that's inside, so `start levels/*` takes in levels/w2/1.lvl too.
+- A name with no `*`, `{`, `$` or `%` has no variable part, unless it's joined to one.
+
+**The plan**
+- The search starts from just the files that the `start` lines cover, and the unseen places where another could be. A `start` line with neither is refused.
+- A `forbid` line, or a side of a `shut` line, is refused if it covers nothing that can be seen.
+- A file is forbidden just when a `forbid` line covers its own path, or a link or hard link to it that can be seen. Each unseen place where such a line can't be checked is found.
+- A door is shut just when a `shut` line's FROM covers the name that it leads from, and that line's TO covers the name that it leads to. A line is found to shut no door just when it shuts none of a reached file's.
+- Each side of a `swap` line is one file, and never a folder or a pattern. The line is refused if a side names no file, or if its NAME is already swapped. Working out `.`, `..` and backslashes in a side is only tested.
+
+**What's reached**
+- A file is reached just when a chain of open doors leads to it from a start. So files that only refer to each other stay behind.
+- The chain that's found for a file is real and open, and no open one is shorter.
+- Whatever a reached file's references could match is either reached, or one of that file's dead ends. Each dead end is a real door that's shut, to a file that stays behind. That it's shown with its earliest line is only tested.
+
+**The export**
+- Whatever is shut or swapped, no forbidden file is copied, even as a stand-in.
+- Nothing is written if a reached name would hold a forbidden file, if something that's reached can't be read, or if a `forbid` line covers a link that leaves the assets. Nothing else that the search finds stops an export.
+- An export that succeeds has copied exactly the names that were reached: a swapped one from its own line's stand-in, and every other from its own file. That a copy has the right bytes and permissions is only tested.
+- Only `export` writes, and only by saving one folder at OUT. It first checks that OUT isn't inside the assets, and doesn't hold them or the plan. It only asks to replace OUT with `--replace`. Stet's library compares the paths and saves the folder. That the assets are untouched, and that the demo appears whole or not at all despite kills, power cuts, failing disks and a second export, are only tested.
+
+### Checked on every run
+
+If a file that's to be copied has changed its size, time or inode since it was listed, the export fails. An edit that keeps all three isn't noticed.
+
+### How the rest is tested
+
+Every short name and plan line is compared with a simple model of a small game. So are whole runs, on generated games with relative names, `**`, and plans of several files, folders, patterns, shut doors and swaps, down to each line of each chain and each dead end. Joined names are tried with generated arithmetic, quotes and neighbors, alone and inside JSON and XML. Links are tried on a real disk, spelled in each way, and locked folders only on a simulated one.
