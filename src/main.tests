@@ -1430,3 +1430,68 @@ test "a swap doesn't bring its name in, and then only gets a warning" with scena
     expect run_command("why plan game").stderr == ""
   })
 }
+
+test "a name that climbs doesn't hide the names before it in a string" with scenarios {
+  level = """
+    layers="sky.png, ../../art/hills.png"
+    frames="bg_%d.png, ../../art/run_%d.png"
+    """
+
+  with_files("start levels/w1/1.lvl\n", [("levels/w1/1.lvl", level)], () => {
+    for name in ["sky.png", "bg_1.png", "bg_old.png"] { write_file("game/levels/w1/{name}", "x") }
+    for name in ["hills.png", "run_2.png"] { write_file("game/art/{name}", "x") }
+    expect run_command("list plan game") == CommandResult {
+      stdout: "art/hills.png\nart/run_2.png\nlevels/w1/1.lvl\nlevels/w1/bg_1.png\nlevels/w1/sky.png\n",
+    }
+  })
+}
+
+test "a forbidden file stops the export, even if a name that climbs follows it" with scenarios {
+  with_files(
+    "start levels/w1/1.lvl\nforbid levels/w1/secret.lvl\n",
+    [
+      ("levels/w1/1.lvl", `on_enter="goto secret.lvl; show ../../art/hills.png"`),
+      ("levels/w1/secret.lvl", "SECRET\n"),
+      ("art/hills.png", "HILLS"),
+    ],
+    () => {
+      export = run_command("export plan game out")
+      expect export.exit_code == 1 and export.stdout == ""
+      expect export.stderr.contains(`levels/w1/1.lvl:1: "secret.lvl" -> levels/w1/secret.lvl`)
+    },
+  )
+}
+
+test "a name in a locked folder doesn't hide the names after it in a string" with scenarios {
+  level = "preload=\"music/a.ogg{each(", ", `\n`)}art/sky.png\""
+  files = [("1.lvl", level[..]), ("music/a.ogg", "x"), ("art/sky.png", "x")]
+  with_files("start 1.lvl\nshut 1.lvl -> music\n", files, () => {
+    main_host().edit_disk((edit disk) => disk.denied.push("game/music"))
+    expect run_command("list plan game") == CommandResult { stdout: "1.lvl\nart/sky.png\n" }
+  })
+}
+
+// A game whose names with spaces have words that name other files.
+fn with_bosses(plan_text: Str, level: Str, scene: fn()) {
+  with_files(plan_text, [("1.lvl", level)], () => {
+    for name in ["mini boss.lvl", "boss.lvl", "2.lvl", "art/big 1.png", "logo.png"] {
+      write_file("game/{name}", "x")
+    }
+
+    scene()
+  })
+}
+
+test "a name with a space stays whole" with scenarios {
+  with_bosses("start 1.lvl\nforbid boss.lvl\n", `next "mini boss.lvl" "art/big {n}.png"`, () => {
+    expect run_command("list plan game")
+      == CommandResult { stdout: "1.lvl\nart/big 1.png\nmini boss.lvl\n" }
+  })
+}
+
+test "a plain word counts in a string that only matches as a pattern" with scenarios {
+  with_bosses("start 1.lvl\n", `run("{verb} boss.lvl")`, () => {
+    expect run_command("list plan game")
+      == CommandResult { stdout: "1.lvl\nboss.lvl\nmini boss.lvl\n" }
+  })
+}

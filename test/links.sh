@@ -90,6 +90,12 @@ export_shut 0 away/key.png w1/away
 export_shut 1 away/key.png '**/key.png'
 export_shut 2 away/key.png w1/away/key.png
 
+# A name behind such a link doesn't hide the others in its string.
+export_shut 0 '"away/key.png, art/sky.png"' w1/away
+test -e demo/art/sky.png
+export_shut 1 '"away/key.png, w3/boss.lvl"' w1/away
+expect_text err 'w3/boss.lvl is forbidden'
+
 # What's behind a link that isn't followed might lead anywhere.
 echo art/sky.png > outside/hero.sprite
 echo away/hero.sprite > game/w1/1.lvl
