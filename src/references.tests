@@ -285,3 +285,92 @@ test "a level's words that match nothing cost little in a large game" {
       .is_empty()
   }
 }
+
+// Reads the text as if it were in levels/w1/1.lvl. Nobody can see into music.
+fn outcome_in_level(text: Str, more_names: [Str] = []) -> Outcome {
+  names: List<Str> = [
+    "levels/w1/1.lvl", "levels/w1/sky.png", "levels/w1/bg_1.png", "levels/w2/1.lvl",
+    "art/hills.png", "art/run_1.png", "logo.png", "music/",
+  ]
+
+  catalog = catalog_of(names + more_names)
+  level = catalog.file_named("levels/w1/1.lvl") else panic("the catalog has this level")
+  var resolver = Resolver(catalog)
+  files = resolver.references_in(level, text)
+    .flat_map(reference => { reference.targets.map(file => "{catalog.name_of(file)}") })
+
+  Outcome {
+    files: Set.of(files).keys().sorted(),
+    warnings: resolver.warnings.map(warning => warning.spelling).sorted(),
+  }
+}
+
+// What each word means in that level is worked out by hand.
+table Word     | text: Str               | means: List<Text>      | is_variable: Bool {
+  beside       | "sky.png"               | ["levels/w1/sky.png"]  | false
+  at_top       | "logo.png"              | ["logo.png"]           | false
+  in_folder    | "art/hills.png"         | ["art/hills.png"]      | false
+  up           | "../w2/1.lvl"           | ["levels/w2/1.lvl"]    | false
+  up_twice     | "../../art/hills.png"   | ["art/hills.png"]      | false
+  down_and_up  | "art/../logo.png"       | ["logo.png"]           | false
+  far_up       | "art/../../../logo.png" | ["logo.png"]           | false
+  unseen       | "music/a.ogg"           | ["music"]              | false
+  unseen_above | "../../music/a.ogg"     | ["music"]              | false
+  command      | "show"                  | []                     | false
+  missing      | "gone.png"              | []                     | false
+  frames       | "bg_%d.png"             | ["levels/w1/bg_1.png"] | true
+  frames_above | `../../art/run_{n}.png` | ["art/run_1.png"]      | true
+  maybe_unseen | `{dir}/a.ogg`           | ["music"]              | true
+  variable     | `{verb}`                | []                     | true
+}
+
+table Gap   | text: Str {
+  space     | " "
+  comma     | ", "
+  semicolon | ";"
+  bar       | "|"
+  new_line  | `\n`
+  tab       | `\t`
+}
+
+test "each word of a string counts, whatever the others are and however they're parted" {
+  gap = each(Gap.all)
+  first = each(Word.all)
+  for second in Word.all {
+    for third in Word.all {
+      words = [first, second, third]
+      string = "\"{words.map(word => word.text).join(gap.text)}\""
+      found = outcome_in_level(string).files
+      lost = words.flat_map(word => word.means).filter(name => not found.has(name))
+      expect (string, lost) == (string, [])
+    }
+  }
+}
+
+test "a string that matches as a pattern brings in its matches, and what its plain words name" {
+  word = each(Word.all.filter(word => not word.is_variable and not word.text.contains("..")))
+  gap = each(" ", ", ", ";")
+  (before, after) = each(("X", ""), ("", "X"), ("X", "X.png"))
+  spelled = "{before}{gap}{word.text}{gap}{after}".trim_chars(ascii_set(" ,;"))
+  if not spelled.has('.') { return }  // Only a dot or a slash makes a pattern.
+  name = spelled.replace("X", "7")
+  found = outcome_in_level("\"{spelled.replace("X", each(`{n}`, "%d", "*"))}\"", [name])
+  expect Set.of(found.files) == Set.of([name] + word.means) and found.warnings.is_empty()
+}
+
+test "a string that's a file's name brings in just that file, however its path is spelled" {
+  name = "mini{each(" ", ", ", ";")}{each("logo.png", "sky.png", "gone.png", "$logo.png")}"
+  path = each("", "./", "res://", "../../", "art/../", "old art/../", `old art\..\`)
+  expect outcome_in_level("\"{path}{name}\"", [name, "old art/a.png"]) == Outcome { files: [name] }
+}
+
+test "a string that may be one name in an unseen place gets no warning about its words" {
+  name = each("music/main theme.png", `music\track.png`, "music/intro, part 2.png", "music/a.png.")
+  expect outcome_in_level("\"{name}\"") == Outcome { files: ["music"] }
+}
+
+test "a missing name in a list gets its warning, wherever it is" {
+  other = each("music/a.ogg", "../../art/hills.png", "sky.png")
+  list = each("{other}, gone.png", "gone.png, {other}")
+  expect outcome_in_level("\"{list}\"").warnings == ["gone.png"]
+}
