@@ -13,7 +13,7 @@
 6. Our own assets are never changed.
 7. A joined name brings in the same files whether its variable part is a plain word or arithmetic, however that's spaced. This yields to rule 12.
 8. A variable name that could match a forbidden file through an open door stops the export, unless that name is swapped.
-9. Any word or quoted string that names a file counts, in any text file, even in a comment.
+9. Any word or quoted string that names a file counts, in any text file, even in a comment. What else is in a string or follows a name never hides a file that it names, apart from the limits that README.md gives.
 10. Only `**` crosses folders.
 11. A name that matches nothing only warns.
 12. Text that could be either arithmetic or a reference counts as a reference. So the `2` in `frame % 2` brings in a file that's named just `2`. A pattern also counts if it follows `//` or `--` at the end of a name, or is added to a whole name, as in `"sky.png" + run_%d.png`.
@@ -42,7 +42,9 @@
 - A name with a variable part is only a pattern if its fixed text has a letter or a digit, and a dot or a slash. So `"%s"` and `w*h` bring nothing in.
 - A leading variable only stands for `.` if it's the very first thing in the name, and alone before the slash. So that doesn't happen in `res://{world}/boss.lvl`, `//{host}/a.png` or `a .. b .. "/boss.lvl"`.
 - `a/**/b` also matches `a/b`, but `a**/b` doesn't match `ab`.
-- A word that names no file is tried again without a leading `--` or the dots at its end, and in parts if it has `\n`, `\r` or `\t`.
+- A word that isn't a file's name is tried again without a leading `--` or the dots at its end, and in parts if it has `\n`, `\r` or `\t`. If it matches a file as a pattern, only the parts with no variable count.
+- A string in which `..` takes back several words, as in `"sky.png, ../../art/hills.png"`, is read both as one path and word by word, unless those words are a folder's name. So is one that could only match in a place that can't be seen into. Their words only get warnings if two or more have an extension.
+- `"{root}/mini boss.lvl"` matches only as a pattern, even where its variable stands for `.`, so it reaches boss.lvl too.
 - Names are case-sensitive. A backslash counts as a slash, a leading `/` or `res://` is dropped, and JSON's `\u` escapes, a backslash before a quote and XML's `&quot;`, `&#233;` and the like are undone. A chain shows a name with those undone.
 - A name that matches nothing gets a warning if it has an extension, or begins with a top-level folder, that the assets have. A joined name gets its warning as a whole, unless one of its pieces names a file. One that matches gets none about its pieces.
 - For the warning that a joined name is known only by its extension, an extension has no second dot, and a slash counts as fixed text. So `name .. ".old.png"` and `dir .. "/" .. name .. ".png"` don't get it.

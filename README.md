@@ -107,6 +107,13 @@ If a name begins with a variable part for any text without a slash, and then a s
 
 A name such as `$Hero.png` is both a file's name and a pattern, in a level or in the plan. So it brings in that file, and every other .png in its folder too.
 
+A string may hold several names, as `"sky.png, ../../art/hills.png"` does, and then each of its words counts, in any order. There are two exceptions:
+
+- **A string that's a file's name stays whole.** `"mini boss.lvl"` brings in just that file, and not boss.lvl.
+- **If a string matches a file only as a pattern,** it brings in its matches, and whatever is named by a word in it that has no variable part. So `"art/big {n}.png"` brings in just its matches, but `"{verb} boss.lvl"` reaches boss.lvl as well as `mini boss.lvl`.
+
+Neither applies to a string that could only match inside a locked folder or a link that isn't followed.
+
 In a file that's reached through a link to a folder, `..` climbs from the link, and not from the folder's real place. With `w1/shared -> ../art`, the `../sfx/jump.wav` in w1/shared/hero.sprite means w1/sfx/jump.wav, as it will in the demo, where the link is a plain folder.
 
 Other ways to write a variable part, such as `%(n)d`, `%0*d` and braces inside braces, aren't read. Binary files are copied but not searched, and no folder or extension is guessed. For what the game finds in such ways, add a `start` line, or a comment such as `# sounds/ui/**` in the file that needs it.

@@ -5,19 +5,20 @@ import ./variables
 const slashes = ascii_set(`/\`)
 
 // A path with no `.` or `..` in it, which begins `ups` folders above wherever it's read from.
-pub data RelativePath { ups: Size, path: Text }
+// `undone` has the steps that a later `..` took back.
+pub data RelativePath { ups: Size, path: Text, undone: List<Text> }
 
 pub fn normalize(name: Str) -> RelativePath {
-  var ups: Size = 0, kept = List<Str>()
+  var ups: Size = 0, kept = List<Str>(), undone = List<Text>()
   for step in name.split_in(slashes) {
     match step {
       "" | "." => {}
-      ".." => if kept.pop() is none { ups += 1 }
+      ".." => if kept.pop() is some(last) { undone.push(last) } else { ups += 1 }
       else => kept.push(step)
     }
   }
 
-  RelativePath { ups, path: kept.join("/") }
+  RelativePath { ups, path: kept.join("/"), undone }
 }
 
 // Returns "a/b/" for "a/b/c", and "" for "c".
@@ -37,8 +38,13 @@ pub fn readings(spelling: Str, folder: Str) -> List<Pattern> {
   patterns
 }
 
+// The readings in which nothing is a variable part.
+pub fn literal_readings(spelling: Str, folder: Str) -> List<Pattern> {
+  readings_as_spelled(spelling, folder).filter(pattern => pattern.parts.is_empty())
+}
+
 fn readings_as_spelled(spelling: Str, folder: Str) -> List<Pattern> {
-  RelativePath { ups, path } = normalize(spelling.trim_prefix("res://"))
+  RelativePath { ups, path, .. } = normalize(spelling.trim_prefix("res://"))
   is_pattern = is_file_pattern(spelling, path)
   var patterns = List<Pattern>()
   for origin in ["", folder] {
@@ -77,10 +83,13 @@ pub fn has_only_extension(spelling: Str) -> Bool {
     and extension.bytes.find_in(slashes) is none
 }
 
-fn fixed_text(pattern: Pattern) -> Text {
+// Puts a star in place of each variable part.
+pub fn starred(spelling: Str) -> Text { fixed_text(variables.parse(spelling), "*") }
+
+fn fixed_text(pattern: Pattern, for_variable: Str = "") -> Text {
   var fixed = copy pattern.prefix
   for part in pattern.parts {
-    if part is :fixed(text) { fixed.add(text) }
+    if part is :fixed(text) { fixed.add(text) } else { fixed.add(for_variable) }
   }
 
   fixed

@@ -68,7 +68,7 @@ fn parse_rule(line: Size, spelling: Str) -> Rule? {
   // A line covers the file whose name it spells, even if that looks like a pattern.
   claim if result is some(rule) { covers(rule, spelling) }
 
-  names.RelativePath { ups, path } = names.normalize(spelling)
+  names.RelativePath { ups, path, .. } = names.normalize(spelling)
   if ups > 0 or path.is_empty() { return none }
   var patterns: List<Pattern> = [Pattern { prefix: spelling }]
   patterns.push_unique(variables.parse(path))

@@ -7,6 +7,7 @@ import ./names
 import ./pattern { Pattern }
 import ./reach { Reference }
 import ./scanner
+import ./variables
 
 pub table Doubt  | message: Str {
   unmatched      | "matches no file"                 // It looks like an asset's name, though.
@@ -35,12 +36,20 @@ pub fn Resolver.new(catalog: Catalog) -> Resolver {
   Resolver { catalog, extensions, top_folders }
 }
 
-// One file's references so far, and whether each name in it has matched anything.
+// How a string or a word matches. That decides which of the words in it count as well.
+table Fit   | is_whole: Bool {
+  unmatched | false
+  name      | true   // It's a file's name, or has no other word in it.
+  pattern   | true   // It matches a file as a pattern. Only its plain words count.
+  doubtful  | false  // It matches, but a list of names could do that by accident.
+}
+
+// One file's references so far, and how each name in it has matched.
 data Findings {
   file: Size,
   folder: Text,
   references: List<Reference> = [],
-  has_matched: Map<Text, Bool> = Map(),
+  fits: Map<Text, Fit> = Map(),
   warned: Set<Text> = Set(),
 }
 
@@ -56,7 +65,7 @@ pub fn Resolver.references_in(edit self, file: Size, text: Str) -> List<Referenc
 
 fn Resolver.read_line(edit self, edit findings: Findings, text: Str, line: Size) {
   // The pieces of a join get no warning if the whole name matched, or got one itself.
-  var excused = Set<Text>(), variables = List<joins.Span>()
+  var excused = Set<Text>(), spans = List<joins.Span>()
   for name in joins.names_in(text) {
     matched = @look_up_joined(edit findings, name.spelling, line)
     if not matched.is_empty() {
@@ -66,16 +75,22 @@ fn Resolver.read_line(edit self, edit findings: Findings, text: Str, line: Size)
 
       excused.extend(pieces_of(name, matched))
       may_be_list = @may_be_list(name.spelling, findings.folder)
-      variables.extend(if may_be_list { name.inner_variables() } else { name.variables })
-    } else if not name.strings.any(string => @look_up(edit findings, string, line))
+      spans.extend(if may_be_list { name.inner_variables() } else { name.variables })
+    } else if not name.strings.any(string => @is_found(edit findings, string, line))
         and @looks_like_asset(name.spelling) {
       excused.extend(pieces_of(name, [name.spelling]))
       @warn(edit findings, name.spelling, line, :unmatched)
     }
   }
 
-  scanner.scan_line(arithmetic.blank_out(text, variables), spelling => {
-    if @look_up(edit findings, spelling, line) { return true }
+  scanner.scan_line(arithmetic.blank_out(text, spans), spelling => {
+    fit = @look_up(edit findings, spelling, line)
+    if fit.is_whole { return true }
+    if fit is :doubtful {
+      excused.add(spelling)
+      if not looks_like_list(spelling) { excused.extend(scanner.names_in(spelling)) }
+    }
+
     for missing in @look_within(edit findings, spelling, line) {
       if not excused.has(missing) { @warn(edit findings, missing, line, :unmatched) }
     }
@@ -84,10 +99,12 @@ fn Resolver.read_line(edit self, edit findings: Findings, text: Str, line: Size)
   })
 
   // A word of the arithmetic still counts if it names a file, but its * or % is an operator.
-  if variables.is_empty() { return }
+  if spans.is_empty() { return }
   scanner.scan_line(text, spelling => {
-    if findings.has_matched.get(spelling) is some(has_matched) { return has_matched }
-    not spelling.has('*') and not spelling.has('%') and @resolve(edit findings, spelling, line)
+    if findings.fits.get(spelling) is some(fit) { return fit.is_whole }
+    not spelling.has('*')
+      and not spelling.has('%')
+      and @look_up(edit findings, spelling, line).is_whole
   })
 }
 
@@ -104,17 +121,57 @@ fn pieces_of(join: joins.Joined, wholes: [Text]) -> List<Text> {
   pieces
 }
 
-// Says whether the name matches anything. Only its first use adds references.
-fn Resolver.look_up(edit self, edit findings: Findings, spelling: Str, line: Size) -> Bool {
-  findings.has_matched.get(spelling) else @resolve(edit findings, spelling, line)
+// Only a name's first use adds references.
+fn Resolver.look_up(edit self, edit findings: Findings, spelling: Str, line: Size) -> Fit {
+  if findings.fits.get(spelling) is some(known) { return known }
+  has_matched = @resolve(edit findings, spelling, line)
+  fit: Fit = if has_matched { @fit_of(spelling, findings.folder) } else { :unmatched }
+  findings.fits[spelling] = fit
+  if fit is :pattern {
+    for word in scanner.names_in(names.starred(spelling)) {
+      if not word.has('*') { _ = @look_up(edit findings, word, line) }
+    }
+  }
+
+  fit
 }
 
-// For a word that names no file, looks up the names within it. Returns what deserves a warning.
+fn Resolver.is_found(edit self, edit findings: Findings, spelling: Str, line: Size) -> Bool {
+  @look_up(edit findings, spelling, line) is not :unmatched
+}
+
+// For a spelling that matches something. Anything at all could be inside an unknown place, so
+// matching there says nothing about where a name ends.
+fn Resolver.fit_of(edit self, spelling: Str, folder: Str) -> Fit {
+  if scanner.is_word(spelling) and scanner.names_within(spelling).is_empty() { return :name }
+  if @undoes_other_words(spelling) { return :doubtful }
+  if names.literal_readings(spelling, folder).any(pattern => @has_name_for(pattern)) {
+    return :name
+  }
+
+  if names.readings(spelling, folder).any(pattern => @has_name_for(pattern)) { return :pattern }
+  :doubtful
+}
+
+// Read as one path, "sky.png, ../../art/hills.png" is art/hills.png. A backslash may begin a \n.
+fn Resolver.undoes_other_words(edit self, spelling: Str) -> Bool {
+  names.normalize(spelling).undone.any(step => {
+    (spelling.has('\\') or not scanner.is_word(step))
+      and not @has_name_for(variables.parse("**/{step}/**"))
+  })
+}
+
+// Whether the pattern matches a name that can be seen.
+fn Resolver.has_name_for(edit self, pattern: Pattern) -> Bool {
+  files = @targets_of(pattern) else return false
+  files.any(file => pattern.matches(@catalog.name_of(file)))
+}
+
+// For a word that isn't whole, looks up the names within it. Returns what deserves a warning.
 fn Resolver.look_within(edit self, edit findings: Findings, word: Str, line: Size) -> List<Text> {
-  if not scanner.is_word(word) { return [] }
   var missing = List<Text>(), has_matched = false
   for name in scanner.names_within(word) {
-    if @look_up(edit findings, name, line) {
+    if @is_found(edit findings, name, line) {
       has_matched = true
     } else if @looks_like_asset(name) {
       missing.push(name)
@@ -133,13 +190,14 @@ fn Resolver.look_up_joined(
   spelling: Str,
   line: Size,
 ) -> List<Text> {
-  if @look_up(edit findings, spelling, line) { return [spelling] }
-  var matched = List<Text>()
+  whole = @look_up(edit findings, spelling, line)
+  var matched: List<Text> = if whole is :unmatched { [] } else { [spelling] }
+  if whole.is_whole { return matched }
   scanner.scan_line(spelling, part => {
-    is_match =
-      part.contains(`{}`) and not part.starts_with(`{}`) and @look_up(edit findings, part, line)
-    if is_match { matched.push(part) }
-    is_match
+    if not part.contains(`{}`) or part.starts_with(`{}`) { return false }
+    fit = @look_up(edit findings, part, line)
+    if fit is not :unmatched { matched.push(part) }
+    fit.is_whole
   })
 
   matched
@@ -184,7 +242,6 @@ fn Resolver.resolve(edit self, edit findings: Findings, spelling: Str, line: Siz
     has_matched = true
   }
 
-  findings.has_matched[spelling] = has_matched
   has_matched
 }
 
@@ -213,6 +270,12 @@ fn Resolver.looks_like_asset(self, spelling: Str) -> Bool {
   scanner.is_word(spelling)
     and ((top_folder_of(spelling) is some(folder) and @top_folders.has(folder))
       or (not is_url and extension_of(spelling) is some(extension) and @extensions.has(extension)))
+}
+
+// Tells "music/a.ogg, gone.png" from "music/main theme.ogg", whose words deserve no warning.
+fn looks_like_list(spelling: Str) -> Bool {
+  words = scanner.names_in(spelling).filter(word => scanner.names_within(word).is_empty())
+  words.count(word => extension_of(word) is not none) > 1
 }
 
 // These two ignore case, to notice a name that would only work on Windows.

@@ -25,8 +25,8 @@ pub fn decode(contents: [u8]) -> Text {
   Text.from_utf16(units)
 }
 
-// Offers each quoted string and each word in the line to `try_name`, which says whether it named a
-// file. The words inside a quoted string are offered only if the whole string didn't.
+// Offers each quoted string and each word in the line to `try_name`, which says whether it took
+// that as one name. The words inside a quoted string are offered only if the whole string wasn't.
 pub fn scan_line(line: Str, try_name: fn(Str) -> Bool) {
   var at: Size = 0
   while at < line.size {
@@ -50,7 +50,7 @@ pub fn scan_line(line: Str, try_name: fn(Str) -> Bool) {
   }
 }
 
-// Returns the end of the string that opens here, if it names a file. We can't tell whether the
+// Returns the end of the string that opens here, if it's taken whole. We can't tell whether the
 // format has escapes, so a string with a backslash is offered both ways.
 fn offer_string(line: Str, at: Size, try_name: fn(Str) -> Bool) -> Size? {
   plain = try quoted_at(line, at)
@@ -79,10 +79,23 @@ pub fn quoted_at(line: Str, at: Size) -> Str? {
 
 pub fn is_word(text: Str) -> Bool { end_of_word(text, 0) == text.size }
 
+// Every string and word in the text, and the names within those words.
+pub fn names_in(text: Str) -> List<Text> {
+  var names = List<Text>()
+  scan_line(text, word => {
+    names.push(word)
+    for name in names_within(word) { names.push(name) }
+    false
+  })
+
+  names
+}
+
 // What a word may mean if it isn't a name itself: its lines, if it has an escape such as \n, each
-// without a comment's dashes or a sentence's dots.
+// without a comment's dashes or a sentence's dots. A string of several words has none.
 pub fn names_within(word: Str) -> List<Str> {
   if not word.has('\\') and not word.starts_with("--") and not word.ends_with(".") { return [] }
+  if not is_word(word) { return [] }
   escapes.split_at_blanks(word).map(trim_marks).filter(part => not part.is_empty() and part != word)
 }
 
