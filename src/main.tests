@@ -1495,3 +1495,28 @@ test "a plain word counts in a string that only matches as a pattern" with scena
       == CommandResult { stdout: "1.lvl\nboss.lvl\nmini boss.lvl\n" }
   })
 }
+
+test "a forbidden file stops the export, even if text follows its joined name" with scenarios {
+  files = [("w1/1.lvl", `goto(world .. "/1.lvl#start")`), ("w2/1.lvl", "LAVA\n")]
+  with_files("start w1/1.lvl\nforbid w2\n", files, () => {
+    export = run_command("export plan game out")
+    expect export.exit_code == 1 and export.stdout == ""
+    expect export.stderr.contains(`w1/1.lvl:1: "{}/1.lvl" -> w2/1.lvl`)
+  })
+}
+
+test "a joined name ships with no warning, even if text follows it" with scenarios {
+  files = [
+    ("main.js", `load(root + "/art/run_" + n + ".png?v=" + v)`),
+    ("log.lua", `out:write("art/jump_" .. n .. ".png\n")`),
+  ]
+
+  with_files("start main.js\nstart log.lua\n", files, () => {
+    for name in ["art/run_1.png", "art/jump_1.png", "art/swim_1.png", "logo.png"] {
+      write_file("game/{name}", "x")
+    }
+
+    expect run_command("list plan game")
+      == CommandResult { stdout: "art/jump_1.png\nart/run_1.png\nlog.lua\nmain.js\n" }
+  })
+}
