@@ -287,10 +287,10 @@ test "a level's words that match nothing cost little in a large game" {
 }
 
 // Reads the text as if it were in levels/w1/1.lvl. Nobody can see into music.
-fn outcome_in_level(text: Str, more_names: [Str] = []) -> Outcome {
+fn outcome_in_level(text: Str, more_names: [Str] = ["music/"]) -> Outcome {
   names: List<Str> = [
     "levels/w1/1.lvl", "levels/w1/sky.png", "levels/w1/bg_1.png", "levels/w2/1.lvl",
-    "art/hills.png", "art/run_1.png", "logo.png", "music/",
+    "art/hills.png", "art/run_1.png", "logo.png",
   ]
 
   catalog = catalog_of(names + more_names)
@@ -354,14 +354,15 @@ test "a string that matches as a pattern brings in its matches, and what its pla
   spelled = "{before}{gap}{word.text}{gap}{after}".trim_chars(ascii_set(" ,;"))
   if not spelled.has('.') { return }  // Only a dot or a slash makes a pattern.
   name = spelled.replace("X", "7")
-  found = outcome_in_level("\"{spelled.replace("X", each(`{n}`, "%d", "*"))}\"", [name])
+  found = outcome_in_level("\"{spelled.replace("X", each(`{n}`, "%d", "*"))}\"", [name, "music/"])
   expect Set.of(found.files) == Set.of([name] + word.means) and found.warnings.is_empty()
 }
 
 test "a string that's a file's name brings in just that file, however its path is spelled" {
   name = "mini{each(" ", ", ", ";")}{each("logo.png", "sky.png", "gone.png", "$logo.png")}"
   path = each("", "./", "res://", "../../", "art/../", "old art/../", `old art\..\`)
-  expect outcome_in_level("\"{path}{name}\"", [name, "old art/a.png"]) == Outcome { files: [name] }
+  expect outcome_in_level("\"{path}{name}\"", [name, "old art/a.png", "music/"])
+    == Outcome { files: [name] }
 }
 
 test "a string that may be one name in an unseen place gets no warning about its words" {
@@ -373,4 +374,83 @@ test "a missing name in a list gets its warning, wherever it is" {
   other = each("music/a.ogg", "../../art/hills.png", "sky.png")
   list = each("{other}, gone.png", "gone.png, {other}")
   expect outcome_in_level("\"{list}\"").warnings == ["gone.png"]
+}
+
+// What may follow a name in its string.
+table Tail    | text: Str {
+  anchor      | "#start"
+  query       | `?v={}`
+  fixed_query | "?v=1&w=2"
+  line_break  | `\n`
+  more_lines  | `\r\nwait {}`
+  column      | `\t2`
+  full_stop   | "."
+  sentence    | "... is next"
+  number      | ", 2"
+  bracket     | ");"
+  tag         | "<br>"
+  plain_name  | " logo.png"
+  climbing    | `, ../../art/run_{}.png`
+}
+
+const joined_names: List<Text> = [
+  `{}/hills.png`,
+  `{}/art/run_{}.png`,
+  `{}_1.png`,
+  `../{}/1.lvl`,
+  `bg_{}.png`,
+  `art/run_{}.png`,
+  `art/run_{}`,
+]
+
+test "whatever follows a joined name, it brings in what it does when written out" (joiner: Joiner) {
+  name = each(joined_names)
+  unseen = each<List<Str>>([], ["music/"])
+  for tail in Tail.all {
+    text = name + tail.text
+    written = outcome_in_level("\"{text}\"", unseen)
+    expect outcome_in_level("\"{name}\"", unseen).files.all(file => written.files.has(file))
+    expect (text, outcome_in_level(joiner.source(text, "n"), unseen)) == (text, written)
+  }
+}
+
+test "what follows a joined name never hides it, wherever the join is" (
+  name_at: u8,
+  tail: Tail,
+  neighbors: List<Neighbor>,
+  formula: Formula,
+  joiner: Joiner,
+  is_single_quoted: Bool,
+  container: Container,
+) {
+  name = joined_names[name_at % joined_names.size]
+  before = neighbors.map(neighbor => neighbor.text).join("")
+  text = name + tail.text
+  [written, joined] = ["\"{text}\"", joiner.source(text, formula.source())].map(source => {
+    script = "{before}load({source}, \"x\")"
+    quoted = if is_single_quoted { script.replace("\"", "'") } else { script }
+    outcome_in_level(container.holding(quoted), []).files
+  }) else panic("two went in")
+
+  expect written.all(file => joined.has(file))
+}
+
+test "a name that's cut between two strings counts, whatever follows it" {
+  tail = each(Tail.all).text.replace(`{}`, "1")
+  expect outcome_in_level("\"art/hi\" .. \"lls.png{tail}\"").files.has("art/hills.png")
+}
+
+test "a pattern that's added to a whole name counts, whatever follows that name" {
+  tail = each(Tail.all).text.replace(`{}`, "1")
+  line =
+    each("bg_%d.png + \"/art/hills.png{tail}\"", "\"art/run_\" + n + \".png{tail} \" + bg_%d.png")
+  expect outcome_in_level(line, []).files.has("levels/w1/bg_1.png")
+}
+
+test "a name that begins with a variable after other text isn't followed, whatever follows it" (
+  joiner: Joiner,
+) {
+  text = each("show ", `show\n`, "--", "<img src='", `{}.pngs `) + `{}.png`
+  found = outcome_in_level(joiner.source(text + each(Tail.all).text.replace("logo.png", "x"), "n"))
+  expect not found.files.has("logo.png")
 }
