@@ -11,7 +11,7 @@
 4. A chain that we're shown is real, begins at a starting level, goes through open doors, and is as short as any that does. The one that `why` shows "with every door open" is as short as any at all, and has each shut door marked.
 5. The demo's folder appears whole or not at all, with nothing left over from an earlier export.
 6. Our own assets are never changed.
-7. A joined name brings in the same files whether its variable part is a plain word or arithmetic, however that's spaced. This yields to rule 12.
+7. A joined name brings in the same files whether its variable part is a plain word or arithmetic, however that's spaced, and whatever follows the name in its string. This yields to rule 12.
 8. A variable name that could match a forbidden file through an open door stops the export, unless that name is swapped.
 9. Any word or quoted string that names a file counts, in any text file, even in a comment. What else is in a string or follows a name never hides a file that it names, apart from the limits that README.md gives.
 10. Only `**` crosses folders.

@@ -122,6 +122,8 @@ Other ways to write a variable part, such as `%(n)d`, `%0*d` and braces inside b
 
 A join is followed if it's made with `..` or `+` on one line, even in a script that's held in a JSON or XML value. Each variable part, at the start, middle or end, can be arithmetic: names, numbers, calls and bracketed terms with `+`, `-`, `*`, `/`, `//`, `%` or `^` between them, with or without spaces. So `"run_" .. floor(t) % 2 .. ".png"` is read as `"run_{}.png"`, and a chain shows it that way. A comma, a semicolon, a closing bracket or the next statement ends the name.
 
+Whatever follows a joined name, it brings in what it does when written out. So `world .. "/1.lvl#start"` reaches w2/1.lvl, as `"{world}/1.lvl#start"` does, and `"run_" .. n .. ".png\n"` reaches run_1.png.
+
 These joins aren't followed:
 - one that's split over two lines or two statements
 - one that's made another way, such as by PHP's `.` or by `concat(a, b)`
@@ -132,7 +134,7 @@ These joins aren't followed:
 
 Their pieces are read as names of their own, which **can ship too much or too little**. If `"run_" .. n` is on one line and `.. ".png"` on the next, the second is read as `"{}.png"`. That brings in every .png at the top and beside the script. Pieces such as `"worlds/w"` and `"/sky.png"` may match nothing, and then get a warning at most. So keep a join on one line, or name what it misses in a comment, such as `-- worlds/w*/sky.png`.
 
-A joined name whose only fixed text is a dot and an extension, even a plain `name .. ".png"`, gets a warning if it matches anything, once for each file that holds it. What it matches is still shipped. A name that's written out, such as `"*.png"` or `"{name}.png"`, gets none.
+A joined name whose only fixed text is a dot and an extension, even a plain `name .. ".png"` or the one in `name .. ".png is missing"`, gets a warning if it matches anything, once for each file that holds it. What it matches is still shipped. A name that's written out, such as `"*.png"` or `"{name}.png"`, gets none.
 
     hero/h.cpp:1: warning: "{}.png" is known only by its extension
 

@@ -78,10 +78,18 @@ fn Reader.read_region(edit self, region: Region) {
   }
 }
 
-// This tells a piece of a name from the code between two strings.
+// This tells a piece of a name from the code between two strings. Any text may follow the end of a
+// path, as in "/1.lvl?at=2".
 fn may_begin_name(text: Str) -> Bool {
   first = text.get(0) else return false
-  (is_in_identifier(first) or name_openers.has(first)) and text.bytes.find_in(code_marks) is none
+  (is_in_identifier(first) or name_openers.has(first))
+    and (text.bytes.find_in(code_marks) is none or begins_with_path(text))
+}
+
+// The code after a string may also have a dot, in a join or a method's call.
+fn begins_with_path(text: Str) -> Bool {
+  word = scanner.first_word(text)
+  (word.has('/') or word.has('.')) and not word.starts_with("..") and text.get(word.size) != '('
 }
 
 // If the string at this position is joined to anything, notes the name and returns its last

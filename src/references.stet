@@ -67,14 +67,14 @@ fn Resolver.read_line(edit self, edit findings: Findings, text: Str, line: Size)
   // The pieces of a join get no warning if the whole name matched, or got one itself.
   var excused = Set<Text>(), spans = List<joins.Span>()
   for name in joins.names_in(text) {
-    matched = @look_up_joined(edit findings, name.spelling, line)
+    matched = @look_up_joined(edit findings, name, line)
     if not matched.is_empty() {
       for whole in matched {
         if names.has_only_extension(whole) { @warn(edit findings, whole, line, :only_extension) }
       }
 
       excused.extend(pieces_of(name, matched))
-      may_be_list = @may_be_list(name.spelling, findings.folder)
+      may_be_list = @may_be_list(name.spelling, matched, findings.folder)
       spans.extend(if may_be_list { name.inner_variables() } else { name.variables })
     } else if not name.strings.any(string => @is_found(edit findings, string, line))
         and @looks_like_asset(name.spelling) {
@@ -91,8 +91,8 @@ fn Resolver.read_line(edit self, edit findings: Findings, text: Str, line: Size)
       if not looks_like_list(spelling) { excused.extend(scanner.names_in(spelling)) }
     }
 
-    for missing in @look_within(edit findings, spelling, line) {
-      if not excused.has(missing) { @warn(edit findings, missing, line, :unmatched) }
+    for missing in @look_within(edit findings, spelling, line, excused) {
+      @warn(edit findings, missing, line, :unmatched)
     }
 
     false
@@ -110,15 +110,9 @@ fn Resolver.read_line(edit self, edit findings: Findings, text: Str, line: Size)
 
 // Returns the words in a join's strings that are pieces of these names.
 fn pieces_of(join: joins.Joined, wholes: [Text]) -> List<Text> {
-  var pieces = List<Text>()
-  for string in join.strings {
-    scanner.scan_line(string, word => {
-      if wholes.any(whole => whole.contains(word)) { pieces.push(word) }
-      false
-    })
-  }
-
-  pieces
+  join.strings
+    .flat_map(string => scanner.names_in(string))
+    .filter(word => wholes.any(whole => whole.contains(word)))
 }
 
 // Only a name's first use adds references.
@@ -168,36 +162,55 @@ fn Resolver.has_name_for(edit self, pattern: Pattern) -> Bool {
 }
 
 // For a word that isn't whole, looks up the names within it. Returns what deserves a warning.
-fn Resolver.look_within(edit self, edit findings: Findings, word: Str, line: Size) -> List<Text> {
+fn Resolver.look_within(
+  edit self,
+  edit findings: Findings,
+  word: Str,
+  line: Size,
+  excused: Set<Text>,
+) -> List<Text> {
   var missing = List<Text>(), has_matched = false
   for name in scanner.names_within(word) {
-    if @is_found(edit findings, name, line) {
+    if @is_found(edit findings, name, line) or excused.has(name) {
       has_matched = true
     } else if @looks_like_asset(name) {
       missing.push(name)
     }
   }
 
-  if not has_matched and @looks_like_asset(word) { [word] } else { missing }
+  if not has_matched and not excused.has(word) and @looks_like_asset(word) {
+    [word]
+  } else {
+    missing
+  }
 }
 
-// Returns the joined name if it matches, or else its words that do, as in <img src="run_{}.png">.
-// One that begins with a variable doesn't count, or "can't load " .. name .. ".png" would bring in
-// every picture.
+// Returns the joined name if it matches and, unless it's whole, its words that do, as in
+// <img src="run_{}.png">. Only the first may begin with a variable, or
+// "can't load " .. name .. ".png" would bring in every picture. A word that's all in one string is
+// left to be read with that string.
 fn Resolver.look_up_joined(
   edit self,
   edit findings: Findings,
-  spelling: Str,
+  join: joins.Joined,
   line: Size,
 ) -> List<Text> {
-  whole = @look_up(edit findings, spelling, line)
-  var matched: List<Text> = if whole is :unmatched { [] } else { [spelling] }
+  whole = @look_up(edit findings, join.spelling, line)
+  var matched: List<Text> = if whole is :unmatched { [] } else { [join.spelling] }
   if whole.is_whole { return matched }
-  scanner.scan_line(spelling, part => {
-    if not part.contains(`{}`) or part.starts_with(`{}`) { return false }
-    fit = @look_up(edit findings, part, line)
-    if fit is not :unmatched { matched.push(part) }
-    fit.is_whole
+
+  leading = scanner.names_at_start(join.spelling)
+  unjoined = Set.of(join.strings.flat_map(string => scanner.names_in(string)))
+  scanner.scan_line(join.spelling, word => {
+    for name in [word] + scanner.names_within(word) {
+      if name.starts_with(`{}`) and not leading.has(name) { continue }
+      if not name.contains(`{}`) and unjoined.has(name) { continue }
+      fit = @look_up(edit findings, name, line)
+      if fit is not :unmatched { matched.push(name) }
+      if name == word and fit.is_whole { return true }
+    }
+
+    false
   })
 
   matched
@@ -210,10 +223,11 @@ fn Resolver.warn(edit self, edit findings: Findings, spelling: Str, line: Size, 
 }
 
 // In "sky.png" + run_%d.png the string is a whole name already, so the rest may be another one.
-fn Resolver.may_be_list(edit self, spelling: Str, folder: Str) -> Bool {
-  inner = spelling.trim_prefix(`{}`).trim_suffix(`{}`)
-  inner != spelling
-    and names.readings(inner, folder).any(pattern => @targets_of(pattern) is not none)
+fn Resolver.may_be_list(edit self, spelling: Str, matched: [Text], folder: Str) -> Bool {
+  (spelling.starts_with(`{}`) or spelling.ends_with(`{}`)) and matched.any(name => {
+    inner = name.trim_prefix(`{}`).trim_suffix(`{}`)
+    names.readings(inner, folder).any(pattern => @targets_of(pattern) is not none)
+  })
 }
 
 // Adds a reference for each reading of the name that matches something, and says whether any did.

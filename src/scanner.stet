@@ -79,6 +79,8 @@ pub fn quoted_at(line: Str, at: Size) -> Str? {
 
 pub fn is_word(text: Str) -> Bool { end_of_word(text, 0) == text.size }
 
+pub fn first_word(text: Str) -> Str { text[..end_of_word(text, 0)] }
+
 // Every string and word in the text, and the names within those words.
 pub fn names_in(text: Str) -> List<Text> {
   var names = List<Text>()
@@ -89,6 +91,12 @@ pub fn names_in(text: Str) -> List<Text> {
   })
 
   names
+}
+
+// The word that begins the text, and the name within it that does.
+pub fn names_at_start(text: Str) -> List<Str> {
+  word = first_word(text).trim_suffix(`\`)
+  [word] + names_within(word).first_items(1).filter(name => word.starts_with(name))
 }
 
 // What a word may mean if it isn't a name itself: its lines, if it has an escape such as \n, each
