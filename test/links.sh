@@ -147,6 +147,13 @@ expect_exit 2 "$PROGRAM" export plan game game/w1/away --replace
 test -L game/w1/away
 test -e outside/key.png
 
+# Nor may OUT go through a link in the assets, to files that the game uses.
+mkdir outside/w1
+echo song > outside/w1/song.ogg
+expect_exit 2 "$PROGRAM" export plan game game/w1/away/w1 --replace
+expect_text err "OUT can't be inside the assets"
+test -e outside/w1/song.ogg
+
 # A name climbs from the link that its file was reached through.
 echo ../fire/ash.png ../backdrop.png > game/art/hero.sprite
 export_level 0 shared/hero.sprite
