@@ -10,7 +10,7 @@
 3. Nothing else is in the demo: files that only refer to each other, or that only shut doors lead to, stay behind.
 4. A chain that we're shown is real, begins at a starting level, goes through open doors, and is as short as any that does. The one that `why` shows "with every door open" is as short as any at all, and has each shut door marked.
 5. The demo's folder appears whole or not at all, with nothing left over from an earlier export.
-6. Our own assets are never changed.
+6. Our own assets are never changed. An OUT that's inside them, or is spelled through a link in them, is never written.
 7. A joined name brings in the same files whether its variable part is a plain word or arithmetic, however that's spaced, and whatever follows the name in its string. This yields to rule 12.
 8. A variable name that could match a forbidden file through an open door stops the export, unless that name is swapped.
 9. Any word or quoted string that names a file counts, in any text file, even in a comment. What else is in a string or follows a name never hides a file that it names, apart from the limits that README.md gives.
@@ -51,7 +51,12 @@
 - In a joined name, `a + b` is one variable part, and `a .. b` is two.
 - A file is text if it has no zero in its first 8,000 bytes, has only zeros after its first one, or begins with UTF-16's byte-order mark.
 - Links that stay inside the assets are followed, and shipped as plain files and folders. A dangling link counts as missing. An absolute link stays inside if it begins with the assets' real path, or with the one on the command line.
-- The runtime prints advice about package.stet in one case, as only it may read the working folder: ASSETS is a relative path that's a link or has several folders, as `src/game` does, and an absolute link that leaves the assets has that same path in it, as `/backup/src/game/art` does.
+- An OUT that's spelled through a link in the assets is refused even if `..` then leads away again, as in `game/music/../demo`.
+- The runtime may print advice about package.stet, as only it may read outside the plan, the assets and OUT. That changes no answer. It does so:
+  - if ASSETS is a relative path that's a link or has several folders, as `src/game` does, and an absolute link that leaves the assets has that same path in it, as `/backup/src/game/art` does
+  - before refusing an OUT that reaches a link in the assets by an unusual way, such as through another link
+  - if a step of OUT is outside the assets, but could be taken for a link in them. That's when it has such a link's name or the assets have a locked folder, and a link or `..` follows. It's also when OUT has the same last steps as such a link, as `/backup/game/music` does.
+  - before refusing some OUTs that hold the assets or climb out of a missing folder
 - A link in a forbidden folder makes its target forbidden too, as a hard link does.
 - The export stops if an open door could lead to something that can't be read: a pipe, a file or folder without permission, a link that leaves the assets or loops, or a path through more than three links to folders.
 - Copies follow the umask, but a private file stays private and a program stays executable. Times and empty folders aren't kept.

@@ -28,6 +28,7 @@ Each command takes the plan and the assets folder:
     levels/world2/lava.lvl
 
 - `export` needs a new or empty folder. With `--replace` it swaps out an existing one, and **deletes all that it held**. If a forbidden file is reached, and isn't swapped, it writes nothing and shows a shortest chain to that file.
+- OUT can't be inside the assets, or hold them or the plan. One that's spelled through a link in the assets counts as inside them: with `game/music -> ../music`, game/music/w1 is refused, though game/../demo is fine. **That folder isn't protected when it's named directly,** as music/w1, or by a link to it that's outside the assets.
 - `why` with no file explains every file that's reached. If something that's reached can't be read, it says of a file that stays behind that no start leads to it, "unless through a file that can't be read".
 - `list` is a dry run, which prints what would be copied.
 
@@ -174,7 +175,7 @@ Here an *unseen place* is a locked folder, or a link that isn't followed.
 - Whatever is shut or swapped, no forbidden file is copied, even as a stand-in.
 - Nothing is written if a reached name would hold a forbidden file, if something that's reached can't be read, or if a `forbid` line covers a link that leaves the assets. Nothing else that the search finds stops an export.
 - An export that succeeds has copied exactly the names that were reached: a swapped one from its own line's stand-in, and every other from its own file. That a copy has the right bytes and permissions is only tested.
-- Only `export` writes, and only by saving one folder at OUT. It first checks that OUT isn't inside the assets, and doesn't hold them or the plan. It only asks to replace OUT with `--replace`. Stet's library compares the paths and saves the folder. That the assets are untouched, and that the demo appears whole or not at all despite kills, power cuts, failing disks and a second export, are only tested.
+- Only `export` writes, and only by saving one folder at OUT. It first checks that OUT isn't inside the assets or spelled through a link in them, and doesn't hold them or the plan. It only asks to replace OUT with `--replace`. Stet's library compares the paths and saves the folder. That the check finds each such link, that the assets are untouched, and that the demo appears whole or not at all despite kills, power cuts, failing disks and a second export, are only tested.
 
 ### Checked on every run
 
@@ -182,4 +183,4 @@ If a file that's to be copied has changed its size, time or inode since it was l
 
 ### How the rest is tested
 
-Every short name and plan line is compared with a simple model of a small game. So are whole runs, on generated games with relative names, `**`, and plans of several files, folders, patterns, shut doors and swaps, down to each line of each chain and each dead end. Joined names are tried with generated arithmetic, quotes and neighbors, alone and inside JSON and XML. Links are tried on a real disk, spelled in each way, and locked folders only on a simulated one.
+Every short name and plan line is compared with a simple model of a small game. So are whole runs, on generated games with relative names, `**`, and plans of several files, folders, patterns, shut doors and swaps, down to each line of each chain and each dead end. Joined names are tried with generated arithmetic, quotes and neighbors, alone and inside JSON and XML. Links are tried on a real disk, spelled in each way, and so is each short spelling of OUT, but locked folders only on a simulated one.

@@ -44,7 +44,7 @@ pub fn route(top_path: Path, top: io.Folder, link: Str) -> Route {
   if here.is_empty() { :to_top } else { :inside }
 }
 
-fn steps_of(path: Str) -> List<Text> {
+pub fn steps_of(path: Str) -> List<Text> {
   path.split('/').filter(step => step is not "" | ".").map(step => "{step}")
 }
 

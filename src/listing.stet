@@ -10,6 +10,9 @@ const max_folder_links = 3
 const not_followed = "the link is absolute, leaves the assets or may not be followed"
 const leads_back = "it leads back to a folder above it"
 
+// `links` has the real path of every link, apart from any in a locked folder.
+pub data Listing { catalog: Catalog, links: List<Text>, has_locked_folder: Bool }
+
 // A folder to list. `prefix` goes before its entries' names, and `trail` has the real path of each
 // folder on the way to it, ending with its own.
 data Pending { prefix: Text, trail: List<Text>, link_count: Size }
@@ -22,20 +25,21 @@ fn unknown(reason: Str, leaves_assets: Bool = false) -> Found {
 
 // What can't be seen into is listed as unknown, and only matters if a reference or a line of the
 // plan could lead there.
-pub fn list(top_path: Path, top: io.Folder) -> Catalog {
-  var assets = List<Asset>()
+pub fn list(top_path: Path, top: io.Folder) -> Listing {
+  var assets = List<Asset>(), seen_links = Set<Text>(), has_locked_folder = false
   var pending: List<Pending> = [Pending { prefix: "", trail: [""], link_count: 0 }]
   while pending.pop() is some(folder) {
     entries = top.list_names(folder.real_path()) catch e {
       name = folder.prefix.strip_suffix("/") else fail e
       if e.reason is not :denied { fail e }
       assets.push(Asset { name, content: :unknown(Obstacle { reason: e.unquoted() }) })
+      has_locked_folder = true
       continue
     }
 
     for entry in entries {
       name = folder.prefix + entry
-      found = examine(top_path, top, folder, entry) catch e {
+      found = examine(top_path, top, folder, entry, edit seen_links) catch e {
         if e.reason is not :denied { fail e }
         unknown(e.unquoted())
       }
@@ -49,16 +53,23 @@ pub fn list(top_path: Path, top: io.Folder) -> Catalog {
     }
   }
 
-  Catalog(assets)
+  Listing { catalog: Catalog(assets), links: seen_links.keys(), has_locked_folder }
 }
 
 fn Pending.real_path(self) -> Str { @trail[@trail.size - 1] }
 
-fn examine(top_path: Path, top: io.Folder, folder: Pending, entry: Str) -> Found {
+fn examine(
+  top_path: Path,
+  top: io.Folder,
+  folder: Pending,
+  entry: Str,
+  edit seen_links: Set<Text>,
+) -> Found {
   var path: Text = "{folder.real_path()}/{entry}".trim_prefix("/")
   var stat = top.stat(path) else return :nothing
   var link_count = folder.link_count
   if stat.kind is :link {
+    seen_links.add(path)
     route = links.route(top_path, top, path)
     if route is :outside { return unknown(not_followed, leaves_assets: true) }
     if route is :to_top { return unknown(leads_back) }

@@ -4,7 +4,7 @@ with Fs, Disk, FileInfo, FileControl = FakeDisk.new()
 
 // Each name is followed by its real path, or by a question mark if it can't be seen into.
 fn listed() -> List<Text> {
-  list("game", io.Folder.open_to_read("game")).assets.map(asset => match asset.content {
+  list("game", io.Folder.open_to_read("game")).catalog.assets.map(asset => match asset.content {
     :file(original) => "{asset.name} {original.path}"
     :unknown(_) => "{asset.name} ?"
   })
@@ -64,6 +64,6 @@ test "a link into a folder that can't be entered is unknown, and not dangling" {
   file_details.chmod("game/locked", 0o000)
   expect listed() == ["link ?", "locked ?"]
 
-  link = list("game", io.Folder.open_to_read("game")).assets[0]
+  link = list("game", io.Folder.open_to_read("game")).catalog.assets[0]
   expect link.content is :unknown(obstacle) and not obstacle.leaves_assets
 }

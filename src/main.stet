@@ -5,10 +5,11 @@ import io
 import sockets
 import system
 import ./catalog { Catalog }
+import ./destination
 import ./listing
 import ./names
 import ./pattern { Pattern }
-import ./plan { PlanError }
+import ./plan { Plan, PlanError }
 import ./report
 import ./scanner
 import ./shipping
@@ -22,6 +23,7 @@ claim never uses shipping.ship except [export]
 const cleanup_time = 30s
 const exit_refused: u8 = 1
 const exit_failed: u8 = 2
+const misplaced_out = "OUT can't be inside the assets, or hold them or the plan"
 
 // Ships only the assets that a game's starting levels can reach. PLAN is a file of lines such as
 // "start levels/1.lvl", "forbid levels/world3" and "shut levels/8.lvl -> levels/world3", whose
@@ -86,40 +88,50 @@ fn describe(problem: PlanError) -> Text {
 fn run(command: Command) -> u8 {
   match command {
     :export(plan_file, folder, out, options) =>
-      export(plan_file.path(), folder.path(), out.path(), options)
+      export(plan_file.path(), folder.path(), out, options)
     :list(plan_file, folder, options) => list(plan_file.path(), folder.path(), options)
     :why(plan_file, folder, asked) => why(plan_file.path(), folder.path(), asked)
   }
 }
 
+fn read_plan(plan_file: Path) -> Plan { plan.parse(scanner.decode(io.read(plan_file))) }
+
 fn take_survey(plan_file: Path, folder: Path, top: io.Folder) -> Survey {
-  rules = plan.parse(scanner.decode(io.read(plan_file)))
-  Survey(top, listing.list(folder, top), rules)
+  rules = read_plan(plan_file)
+  Survey(top, listing.list(folder, top).catalog, rules)
 }
 
 fn print_problems(survey: Survey) {
   for line in report.warnings(survey) + report.stops(survey) { io.print_error(line) }
 }
 
-fn export(plan_file: Path, folder: Path, out: Path, options: ExportOptions) -> u8 {
-  // Nothing is written among the assets, or over them or the plan.
+fn export(plan_file: Path, folder: Path, target: cli.File, options: ExportOptions) -> u8 {
+  // Nothing is written among the assets, through a link in them, or over them or the plan.
   claim before shipping.ship(_, _, to, may_replace) {
-    to == out
+    to == target.path()
       and io.is_within(to, folder) returned false
       and io.is_within(folder, to) returned false
       and io.is_within(plan_file, to) returned false
+      and destination.goes_through_link(target.setting(), folder, _) returned false
       and may_replace == options.replace
   }
 
   // It only reports success if the demo was written.
   claim if succeeds and result == 0 { shipping.ship returned true }
 
+  out = target.path()
   if io.is_within(out, folder) or io.is_within(folder, out) or io.is_within(plan_file, out) {
-    fail Mistake { message: "OUT can't be inside the assets, or hold them or the plan" }
+    fail Mistake { message: misplaced_out }
   }
 
   top = io.Folder.open_to_read(folder)
-  survey = take_survey(plan_file, folder, top)
+  rules = read_plan(plan_file)
+  found = listing.list(folder, top)
+  if destination.goes_through_link(target.setting(), folder, found) {
+    fail Mistake { message: misplaced_out }
+  }
+
+  survey = Survey(top, found.catalog, rules)
   print_problems(survey)
 
   // A signal cancels the copy, which then removes its unfinished folder.

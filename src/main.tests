@@ -1520,3 +1520,14 @@ test "a joined name ships with no warning, even if text follows it" with scenari
       == CommandResult { stdout: "art/jump_1.png\nart/run_1.png\nlog.lua\nmain.js\n" }
   })
 }
+
+test "OUT can't go through a link in a folder whose names can't be read" with scenarios {
+  with_game(() => {
+    game = io.Folder.open_to_edit("game")
+    file_details.make_symlink_below(game, "w3/art", "../art")
+    file_details.set_metadata(game, "w3", mode: 0o100)
+    expect run_command("export plan game game/w3/art/../../demo")
+      == failure("OUT can't be inside the assets, or hold them or the plan")
+    expect run_command("export plan game game/../demo").exit_code == 0
+  })
+}
