@@ -38,3 +38,21 @@ check('"{i}This is line @ of the story.{/i}"', LINES, [], limit)
 check('"{name} took the gold @. Score: {n}"', LINES, [], limit)
 check('"*He sighs @ times.*"', LINES, [], limit)
 check('load(root .. "/sprites/enemy@/run_" .. n .. ".png")', ENEMIES, FRAMES, limit)
+
+# Nor does it matter where a line's variable parts are, how they're written, or where its file is.
+for variable in ["{name}", "%s", "%d", "*", "**", "$name"]:
+    check(f'"{variable} takes @ coins. {variable} leaves."', LINES, [], limit)
+for form in [
+    '"{a} @. {b}"',
+    '"{a}/walk_@.{b}"',
+    '"{a}/enemy@/walk.{b}"',
+    '"sprites{who} has @ lives."',
+    '"s{a} drop the key @.{b}"',
+    'say(name .. " took the gold @. Score: " .. n)',
+    'say("@ coins. " .. name .. " leaves." .. mood)',
+]:
+    for script in ["story.txt", "sprites/story.txt"]:
+        check(form, LINES, [], limit, script)
+os.remove("game/sprites/story.txt")
+for form in ["**/enemy@/*.png", "{top}/enemy@/run_%d.{kind}", "sprites/*y@/run_*", "**y@/**"]:
+    check(form, ENEMIES, FRAMES, limit)
