@@ -183,4 +183,4 @@ If a file that's to be copied has changed its size, time or inode since it was l
 
 ### How the rest is tested
 
-Every short name and plan line is compared with a simple model of a small game. So are whole runs, on generated games with relative names, `**`, and plans of several files, folders, patterns, shut doors and swaps, down to each line of each chain and each dead end. Joined names are tried with generated arithmetic, quotes and neighbors, alone and inside JSON and XML. Links are tried on a real disk, spelled in each way, and so is each short spelling of OUT, but locked folders only on a simulated one.
+Every short name and plan line is compared with a simple model of a small game. So are whole runs, on generated games with relative names, `**`, and plans of several files, folders, patterns, shut doors and swaps, down to each line of each chain and each dead end. Long scripts of dialogue and of names with variable parts are timed in a game of 40,000 files. Joined names are tried with generated arithmetic, quotes and neighbors, alone and inside JSON and XML. Links are tried on a real disk, spelled in each way, and so is each short spelling of OUT, but locked folders only on a simulated one.

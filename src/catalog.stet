@@ -74,7 +74,27 @@ pub fn Catalog.targets(self, pattern: Pattern) -> List<Size> {
   // Nor is any unknown place where one could be, and nothing else is returned.
   claim are_targets(self, pattern, result)
 
-  @matching(pattern) + @unknowns.filter(place => pattern.may_match_inside(@name_of(place)))
+  @matching(pattern) + @unknowns_for(pattern)
+}
+
+// The same, for a caller who knows that no other file's name could match.
+pub fn Catalog.targets_among(self, suspects: [Size], pattern: Pattern) -> List<Size> {
+  proved require every file, asset in @assets {
+    if could_be(pattern, asset.name.bytes) { suspects.has(file) }
+  }
+
+  claim are_targets(self, pattern, result)
+
+  suspects.filter(file => pattern.matches(@name_of(file))) + @unknowns_for(pattern)
+}
+
+fn Catalog.unknowns_for(self, pattern: Pattern) -> List<Size> {
+  @unknowns.filter(place => pattern.may_match_inside(@name_of(place)))
+}
+
+pub fn Catalog.count_with_prefix(self, prefix: Str) -> Int {
+  @assets.partition_point(asset => asset.name < prefix or asset.name.starts_with(prefix))
+    - @assets.partition_point(asset => asset.name < prefix)
 }
 
 // Returns just what has a name that the pattern matches.

@@ -67,6 +67,28 @@ pub proof fn stays_at_its_depth(pattern: Pattern, name: [u8]) {
   counts_slashes(pattern.parts, rest, rest.size)
 }
 
+// A matching name has the text of each fixed part in it.
+pub proof fn keeps_fixed_text(pattern: Pattern, name: [u8]) {
+  require could_be(pattern, name)
+  claim every part in pattern.parts {
+    if part is :fixed(text) {
+      any at in 0..=name.size { appears_at(name, text.bytes, at) }
+    }
+  }
+
+  spec rest = name[pattern.prefix.size..]
+  has_fixed_text(pattern.parts, rest, rest.size)
+  prove every part in pattern.parts {
+    if part is :fixed(text) {
+      every at in 0..=rest.size {
+        if appears_at(rest, text.bytes, at) {
+          appears_at(name, text.bytes, pattern.prefix.size + at)
+        }
+      }
+    }
+  }
+}
+
 // This never backtracks, so many variable parts in one name can't make it slow.
 pub fn Pattern.matches(self, name: [u8]) -> Bool {
   claim result == could_be(self, name)
@@ -74,8 +96,12 @@ pub fn Pattern.matches(self, name: [u8]) -> Bool {
   if not name.starts_with(@prefix.bytes) { return false }
   rest = name[@prefix.size..]
 
-  // Most names are ruled out by their endings, which needs no table.
+  // Most names are ruled out by their endings or by text that they lack, which needs no table.
   if @parts.last() is some(:fixed(ending)) and not rest.ends_with(ending.bytes) { return false }
+  proof if spells(@parts, rest, rest.size) { has_fixed_text(@parts, rest, rest.size) }
+  for part in @parts {
+    if part is :fixed(text) and rest.find_bytes(text.bytes) is none { return false }
+  }
 
   var ends = List.filled(rest.size + 1, false)
   ends[0] = true

@@ -2,6 +2,7 @@
 import ./arithmetic
 import ./catalog { Catalog, are_targets }
 import ./escapes
+import ./index { Index, is_index_of }
 import ./joins
 import ./names
 import ./pattern { Pattern }
@@ -20,11 +21,13 @@ pub type Resolver {
   catalog: read Catalog,
   extensions: Set<Text>,
   top_folders: Set<Text>,
+  index: Index = Index(),
   known_targets: Map<Pattern, Frozen<List<Size>>> = Map(),
   pub readonly warnings: List<Warning> = [],
 }
   // What's remembered about a pattern is never wrong.
   claim every pattern, targets in @known_targets { are_targets(@catalog, pattern, targets) }
+  claim is_index_of(@index, @catalog)
 
 pub fn Resolver.new(catalog: Catalog) -> Resolver {
   var extensions = Set<Text>(), top_folders = Set<Text>()
@@ -266,10 +269,12 @@ fn Resolver.targets_of(edit self, pattern: Pattern) -> Frozen<List<Size>>? {
 
   // The catalog is only searched once for a pattern with a variable part.
   claim if not pattern.parts.is_empty() { @known_targets.has(pattern) }
-  claim if (old @known_targets).has(pattern) { Catalog.targets never called }
+  claim if (old @known_targets).has(pattern) {
+    Catalog.targets never called and Index.targets never called
+  }
 
   if not @known_targets.has(pattern) {
-    found = @catalog.targets(pattern)
+    found = @index.targets(@catalog, pattern)
     if found.is_empty() and pattern.parts.is_empty() { return none }
     @known_targets[pattern] = Frozen.of(found)
   }

@@ -186,3 +186,29 @@ proof fn counts_slashes(parts: [Part], name: [u8], end: Int) {
     }
   }
 }
+
+// A name that the parts spell has each one's fixed text in it.
+proof fn has_fixed_text(parts: [Part], name: [u8], end: Int) {
+  require spells(parts, name, end)
+  claim every part in parts {
+    if part is :fixed(text) {
+      any at in 0..=name.size { appears_at(name, text.bytes, at) }
+    }
+  }
+
+  if parts.last() is some(last) {
+    spec before = parts[..parts.size - 1]
+    prove every cut in 0..=end {
+      if spells(before, name, cut) and fits(last, name, cut, end) {
+        every part in parts {
+          if part is :fixed(text) {
+            any at in 0..=name.size { appears_at(name, text.bytes, at) }
+          }
+        }
+      }
+    } by {
+      has_fixed_text(before, name, cut)
+      prove if last is :fixed(text) { appears_at(name, text.bytes, cut) }
+    }
+  }
+}
