@@ -11,12 +11,13 @@ const code_marks = ascii_set(",;=()[]<>")
 pub data Span { from: Size, to: Size }
 
 // The spelling has {} for every part that isn't a quoted string. `quoted` runs from the first of
-// those strings to the last.
+// those strings to the last. A seam is where two of them meet, which may be inside a word.
 pub data Joined {
   spelling: Text = "",
   strings: List<Text> = [],
   variables: List<Span> = [],
   quoted: Span,
+  has_seam: Bool = false,
 }
 
 // The variable parts that have a string on each side.
@@ -117,17 +118,20 @@ fn Reader.read_join(edit self, region: Region, at: Size, limit: Size) -> Span? {
 
 // Returns the name that the operands from this position spell, and the last of them.
 fn Reader.read_operands(edit self, from: Size) -> (Joined, Span) {
-  var name = Joined { quoted: Span { from, to: from } }, at = from
+  var name = Joined { quoted: Span { from, to: from } }, at = from, follows_string = false
   loop {
     operand = Span { from: at, to: @end_of_operand(at) }
     if literals.starting_at(@line, at) is some(fixed) {
       name.spelling.add(fixed.text)
       name.strings.push(fixed.text)
       name.quoted.to = operand.to
+      name.has_seam = name.has_seam or follows_string
+      follows_string = true
     } else {
       name.spelling.add(`{}`)
       @queue_brackets(operand)
       name.variables.push(operand)
+      follows_string = false
     }
 
     at = after_join(@line, operand.to) else return (name, operand)

@@ -113,9 +113,11 @@ fn Resolver.read_line(edit self, edit findings: Findings, text: Str, line: Size)
 
 // Returns the words in a join's strings that are pieces of these names.
 fn pieces_of(join: joins.Joined, wholes: [Text]) -> List<Text> {
-  join.strings
-    .flat_map(string => scanner.names_in(string))
-    .filter(word => wholes.any(whole => whole.contains(word)))
+  words_of(join).filter(word => wholes.any(whole => whole.contains(word)))
+}
+
+fn words_of(join: joins.Joined) -> List<Text> {
+  join.strings.flat_map(string => scanner.names_in(string))
 }
 
 // Only a name's first use adds references.
@@ -203,11 +205,12 @@ fn Resolver.look_up_joined(
   if whole.is_whole { return matched }
 
   leading = scanner.names_at_start(join.spelling)
-  unjoined = Set.of(join.strings.flat_map(string => scanner.names_in(string)))
+  unjoined = if join.has_seam { Set.of(words_of(join)) } else { Set() }
   scanner.scan_line(join.spelling, word => {
+    if not word.contains(`{}`) and not join.has_seam { return false }
     for name in [word] + scanner.names_within(word) {
       if name.starts_with(`{}`) and not leading.has(name) { continue }
-      if not name.contains(`{}`) and unjoined.has(name) { continue }
+      if not name.contains(`{}`) and (not join.has_seam or unjoined.has(name)) { continue }
       fit = @look_up(edit findings, name, line)
       if fit is not :unmatched { matched.push(name) }
       if name == word and fit.is_whole { return true }
