@@ -1531,3 +1531,23 @@ test "OUT can't go through a link in a folder whose names can't be read" with sc
     expect run_command("export plan game game/../demo").exit_code == 0
   })
 }
+
+test "a file can't stand in for itself, even if it isn't reached" with scenarios {
+  files = [("menu.txt", "play\n"), ("ui/title.png", "FULL")]
+  with_files("start menu.txt\nswap ui/title.png <- ./ui/title.png\n", files, () => {
+    expect run_command(each("list plan game", "why plan game", "export plan game demo"))
+      == failure(`line 2 of the plan: "ui/title.png" and its stand-in are the same file`)
+  })
+}
+
+test "a separate file with equal bytes may be a stand-in" with scenarios {
+  files = [
+    ("menu.txt", "title ui/title.png\n"),
+    ("ui/title.png", "SAME"),
+    ("demo/title.png", "SAME"),
+  ]
+  with_files("start menu.txt\nswap ui/title.png <- demo/title.png\n", files, () => {
+    expect run_command("export plan game game/../demo")
+      == CommandResult { stdout: "Exported 2 files, and left 1 behind.\n" }
+  })
+}

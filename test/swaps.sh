@@ -34,6 +34,11 @@ for swapped in $names; do
   done
 done
 
+# A file can't stand in for itself.
+export_swapped 2 art/title.png 'art/title.png <- soft.png'
+expect_text err 'line 3 of the plan: '
+test ! -e demo
+
 # A forbidden file's other names still stop the export, and none of them can be a stand-in.
 for name in demo/soft_boss.png demo/hard_boss.png; do
   export_swapped 0 $name "$name <- demo/title.png"
