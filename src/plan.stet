@@ -207,7 +207,7 @@ pub spec fn is_named_forbidden(plan: Plan, asset: Asset) -> Bool {
   any rule in plan.forbids { covers_asset(rule, asset) }
 }
 
-spec fn are_one_file(a: Asset, b: Asset) -> Bool {
+pub spec fn are_one_file(a: Asset, b: Asset) -> Bool {
   a.content is :file(first)
     and b.content is :file(second)
     and first.stat.device == second.stat.device

@@ -5,9 +5,9 @@ import io
 import system
 import ./assets
 import ./catalog { Catalog }
-import ./plan { forbids_link_out, is_forbidden }
+import ./plan { are_one_file, forbids_link_out, is_forbidden }
 import ./survey { Survey }
-import ./swaps { is_source }
+import ./swaps { is_source, is_swapped }
 
 // Copies the cargo into a new folder, which is built aside, synced and then renamed into place.
 // Returns false, and writes nothing, if the survey found a reason to stop.
@@ -60,6 +60,15 @@ pub fn ship(survey: Survey, top: io.Folder, out: Path, may_replace: Bool) -> Boo
   // A swapped name gets the stand-in that its own line names, and any other gets its own file.
   claim before copy_asset(_, _, _, file, source) {
     is_source(survey.plan.swaps, survey.catalog, file, source)
+  }
+
+  // A swapped name never gets the real file, by any of that file's names.
+  claim before copy_asset(_, _, _, file, source) {
+    if is_swapped(survey.plan.swaps, survey.catalog, file) {
+      file < survey.catalog.assets.size
+        and source < survey.catalog.assets.size
+        and not are_one_file(survey.catalog.assets[file], survey.catalog.assets[source])
+    }
   }
 
   // Every file that was reached is among those to copy.

@@ -64,11 +64,15 @@ pub fn stand_ins(swaps: [Swap], catalog: Catalog) -> Map<Size, StandIn> {
   found
 }
 
+pub spec fn is_swapped(swaps: [Swap], catalog: Catalog, file: Size) -> Bool {
+  any swap in swaps { file_at(catalog, swap.name) == file }
+}
+
 // `source` is the stand-in that a line gives for `file`, or is `file` itself if no line swaps it.
 pub spec fn is_source(swaps: [Swap], catalog: Catalog, file: Size, source: Size) -> Bool {
   (every swap in swaps {
     if file_at(catalog, swap.name) == file { file_at(catalog, swap.stand_in) == source }
-  }) and (source == file or any swap in swaps { file_at(catalog, swap.name) == file })
+  }) and (source == file or is_swapped(swaps, catalog, file))
 }
 
 // The file whose bytes belong at this one's name. A stand-in's own swap doesn't count.

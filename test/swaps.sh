@@ -34,10 +34,16 @@ for swapped in $names; do
   done
 done
 
-# A file can't stand in for itself.
-export_swapped 2 art/title.png 'art/title.png <- soft.png'
-expect_text err 'line 3 of the plan: '
-test ! -e demo
+# A file can't stand in for itself under any of its names, whether or not it's reached.
+for swapped in $names; do
+  for stand_in in $names art/../hard.png; do
+    for text in $swapped ''; do
+      export_swapped 2 "$text" "$swapped <- $stand_in"
+      expect_text err "line 3 of the plan: \"$swapped\" and its stand-in are the same file"
+      test ! -e demo
+    done
+  done
+done
 
 # A forbidden file's other names still stop the export, and none of them can be a stand-in.
 for name in demo/soft_boss.png demo/hard_boss.png; do
