@@ -1,8 +1,7 @@
 # Notes
 
 ## Open questions
-- **May a stand-in be forbidden?** We say no, by rule 2: if its NAME is reached, the export stops. So a thank-you level can't be kept in a forbidden folder.
-- **Should a file be refused as its own stand-in?** We allow `swap a <- a`, and a stand-in that's a link to NAME, as neither is among the mistakes that are refused. The stand-in's bytes are then the real file's, which is the one exception to rule 19. If that file is forbidden, the export still stops.
+None.
 
 ## Rules that always hold
 1. Every file that a chain of open doors leads to from our starting levels is in the demo, whatever a name's variable part turns out to be. A door leads from a text file to each file that a reference in it could match, and is open unless a `shut` line shuts it. A swapped name has its stand-in's references, and not the real file's.
@@ -23,7 +22,7 @@
 16. Every file that a reference in the demo could match is either in the demo or listed as a dead end.
 17. A `forbid` line that covers nothing that can be seen is refused, even if it names something inside a place that can't be seen into.
 18. The working folder isn't read.
-19. A swapped name in the demo holds exactly its stand-in's own bytes, and never the real file's.
+19. A swapped name in the demo holds exactly its stand-in's own bytes, and never the real file, without exception. A `swap` line whose sides are the same file is refused.
 20. Every other file in the demo is an exact copy of its own.
 
 ## Other rules
@@ -59,5 +58,5 @@
   - before refusing some OUTs that hold the assets or climb out of a missing folder
 - A link in a forbidden folder makes its target forbidden too, as a hard link does.
 - The export stops if an open door could lead to something that can't be read: a pipe, a file or folder without permission, a link that leaves the assets or loops, or a path through more than three links to folders.
-- Copies follow the umask, but a private file stays private and a program stays executable. Times and empty folders aren't kept.
+- Copies follow the umask, and their owner may write to them, but a private file stays private and a program stays executable. Times and empty folders aren't kept.
 - Control characters and bytes that aren't UTF-8 are copied exactly in names, but are printed as U+FFFD.

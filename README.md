@@ -64,10 +64,10 @@ The demo can have its own title picture, or a thank-you level in the place of a 
 
     swap ui/title.png <- demo/title.png
 
-`swap NAME <- FILE` makes the demo hold a copy of FILE, the stand-in, at NAME. Each side names exactly one file, never a folder or a pattern, and a NAME can only have one line.
+`swap NAME <- FILE` makes the demo hold a copy of FILE, the stand-in, at NAME. Each side names exactly one file, never a folder or a pattern, and a NAME can only have one line. The plan is refused if the two sides are the same file, by spelling, link or hard link, even if NAME isn't reached. A separate file with equal bytes is fine.
 
 - A swap doesn't bring NAME in. If NAME isn't reached, `export` and `list` warn and go on.
-- The copy has FILE's own bytes and permissions, even if another line swaps FILE. One stand-in may serve several names. Only NAME is swapped, and not a linked file's other names.
+- The copy has FILE's own bytes, even if another line swaps FILE. Its permissions are copied as any file's are, so 444 becomes 644. One stand-in may serve several names. Only NAME is swapped, and not a linked file's other names.
 - **The stand-in's references are followed as if it were at NAME,** since that's where the game will find it. So a relative name in it is read from NAME's folder, and its doors are shut by a FROM that covers NAME. The real file's references aren't followed.
 - NAME may be forbidden, since the real file isn't copied. But if NAME is reached, a stand-in that's forbidden or can't be read stops the export.
 - A reached NAME counts as exported. FILE ships under its own name only if it's reached, and otherwise counts as left behind.
@@ -164,7 +164,7 @@ Here an *unseen place* is a locked folder, or a link that isn't followed.
 - A `forbid` line, or a side of a `shut` line, is refused if it covers nothing that can be seen.
 - A file is forbidden just when a `forbid` line covers its own path, or a link or hard link to it that can be seen. Each unseen place where such a line can't be checked is found.
 - A door is shut just when a `shut` line's FROM covers the name that it leads from, and that line's TO covers the name that it leads to. A line is found to shut no door just when it shuts none of a reached file's.
-- Each side of a `swap` line is one file, and never a folder or a pattern. The line is refused if a side names no file, or if its NAME is already swapped. Working out `.`, `..` and backslashes in a side is only tested.
+- Each side of a `swap` line is one file, and never a folder or a pattern. The line is refused just if a side names no file, if both sides are the same file, or if its NAME is already swapped. Working out `.`, `..` and backslashes in a side is only tested.
 
 **What's reached**
 - A file is reached just when a chain of open doors leads to it from a start. So files that only refer to each other stay behind.
@@ -174,7 +174,7 @@ Here an *unseen place* is a locked folder, or a link that isn't followed.
 **The export**
 - Whatever is shut or swapped, no forbidden file is copied, even as a stand-in.
 - Nothing is written if a reached name would hold a forbidden file, if something that's reached can't be read, or if a `forbid` line covers a link that leaves the assets. Nothing else that the search finds stops an export.
-- An export that succeeds has copied exactly the names that were reached: a swapped one from its own line's stand-in, and every other from its own file. That a copy has the right bytes and permissions is only tested.
+- An export that succeeds has copied exactly the names that were reached: a swapped one from its own line's stand-in, which is never the real file or a link to it, and every other from its own file. That a copy has the right bytes and permissions is only tested.
 - Only `export` writes, and only by saving one folder at OUT. It first checks that OUT isn't inside the assets or spelled through a link in them, and doesn't hold them or the plan. It only asks to replace OUT with `--replace`. Stet's library compares the paths and saves the folder. That the check finds each such link, that the assets are untouched, and that the demo appears whole or not at all despite kills, power cuts, failing disks and a second export, are only tested.
 
 ### Checked on every run

@@ -198,10 +198,11 @@ pub fn Game.stand_in(self, level: Level) -> Level? {
 // The level whose contents the demo has at this one's name.
 pub fn Game.held_at(self, level: Level) -> Level { @stand_in(level) else level }
 
-// The swaps that are left once each name's later lines are dropped.
-pub fn Game.first_swaps(self) -> Swaps {
+// The swaps that are left without those of a level for itself, and then each name's later ones.
+pub fn Game.valid_swaps(self) -> Swaps {
   var kept: Swaps = []
   for swap in @swaps {
+    if swap.name == swap.stand_in { continue }
     if not kept.any(earlier => earlier.name == swap.name) { kept.push(swap) }
   }
 

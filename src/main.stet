@@ -81,6 +81,8 @@ fn describe(problem: PlanError) -> Text {
     :not_a_file(line, spelling) =>
       "line {line} of the plan: \"{spelling}\" isn't the name of one file in the assets"
     :swapped_twice(line, spelling) => "line {line} of the plan: \"{spelling}\" is already swapped"
+    :swapped_for_itself(line, spelling) =>
+      "line {line} of the plan: \"{spelling}\" and its stand-in are the same file"
     :no_start => "the plan has no start line"
   }
 }

@@ -423,13 +423,13 @@ fn expect_whole_run(drawn: Game, spare_start: games.Level, picks: [u8]) {
     if game.starts.is_empty()
         or not (game.starts + game.forbids).all(line => line.covers_any())
         or not game.shuts.all(shut => shut.covers_any())
-        or game.swaps != game.first_swaps() {
+        or game.swaps != game.valid_swaps() {
       write_file("plan", game.plan())
       expect run_command("export plan game out").exit_code == 2
       game.starts = game.starts.filter(line => line.covers_any())
       game.forbids = game.forbids.filter(line => line.covers_any())
       game.shuts = game.shuts.filter(shut => shut.covers_any())
-      game.swaps = game.first_swaps()
+      game.swaps = game.valid_swaps()
       if game.starts.is_empty() { game.starts = [:file(spare_start)] }
     }
 
@@ -494,7 +494,7 @@ test "dead ends agree with the model when all of a level's doors are shut" (draw
         starts: [:file(start)],
         forbids: [],
         shuts: [shut],
-        swaps: drawn.first_swaps(),
+        swaps: drawn.valid_swaps(),
       }
 
       write_file("plan", game.plan())
@@ -929,7 +929,7 @@ test "why is only sure that a file stays behind if all that's reached can be rea
   locked: games.Level,
 ) with scenarios {
   shuts = drawn.shuts.filter(shut => shut.covers_any())
-  game = Game { ..drawn, starts: [:file(start)], forbids: [], shuts, swaps: drawn.first_swaps() }
+  game = Game { ..drawn, starts: [:file(start)], forbids: [], shuts, swaps: drawn.valid_swaps() }
   doubt = if game.distances().keys().any(level => game.held_at(level) == locked) {
     ", unless through a file that can't be read"
   } else {
@@ -1333,7 +1333,7 @@ test "a stand-in's door to a forbidden file stops the export, unless it's shut a
 }
 
 test "a forbidden stand-in stops the export, even if it's swapped itself" with scenarios {
-  stand_in = each("levels/w2/1.lvl", "art/grass.png")
+  stand_in = each("levels/w2/1.lvl", "ui/title.png")
   with_stand_ins("{thanks_plan}\nforbid {stand_in}\nswap art/grass.png <- {stand_in}", () => {
     expect run_command("export plan game out") == CommandResult {
       exit_code: 1,

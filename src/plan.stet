@@ -24,6 +24,7 @@ pub type PlanError =
   | no_match(line: Size, spelling: Text)
   | not_a_file(line: Size, spelling: Text)
   | swapped_twice(line: Size, spelling: Text)
+  | swapped_for_itself(line: Size, spelling: Text)
   | no_start
 
 pub fn parse(text: Str) -> Plan {

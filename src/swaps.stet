@@ -1,7 +1,7 @@
 // Which file's bytes the demo holds at each name that the plan swaps.
-import ./catalog { Catalog, is_file_named }
+import ./catalog { Asset, Catalog, is_file_named }
 import ./names
-import ./plan { PlanError, Swap }
+import ./plan { PlanError, Swap, are_one_file }
 
 // The file that's copied in another's place, and the line of the plan that says so.
 pub data StandIn { line: Size, file: Size }
@@ -25,22 +25,24 @@ fn file_at(catalog: Catalog, spelling: Str) -> Size? {
   if name.ups == 0 { catalog.file_named(name.path) } else { none }
 }
 
-// Each side names a file, and no two lines swap the same name.
+// Each line names two separate files, and no two lines swap the same name.
 spec fn are_valid(swaps: [Swap], catalog: Catalog) -> Bool {
   every index, swap in swaps {
-    file_at(catalog, swap.name) is not none
-      and file_at(catalog, swap.stand_in) is not none
+    file_at(catalog, swap.name) is some(name)
+      and file_at(catalog, swap.stand_in) is some(file)
+      and not are_one_file(catalog.assets[name], catalog.assets[file])
       and every earlier in swaps[..index] {
         file_at(catalog, earlier.name) != file_at(catalog, swap.name)
       }
   }
 }
 
-// Each line's name has that line's stand-in, and no other name has one.
+// Each line's name has that line's stand-in, which is a separate file, and no other name has one.
 pub spec fn are_stand_ins(swaps: [Swap], catalog: Catalog, found: Map<Size, StandIn>) -> Bool {
   (every swap in swaps {
     file_at(catalog, swap.name) is some(name)
       and file_at(catalog, swap.stand_in) is some(file)
+      and not are_one_file(catalog.assets[name], catalog.assets[file])
       and found.get(name) == StandIn { line: swap.line, file }
   })
     and every name, _ in found {
@@ -58,10 +60,18 @@ pub fn stand_ins(swaps: [Swap], catalog: Catalog) -> Map<Size, StandIn> {
     name = file_at(catalog, swap.name) else fail PlanError.not_a_file(swap.line, swap.name)
     file = file_at(catalog, swap.stand_in) else fail PlanError.not_a_file(swap.line, swap.stand_in)
     if found.has(name) { fail PlanError.swapped_twice(swap.line, swap.name) }
+    if is_same_file(catalog.assets[name], catalog.assets[file]) {
+      fail PlanError.swapped_for_itself(swap.line, swap.name)
+    }
+
     found[name] = StandIn { line: swap.line, file }
   }
 
   found
+}
+
+fn is_same_file(a: Asset, b: Asset) -> Bool {
+  a.content is :file(first) and b.content is :file(second) and first.stat.is_same_file(second.stat)
 }
 
 pub spec fn is_swapped(swaps: [Swap], catalog: Catalog, file: Size) -> Bool {

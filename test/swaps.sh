@@ -8,6 +8,7 @@ mkdir -p game/art game/demo game/w3
 echo full > game/art/title.png
 echo demo > game/demo/title.png
 echo unfinished > game/w3/boss.png
+echo unfinished > game/w3/lava.png
 ln -s art/title.png game/soft.png
 ln game/art/title.png game/hard.png
 ln -s art game/shared
@@ -51,7 +52,7 @@ for name in demo/soft_boss.png demo/hard_boss.png; do
   cmp demo/$name game/demo/title.png
   export_swapped 1 "w3/boss.png $name" 'w3/boss.png <- demo/title.png'
   expect_text err "$name is forbidden as w3/boss.png, but is reached"
-  for swapped in art/title.png w3/boss.png; do
+  for swapped in art/title.png w3/lava.png; do
     export_swapped 1 $swapped "$swapped <- $name"
     expect_text err "But the stand-in $name is forbidden as w3/boss.png."
     test ! -e demo
