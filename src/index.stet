@@ -40,17 +40,6 @@ proof fn must_have(pattern: Pattern, name: [u8], triple: Triple) {
   claim has_triple(name, triple)
 
   keeps_fixed_text(pattern, name)
-  prove every part in pattern.parts {
-    if part is :fixed(text) {
-      every start in 0..=name.size {
-        every at in 0..text.size - 2 {
-          if appears_at(name, text.bytes, start) {
-            triple_at(name, start + at) == triple_at(text.bytes, at)
-          }
-        }
-      }
-    }
-  }
 }
 
 spec fn holds(holders: Holders, triple: Triple, file: Int) -> Bool {

@@ -78,15 +78,6 @@ pub proof fn keeps_fixed_text(pattern: Pattern, name: [u8]) {
 
   spec rest = name[pattern.prefix.size..]
   has_fixed_text(pattern.parts, rest, rest.size)
-  prove every part in pattern.parts {
-    if part is :fixed(text) {
-      every at in 0..=rest.size {
-        if appears_at(rest, text.bytes, at) {
-          appears_at(name, text.bytes, pattern.prefix.size + at)
-        }
-      }
-    }
-  }
 }
 
 // This never backtracks, so many variable parts in one name can't make it slow.

@@ -208,7 +208,6 @@ proof fn has_fixed_text(parts: [Part], name: [u8], end: Int) {
       }
     } by {
       has_fixed_text(before, name, cut)
-      prove if last is :fixed(text) { appears_at(name, text.bytes, cut) }
     }
   }
 }
