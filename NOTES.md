@@ -1,7 +1,8 @@
 # Notes
 
 ## Open questions
-None.
+- **May the program read the folders on the way to OUT?** We say no, by rule 18. So with `game/music -> ../music` and your own link `short -> game/music`, an OUT of short/w1 counts as naming that folder directly, and isn't refused. Wider access would close that gap, and end the runtime's advice that's described below.
+- **Should more kinds of text end a word?** Curly quotes, `-->`, a tag in braces and `\\n` still hide a name that they touch, and text after a name with a space hides that. README.md gives these as limits of rule 9.
 
 ## Rules that always hold
 1. Every file that a chain of open doors leads to from our starting levels is in the demo, whatever a name's variable part turns out to be. A door leads from a text file to each file that a reference in it could match, and is open unless a `shut` line shuts it. A swapped name has its stand-in's references, and not the real file's.
@@ -47,6 +48,7 @@ None.
 - Names are case-sensitive. A backslash counts as a slash, a leading `/` or `res://` is dropped, and JSON's `\u` escapes, a backslash before a quote and XML's `&quot;`, `&#233;` and the like are undone. A chain shows a name with those undone.
 - A name that matches nothing gets a warning if it has an extension, or begins with a top-level folder, that the assets have. A joined name gets its warning as a whole, unless one of its pieces names a file. One that matches gets none about its pieces.
 - For the warning that a joined name is known only by its extension, an extension has no second dot, and a slash counts as fixed text. So `name .. ".old.png"` and `dir .. "/" .. name .. ".png"` don't get it.
+- One of a join's strings that's a file's name stays whole, so `"go " .. "mini boss.lvl"` doesn't reach boss.lvl. But `dir .. "mini boss.lvl"` does, since the whole matches only as a pattern.
 - In a joined name, `a + b` is one variable part, and `a .. b` is two.
 - A file is text if it has no zero in its first 8,000 bytes, has only zeros after its first one, or begins with UTF-16's byte-order mark.
 - Links that stay inside the assets are followed, and shipped as plain files and folders. A dangling link counts as missing. An absolute link stays inside if it begins with the assets' real path, or with the one on the command line.

@@ -113,7 +113,9 @@ A string may hold several names, as `"sky.png, ../../art/hills.png"` does, and t
 - **A string that's a file's name stays whole.** `"mini boss.lvl"` brings in just that file, and not boss.lvl.
 - **If a string matches a file only as a pattern,** it brings in its matches, and whatever is named by a word in it that has no variable part. So `"art/big {n}.png"` brings in just its matches, but `"{verb} boss.lvl"` reaches boss.lvl as well as `mini boss.lvl`.
 
-Neither applies to a string that could only match inside a locked folder or a link that isn't followed.
+Neither applies to a string that could only match inside a locked folder or a link that isn't followed. The text between a variable part's braces isn't a word of such a pattern, unless it has quotes.
+
+A word ends at a blank, a straight quote, a bracket, one of `,;:=|#?!`, or a `\n`, `\r` or `\t`. **A name is missed if other text runs into it,** as in `“sky.png”`, `<!--sky.png-->`, `{b}Go{/b}sky.png` or `sky.png\\n`. A name with a space is missed unless it's the whole string, so `"my sky.png#top"` doesn't find it.
 
 In a file that's reached through a link to a folder, `..` climbs from the link, and not from the folder's real place. With `w1/shared -> ../art`, the `../sfx/jump.wav` in w1/shared/hero.sprite means w1/sfx/jump.wav, as it will in the demo, where the link is a plain folder.
 

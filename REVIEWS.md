@@ -1,5 +1,7 @@
 # Reviews
 
+Bugs 1, 2, 3, 6 and 7 below are mended, as is the last row of bug 4, and README.md now allows for bug 5. So are two of the gaps: a stand-in that's a link to NAME, and an OUT that's spelled through a link in the assets. The rest still stand.
+
 ## 2027-01-08, at 6491369
 
 Tried on the built program, with nothing found but what's below:
