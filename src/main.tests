@@ -5,25 +5,46 @@ import server/scenarios {
   CommandResult, check_all_or_nothing, check_concurrent, main_host, read_file, run_command,
   write_file,
 }
-import ./games { Game }
+import ./games { Game, Level }
 
+// A game that has just these files, and this plan.
+fn with_files(plan_text: Str, files: [(Str, Str)], scene: fn()) {
+  scenarios.run(main, autostart: false, () => {
+    write_file("plan", plan_text)
+    for (name, contents) in files { write_file("game/{name}", contents) }
+    scene()
+  })
+}
+
+// Adds files to the game whose contents don't matter.
+fn add_files(names: [Str]) {
+  for name in names { write_file("game/{name}", "x") }
+}
+
+// A game with one finished world, and one that's forbidden.
 fn with_game(scene: fn()) {
-  scenarios.run(
-    main,
-    autostart: false,
-    files: [
-      ("plan", "start w1/1.lvl\nforbid w3\n"),
-      ("game/w1/1.lvl", "player art/hero.sprite\nexit 2.lvl\n"),
-      ("game/w1/2.lvl", "back 1.lvl\n"),
-      ("game/w3/1.lvl", "exit boss.lvl\nplayer art/hero.sprite\n"),
-      ("game/w3/boss.lvl", "back 1.lvl\n"),
-      ("game/art/hero.sprite", "frames run_%d.png\n"),
-      ("game/art/run_1.png", "\0 w3/1.lvl"),
-      ("game/art/run_2.png", "\0two"),
-      ("game/art/run_draft.png", "\0draft"),
+  with_files(
+    "start w1/1.lvl\nforbid w3\n",
+    [
+      ("w1/1.lvl", "player art/hero.sprite\nexit 2.lvl\n"),
+      ("w1/2.lvl", "back 1.lvl\n"),
+      ("w3/1.lvl", "exit boss.lvl\nplayer art/hero.sprite\n"),
+      ("w3/boss.lvl", "back 1.lvl\n"),
+      ("art/hero.sprite", "frames run_%d.png\n"),
+      ("art/run_1.png", "\0 w3/1.lvl"),
+      ("art/run_2.png", "\0two"),
+      ("art/run_draft.png", "\0draft"),
     ],
     scene,
   )
+}
+
+// A generated game, with its plan.
+fn with_levels(game: Game, scene: fn()) {
+  with_files(game.plan(), [], () => {
+    for level in Level.all { write_file("game/{level.path}", game.contents(level)) }
+    scene()
+  })
 }
 
 const demo = "art/hero.sprite\nart/run_1.png\nart/run_2.png\nw1/1.lvl\nw1/2.lvl\n"
@@ -223,7 +244,7 @@ test "a level that's saved during an export never ships without what it needs" w
   })
 }
 
-table Level | path: Str {
+table Stage | path: Str {
   first     | "a/1.lvl"
   second    | "a/2.lvl"
   bonus     | "a/bonus stage.lvl"
@@ -232,25 +253,25 @@ table Level | path: Str {
   vault     | "b/deep/1.lvl"
 }
 
-// What each name means is worked out by hand, from any of the levels.
-table Mention | text: Str             | means: List<Level> {
-  plain       | "a/2.lvl"             | [:second]
-  quoted      | `"a/bonus stage.lvl"` | [:bonus]
-  rooted      | "res://b/boss.lvl"    | [:boss]
-  deep        | "b/deep/1.lvl"        | [:vault]
-  numbered    | "a/%d.lvl"            | [:first, :second]
-  world       | `{world}/boss.lvl`    | [:boss]
-  joined      | `"b/" .. n .. ".lvl"` | [:cave, :boss]
-  missing     | "a/3.lvl"             | []
+// What each name means is worked out by hand, from any of the stages.
+table Phrase | text: Str             | means: List<Stage> {
+  plain      | "a/2.lvl"             | [:second]
+  quoted     | `"a/bonus stage.lvl"` | [:bonus]
+  rooted     | "res://b/boss.lvl"    | [:boss]
+  deep       | "b/deep/1.lvl"        | [:vault]
+  numbered   | "a/%d.lvl"            | [:first, :second]
+  world      | `{world}/boss.lvl`    | [:boss]
+  joined     | `"b/" .. n .. ".lvl"` | [:cave, :boss]
+  missing    | "a/3.lvl"             | []
 }
 
-// The fewest references that lead from the start to each level that they can lead to.
-fn model_distances(start: Level, mentions: [(Level, Mention)]) -> Map<Level, Int> {
+// The fewest references that lead from the start to each stage that they can lead to.
+fn model_distances(start: Stage, phrases: [(Stage, Phrase)]) -> Map<Stage, Int> {
   var distances = Map.of_pairs([(start, 0)])
-  for distance in 0..Level.all.size {
-    for (level, mention) in mentions {
-      if distances.get(level) != distance { continue }
-      for target in mention.means { _ = distances.get_or_insert(target, distance + 1) }
+  for distance in 0..Stage.all.size {
+    for (stage, phrase) in phrases {
+      if distances.get(stage) != distance { continue }
+      for target in phrase.means { _ = distances.get_or_insert(target, distance + 1) }
     }
   }
 
@@ -258,16 +279,15 @@ fn model_distances(start: Level, mentions: [(Level, Mention)]) -> Map<Level, Int
 }
 
 test "exports and chains agree with a model" (
-  start: Level,
-  forbidden: Level,
-  mentions: List<(Level, Mention)>,
+  start: Stage,
+  forbidden: Stage,
+  phrases: List<(Stage, Phrase)>,
 ) with scenarios {
-  distances = model_distances(start, mentions)
-  scenarios.run(main, autostart: false, () => {
-    write_file("plan", "start {start.path}\nforbid {forbidden.path}")
-    for level in Level.all {
-      own = mentions.filter(pair => pair.0 == level)
-      write_file("game/{level.path}", own.map(pair => pair.1.text).join(", "))
+  distances = model_distances(start, phrases)
+  with_files("start {start.path}\nforbid {forbidden.path}", [], () => {
+    for stage in Stage.all {
+      own = phrases.filter(pair => pair.0 == stage)
+      write_file("game/{stage.path}", own.map(pair => pair.1.text).join(", "))
     }
 
     export = run_command("export plan game out")
@@ -278,14 +298,14 @@ test "exports and chains agree with a model" (
       expect export.exit_code == 0
     }
 
-    for level in Level.all {
-      is_shipped = distances.has(level) and not distances.has(forbidden)
-      expect read_file("out/{level.path}")
-        == if is_shipped { read_file("game/{level.path}") } else { none }
+    for stage in Stage.all {
+      is_shipped = distances.has(stage) and not distances.has(forbidden)
+      expect read_file("out/{stage.path}")
+        == if is_shipped { read_file("game/{stage.path}") } else { none }
 
-      answer = run_command("why plan game '{level.path}'")
-      expect answer.exit_code == if distances.has(level) { 0 } else { 1 }
-      expect answer.stdout.count(" -> ") == (distances.get(level) else 0)
+      answer = run_command("why plan game '{stage.path}'")
+      expect answer.exit_code == if distances.has(stage) { 0 } else { 1 }
+      expect answer.stdout.count(" -> ") == (distances.get(stage) else 0)
     }
   })
 }
@@ -305,9 +325,9 @@ fn sections(output: Str) -> Map<Text, List<Text>> {
   found
 }
 
-fn listed(levels: [games.Level]) -> Text { levels.map(level => "{level.path}\n").join("") }
+fn listed(levels: [Level]) -> Text { levels.map(level => "{level.path}\n").join("") }
 
-fn heading_of(game: Game, level: games.Level) -> Text {
+fn heading_of(game: Game, level: Level) -> Text {
   match game.stand_in(level) {
     some(stand_in) => "{level.path} is reached, and swapped for {stand_in.path}:"
     none if game.holds_forbidden(level) => "{level.path} is forbidden, but is reached:"
@@ -316,12 +336,12 @@ fn heading_of(game: Game, level: games.Level) -> Text {
 }
 
 // The line that follows the chain of a name whose stand-in is forbidden.
-fn objection_to(game: Game, level: games.Level) -> Text? {
+fn objection_to(game: Game, level: Level) -> Text? {
   stand_in = try game.stand_in(level)
   if game.holds_forbidden(level) { "But the stand-in {stand_in.path} is forbidden." } else { none }
 }
 
-fn expect_explained(game: Game, reached: [games.Level]) {
+fn expect_explained(game: Game, reached: [Level]) {
   chains = sections(run_command("why plan game").stdout)
   objections = reached.filter_map(level => objection_to(game, level))
   expect Set.of(chains.keys()) == Set.of(reached.map(level => heading_of(game, level)) + objections)
@@ -330,7 +350,7 @@ fn expect_explained(game: Game, reached: [games.Level]) {
   }
 }
 
-fn expect_left_explained(game: Game, left: [games.Level]) {
+fn expect_left_explained(game: Game, left: [Level]) {
   opened = game.opened().distances()
   for level in left {
     answer = run_command("why plan game '{level.path}'")
@@ -354,7 +374,7 @@ fn expect_idle_lines(game: Game, stderr: Str) {
 }
 
 // Each forbidden file that's reached gets a shortest chain, or is counted as lying behind another.
-fn expect_stopped(game: Game, forbidden: [games.Level]) {
+fn expect_stopped(game: Game, forbidden: [Level]) {
   export = run_command("export plan game out")
   expect export.exit_code == 1 and export.stdout == ""
   expect_idle_lines(game, export.stderr)
@@ -363,7 +383,7 @@ fn expect_stopped(game: Game, forbidden: [games.Level]) {
     stderr: export.stderr.trim_suffix("aboard: nothing was exported\n"),
   }
 
-  expect games.Level.all.all(level => read_file("out/{level.path}") is none)
+  expect Level.all.all(level => read_file("out/{level.path}") is none)
 
   var printed = sections(export.stderr), behind = 0
   var others: Set<Text> = Set.of(["aboard: nothing was exported"])
@@ -387,8 +407,8 @@ fn expect_stopped(game: Game, forbidden: [games.Level]) {
   expect Set.of(printed.keys()) == others
 }
 
-fn expect_shipped(game: Game, reached: [games.Level]) {
-  left = games.Level.all.filter(level => not reached.has(level))
+fn expect_shipped(game: Game, reached: [Level]) {
+  left = Level.all.filter(level => not reached.has(level))
   expect run_command("list plan game").stdout
     == reached
       .map(level => {
@@ -415,16 +435,13 @@ fn expect_shipped(game: Game, reached: [games.Level]) {
 
 // Whenever the plan is refused, it's mended and tried again, so every game ends in an export. Each
 // of `picks` shuts one more door.
-fn expect_whole_run(drawn: Game, spare_start: games.Level, picks: [u8]) {
-  scenarios.run(main, autostart: false, () => {
+fn expect_whole_run(drawn: Game, spare_start: Level, picks: [u8]) {
+  with_levels(drawn, () => {
     var game = drawn
-    for level in games.Level.all { write_file("game/{level.path}", game.contents(level)) }
-
     if game.starts.is_empty()
         or not (game.starts + game.forbids).all(line => line.covers_any())
         or not game.shuts.all(shut => shut.covers_any())
         or game.swaps != game.valid_swaps() {
-      write_file("plan", game.plan())
       expect run_command("export plan game out").exit_code == 2
       game.starts = game.starts.filter(line => line.covers_any())
       game.forbids = game.forbids.filter(line => line.covers_any())
@@ -436,9 +453,9 @@ fn expect_whole_run(drawn: Game, spare_start: games.Level, picks: [u8]) {
     for pick in picks { game.shut_a_door(pick) }
     write_file("plan", game.plan())
     distances = game.distances()
-    reached = games.Level.all.filter(level => distances.has(level))
+    reached = Level.all.filter(level => distances.has(level))
     expect_explained(game, reached)
-    expect_left_explained(game, games.Level.all.filter(level => not distances.has(level)))
+    expect_left_explained(game, Level.all.filter(level => not distances.has(level)))
 
     forbidden = reached.filter(level => game.holds_forbidden(level))
     if not forbidden.is_empty() {
@@ -449,7 +466,7 @@ fn expect_whole_run(drawn: Game, spare_start: games.Level, picks: [u8]) {
     }
 
     expect_shipped(game, reached)
-    for level in games.Level.all {
+    for level in Level.all {
       expect read_file("game/{level.path}") == game.contents(level)
     }
   })
@@ -457,14 +474,14 @@ fn expect_whole_run(drawn: Game, spare_start: games.Level, picks: [u8]) {
 
 test "whole runs agree with a model, for relative names, patterns and plans of several lines" (
   drawn: Game,
-  spare_start: games.Level,
+  spare_start: Level,
 ) with scenarios {
   expect_whole_run(Game { ..drawn, shuts: [], swaps: [] }, spare_start, [])
 }
 
 test "whole runs agree with the model when doors are shut" (
   drawn: Game,
-  spare_start: games.Level,
+  spare_start: Level,
   picks: [u8; 3],
 ) with scenarios {
   expect_whole_run(Game { ..drawn, swaps: [] }, spare_start, picks)
@@ -485,9 +502,8 @@ test "whole runs agree with the model when names are swapped" (
 test "dead ends agree with the model when all of a level's doors are shut" (drawn: Game)
     with scenarios {
   everything = games.Line.name(games.Name { folders: [], last: :stars })
-  with_files("", [], () => {
-    for level in games.Level.all { write_file("game/{level.path}", drawn.contents(level)) }
-    for start in games.Level.all {
+  with_levels(drawn, () => {
+    for start in Level.all {
       shut = games.Shut { from: :file(start), to: everything }
       game = Game {
         ..drawn,
@@ -536,18 +552,17 @@ test "a forbid line that can't be checked in a locked folder gets a warning" wit
 test "a forbid line never passes in silence over a file that's locked away" (name: games.Name)
     with scenarios {
   locked = each("a", "a/deep", "b/a")
-  hidden = games.Level.all.filter(level => level.path.starts_with("{locked}/"))
+  hidden = Level.all.filter(level => level.path.starts_with("{locked}/"))
   if not hidden.any(level => name.covers(level)) { return }
-  scenarios.run(main, autostart: false, () => {
-    for level in games.Level.all { write_file("game/{level.path}", "") }
-    write_file("plan", "start a1.lvl\nforbid {name.text()}")
+  files = Level.all.map(level => (level.path, ""[..]))
+  with_files("start a1.lvl\nforbid {name.text()}", files, () => {
     main_host().edit_disk((edit disk) => disk.denied.push("game/{locked}"))
 
     answer = run_command("list plan game")
     line = "\"{name.text()}\""
     if answer.exit_code == 2 {
       expect answer == failure("line 2 of the plan: {line} matches no file")
-      expect games.Level.all.all(level => hidden.has(level) or not name.covers(level))
+      expect Level.all.all(level => hidden.has(level) or not name.covers(level))
     } else {
       expect answer.exit_code == if name.covers(:top_a1) { 1 } else { 0 }
       expect answer.stderr.contains("warning: {line} can't be checked at {locked} (")
@@ -557,16 +572,12 @@ test "a forbid line never passes in silence over a file that's locked away" (nam
 
 // A game that starts at hero/hero.script, which holds this line.
 fn with_script(line: Str, scene: fn()) {
-  scenarios.run(main, autostart: false, () => {
-    write_file("plan", "start hero/hero.script\n")
-    write_file("game/hero/hero.script", "{line}\n")
-    for name in [
+  with_files("start hero/hero.script\n", [("hero/hero.script", "{line}\n")], () => {
+    add_files([
       "hero/run_0.png", "hero/run_1.png", "hero/run_0.psd", "hero/secret_boss.png", "title.png",
       "worlds/w1/sky.png", "worlds/w2/sky.png", "worlds/w2/lava.png", "sfx/step1.wav",
       "sfx/roar.wav",
-    ] {
-      write_file("game/{name}", "x")
-    }
+    ])
 
     scene()
   })
@@ -744,15 +755,6 @@ test "any file can be named by what list prints" (signs: Signs) with scenarios {
   })
 }
 
-// A game that has just these files, and this plan.
-fn with_files(plan_text: Str, files: [(Str, Str)], scene: fn()) {
-  scenarios.run(main, autostart: false, () => {
-    write_file("plan", plan_text)
-    for (name, contents) in files { write_file("game/{name}", contents) }
-    scene()
-  })
-}
-
 test "a level that ends in a zero byte is searched, and copied exactly" with scenarios {
   level = "tiles map.bin\nhero art/hero.png\0"
   with_files(
@@ -836,12 +838,10 @@ test "only a reference's whole first folder may be a dot, and only if it's any t
     "start */menu.lvl\n",
     [("ui/menu.lvl", "\"\{world}/boss.lvl\"\n\"%d/sky.png\"\n\"w\{n}/sea.png\"\n")],
     () => {
-      for name in [
+      add_files([
         "menu.lvl", "boss.lvl", "ui/boss.lvl", "w1/boss.lvl", "w1/deep/boss.lvl", "sky.png",
         "1/sky.png", "sea.png", "w1/sea.png",
-      ] {
-        write_file("game/{name}", "x")
-      }
+      ])
 
       expect run_command("list plan game") == CommandResult {
         stdout: "1/sky.png\nboss.lvl\nui/boss.lvl\nui/menu.lvl\nw1/boss.lvl\nw1/sea.png\n",
@@ -901,9 +901,7 @@ test "each script gets one warning for each join that's only an extension, at it
   scripts: [List<Load>; 2],
 ) with scenarios {
   with_files("start *.lua", [], () => {
-    for name in ["title.png", "title.old.png", "jump.wav", "art/run_1.png"] {
-      write_file("game/{name}", "x")
-    }
+    add_files(["title.png", "title.old.png", "jump.wav", "art/run_1.png"])
 
     var expected = ""
     for number, loads in scripts {
@@ -925,8 +923,8 @@ test "each script gets one warning for each join that's only an extension, at it
 
 test "why is only sure that a file stays behind if all that's reached can be read" (
   drawn: Game,
-  start: games.Level,
-  locked: games.Level,
+  start: Level,
+  locked: Level,
 ) with scenarios {
   shuts = drawn.shuts.filter(shut => shut.covers_any())
   game = Game { ..drawn, starts: [:file(start)], forbids: [], shuts, swaps: drawn.valid_swaps() }
@@ -936,8 +934,8 @@ test "why is only sure that a file stays behind if all that's reached can be rea
     ""
   }
 
-  with_files(game.plan(), [("spare", "")], () => {
-    for level in games.Level.all { write_file("game/{level.path}", game.contents(level)) }
+  with_levels(game, () => {
+    write_file("game/spare", "")
     file_details.set_metadata(io.Folder.open_to_edit("game"), locked.path, mode: 0o000)
     expect run_command("why plan game spare")
       == CommandResult { exit_code: 1, stdout: "spare stays behind: no start leads to it{doubt}\n" }
@@ -1295,9 +1293,7 @@ test "a swapped name has its stand-in's references, read from the name's folder"
   with_stand_ins(thanks_plan, () => {
     write_file("game/levels/w2/1.lvl", "art/lava.png art/gone.png")
     write_file("game/demo/thanks.lvl", "THANKS\n../w1/bow.png\ncredits.txt")
-    for name in ["art/lava.png", "levels/w1/bow.png", "demo/credits.txt"] {
-      write_file("game/{name}", "x")
-    }
+    add_files(["art/lava.png", "levels/w1/bow.png", "demo/credits.txt"])
 
     expect run_command("export plan game out") == CommandResult {
       stdout: "Exported 6 files, and left 4 behind.\n",
@@ -1438,8 +1434,8 @@ test "a name that climbs doesn't hide the names before it in a string" with scen
     """
 
   with_files("start levels/w1/1.lvl\n", [("levels/w1/1.lvl", level)], () => {
-    for name in ["sky.png", "bg_1.png", "bg_old.png"] { write_file("game/levels/w1/{name}", "x") }
-    for name in ["hills.png", "run_2.png"] { write_file("game/art/{name}", "x") }
+    add_files(["levels/w1/sky.png", "levels/w1/bg_1.png", "levels/w1/bg_old.png"])
+    add_files(["art/hills.png", "art/run_2.png"])
     expect run_command("list plan game") == CommandResult {
       stdout: "art/hills.png\nart/run_2.png\nlevels/w1/1.lvl\nlevels/w1/bg_1.png\nlevels/w1/sky.png\n",
     }
@@ -1474,9 +1470,7 @@ test "a name in a locked folder doesn't hide the names after it in a string" wit
 // A game whose names with spaces have words that name other files.
 fn with_bosses(plan_text: Str, level: Str, scene: fn()) {
   with_files(plan_text, [("1.lvl", level)], () => {
-    for name in ["mini boss.lvl", "boss.lvl", "2.lvl", "art/big 1.png", "logo.png"] {
-      write_file("game/{name}", "x")
-    }
+    add_files(["mini boss.lvl", "boss.lvl", "2.lvl", "art/big 1.png", "logo.png"])
 
     scene()
   })
@@ -1512,9 +1506,7 @@ test "a joined name ships with no warning, even if text follows it" with scenari
   ]
 
   with_files("start main.js\nstart log.lua\n", files, () => {
-    for name in ["art/run_1.png", "art/jump_1.png", "art/swim_1.png", "logo.png"] {
-      write_file("game/{name}", "x")
-    }
+    add_files(["art/run_1.png", "art/jump_1.png", "art/swim_1.png", "logo.png"])
 
     expect run_command("list plan game")
       == CommandResult { stdout: "art/jump_1.png\nart/run_1.png\nlog.lua\nmain.js\n" }
