@@ -1,14 +1,11 @@
-// These tests run the real main on a simulated machine.
+// Runs the real main on a simulated machine. This file has the setup that all such tests share, and
+// the tests of the command line, `list` and `why`. Each other subject has a file in scenes/.
 import file_details
-import sim
-import server/scenarios {
-  CommandResult, check_all_or_nothing, check_concurrent, main_host, read_file, run_command,
-  write_file,
-}
+import server/scenarios { CommandResult, main_host, read_file, run_command, write_file }
 import ./games { Game, Level }
 
 // A game that has just these files, and this plan.
-fn with_files(plan_text: Str, files: [(Str, Str)], scene: fn()) {
+pub fn with_files(plan_text: Str, files: [(Str, Str)], scene: fn()) {
   scenarios.run(main, autostart: false, () => {
     write_file("plan", plan_text)
     for (name, contents) in files { write_file("game/{name}", contents) }
@@ -17,12 +14,12 @@ fn with_files(plan_text: Str, files: [(Str, Str)], scene: fn()) {
 }
 
 // Adds files to the game whose contents don't matter.
-fn add_files(names: [Str]) {
+pub fn add_files(names: [Str]) {
   for name in names { write_file("game/{name}", "x") }
 }
 
 // A game with one finished world, and one that's forbidden.
-fn with_game(scene: fn()) {
+pub fn with_game(scene: fn()) {
   with_files(
     "start w1/1.lvl\nforbid w3\n",
     [
@@ -39,17 +36,24 @@ fn with_game(scene: fn()) {
   )
 }
 
+// What that game's plan reaches.
+pub const demo = "art/hero.sprite\nart/run_1.png\nart/run_2.png\nw1/1.lvl\nw1/2.lvl\n"
+
 // A generated game, with its plan.
-fn with_levels(game: Game, scene: fn()) {
+pub fn with_levels(game: Game, scene: fn()) {
   with_files(game.plan(), [], () => {
     for level in Level.all { write_file("game/{level.path}", game.contents(level)) }
     scene()
   })
 }
 
-const demo = "art/hero.sprite\nart/run_1.png\nart/run_2.png\nw1/1.lvl\nw1/2.lvl\n"
+// The names of all the files in a folder, a line each.
+pub fn files_in(folder: Str) -> Text {
+  write_file("everything", "start **")
+  run_command("list everything {folder}").stdout
+}
 
-fn failure(message: Str) -> CommandResult {
+pub fn failure(message: Str) -> CommandResult {
   CommandResult { exit_code: 2, stderr: "aboard: {message}\n" }
 }
 
@@ -147,100 +151,6 @@ test "why shows a file's chain, or that it stays behind" with scenarios {
 
     lines = run_command("why plan game").stdout.lines().map(line => "{line}")
     expect lines.filter_map(line => line.strip_suffix(" is reached:")) == demo.lines()
-  })
-}
-
-fn files_in(folder: Str) -> Text {
-  write_file("everything", "start **")
-  run_command("list everything {folder}").stdout
-}
-
-test "export copies just what's reached" with scenarios {
-  with_game(() => {
-    expect run_command("export plan game out")
-      == CommandResult { stdout: "Exported 5 files, and left 3 behind.\n" }
-    expect files_in("out") == demo
-    for name in demo.lines() { expect read_file("out/{name}") == read_file("game/{name}") }
-  })
-}
-
-test "a large file with a long, deep name is copied whole" with scenarios {
-  with_game(() => {
-    name = "art/{"folder/".repeat(200)}big.png"
-    contents = "\0{"0123456789".repeat(30_000)}"
-    write_file("game/{name}", contents)
-    write_file("plan", "start art/folder")
-    expect run_command("export plan game out").exit_code == 0
-    expect read_file("out/{name}") == contents
-  })
-}
-
-test "an earlier export is only replaced on request, and then wholly" with scenarios {
-  with_game(() => {
-    write_file("out/stale", "")
-    expect run_command("export plan game out")
-      == failure("out: it already exists (--replace replaces a folder)")
-    expect files_in("out") == "stale\n"
-    expect run_command("export plan game out --replace").exit_code == 0
-    expect files_in("out") == demo
-  })
-}
-
-test "an export that's stopped leaves the earlier one alone" with scenarios {
-  with_game(() => {
-    write_file("out/stale", "")
-    write_file("plan", "start w1/1.lvl\nforbid {each("w1", "art/run_2.png")}")
-    stopped = run_command("export plan game out --replace")
-    expect stopped.exit_code == 1 and stopped.stderr.contains("is forbidden, but is reached")
-    expect files_in("out") == "stale\n"
-  })
-}
-
-test "an export can't overwrite its own input" with scenarios {
-  with_game(() => {
-    expect run_command(
-      "export plan game {each("game", "game/w3", "game/new", ".", "plan")} --replace"
-    ) == failure("OUT can't be inside the assets, or hold them or the plan")
-  })
-}
-
-test "a kill, a power cut or a failing disk leaves the old demo or the new one" with scenarios {
-  set_time_limit(120s)
-  with_game(() => {
-    if each(false, true) { write_file("out/stale", "old") }
-    check_all_or_nothing("export plan game out --replace")
-  })
-}
-
-test "two exports at once don't mix their files" with scenarios {
-  set_time_limit(120s)
-  with_game(() => {
-    write_file("other", "start art/run_draft.png")
-    check_concurrent("export plan game out --replace", "export other game out --replace", busy: [
-      "busy",
-    ])
-  })
-}
-
-test "a level that's saved during an export never ships without what it needs" with scenarios {
-  with_game(() => {
-    last_operation = 400
-    operation = each(1..=last_operation)
-    edited = "art/run_draft.png"
-    (export, save) = sim.pause_at_file_operation(
-      operation,
-      1m,
-      () => run_command("export plan game out"),
-      _ => write_file("game/w1/2.lvl", edited),
-    )
-
-    if operation == last_operation { expect save is none }  // So no operation was left out.
-    if export.exit_code == 0 {
-      expect (read_file("out/w1/2.lvl") == edited)
-        == (read_file("out/art/run_draft.png") is not none)
-    } else {
-      expect export.stderr.contains("changed") and read_file("out/w1/1.lvl") is none
-    }
   })
 }
 
@@ -1510,17 +1420,6 @@ test "a joined name ships with no warning, even if text follows it" with scenari
 
     expect run_command("list plan game")
       == CommandResult { stdout: "art/jump_1.png\nart/run_1.png\nlog.lua\nmain.js\n" }
-  })
-}
-
-test "OUT can't go through a link in a folder whose names can't be read" with scenarios {
-  with_game(() => {
-    game = io.Folder.open_to_edit("game")
-    file_details.make_symlink_below(game, "w3/art", "../art")
-    file_details.set_metadata(game, "w3", mode: 0o100)
-    expect run_command("export plan game game/w3/art/../../demo")
-      == failure("OUT can't be inside the assets, or hold them or the plan")
-    expect run_command("export plan game game/../demo").exit_code == 0
   })
 }
 
