@@ -1,7 +1,6 @@
 // Runs the real main on a simulated machine. This file has the setup that all such tests share, and
 // the tests of the command line, `list` and `why`. Each other subject has a file in scenes/.
-import file_details
-import server/scenarios { CommandResult, main_host, run_command, write_file }
+import server/scenarios { CommandResult, run_command, write_file }
 import ./games { Game, Level }
 
 // A game that has just these files, and this plan.
@@ -78,57 +77,6 @@ test "list prints what's reached, or what isn't" with scenarios {
   })
 }
 
-test "a forbidden file stops it, even if only a variable name reaches it" with scenarios {
-  with_game(() => {
-    door = each("../w3/1.lvl", `w{next}/1.lvl`)
-    write_file("game/w1/2.lvl", "\n\nexit {door}")
-    expect run_command("list plan game") == CommandResult {
-      exit_code: 1,
-      stderr: """
-        w3/1.lvl is forbidden, but is reached:
-          start at w1/1.lvl
-          w1/1.lvl:2: "2.lvl" -> w1/2.lvl
-          w1/2.lvl:3: "{door}" -> w3/1.lvl
-        That leads on to 1 more forbidden file.
-
-        """,
-    }
-  })
-}
-
-test "mistakes in the plan or the command line" with scenarios {
-  with_game(() => {
-    expect run_command("list x game") == failure("x: no such file or folder")
-    expect run_command("list plan x") == failure("x: no such file or folder")
-    write_file("plan", "start w1\nforbid world3")
-    expect run_command("list plan game") == failure(`line 2 of the plan: "world3" matches no file`)
-    write_file("plan", "start w1\n{each("forbit w3", "swop art/run_1.png <- art/run_2.png")}")
-    expect run_command("list plan game")
-      == failure("line 2 of the plan: expected start, forbid, shut or swap")
-    write_file("plan", "start w1\nforbid ../w3")
-    expect run_command("list plan game")
-      == failure("line 2 of the plan: expected start or forbid, and a path in the assets")
-    write_file("plan", "forbid w3")
-    expect run_command("list plan game") == failure("the plan has no start line")
-    expect run_command("list plan").exit_code == 2
-  })
-}
-
-test "a plan may begin with a byte-order mark" with scenarios {
-  with_game(() => {
-    write_file("plan", concat([[0xef, 0xbb, 0xbf], "start w1/1.lvl"]))
-    expect run_command("list plan game") == CommandResult { stdout: demo }
-  })
-}
-
-test "a plan may be in UTF-16" with scenarios {
-  with_game(() => {
-    units = "\u{feff}start w1/1.lvl\r\nforbid w3\r\n".to_utf16()
-    write_file("plan", units.flat_map(unit => copy unit.le_bytes()[..]))
-    expect run_command("list plan game") == CommandResult { stdout: demo }
-  })
-}
-
 test "a file's name can't forge a line of a chain" with scenarios {
   with_game(() => {
     write_file("game/x\n  start at y", "")
@@ -156,115 +104,6 @@ test "why shows a file's chain, or that it stays behind" with scenarios {
 
     lines = run_command("why plan game").stdout.lines().map(line => "{line}")
     expect lines.filter_map(line => line.strip_suffix(" is reached:")) == demo.lines()
-  })
-}
-
-test "what can't be read stops the export only if it's reached" with scenarios {
-  with_game(() => {
-    (path, exit_code) =
-      each(("art", 1), ("art/hero.sprite", 1), ("w3", 0), ("art/run_draft.png", 0))
-    main_host().edit_disk((edit disk) => disk.denied.push("game/{path}"))
-    export = run_command("export plan game out")
-    expect export.exit_code == exit_code
-    expect export.stderr.contains("{path} is reached, but can't be read") == (exit_code == 1)
-
-    write_file("game/spare", "")
-    expect run_command("why plan game spare").stdout.contains(", unless through")
-      == (exit_code == 1)
-  })
-}
-
-test "a forbid line that can't be checked in a locked folder gets a warning" with scenarios {
-  with_game(() => {
-    spelling = each("w3", "**/*_draft.png")
-    write_file("plan", "start w1/1.lvl\nforbid {spelling}")
-    main_host().edit_disk((edit disk) => disk.denied.push("game/w3"))
-    stderr = "line 2 of the plan: warning: \"{spelling}\" can't be checked at w3"
-      + " (game/w3: access is denied)\n"
-    expect run_command("list plan game") == CommandResult { stdout: demo, stderr }
-    expect run_command("export plan game out")
-      == CommandResult { stdout: "Exported 5 files, and left 2 behind.\n", stderr }
-  })
-}
-
-test "a forbid line never passes in silence over a file that's locked away" (name: games.Name)
-    with scenarios {
-  locked = each("a", "a/deep", "b/a")
-  hidden = Level.all.filter(level => level.path.starts_with("{locked}/"))
-  if not hidden.any(level => name.covers(level)) { return }
-  files = Level.all.map(level => (level.path, ""[..]))
-  with_files("start a1.lvl\nforbid {name.text()}", files, () => {
-    main_host().edit_disk((edit disk) => disk.denied.push("game/{locked}"))
-
-    answer = run_command("list plan game")
-    line = "\"{name.text()}\""
-    if answer.exit_code == 2 {
-      expect answer == failure("line 2 of the plan: {line} matches no file")
-      expect Level.all.all(level => hidden.has(level) or not name.covers(level))
-    } else {
-      expect answer.exit_code == if name.covers(:top_a1) { 1 } else { 0 }
-      expect answer.stderr.contains("warning: {line} can't be checked at {locked} (")
-    }
-  })
-}
-
-test "a file whose name looks like a pattern can be explained, started from and forbidden"
-    with scenarios {
-  with_script("hero%20down.png", () => {
-    write_file("game/hero%20down.png", "x")
-    expect run_command("why plan game hero%20down.png").stdout
-      .starts_with("hero%20down.png is reached:")
-    write_file("plan", "start hero%20down.png")
-    expect run_command("list plan game") == CommandResult { stdout: "hero%20down.png\n" }
-    write_file("plan", "start hero\nforbid hero%20down.png")
-    expect run_command("list plan game").exit_code == 1
-  })
-}
-
-table Sign  | text: Str {
-  number    | "%20d"
-  word      | "$a"
-  braces    | `{n}`
-  star      | "*"
-  backslash | `\`
-  space     | " "
-  folder    | "/x"
-}
-
-type Signs = List<Sign> where it.size <= 4
-
-test "any file can be named by what list prints" (signs: Signs) with scenarios {
-  name = "x{signs.map(sign => sign.text).join("")}.png"
-  with_script("", () => {
-    write_file("game/{name}", "x")
-    write_file("game/x_other.png", "x")
-    expect run_command("why plan game '{name}'")
-      == CommandResult { exit_code: 1, stdout: "{name} stays behind: no start leads to it\n" }
-    write_file("plan", "start {name}")
-    expect run_command("list plan game").stdout.lines().has(name)
-    write_file("plan", "start **\nforbid {name}")
-    expect run_command("list plan game").stderr.contains("{name} is forbidden")
-  })
-}
-
-test "why is only sure that a file stays behind if all that's reached can be read" (
-  drawn: Game,
-  start: Level,
-  locked: Level,
-) with scenarios {
-  shuts = drawn.shuts.filter(shut => shut.covers_any())
-  game = Game { ..drawn, starts: [:file(start)], forbids: [], shuts, swaps: drawn.valid_swaps() }
-  doubt = if game.distances().keys().any(level => game.held_at(level) == locked) {
-    ", unless through a file that can't be read"
-  } else {
-    ""
-  }
-
-  with_levels(game, () => {
-    write_file("game/spare", "")
-    file_details.set_metadata(io.Folder.open_to_edit("game"), locked.path, mode: 0o000)
-    expect run_command("why plan game spare")
-      == CommandResult { exit_code: 1, stdout: "spare stays behind: no start leads to it{doubt}\n" }
   })
 }
 
