@@ -1,5 +1,5 @@
 // Runs the real main on a simulated machine. This file has the setup that all such tests share, and
-// the tests of the command line, `list` and `why`. Each other subject has a file in scenes/.
+// the tests of `list`, `why` and the help. Each other subject has a file in scenes/.
 import server/scenarios { CommandResult, run_command, write_file }
 import ./games { Game, Level }
 
@@ -74,6 +74,22 @@ test "list prints what's reached, or what isn't" with scenarios {
     expect run_command("list plan game") == CommandResult { stdout: demo }
     expect run_command("list plan game --left-behind")
       == CommandResult { stdout: "art/run_draft.png\nw3/1.lvl\nw3/boss.lvl\n" }
+  })
+}
+
+test "levels that only refer to each other stay behind, as do files below a single star"
+    with scenarios {
+  files = [
+    ("w1/1.lvl", "exit 2.lvl\n"),
+    ("w1/2.lvl", "back 1.lvl\nmusic sfx/*.ogg\nart art/**\n"),
+    ("w2/1.lvl", "exit 2.lvl\nback ../w1/2.lvl\n"),
+    ("w2/2.lvl", "back 1.lvl\n"),
+  ]
+
+  with_files("start w1/1.lvl\n", files, () => {
+    add_files(["sfx/a.ogg", "sfx/boss/roar.ogg", "art/ui/icon.png"])
+    expect run_command("list plan game --left-behind")
+      == CommandResult { stdout: "sfx/boss/roar.ogg\nw2/1.lvl\nw2/2.lvl\n" }
   })
 }
 

@@ -119,6 +119,23 @@ test "a joined name ships with no warning, even if text follows it" with scenari
   })
 }
 
+test "a join's strings may cut a name in two, or be whole names themselves" with scenarios {
+  script = """
+    show("art/hi" .. "lls.png#top")
+    say("go " .. "mini boss.lvl")
+    layers = "sky.png" + run_%d.png
+    load("rnu_" .. n .. ".png")
+    """
+
+  with_files("start 1.lua\nforbid boss.lvl\n", [("1.lua", script)], () => {
+    add_files(["art/hills.png", "mini boss.lvl", "boss.lvl", "sky.png", "run_1.png", "run_x.png"])
+    expect run_command("list plan game") == CommandResult {
+      stdout: "1.lua\nart/hills.png\nmini boss.lvl\nrun_1.png\nsky.png\n",
+      stderr: "1.lua:4: warning: \"rnu_\{}.png\" matches no file\n",
+    }
+  })
+}
+
 test "a misspelled join gets a warning, even after one that matches" with scenarios {
   with_script("load(\"run_\" .. n .. \".png\")\nload(\"rnu_\" .. n .. \".png\")", () => {
     expect run_command("list plan game") == CommandResult {

@@ -1,6 +1,6 @@
 // Reading a plan, and the files that its `start` and `forbid` lines name.
 import server/scenarios { CommandResult, run_command, write_file }
-import ../main { demo, failure, with_game, with_script }
+import ../main { add_files, demo, failure, with_files, with_game, with_script }
 
 test "mistakes in the plan or the command line" with scenarios {
   with_game(() => {
@@ -47,6 +47,24 @@ test "a forbidden file stops it, even if only a variable name reaches it" with s
           w1/1.lvl:2: "2.lvl" -> w1/2.lvl
           w1/2.lvl:3: "{door}" -> w3/1.lvl
         That leads on to 1 more forbidden file.
+
+        """,
+    }
+  })
+}
+
+test "the forbidden files behind the first are only counted" with scenarios {
+  files = [("w1/1.lvl", "exit ../w2/1.lvl\n"), ("w2/1.lvl", "exit 2.lvl\nfloor lava.png\n")]
+  with_files("start w1/1.lvl\nforbid w2\n", files, () => {
+    add_files(["w2/2.lvl", "w2/lava.png", "w2/unused.png"])
+    expect run_command("export plan game demo") == CommandResult {
+      exit_code: 1,
+      stderr: """
+        w2/1.lvl is forbidden, but is reached:
+          start at w1/1.lvl
+          w1/1.lvl:1: "../w2/1.lvl" -> w2/1.lvl
+        That leads on to 2 more forbidden files.
+        aboard: nothing was exported
 
         """,
     }

@@ -25,6 +25,30 @@ test "a name counts when its quotes or its letters are escaped" with scenarios {
   })
 }
 
+test "a chain shows a name with XML's escapes undone, and its backslashes kept" with scenarios {
+  map = """
+    <image source="art\\tiles.png"/>
+    <property value="play(&quot;res://sfx/r&amp;b.ogg&quot;)"/>
+    """
+
+  with_files("start map.tmx\n", [("map.tmx", map)], () => {
+    add_files(["art/tiles.png", "sfx/r&b.ogg", "sfx/old.ogg"])
+    expect run_command("why plan game") == CommandResult {
+      stdout: """
+        art/tiles.png is reached:
+          start at map.tmx
+          map.tmx:1: "art\\tiles.png" -> art/tiles.png
+        map.tmx is reached:
+          start at map.tmx
+        sfx/r&b.ogg is reached:
+          start at map.tmx
+          map.tmx:2: "res://sfx/r&b.ogg" -> sfx/r&b.ogg
+
+        """,
+    }
+  })
+}
+
 test "a name counts at the end of a sentence, after a comment's dashes or beside a line break"
     with scenarios {
   line = each(
