@@ -3,19 +3,27 @@ import ./containers { Container }
 import ./formulas { Formula, Joiner }
 import ./games { Climb, Level, Mention, all_names }
 
+// Each file and each warning has its line's number before it, as in "2 sky.png".
 data Outcome { files: List<Text> = [], warnings: List<Text> = [] }
 
-// Reads the text as if it were in art/a.sprite.
-fn outcome(text: Str) -> Outcome {
-  catalog = catalog_of([
-    "art/a.sprite", "art/run_1.png", "art/run_x.png", "art/sky.png", "lib.so.1", "sky.png",
-  ])
+// Reads the text as if it were in the first of these files.
+fn outcome_among(names: [Str], text: Str) -> Outcome {
+  catalog = catalog_of(names)
+  holder = catalog.file_named(names[0]) else panic("the first name is a file's")
   var resolver = Resolver(catalog)
-  files = resolver.references_in(0, text).flat_map(reference => {
+  files = resolver.references_in(holder, text).flat_map(reference => {
     reference.targets.map(file => "{reference.line} {catalog.name_of(file)}")
   })
 
   Outcome { files, warnings: resolver.warnings.map(name => "{name.line} {name.spelling}") }
+}
+
+// Reads the text as if it were in art/a.sprite.
+fn outcome(text: Str) -> Outcome {
+  outcome_among(
+    ["art/a.sprite", "art/run_1.png", "art/run_x.png", "art/sky.png", "lib.so.1", "sky.png"],
+    text,
+  )
 }
 
 test "a name that could mean two files refers to both, from its first line" {
@@ -286,23 +294,20 @@ test "a level's words that match nothing cost little in a large game" {
   }
 }
 
-// Reads the text as if it were in levels/w1/1.lvl. Nobody can see into music.
-fn outcome_in_level(text: Str, more_names: [Str] = ["music/"]) -> Outcome {
+// Reads one line as if it were in levels/w1/1.lvl. Nobody can see into music. The names come in
+// sorted order, with no line's number, and each file comes once.
+fn outcome_in_level(line: Str, more_names: [Str] = ["music/"]) -> Outcome {
   names: List<Str> = [
     "levels/w1/1.lvl", "levels/w1/sky.png", "levels/w1/bg_1.png", "levels/w2/1.lvl",
     "art/hills.png", "art/run_1.png", "logo.png",
   ]
 
-  catalog = catalog_of(names + more_names)
-  level = catalog.file_named("levels/w1/1.lvl") else panic("the catalog has this level")
-  var resolver = Resolver(catalog)
-  files = resolver.references_in(level, text)
-    .flat_map(reference => { reference.targets.map(file => "{catalog.name_of(file)}") })
+  found = outcome_among(names + more_names, line)
+  Outcome { files: unnumbered(Set.of(found.files).keys()), warnings: unnumbered(found.warnings) }
+}
 
-  Outcome {
-    files: Set.of(files).keys().sorted(),
-    warnings: resolver.warnings.map(warning => warning.spelling).sorted(),
-  }
+fn unnumbered(entries: [Text]) -> List<Text> {
+  entries.map(entry => "{entry.trim_prefix("1 ")}").sorted()
 }
 
 // What each word means in that level is worked out by hand.
