@@ -2,25 +2,17 @@
 """Runs each command on a large game. An argument sets the number of levels."""
 import filecmp
 import os
-import subprocess
 import sys
-import time
+
+from helpers import run_timed, write
 
 LEVELS = int(sys.argv[1]) if len(sys.argv) > 1 else 2000
 
 
-def write(path, text):
-    os.makedirs(os.path.dirname(path) or ".", exist_ok=True)
-    with open(path, "w") as file:
-        file.write(text)
-
-
-def run(expected_code, *arguments):
-    began = time.monotonic()
-    result = subprocess.run([os.environ["PROGRAM"], *arguments], capture_output=True, text=True)
-    print(f"{' '.join(arguments)}: {time.monotonic() - began:.2f} s")
-    assert result.returncode == expected_code, result.stderr[:1000]
-    return result
+def expect_exit(code, *arguments):
+    answer, _ = run_timed(" ".join(arguments), *arguments)
+    assert answer.code == code, answer.stderr[:1000]
+    return answer
 
 
 # One long chain of levels. Each has a frame of its own, and a pattern for everyone's sounds.
@@ -41,11 +33,11 @@ write("game/map.json", f'{{"tiles":[{tiles}],"image":"tiles.png"}}')
 write("game/tiles.png", "\0")
 write("plan", "start levels/0.lvl\n")
 
-listed = run(0, "list", "plan", "game").stdout.splitlines()
+listed = expect_exit(0, "list", "plan", "game").stdout.splitlines()
 assert len(listed) == 3 * LEVELS + 3
-assert run(0, "why", "plan", "game", last).stdout.count(" -> ") == LEVELS
+assert expect_exit(0, "why", "plan", "game", last).stdout.count(" -> ") == LEVELS
 
-run(0, "export", "plan", "game", "demo")
+expect_exit(0, "export", "plan", "game", "demo")
 exported = [
     os.path.relpath(f"{folder}/{name}", "demo")
     for folder, _, names in os.walk("demo")
@@ -54,14 +46,14 @@ exported = [
 assert sorted(exported) == listed
 
 write("plan", f"start levels/0.lvl\nforbid {last}\n")
-assert run(1, "export", "plan", "game", "stopped").stderr.count(" -> ") == LEVELS
+assert expect_exit(1, "export", "plan", "game", "stopped").stderr.count(" -> ") == LEVELS
 assert not os.path.exists("stopped")
 
 # Every level has a shut door to every sound, and a line of its own for its frame.
 frames = "".join(f"shut levels/{n}.lvl -> art/e{n}_01.png\n" for n in range(LEVELS))
 idle = "shut ** -> levels/0.lvl\n"
 write("plan", f"start levels/0.lvl\nforbid sfx\nshut levels -> sfx\n{frames}{idle}")
-silent = run(0, "export", "plan", "game", "silent")
+silent = expect_exit(0, "export", "plan", "game", "silent")
 assert silent.stdout.endswith(f"The demo has {LEVELS * (LEVELS + 1):,} dead ends.\n")
 assert silent.stderr == f"line {LEVELS + 4} of the plan: warning: this shuts no door\n"
 assert sorted(os.listdir("silent")) == ["levels", "map.json", "tiles.png"]
@@ -69,17 +61,17 @@ assert sorted(os.listdir("silent")) == ["levels", "map.json", "tiles.png"]
 # The second half of the levels is behind one door.
 half = LEVELS // 2
 write("plan", f"start levels/0.lvl\nshut levels -> levels/{half}.lvl\nshut levels -> sfx/0.wav\n")
-assert run(0, "list", "plan", "game", "--dead-ends").stdout.count("\n") == half + 1
-opened = run(1, "why", "plan", "game", last).stdout
+assert expect_exit(0, "list", "plan", "game", "--dead-ends").stdout.count("\n") == half + 1
+opened = expect_exit(1, "why", "plan", "game", last).stdout
 assert (opened.count(" -> "), opened.count("(shut by line 2)")) == (LEVELS, 1)
 
 # Each level stands in for the one after it, and one sound for all the frames.
 levels = "".join(f"swap levels/{n + 1}.lvl <- levels/{n}.lvl\n" for n in range(LEVELS))
 frames = "".join(f"swap art/e{n}_01.png <- sfx/0.wav\n" for n in range(LEVELS))
 write("plan", f"start levels\n{levels}{frames}")
-assert run(0, "list", "plan", "game").stdout.count(" <- ") == 2 * LEVELS
-assert run(0, "why", "plan", "game").stdout.count(", and swapped for ") == 2 * LEVELS
-assert run(0, "export", "plan", "game", "swapped").stderr == ""
+assert expect_exit(0, "list", "plan", "game").stdout.count(" <- ") == 2 * LEVELS
+assert expect_exit(0, "why", "plan", "game").stdout.count(", and swapped for ") == 2 * LEVELS
+assert expect_exit(0, "export", "plan", "game", "swapped").stderr == ""
 for level in range(LEVELS):
     assert filecmp.cmp(f"swapped/levels/{level + 1}.lvl", f"game/levels/{level}.lvl", shallow=False)
 
@@ -91,11 +83,11 @@ write(
     f'{formula} .. "/e0_" .. {formula} .. "1.p" .. {formula}\n{nested}"art/e1_0" .. n % 2 .. ".png"',
 )
 write("plan", "start long.script\n")
-joined = run(0, "list", "plan", "game")
+joined = expect_exit(0, "list", "plan", "game")
 assert (joined.stdout, joined.stderr) == ("art/e0_01.png\nart/e1_01.png\nlong.script\n", "")
 
 # A minified script, with every join and as many missing names on one line.
 calls = (f'f("art/e{n}_0"+n+".png");f("art/gone{n}.png");' for n in range(LEVELS))
 write("game/long.script", "".join(calls))
-minified = run(0, "list", "plan", "game")
+minified = expect_exit(0, "list", "plan", "game")
 assert minified.stdout.count("\n") == LEVELS + 1 and minified.stderr.count("\n") == LEVELS

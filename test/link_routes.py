@@ -2,7 +2,8 @@
 """Tries each way to spell a link's target, from each depth, and through another link."""
 import itertools
 import os
-import subprocess
+
+from helpers import run, write
 
 HERE = os.getcwd()
 
@@ -20,25 +21,17 @@ LEAVING = [
 FOLDERS = ["", "w4/", "w4/deep/"]
 
 
-def write(path, text):
-    os.makedirs(os.path.dirname(path) or ".", exist_ok=True)
-    with open(path, "w") as file:
-        file.write(text)
-
-
-def run(plan, command="list", assets="game", *more):
+def list_by(plan, assets):
     write("plan", plan)
-    arguments = [os.environ["PROGRAM"], command, "plan", assets, *more]
-    result = subprocess.run(arguments, capture_output=True, text=True)
-    return result.returncode, result.stdout, result.stderr
+    return run("list", "plan", assets)
 
 
 def check(link, level, leaves, assets="game"):
     """The link is what's listed, and the level is w3/boss.lvl as it's named through that."""
     assert os.path.samefile(f"game/{level}", "game/w3/boss.lvl")
-    assert run("start w3", "list", assets) == (0, "w3/boss.lvl\n", "")
+    assert list_by("start w3", assets) == (0, "w3/boss.lvl\n", "")
 
-    code, listed, problems = run(f"start {level}", "list", assets)
+    code, listed, problems = list_by(f"start {level}", assets)
     if leaves:
         assert code == 1 and problems.startswith(f"{link} is reached, but can't be read"), problems
     else:
@@ -46,13 +39,13 @@ def check(link, level, leaves, assets="game"):
 
     # However the link is forbidden, the level doesn't ship under its own name.
     for spelling in {link, link.split("/")[0], "**/l*k"}:
-        code, listed, problems = run(f"start w3\nforbid {spelling}", "list", assets)
+        code, listed, problems = list_by(f"start w3\nforbid {spelling}", assets)
         stop = f'line 2 of the plan: "{spelling}" can\'t be checked, as {link} is a link that leaves'
         assert (code, listed) == (1, "")
         assert (stop if leaves else "w3/boss.lvl is forbidden as ") in problems, problems
 
     # A line that could only match inside it gets a warning.
-    code, listed, problems = run("start w3\nforbid **/sky.png", "list", assets)
+    code, listed, problems = list_by("start w3\nforbid **/sky.png", assets)
     assert (code, listed) == (0, "w3/boss.lvl\n")
     assert (f'warning: "**/sky.png" can\'t be checked at {link} (' in problems) == leaves, problems
 
@@ -93,5 +86,5 @@ for assets in ["./game", "game/", f"{HERE}/game"]:
 # Nor is it when only the runtime can tell them apart.
 os.remove("game/link")
 os.symlink(f"{HERE}/elsewhere/games/w3", "game/link")
-code, _, problems = run("start w3\nforbid link", "list", "games")
+code, _, problems = list_by("start w3\nforbid link", "games")
 assert code == 1 and "as link is a link that leaves the assets" in problems, problems

@@ -3,13 +3,13 @@
 set -eu
 . "$(dirname "$0")/helpers.sh"
 
-mkdir -p game/w1 game/w3 game/art game/fire outside
-printf 'start w1/1.lvl\nforbid w3\n' > plan
-echo unfinished > game/w3/boss.lvl
-echo sky > game/art/sky.png
-echo lava > game/fire/lava.png
-echo ash > game/fire/ash.png
-echo private > outside/key.png
+level=w1/1.lvl
+mkdir -p game/w1
+write game/w3/boss.lvl unfinished
+write game/art/sky.png sky
+write game/fire/lava.png lava
+write game/fire/ash.png ash
+write outside/key.png private
 ln -s ../art/sky.png game/w1/backdrop.png
 ln -s ../art game/w1/shared
 ln -s ../w3/boss.lvl game/w1/soft.lvl
@@ -23,13 +23,6 @@ ln -s "$PWD/outside/key.png" game/w1/key.png
 ln -s .. game/w1/up
 ln -s loop game/w1/loop
 ln -s nowhere game/w1/dangling.png
-
-# Exports a level that has this text, and checks the exit code.
-export_level() {
-  rm -rf demo
-  echo "$2" > game/w1/1.lvl
-  expect_exit "$1" "$PROGRAM" export plan game demo
-}
 
 # A link is shipped as a plain file, and the bad links that nothing reaches do no harm.
 export_level 0 'backdrop.png shared/*.png dangling.png'
@@ -62,12 +55,7 @@ for name in key.png away/key.png 'a{x}/key.png' up/art/sky.png loop; do
 done
 
 # Exports a level that has this text, with its doors to one name shut.
-export_shut() {
-  rm -rf demo
-  echo "$2" > game/w1/1.lvl
-  printf 'start w1/1.lvl\nforbid w3\nshut w1/1.lvl -> %s\n' "$3" > doors
-  expect_exit "$1" "$PROGRAM" export doors game demo
-}
+export_shut() { export_level "$1" "$2" "shut $level -> $3"; }
 
 # A door is only shut by the name that it leads to, so no link lets a forbidden file through.
 for name in soft.lvl hard.lvl next/boss.lvl; do
@@ -97,17 +85,18 @@ export_shut 1 '"away/key.png, w3/boss.lvl"' w1/away
 expect_text err 'w3/boss.lvl is forbidden'
 
 # What's behind a link that isn't followed might lead anywhere.
-echo art/sky.png > outside/hero.sprite
-echo away/hero.sprite > game/w1/1.lvl
-expect_exit 1 "$PROGRAM" why plan game art/sky.png
+write plan 'start w1/1.lvl' 'forbid w3'
+write outside/hero.sprite art/sky.png
+write game/w1/1.lvl away/hero.sprite
+run 1 why plan game art/sky.png
 echo "art/sky.png stays behind: no start leads to it, unless through a file that can't be read" \
   | diff - out
 
 # A bad link doesn't excuse a forbid line that would protect nothing.
-echo w3/boss.lvl > game/w1/1.lvl
+write game/w1/1.lvl w3/boss.lvl
 for spelling in '**/bos.lvl' w1/up/w3; do
-  printf 'start w1/1.lvl\nforbid %s\n' "$spelling" > careless
-  expect_exit 2 "$PROGRAM" export careless game demo
+  write careless 'start w1/1.lvl' "forbid $spelling"
+  run 2 export careless game demo
   expect_text err "\"$spelling\" matches no file"
 done
 
@@ -117,14 +106,14 @@ ln -s ../game/w3 game/secret
 ln -s ../../game/w3/boss.lvl game/w4/boss.lvl
 for link in secret w4/boss.lvl; do
   spelling=${link%/*}
-  printf 'start w1/1.lvl\nforbid %s\n' $spelling > blind
+  write blind 'start w1/1.lvl' "forbid $spelling"
   for text in '' w3/boss.lvl; do
-    echo "$text" > game/w1/1.lvl
-    expect_exit 1 "$PROGRAM" export blind game demo
+    write game/w1/1.lvl "$text"
+    run 1 export blind game demo
     expect_text err "line 2 of the plan: \"$spelling\" can't be checked, as $link is a link that"
     test ! -e demo
   done
-  expect_exit 0 "$PROGRAM" why blind game w3/boss.lvl
+  run 0 why blind game w3/boss.lvl
   expect_text out 'w3/boss.lvl is reached:'
 done
 
@@ -132,8 +121,8 @@ done
 : > game/w1/1.lvl
 ln -s "$PWD/game" game/w1/top
 for link in w1/loop w1/up w1/top; do
-  printf 'start w1/1.lvl\nforbid %s\n' $link > blind
-  expect_exit 0 "$PROGRAM" list blind game
+  write blind 'start w1/1.lvl' "forbid $link"
+  run 0 list blind game
   expect_text err "line 2 of the plan: warning: \"$link\" can't be checked at $link ("
   test "$(wc -l < err)" = 1
 done
@@ -141,21 +130,20 @@ done
 # A link doesn't hide that OUT is among the assets.
 ln -s game/art alias
 : > game/w1/1.lvl
-expect_exit 2 "$PROGRAM" export plan game alias --replace
+run 2 export plan game alias --replace
 test -e game/art/sky.png
-expect_exit 2 "$PROGRAM" export plan game game/w1/away --replace
+run 2 export plan game game/w1/away --replace
 test -L game/w1/away
 test -e outside/key.png
 
 # Nor may OUT go through a link in the assets, to files that the game uses.
-mkdir outside/w1
-echo song > outside/w1/song.ogg
-expect_exit 2 "$PROGRAM" export plan game game/w1/away/w1 --replace
+write outside/w1/song.ogg song
+run 2 export plan game game/w1/away/w1 --replace
 expect_text err "OUT can't be inside the assets"
 test -e outside/w1/song.ogg
 
 # A name climbs from the link that its file was reached through.
-echo ../fire/ash.png ../backdrop.png > game/art/hero.sprite
+write game/art/hero.sprite '../fire/ash.png ../backdrop.png'
 export_level 0 shared/hero.sprite
 expect_text err '"../fire/ash.png" matches no file'
 test -e demo/w1/backdrop.png

@@ -2,7 +2,8 @@
 """Tries each short way to spell OUT, and compares what's refused with the system's own answers."""
 import os
 import shutil
-import subprocess
+
+from helpers import run, write
 
 HERE = os.getcwd()
 GAME = f"{HERE}/top/game"
@@ -25,7 +26,7 @@ def make_tree():
     for link, target in LINKS.items():
         os.symlink(target, f"{HERE}/top/{link}")
     for name in ["game/1.lvl", "music/w1/a.ogg"]:
-        open(f"{HERE}/top/{name}", "w").close()
+        write(f"{HERE}/top/{name}")
 
 
 def describe_tree():
@@ -62,15 +63,12 @@ def must_refuse(out):
 
 
 def export(plan, assets, out, *options):
-    arguments = [os.environ["PROGRAM"], "export", f"{HERE}/{plan}", assets, out, *options]
-    result = subprocess.run(arguments, capture_output=True, text=True)
-    return result.returncode, result.stderr
+    answer = run("export", f"{HERE}/{plan}", assets, out, *options)
+    return answer.code, answer.stderr
 
 
-with open("plan", "w") as file:
-    file.write("start 1.lvl\n")
-with open("stopping", "w") as file:
-    file.write("start 1.lvl\nforbid 1.lvl\n")
+write("plan", "start 1.lvl\n")
+write("stopping", "start 1.lvl\nforbid 1.lvl\n")
 make_tree()
 before = describe_tree()
 

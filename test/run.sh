@@ -7,18 +7,18 @@ set -eu
 describe_assets() { find game -printf '%p %y %m %n %s %i %C@\n' | sort; }
 
 umask 022
-mkdir -p game/w1 game/w3 game/art
-printf 'start w1/1.lvl\nforbid w3\n' > plan
-echo 'frames art/run_%d.png' > game/w1/1.lvl
-echo unfinished > game/w3/1.lvl
+mkdir -p game/art
+write plan 'start w1/1.lvl' 'forbid w3'
+write game/w1/1.lvl 'frames art/run_%d.png'
+write game/w3/1.lvl unfinished
 printf '\0one' > game/art/run_1.png
 
-expect_exit 0 "$PROGRAM" list plan game
+run 0 list plan game
 printf 'art/run_1.png\nw1/1.lvl\n' | diff - out
 
 # A named pipe is refused, and not waited for.
 mkfifo game/art/run_2.png
-expect_exit 1 "$PROGRAM" list plan game
+run 1 list plan game
 expect_text err "art/run_2.png is reached, but can't be read"
 rm game/art/run_2.png
 
@@ -26,26 +26,26 @@ rm game/art/run_2.png
 printf '"caf\351 au lait.png" art/*.odd launch.sh' >> game/w1/1.lvl
 printf '\0\377' > "$(printf 'game/caf\351 au lait.png')"
 : > "$(printf 'game/art/line\nbreak\033.odd')"
-echo 'exit 0' > game/launch.sh
+write game/launch.sh 'exit 0'
 chmod +x game/launch.sh
 chmod 600 game/w1/1.lvl
 umask 027
 describe_assets > before
 mkdir empty
-expect_exit 0 "$PROGRAM" export plan game empty
-expect_exit 0 "$PROGRAM" export plan game/ demo/
+run 0 export plan game empty
+run 0 export plan game/ demo/
 expect_text out 'Exported 5 files, and left 1 behind.'
 test "$(diff -r game demo)" = 'Only in game: w3'
 test -x demo/launch.sh
 test "$(stat -c %a demo/w1/1.lvl demo/art/run_1.png | xargs)" = '600 640'
 
-expect_exit 2 "$PROGRAM" export plan game demo
-expect_exit 0 "$PROGRAM" export --replace plan game demo
+run 2 export plan game demo
+run 0 export --replace plan game demo
 
 # The assets are as they were, and share nothing with the demo.
 echo edited >> demo/launch.sh
 describe_assets | diff before -
-expect_exit 0 "$PROGRAM" export --replace plan game demo
+run 0 export --replace plan game demo
 
 # A signal in the middle of a copy leaves the earlier demo, and no unfinished one.
 truncate -s 4G game/art/run_3.png

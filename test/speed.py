@@ -1,8 +1,8 @@
 #!/usr/bin/env python3
 """Lists a game of 40,000 files from long scripts, none of which may cost much more than prose."""
 import os
-import subprocess
-import time
+
+from helpers import run_timed, write
 
 ENEMIES = range(2000)
 LINES = range(15_000)
@@ -11,25 +11,16 @@ FRAMES = [f"sprites/enemy{enemy}/run_{n}.png" for enemy in ENEMIES for n in rang
 
 def check(form, numbers, reached, limit, script="story.txt"):
     """The script has a line of this form for each number, which takes the place of the @."""
-    with open(f"game/{script}", "w") as file:
-        file.writelines(form.replace("@", str(number)) + "\n" for number in numbers)
-    with open("plan", "w") as file:
-        file.write(f"start {script}\n")
-
-    began = time.monotonic()
-    arguments = [os.environ["PROGRAM"], "list", "plan", "game"]
-    result = subprocess.run(arguments, capture_output=True, text=True, timeout=limit)
-    seconds = time.monotonic() - began
-    print(f"{form} in {script}: {seconds:.2f} s", flush=True)
-    assert (result.returncode, result.stderr) == (0, ""), result.stderr[:1000]
-    assert result.stdout.splitlines() == sorted([script, *reached])
+    write(f"game/{script}", "".join(form.replace("@", str(number)) + "\n" for number in numbers))
+    write("plan", f"start {script}\n")
+    answer, seconds = run_timed(f"{form} in {script}", "list", "plan", "game", timeout=limit)
+    assert (answer.code, answer.stderr) == (0, ""), answer.stderr[:1000]
+    assert answer.stdout.splitlines() == sorted([script, *reached])
     return seconds
 
 
-for enemy in ENEMIES:
-    os.makedirs(f"game/sprites/enemy{enemy}")
 for frame in FRAMES:
-    open(f"game/{frame}", "w").close()
+    write(f"game/{frame}")
 
 # A slow machine gets longer. Comparing each line with each file takes 100 times as long or more.
 limit = max(5, 25 * check('"This is line @ of the story."', LINES, [], None))

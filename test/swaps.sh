@@ -4,11 +4,11 @@ set -eu
 . "$(dirname "$0")/helpers.sh"
 
 umask 022
-mkdir -p game/art game/demo game/w3
-echo full > game/art/title.png
-echo demo > game/demo/title.png
-echo unfinished > game/w3/boss.png
-echo unfinished > game/w3/lava.png
+level=1.lvl
+write game/art/title.png full
+write game/demo/title.png demo
+write game/w3/boss.png unfinished
+write game/w3/lava.png unfinished
 ln -s art/title.png game/soft.png
 ln game/art/title.png game/hard.png
 ln -s art game/shared
@@ -18,12 +18,7 @@ ln -s ../../plan game/demo/away.png
 mkfifo game/demo/pipe.png
 
 # Exports a level that has this text, by a plan with this swap, and checks the exit code.
-export_swapped() {
-  rm -rf demo
-  echo "$2" > game/1.lvl
-  printf 'start 1.lvl\nforbid w3\nswap %s\n' "$3" > plan
-  expect_exit "$1" "$PROGRAM" export plan game demo
-}
+export_swapped() { export_level "$1" "$2" "swap $3"; }
 
 # Only the name in the line is swapped, and not a linked file's other names.
 names='art/title.png soft.png hard.png shared/title.png'
