@@ -8,34 +8,35 @@ pub data Original { path: Text, stat: io.Stat }
 // Why we can't see into a folder or a link.
 pub data Obstacle { reason: Text, leaves_assets: Bool = false }
 
-pub type Content = file(Original) | unknown(Obstacle)
+// An unseen place is a locked folder, or a link that isn't followed. Anything could be inside it.
+pub type Content = file(Original) | unseen(Obstacle)
 
 // `name` is the path below the assets folder, as the game would open it.
 pub data Asset { name: Text, content: Content }
 
-pub type Catalog { pub readonly assets: List<Asset>, unknowns: List<Size> }
+pub type Catalog { pub readonly assets: List<Asset>, unseen_places: List<Size> }
   claim every j in 0..@assets.size {
     every i in 0..j { @assets[i].name <= @assets[j].name }
   }
   claim every place: Size {
-    @unknowns.has(place) == (place < @assets.size and @assets[place].content is :unknown(_))
+    @unseen_places.has(place) == (place < @assets.size and @assets[place].content is :unseen(_))
   }
 
 pub fn Catalog.new(take assets: List<Asset>) -> Catalog {
   claim is_permutation(result.assets, old assets)
 
   assets.sort_with((a, b) => a.name < b.name)
-  var unknowns = List<Size>()
+  var unseen_places = List<Size>()
   for file, asset in assets {
-    if asset.content is :unknown(_) { unknowns.push(file) }
+    if asset.content is :unseen(_) { unseen_places.push(file) }
   }
 
-  Catalog { assets, unknowns }
+  Catalog { assets, unseen_places }
 }
 
 pub fn Catalog.name_of(self, file: Size) -> Str { @assets[file].name }
 
-// Finds the file that has just this name. An unknown place isn't a file.
+// Finds the file that has just this name. An unseen place isn't a file.
 pub fn Catalog.file_named(self, name: Str) -> Size? {
   claim if result is some(file) { file < @assets.size and is_file_named(@assets[file], name) }
   claim (result is not none) == any asset in @assets { is_file_named(asset, name) }
@@ -55,7 +56,7 @@ pub spec fn is_file_named(asset: Asset, name: Str) -> Bool {
 // The pattern could match the asset's name, or a name inside it that we can't see.
 pub spec fn is_target(pattern: Pattern, asset: Asset) -> Bool {
   could_be(pattern, asset.name.bytes)
-    or (asset.content is :unknown(_) and could_be_inside(pattern, asset.name.bytes))
+    or (asset.content is :unseen(_) and could_be_inside(pattern, asset.name.bytes))
 }
 
 pub spec fn are_targets(catalog: Catalog, pattern: Pattern, files: [Size]) -> Bool {
@@ -64,17 +65,17 @@ pub spec fn are_targets(catalog: Catalog, pattern: Pattern, files: [Size]) -> Bo
   }
 }
 
-// Returns the files that the pattern could match, and the unknown places where more could be.
+// Returns the files that the pattern could match, and the unseen places where more could be.
 pub fn Catalog.targets(self, pattern: Pattern) -> List<Size> {
   // No file that the pattern could match is missed.
   claim every file, asset in @assets {
     if could_be(pattern, asset.name.bytes) { result.has(file) }
   }
 
-  // Nor is any unknown place where one could be, and nothing else is returned.
+  // Nor is any unseen place where one could be, and nothing else is returned.
   claim are_targets(self, pattern, result)
 
-  @matching(pattern) + @unknowns_for(pattern)
+  @matching(pattern) + @unseen_places_for(pattern)
 }
 
 // The same, for a caller who knows that no other file's name could match.
@@ -85,11 +86,11 @@ pub fn Catalog.targets_among(self, suspects: [Size], pattern: Pattern) -> List<S
 
   claim are_targets(self, pattern, result)
 
-  suspects.filter(file => pattern.matches(@name_of(file))) + @unknowns_for(pattern)
+  suspects.filter(file => pattern.matches(@name_of(file))) + @unseen_places_for(pattern)
 }
 
-fn Catalog.unknowns_for(self, pattern: Pattern) -> List<Size> {
-  @unknowns.filter(place => pattern.may_match_inside(@name_of(place)))
+fn Catalog.unseen_places_for(self, pattern: Pattern) -> List<Size> {
+  @unseen_places.filter(place => pattern.may_match_inside(@name_of(place)))
 }
 
 pub fn Catalog.count_with_prefix(self, prefix: Str) -> Int {

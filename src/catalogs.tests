@@ -10,7 +10,7 @@ pub fn catalog_of(names: [Str]) -> Catalog {
     stat = io.Stat { kind: :file, size: 0, modified: FileTime.from_seconds(0), device: 0, inode }
     assets.push(
       if name.strip_suffix("/") is some(folder) {
-        Asset { name: folder, content: :unknown(Obstacle { reason: "permission denied" }) }
+        Asset { name: folder, content: :unseen(Obstacle { reason: "permission denied" }) }
       } else {
         Asset { name, content: :file(Original { path: name, stat }) }
       }

@@ -17,13 +17,13 @@ pub data Listing { catalog: Catalog, links: List<Text>, has_locked_folder: Bool 
 // folder on the way to it, ending with its own.
 data Pending { prefix: Text, trail: List<Text>, link_count: Size }
 
-type Found = file(Original) | folder(Pending) | unknown(Obstacle) | nothing
+type Found = file(Original) | folder(Pending) | unseen(Obstacle) | nothing
 
-fn unknown(reason: Str, leaves_assets: Bool = false) -> Found {
-  :unknown(Obstacle { reason, leaves_assets })
+fn unseen(reason: Str, leaves_assets: Bool = false) -> Found {
+  :unseen(Obstacle { reason, leaves_assets })
 }
 
-// What can't be seen into is listed as unknown, and only matters if a reference or a line of the
+// What can't be seen into is listed as unseen, and only matters if a reference or a line of the
 // plan could lead there.
 pub fn list(top_path: Path, top: io.Folder) -> Listing {
   var assets = List<Asset>(), seen_links = Set<Text>(), has_locked_folder = false
@@ -32,7 +32,7 @@ pub fn list(top_path: Path, top: io.Folder) -> Listing {
     entries = top.list_names(folder.real_path()) catch e {
       name = folder.prefix.strip_suffix("/") else fail e
       if e.reason is not :denied { fail e }
-      assets.push(Asset { name, content: :unknown(Obstacle { reason: e.unquoted() }) })
+      assets.push(Asset { name, content: :unseen(Obstacle { reason: e.unquoted() }) })
       has_locked_folder = true
       continue
     }
@@ -41,13 +41,13 @@ pub fn list(top_path: Path, top: io.Folder) -> Listing {
       name = folder.prefix + entry
       found = examine(top_path, top, folder, entry, edit seen_links) catch e {
         if e.reason is not :denied { fail e }
-        unknown(e.unquoted())
+        unseen(e.unquoted())
       }
 
       match found {
         :file(original) => assets.push(Asset { name, content: :file(original) })
         :folder(inner) => pending.push(inner)
-        :unknown(obstacle) => assets.push(Asset { name, content: :unknown(obstacle) })
+        :unseen(obstacle) => assets.push(Asset { name, content: :unseen(obstacle) })
         :nothing => {}
       }
     }
@@ -71,8 +71,8 @@ fn examine(
   if stat.kind is :link {
     seen_links.add(path)
     route = links.route(top_path, top, path)
-    if route is :outside { return unknown(not_followed, leaves_assets: true) }
-    if route is :to_top { return unknown(leads_back) }
+    if route is :outside { return unseen(not_followed, leaves_assets: true) }
+    if route is :to_top { return unseen(leads_back) }
     path = file_details.resolve_inside_text(top_path, path, :follow) catch e {
       return match e.reason {
         :missing | :not_folder => if is_dangling(top_path, path) {
@@ -80,8 +80,8 @@ fn examine(
         } else {
           fail top.error(path, :changed)
         }
-        :denied => unknown(not_followed, leaves_assets: route is :unsure)
-        :invalid => unknown("its links form a loop")
+        :denied => unseen(not_followed, leaves_assets: route is :unsure)
+        :invalid => unseen("its links form a loop")
         else => fail e
       }
     }
@@ -91,9 +91,9 @@ fn examine(
   }
 
   if stat.kind is not :folder { return :file(Original { path, stat }) }
-  if folder.trail.has(path) { return unknown(leads_back) }
+  if folder.trail.has(path) { return unseen(leads_back) }
   if link_count > max_folder_links {
-    return unknown("it goes through more than {max_folder_links} links to folders")
+    return unseen("it goes through more than {max_folder_links} links to folders")
   }
 
   :folder(Pending { prefix: "{folder.prefix}{entry}/", trail: folder.trail + [path], link_count })

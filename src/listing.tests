@@ -6,7 +6,7 @@ with Fs, Disk, FileInfo, FileControl = FakeDisk.new()
 fn listed() -> List<Text> {
   list("game", io.Folder.open_to_read("game")).catalog.assets.map(asset => match asset.content {
     :file(original) => "{asset.name} {original.path}"
-    :unknown(_) => "{asset.name} ?"
+    :unseen(_) => "{asset.name} ?"
   })
 }
 
@@ -23,13 +23,13 @@ test "hidden files are listed like any other" {
   expect listed() == [".b .b", ".cache/a .cache/a", "c~ c~"]
 }
 
-test "a folder whose names can't be read is unknown, and not empty" {
+test "a folder whose names can't be read is unseen, and not empty" {
   add_files(["a", "locked/b"])
   file_details.chmod("game/locked", each(0o000, 0o100, 0o300))
   expect listed() == ["a a", "locked ?"]
 }
 
-test "a file that can't be looked at is unknown, and not missing" {
+test "a file that can't be looked at is unseen, and not missing" {
   add_files(["a", "locked/b"])
   file_details.chmod("game/locked", 0o400)
   expect listed() == ["a a", "locked/b ?"]
@@ -58,12 +58,12 @@ test "a failing disk never makes the list shorter" {
   expect names == ["a a", "art/b art/b", "link/b art/b"]
 }
 
-test "a link into a folder that can't be entered is unknown, and not dangling" {
+test "a link into a folder that can't be entered is unseen, and not dangling" {
   add_files(["locked/b"])
   add_link("link", "locked/b")
   file_details.chmod("game/locked", 0o000)
   expect listed() == ["link ?", "locked ?"]
 
   link = list("game", io.Folder.open_to_read("game")).catalog.assets[0]
-  expect link.content is :unknown(obstacle) and not obstacle.leaves_assets
+  expect link.content is :unseen(obstacle) and not obstacle.leaves_assets
 }

@@ -97,7 +97,7 @@ fn Rule.matches_asset(self, asset: Asset) -> Bool {
 // The line covers the asset's name, or could cover a name inside it that we can't see.
 spec fn may_cover(rule: Rule, asset: Asset) -> Bool {
   covers(rule, asset.name)
-    or (asset.content is :unknown(_)
+    or (asset.content is :unseen(_)
       and any pattern in rule.patterns { could_be_inside(pattern, asset.name.bytes) })
 }
 
@@ -110,7 +110,7 @@ fn Rule.targets(self, catalog: Catalog) -> List<Size> {
 }
 
 // Fails if a line matches nothing, since a misspelled `forbid` would protect nothing. It isn't
-// enough that a `forbid` could match in an unknown place, or one bad link would excuse most
+// enough that a `forbid` could match in an unseen place, or one bad link would excuse most
 // patterns.
 pub fn Plan.check_against(self, catalog: Catalog) {
   claim succeeds == is_all_matched(self, catalog)
@@ -157,7 +157,7 @@ pub spec fn is_all_matched(plan: Plan, catalog: Catalog) -> Bool {
     }
 }
 
-// These are just the files that the `start` lines cover, and the unknown places where more could
+// These are just the files that the `start` lines cover, and the unseen places where more could
 // be.
 pub spec fn are_starts(plan: Plan, catalog: Catalog, files: [Size]) -> Bool {
   every file: Size {
@@ -182,7 +182,7 @@ pub spec fn are_barriers(plan: Plan, catalog: Catalog, barriers: [Barrier]) -> B
   }
 }
 
-// A side covers only the names that it matches: not a linked file's other names, nor an unknown
+// A side covers only the names that it matches: not a linked file's other names, nor an unseen
 // place for what could be inside it.
 spec fn is_side(rule: Rule, catalog: Catalog, files: Set<Size>) -> Bool {
   every file: Size {
@@ -230,7 +230,7 @@ pub spec fn forbids_link_out(plan: Plan, catalog: Catalog) -> Bool {
 }
 
 spec fn covers_link_out(rule: Rule, asset: Asset) -> Bool {
-  asset.content is :unknown(obstacle) and obstacle.leaves_assets and covers(rule, asset.name)
+  asset.content is :unseen(obstacle) and obstacle.leaves_assets and covers(rule, asset.name)
 }
 
 fn Plan.forbids_name(self, name: Str) -> Bool { @forbids.any(rule => rule.matches(name)) }
@@ -274,7 +274,7 @@ pub fn Plan.forbidden_alias(self, catalog: Catalog, file: Size) -> Text? {
   alias.name
 }
 
-// An unknown place that a `forbid` line covers, or could match inside.
+// An unseen place that a `forbid` line covers, or could match inside.
 pub data BlindSpot { rule: Rule, place: Size, stops_export: Bool }
 
 pub spec fn are_blind_spots(plan: Plan, catalog: Catalog, spots: [BlindSpot]) -> Bool {
@@ -294,7 +294,7 @@ pub spec fn are_blind_spots(plan: Plan, catalog: Catalog, spots: [BlindSpot]) ->
 }
 
 spec fn is_blind(rule: Rule, asset: Asset) -> Bool {
-  asset.content is :unknown(_) and may_cover(rule, asset)
+  asset.content is :unseen(_) and may_cover(rule, asset)
 }
 
 pub fn Plan.blind_spots(self, catalog: Catalog) -> List<BlindSpot> {
@@ -303,7 +303,7 @@ pub fn Plan.blind_spots(self, catalog: Catalog) -> List<BlindSpot> {
   var spots = List<BlindSpot>()
   for rule in @forbids {
     for place, asset in catalog.assets {
-      :unknown(obstacle) = asset.content else continue
+      :unseen(obstacle) = asset.content else continue
       is_covered = rule.matches(asset.name)
       if is_covered or rule.patterns.any(pattern => pattern.may_match_inside(asset.name)) {
         spots.push(BlindSpot { rule, place, stops_export: is_covered and obstacle.leaves_assets })

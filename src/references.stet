@@ -139,7 +139,7 @@ fn Resolver.is_found(edit self, edit findings: Findings, spelling: Str, line: Si
   @look_up(edit findings, spelling, line) is not :unmatched
 }
 
-// For a spelling that matches something. Anything at all could be inside an unknown place, so
+// For a spelling that matches something. Anything at all could be inside an unseen place, so
 // matching there says nothing about where a name ends.
 fn Resolver.fit_of(edit self, spelling: Str, folder: Str) -> Fit {
   if scanner.is_word(spelling) and scanner.names_within(spelling).is_empty() { return :name }

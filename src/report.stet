@@ -151,7 +151,7 @@ fn describe_blind_spot(survey: Survey, spot: BlindSpot) -> Text {
   }
 
   content = survey.catalog.assets[spot.place].content
-  :unknown(obstacle) = content else panic("a blind spot is an unknown place")
+  :unseen(obstacle) = content else panic("a blind spot is an unseen place")
   "{line}: warning: {problem} at {place} ({shown(obstacle.reason)})"
 }
 

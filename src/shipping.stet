@@ -124,7 +124,7 @@ fn copy_asset(edit tree: TreeWriter, top: io.Folder, catalog: Catalog, file: Siz
   }
 
   content = catalog.assets[source].content
-  :file(original) = content else panic("reaching an unknown place stops the export")
+  :file(original) = content else panic("reaching an unseen place stops the export")
   assets.with_file(top, original, opened => {
     mode = file_details.metadata_of(opened).mode
     tree.add_file(catalog.name_of(file), mode, add => opened.read_with(add))

@@ -29,9 +29,9 @@ pub type Survey {
     @forbidden[file] == is_forbidden(@plan, @catalog, asset)
   }
   claim are_blind_spots(@plan, @catalog, @blind_spots)
-  // An unknown place that's reached counts as unreadable, so it stops the export.
+  // An unseen place that's reached counts as unreadable, so it stops the export.
   claim every file, asset in @catalog.assets {
-    if @reach.has(file) and asset.content is :unknown(_) { @unreadable.has(file) }
+    if @reach.has(file) and asset.content is :unseen(_) { @unreadable.has(file) }
   }
 
 // The search goes on through forbidden files, so that every file's chain can be shown. A swapped
@@ -59,9 +59,7 @@ pub fn Survey.new(top: io.Folder, take catalog: Catalog, plan: Plan) -> Survey {
   )
 
   for file, asset in catalog.assets {
-    if reach.has(file) and asset.content is :unknown(obstacle) {
-      unreadable[file] = obstacle.reason
-    }
+    if reach.has(file) and asset.content is :unseen(obstacle) { unreadable[file] = obstacle.reason }
   }
 
   forbidden = plan.forbidden_files(catalog)
