@@ -36,7 +36,7 @@ type Reader {
   found: List<Joined> = [],
 }
 
-pub fn names_in(line: Str) -> List<Joined> {
+pub fn joins_in(line: Str) -> List<Joined> {
   if not line.has('+') and not line.contains("..") { return [] }
   whole = Region { span: Span { from: 0, to: line.size }, may_continue_name: false }
   var reader = Reader { line, pending: [whole] }

@@ -1,6 +1,6 @@
 import ./formulas { Formula, Joiner }
 
-fn joined_names(line: Str) -> List<Text> { names_in(line).map(name => name.spelling) }
+fn joined_names(line: Str) -> List<Text> { joins_in(line).map(name => name.spelling) }
 
 test "strings that are joined make one name" {
   line = each(

@@ -72,7 +72,8 @@ fn main() -> u8 {
 fn describe(problem: PlanError) -> Text {
   match problem {
     :bad_keyword(line) => "line {line} of the plan: expected start, forbid, shut or swap"
-    :bad_line(line) => "line {line} of the plan: expected start or forbid, and a path in the assets"
+    :bad_start_or_forbid(line) =>
+      "line {line} of the plan: expected start or forbid, and a path in the assets"
     :bad_shut(line) =>
       "line {line} of the plan: expected shut FROM -> TO, with two paths in the assets"
     :bad_swap(line) =>

@@ -18,7 +18,7 @@ pub data Plan { starts: List<Rule>, forbids: List<Rule>, shuts: List<Shut>, swap
 
 pub type PlanError =
   | bad_keyword(line: Size)
-  | bad_line(line: Size)
+  | bad_start_or_forbid(line: Size)
   | bad_shut(line: Size)
   | bad_swap(line: Size)
   | no_match(line: Size, spelling: Text)
@@ -37,7 +37,7 @@ pub fn parse(text: Str) -> Plan {
     number = index + 1
     match keyword {
       "start" | "forbid" => {
-        rule = parse_rule(number, rest.trim()) else fail PlanError.bad_line(number)
+        rule = parse_rule(number, rest.trim()) else fail PlanError.bad_start_or_forbid(number)
         if keyword == "start" { plan.starts.push(rule) } else { plan.forbids.push(rule) }
       }
       "shut" => plan.shuts.push(parse_shut(number, rest) else fail PlanError.bad_shut(number))

@@ -23,7 +23,7 @@ expect forbidden_by("**/*.psd") == [false, true, false, true, false]
 
 test "mistakes in a plan are refused" {
   expect parse("start a\n{each("forbit w3", "w3")}") fails :bad_keyword(2)
-  expect parse("start a\n{each("forbid", "forbid ../w3")}") fails :bad_line(2)
+  expect parse("start a\n{each("forbid", "forbid ../w3")}") fails :bad_start_or_forbid(2)
   expect parse(each("", "forbid w3")) fails :no_start
   expect parse("start w3\nforbid W3").check_against(worlds()) fails :no_match(2, "W3")
   expect parse("start w4").check_against(worlds()) fails :no_match(1, "w4")

@@ -10,12 +10,12 @@ import ./reach { Reference }
 import ./scanner
 import ./variables
 
-pub table Doubt  | message: Str {
-  unmatched      | "matches no file"                 // It looks like an asset's name, though.
-  only_extension | "is known only by its extension"  // It's joined, so the rest may have been lost.
+pub table Concern | message: Str {
+  unmatched       | "matches no file"  // It looks like an asset's name, though.
+  only_extension  | "is known only by its extension"  // It's joined, so the rest may have been lost.
 }
 
-pub data Warning { file: Size, line: Size, spelling: Text, doubt: Doubt }
+pub data Warning { file: Size, line: Size, spelling: Text, concern: Concern }
 
 pub type Resolver {
   catalog: read Catalog,
@@ -44,7 +44,7 @@ table Fit   | is_whole: Bool {
   unmatched | false
   name      | true   // It's a file's name, or has no other word in it.
   pattern   | true   // It matches a file as a pattern. Only its plain words count.
-  doubtful  | false  // It matches, but a list of names could do that by accident.
+  ambiguous | false  // It matches, but a list of names could do that by accident.
 }
 
 // One file's references so far, and how each name in it has matched.
@@ -69,7 +69,7 @@ pub fn Resolver.references_in(edit self, file: Size, text: Str) -> List<Referenc
 fn Resolver.read_line(edit self, edit findings: Findings, text: Str, line: Size) {
   // The pieces of a join get no warning if the whole name matched, or got one itself.
   var excused = Set<Text>(), spans = List<joins.Span>()
-  for name in joins.names_in(text) {
+  for name in joins.joins_in(text) {
     matched = @look_up_joined(edit findings, name, line)
     if not matched.is_empty() {
       for whole in matched {
@@ -89,7 +89,7 @@ fn Resolver.read_line(edit self, edit findings: Findings, text: Str, line: Size)
   scanner.scan_line(arithmetic.blank_out(text, spans), spelling => {
     fit = @look_up(edit findings, spelling, line)
     if fit.is_whole { return true }
-    if fit is :doubtful {
+    if fit is :ambiguous {
       excused.add(spelling)
       if not looks_like_list(spelling) { excused.extend(scanner.names_in(spelling)) }
     }
@@ -143,13 +143,13 @@ fn Resolver.is_found(edit self, edit findings: Findings, spelling: Str, line: Si
 // matching there says nothing about where a name ends.
 fn Resolver.fit_of(edit self, spelling: Str, folder: Str) -> Fit {
   if scanner.is_word(spelling) and scanner.names_within(spelling).is_empty() { return :name }
-  if @undoes_other_words(spelling) { return :doubtful }
+  if @undoes_other_words(spelling) { return :ambiguous }
   if names.literal_readings(spelling, folder).any(pattern => @has_name_for(pattern)) {
     return :name
   }
 
   if names.readings(spelling, folder).any(pattern => @has_name_for(pattern)) { return :pattern }
-  :doubtful
+  :ambiguous
 }
 
 // Read as one path, "sky.png, ../../art/hills.png" is art/hills.png. A backslash may begin a \n.
@@ -222,10 +222,10 @@ fn Resolver.look_up_joined(
   matched
 }
 
-fn Resolver.warn(edit self, edit findings: Findings, spelling: Str, line: Size, doubt: Doubt) {
+fn Resolver.warn(edit self, edit findings: Findings, spelling: Str, line: Size, concern: Concern) {
   if findings.warned.has(spelling) { return }
   findings.warned.add(spelling)
-  @warnings.push(Warning { file: findings.file, line, spelling, doubt })
+  @warnings.push(Warning { file: findings.file, line, spelling, concern })
 }
 
 // In "sky.png" + run_%d.png the string is a whole name already, so the rest may be another one.

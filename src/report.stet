@@ -24,13 +24,13 @@ pub fn entry(survey: Survey, file: Size) -> Text {
 // Says whether the file is reached, and by what chain.
 pub fn explanation(survey: Survey, file: Size) -> List<Text> {
   if not survey.reach.has(file) {
-    doubt = if survey.unreadable.is_empty() {
+    caveat = if survey.unreadable.is_empty() {
       ""
     } else {
       ", unless through a file that can't be read"
     }
 
-    return ["{name(survey, file)} stays behind: no start leads to it{doubt}"]
+    return ["{name(survey, file)} stays behind: no start leads to it{caveat}"]
   }
 
   if survey.stand_ins.get(file) is some(stand_in) {
@@ -138,7 +138,7 @@ pub fn warnings(survey: Survey) -> List<Text> {
     + unused.map(stand_in => "line {stand_in.line} of the plan: warning: this swaps no file")
   about_plan + survey.warnings.map(warning => {
     place = "{name(survey, warning.file)}:{warning.line}"
-    "{place}: warning: \"{shown(warning.spelling)}\" {warning.doubt.message}"
+    "{place}: warning: \"{shown(warning.spelling)}\" {warning.concern.message}"
   })
 }
 

@@ -61,7 +61,7 @@ test "why is only sure that a file stays behind if all that's reached can be rea
 ) with scenarios {
   shuts = drawn.shuts.filter(shut => shut.covers_any())
   game = Game { ..drawn, starts: [:file(start)], forbids: [], shuts, swaps: drawn.valid_swaps() }
-  doubt = if game.distances().keys().any(level => game.held_at(level) == locked) {
+  caveat = if game.distances().keys().any(level => game.held_at(level) == locked) {
     ", unless through a file that can't be read"
   } else {
     ""
@@ -70,7 +70,9 @@ test "why is only sure that a file stays behind if all that's reached can be rea
   with_levels(game, () => {
     write_file("game/spare", "")
     file_details.set_metadata(io.Folder.open_to_edit("game"), locked.path, mode: 0o000)
-    expect run_command("why plan game spare")
-      == CommandResult { exit_code: 1, stdout: "spare stays behind: no start leads to it{doubt}\n" }
+    expect run_command("why plan game spare") == CommandResult {
+      exit_code: 1,
+      stdout: "spare stays behind: no start leads to it{caveat}\n",
+    }
   })
 }
