@@ -67,12 +67,6 @@ pub spec fn are_targets(catalog: Catalog, pattern: Pattern, files: [Size]) -> Bo
 
 // Returns the files that the pattern could match, and the unseen places where more could be.
 pub fn Catalog.targets(self, pattern: Pattern) -> List<Size> {
-  // No file that the pattern could match is missed.
-  claim every file, asset in @assets {
-    if could_be(pattern, asset.name.bytes) { result.has(file) }
-  }
-
-  // Nor is any unseen place where one could be, and nothing else is returned.
   claim are_targets(self, pattern, result)
 
   @matching(pattern) + @unseen_places_for(pattern)

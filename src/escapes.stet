@@ -48,6 +48,9 @@ pub fn split_at_blanks(text: Str) -> List<Str> {
 pub fn from_line(line: Str) -> Text {
   text = from_xml(line)
   if not text.has('\\') { return text }
+
+  // A script that's held in JSON has \t for each tab, which would keep a join from being read. But
+  // art\title.png has a \t too, so it's only taken for a tab before a blank or beside a plus.
   from_json(text).replace(`\t `, " ").replace(`\t+`, " +").replace(`+\t`, "+ ")
 }
 

@@ -176,6 +176,10 @@ pub fn after_join(line: Str, from: Size) -> Size? {
 // it's next to a string.
 fn Reader.end_of_operand(edit self, from: Size) -> Size {
   if literals.starting_at(@line, from) is some(literal) { return literal.end }
+
+  // A comment's signs would pass for operators, and the join tells which signs to expect. Lua joins
+  // with .. and has -- comments. Where + joins, -- may be a decrement, and /* begins a comment.
+  // A // doesn't end the operand, since it divides in Lua and Python.
   comment = if @line[..from].trim_end().ends_with("..") { "--" } else { "/*" }
   var end = @end_of_term(from)
   loop {
