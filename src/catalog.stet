@@ -14,6 +14,26 @@ pub type Content = file(Original) | unseen(Obstacle)
 // `name` is the path below the assets folder, as the game would open it.
 pub data Asset { name: Text, content: Content }
 
+// A device and an inode, which all of a file's names share, by symbolic or hard links.
+pub type FileId = (Int, Int)
+
+// An unseen place has none.
+pub fn Asset.identity(self) -> FileId? {
+  :file(original) = @content else return none
+  (original.stat.device, original.stat.inode)
+}
+
+pub fn Asset.is_same_file(self, other: Asset) -> Bool {
+  @identity() is some(identity) and other.identity() == identity
+}
+
+pub spec fn are_one_file(a: Asset, b: Asset) -> Bool {
+  a.content is :file(first)
+    and b.content is :file(second)
+    and first.stat.device == second.stat.device
+    and first.stat.inode == second.stat.inode
+}
+
 pub type Catalog { pub readonly assets: List<Asset>, unseen_places: List<Size> }
   claim every j in 0..@assets.size {
     every i in 0..j { @assets[i].name <= @assets[j].name }

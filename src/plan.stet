@@ -1,6 +1,6 @@
 // The plan file, which names the starting levels, the forbidden ones, the doors that are shut and
 // the names that are swapped.
-import ./catalog { Asset, Catalog }
+import ./catalog { Asset, Catalog, FileId, are_one_file }
 import ./doors { Barrier }
 import ./names
 import ./pattern { Pattern, could_be, could_be_inside }
@@ -208,13 +208,6 @@ pub spec fn is_named_forbidden(plan: Plan, asset: Asset) -> Bool {
   any rule in plan.forbids { covers_asset(rule, asset) }
 }
 
-pub spec fn are_one_file(a: Asset, b: Asset) -> Bool {
-  a.content is :file(first)
-    and b.content is :file(second)
-    and first.stat.device == second.stat.device
-    and first.stat.inode == second.stat.inode
-}
-
 // A file is forbidden under all of its names, so no symbolic or hard link can bring it aboard.
 pub spec fn is_forbidden(plan: Plan, catalog: Catalog, asset: Asset) -> Bool {
   any other in catalog.assets {
@@ -240,35 +233,31 @@ pub fn Plan.forbidden_files(self, catalog: Catalog) -> List<Bool> {
   claim result.size == catalog.assets.size
   claim every file, asset in catalog.assets { result[file] == is_forbidden(self, catalog, asset) }
 
-  var inodes = Set<(Int, Int)>()
+  var identities = Set<FileId>()
   for done, asset in catalog.assets {
     invariant every each in catalog.assets {
-      has_inode(inodes, each) == any other in catalog.assets[..done] {
+      is_among(identities, each) == any other in catalog.assets[..done] {
         is_named_forbidden(self, other) and are_one_file(other, each)
       }
     }
 
-    :file(original) = asset.content else continue
-    if @forbids.any(rule => rule.matches_asset(asset)) {
-      inodes.add((original.stat.device, original.stat.inode))
-    }
+    identity = asset.identity() else continue
+    if @forbids.any(rule => rule.matches_asset(asset)) { identities.add(identity) }
   }
 
-  catalog.assets.map(asset => has_inode(inodes, asset))
+  catalog.assets.map(asset => is_among(identities, asset))
 }
 
-fn has_inode(inodes: Set<(Int, Int)>, asset: Asset) -> Bool {
-  asset.content is :file(original) and inodes.has((original.stat.device, original.stat.inode))
+fn is_among(identities: Set<FileId>, asset: Asset) -> Bool {
+  asset.identity() is some(identity) and identities.has(identity)
 }
 
 // For a file that's only forbidden under another of its names, returns that name.
 pub fn Plan.forbidden_alias(self, catalog: Catalog, file: Size) -> Text? {
-  :file(original) = catalog.assets[file].content else return none
-  if @forbids_name(catalog.name_of(file)) { return none }
+  asset = catalog.assets[file]
+  if @forbids_name(asset.name) { return none }
   alias = try catalog.assets.first_where(other => {
-    other.content is :file(its)
-      and its.stat.is_same_file(original.stat)
-      and @forbids_name(other.name)
+    other.is_same_file(asset) and @forbids_name(other.name)
   })
 
   alias.name

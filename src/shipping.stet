@@ -4,8 +4,8 @@ import file_trees { TreeWriter }
 import io
 import system
 import ./assets
-import ./catalog { Catalog }
-import ./plan { are_one_file, forbids_link_out, is_forbidden }
+import ./catalog { Catalog, are_one_file }
+import ./plan { forbids_link_out, is_forbidden }
 import ./survey { Survey }
 import ./swaps { is_source, is_swapped }
 

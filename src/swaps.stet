@@ -1,7 +1,7 @@
 // Which file's bytes the demo holds at each name that the plan swaps.
-import ./catalog { Asset, Catalog, is_file_named }
+import ./catalog { Catalog, are_one_file, is_file_named }
 import ./names
-import ./plan { PlanError, Swap, are_one_file }
+import ./plan { PlanError, Swap }
 
 // The file that's copied in another's place, and the line of the plan that says so.
 pub data StandIn { line: Size, file: Size }
@@ -60,7 +60,7 @@ pub fn stand_ins(swaps: [Swap], catalog: Catalog) -> Map<Size, StandIn> {
     name = file_at(catalog, swap.name) else fail PlanError.not_a_file(swap.line, swap.name)
     file = file_at(catalog, swap.stand_in) else fail PlanError.not_a_file(swap.line, swap.stand_in)
     if found.has(name) { fail PlanError.swapped_twice(swap.line, swap.name) }
-    if is_same_file(catalog.assets[name], catalog.assets[file]) {
+    if catalog.assets[name].is_same_file(catalog.assets[file]) {
       fail PlanError.swapped_for_itself(swap.line, swap.name)
     }
 
@@ -68,10 +68,6 @@ pub fn stand_ins(swaps: [Swap], catalog: Catalog) -> Map<Size, StandIn> {
   }
 
   found
-}
-
-fn is_same_file(a: Asset, b: Asset) -> Bool {
-  a.content is :file(first) and b.content is :file(second) and first.stat.is_same_file(second.stat)
 }
 
 pub spec fn is_swapped(swaps: [Swap], catalog: Catalog, file: Size) -> Bool {
