@@ -57,7 +57,7 @@ fn main() -> u8 {
   command = cli.read<Command>("aboard") catch e { return cli.report(e) }
   run(command) catch failure {
     message = match failure {
-      PlanError(problem) => describe(problem)
+      PlanError(problem) => report.plan_mistake(problem)
       Mistake(mistake) => mistake.message
       error.Error(problem) if problem.code == "exists" =>
         "{problem.operator_message()} (--replace replaces a folder)"
@@ -66,25 +66,6 @@ fn main() -> u8 {
     }
 
     io.report(exit_failed, "aboard: {system.unquoted_line(message)}")
-  }
-}
-
-fn describe(problem: PlanError) -> Text {
-  match problem {
-    :bad_keyword(line) => "line {line} of the plan: expected start, forbid, shut or swap"
-    :bad_start_or_forbid(line) =>
-      "line {line} of the plan: expected start or forbid, and a path in the assets"
-    :bad_shut(line) =>
-      "line {line} of the plan: expected shut FROM -> TO, with two paths in the assets"
-    :bad_swap(line) =>
-      "line {line} of the plan: expected swap NAME <- FILE, with two files in the assets"
-    :no_match(line, spelling) => "line {line} of the plan: \"{spelling}\" matches no file"
-    :not_a_file(line, spelling) =>
-      "line {line} of the plan: \"{spelling}\" isn't the name of one file in the assets"
-    :swapped_twice(line, spelling) => "line {line} of the plan: \"{spelling}\" is already swapped"
-    :swapped_for_itself(line, spelling) =>
-      "line {line} of the plan: \"{spelling}\" and its stand-in are the same file"
-    :no_start => "the plan has no start line"
   }
 }
 

@@ -1,9 +1,9 @@
-// Puts what a survey found into lines for people to read.
+// Puts what a survey found, or a mistake in the plan, into lines for people to read.
 import printf
 import ./chains
 import ./dead_ends
 import ./doors { Barrier }
-import ./plan { BlindSpot }
+import ./plan { BlindSpot, PlanError }
 import ./reach { Hop }
 import ./survey { Survey }
 
@@ -11,6 +11,25 @@ import ./survey { Survey }
 fn shown(text: Str) -> Text { printf.replace_control_chars(text) }
 
 fn name(survey: Survey, file: Size) -> Text { shown(survey.catalog.name_of(file)) }
+
+fn about_line(line: Size, message: Str) -> Text { "line {line} of the plan: {message}" }
+
+pub fn plan_mistake(problem: PlanError) -> Text {
+  match problem {
+    :bad_keyword(line) => about_line(line, "expected start, forbid, shut or swap")
+    :bad_start_or_forbid(line) =>
+      about_line(line, "expected start or forbid, and a path in the assets")
+    :bad_shut(line) => about_line(line, "expected shut FROM -> TO, with two paths in the assets")
+    :bad_swap(line) => about_line(line, "expected swap NAME <- FILE, with two files in the assets")
+    :no_match(line, spelling) => about_line(line, "\"{spelling}\" matches no file")
+    :not_a_file(line, spelling) =>
+      about_line(line, "\"{spelling}\" isn't the name of one file in the assets")
+    :swapped_twice(line, spelling) => about_line(line, "\"{spelling}\" is already swapped")
+    :swapped_for_itself(line, spelling) =>
+      about_line(line, "\"{spelling}\" and its stand-in are the same file")
+    :no_start => "the plan has no start line"
+  }
+}
 
 // A file's line in a list, with the stand-in that's shipped in its place.
 pub fn entry(survey: Survey, file: Size) -> Text {
@@ -134,8 +153,8 @@ pub fn warnings(survey: Survey) -> List<Text> {
   idle = survey.reach.barriers.filter(barrier => not survey.reach.meets(barrier))
   unused = survey.stand_ins.filter((file, _) => not survey.reach.has(file)).values()
   about_plan = spots.map(spot => describe_blind_spot(survey, spot))
-    + idle.map(barrier => "line {barrier.line} of the plan: warning: this shuts no door")
-    + unused.map(stand_in => "line {stand_in.line} of the plan: warning: this swaps no file")
+    + idle.map(barrier => about_line(barrier.line, "warning: this shuts no door"))
+    + unused.map(stand_in => about_line(stand_in.line, "warning: this swaps no file"))
   about_plan + survey.warnings.map(warning => {
     place = "{name(survey, warning.file)}:{warning.line}"
     "{place}: warning: \"{shown(warning.spelling)}\" {warning.concern.message}"
@@ -143,16 +162,16 @@ pub fn warnings(survey: Survey) -> List<Text> {
 }
 
 fn describe_blind_spot(survey: Survey, spot: BlindSpot) -> Text {
-  line = "line {spot.rule.line} of the plan"
+  line = spot.rule.line
   problem = "\"{shown(spot.rule.spelling)}\" can't be checked"
   place = name(survey, spot.place)
   if spot.stops_export {
-    return "{line}: {problem}, as {place} is a link that leaves the assets"
+    return about_line(line, "{problem}, as {place} is a link that leaves the assets")
   }
 
   content = survey.catalog.assets[spot.place].content
   :unseen(obstacle) = content else panic("a blind spot is an unseen place")
-  "{line}: warning: {problem} at {place} ({shown(obstacle.reason)})"
+  about_line(line, "warning: {problem} at {place} ({shown(obstacle.reason)})")
 }
 
 pub fn summary(survey: Survey) -> List<Text> {
