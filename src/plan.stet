@@ -2,12 +2,7 @@
 // the names that are swapped.
 import ./catalog { Asset, Catalog, FileId, are_one_file }
 import ./doors { Barrier }
-import ./names
-import ./pattern { Pattern, could_be, could_be_inside }
-import ./variables
-
-// A name in a line of the plan. It covers what has that name, and all that's inside such a folder.
-pub data Rule { line: Size, spelling: Text, patterns: List<Pattern> }
+import ./rules { Rule, covers, covers_asset, may_cover }
 
 pub data Shut { from: Rule, to: Rule }
 
@@ -37,7 +32,7 @@ pub fn parse(text: Str) -> Plan {
     number = index + 1
     match keyword {
       "start" | "forbid" => {
-        rule = parse_rule(number, rest.trim()) else fail PlanError.bad_start_or_forbid(number)
+        rule = rules.parse(number, rest.trim()) else fail PlanError.bad_start_or_forbid(number)
         if keyword == "start" { plan.starts.push(rule) } else { plan.forbids.push(rule) }
       }
       "shut" => plan.shuts.push(parse_shut(number, rest) else fail PlanError.bad_shut(number))
@@ -62,51 +57,7 @@ fn sides_of(text: Str, arrow: Str) -> (Str, Str)? {
 
 fn parse_shut(line: Size, sides: Str) -> Shut? {
   (from, to) = try sides_of(sides, " -> ")
-  Shut { from: try parse_rule(line, from), to: try parse_rule(line, to) }
-}
-
-fn parse_rule(line: Size, spelling: Str) -> Rule? {
-  // A line covers the file whose name it spells, even if that looks like a pattern.
-  claim if result is some(rule) { covers(rule, spelling) }
-
-  names.RelativePath { ups, path, .. } = names.normalize(spelling)
-  if ups > 0 or path.is_empty() { return none }
-  var patterns: List<Pattern> = [Pattern { prefix: spelling }]
-  patterns.push_unique(variables.parse(path))
-  patterns.push_unique(variables.parse("{path}/**"))
-  patterns.push_unique(Pattern { prefix: path })
-  patterns.push_unique(Pattern { prefix: "{path}/", parts: [:run(:anything)] })
-  Rule { line, spelling, patterns }
-}
-
-pub spec fn covers(rule: Rule, name: Str) -> Bool {
-  any pattern in rule.patterns { could_be(pattern, name.bytes) }
-}
-
-fn Rule.matches(self, name: Str) -> Bool { @patterns.any(pattern => pattern.matches(name)) }
-
-// The line covers the asset's name, or the one that its links lead to.
-spec fn covers_asset(rule: Rule, asset: Asset) -> Bool {
-  covers(rule, asset.name) or (asset.content is :file(original) and covers(rule, original.path))
-}
-
-fn Rule.matches_asset(self, asset: Asset) -> Bool {
-  @matches(asset.name) or (asset.content is :file(original) and @matches(original.path))
-}
-
-// The line covers the asset's name, or could cover a name inside it that we can't see.
-spec fn may_cover(rule: Rule, asset: Asset) -> Bool {
-  covers(rule, asset.name)
-    or (asset.content is :unseen(_)
-      and any pattern in rule.patterns { could_be_inside(pattern, asset.name.bytes) })
-}
-
-fn Rule.targets(self, catalog: Catalog) -> List<Size> {
-  claim every file: Size {
-    result.has(file) == (file < catalog.assets.size and may_cover(self, catalog.assets[file]))
-  }
-
-  @patterns.flat_map(pattern => catalog.targets(pattern))
+  Shut { from: try rules.parse(line, from), to: try rules.parse(line, to) }
 }
 
 // Fails if a line matches nothing, since a misspelled `forbid` would protect nothing. It isn't
@@ -128,16 +79,16 @@ pub fn Plan.check_against(self, catalog: Catalog) {
   }
 
   for shut in @shuts {
-    shut.from.check_side(catalog)
-    shut.to.check_side(catalog)
+    check_side(shut.from, catalog)
+    check_side(shut.to, catalog)
   }
 }
 
-fn Rule.check_side(self, catalog: Catalog) {
-  claim succeeds == covers_a_name(self, catalog)
+fn check_side(rule: Rule, catalog: Catalog) {
+  claim succeeds == covers_a_name(rule, catalog)
 
-  if not catalog.assets.any(asset => @matches(asset.name)) {
-    fail PlanError.no_match(@line, @spelling)
+  if not catalog.assets.any(asset => rule.matches(asset.name)) {
+    fail PlanError.no_match(rule.line, rule.spelling)
   }
 }
 
@@ -194,14 +145,14 @@ pub fn Plan.barriers(self, catalog: Catalog) -> List<Barrier> {
   claim are_barriers(self, catalog, result)
 
   @shuts.map(shut => {
-    Barrier { line: shut.from.line, from: shut.from.side(catalog), to: shut.to.side(catalog) }
+    Barrier { line: shut.from.line, from: side(shut.from, catalog), to: side(shut.to, catalog) }
   })
 }
 
-fn Rule.side(self, catalog: Catalog) -> Frozen<Set<Size>> {
-  claim is_side(self, catalog, result)
+fn side(rule: Rule, catalog: Catalog) -> Frozen<Set<Size>> {
+  claim is_side(rule, catalog, result)
 
-  Frozen.of(Set.of(@patterns.flat_map(pattern => catalog.matching(pattern))))
+  Frozen.of(Set.of(rule.patterns.flat_map(pattern => catalog.matching(pattern))))
 }
 
 pub spec fn is_named_forbidden(plan: Plan, asset: Asset) -> Bool {
