@@ -1,4 +1,4 @@
-// A helper for tests that need a catalog but no disk.
+// Helpers for tests that need a catalog but no disk.
 import io
 import system { FileTime }
 import ./catalog { Asset, Catalog, Obstacle, Original }
@@ -18,4 +18,9 @@ pub fn catalog_of(names: [Str]) -> Catalog {
   }
 
   Catalog(assets)
+}
+
+// A few files for plans to cover. The name of one world begins with that of the other.
+pub fn worlds() -> Catalog {
+  catalog_of(["a b.lvl", "hero.psd", "w3/1.lvl", "w3/art/sky.psd", "w30/1.lvl"])
 }

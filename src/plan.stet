@@ -1,6 +1,6 @@
 // The plan file, which names the starting levels, the forbidden ones, the doors that are shut and
 // the names that are swapped.
-import ./catalog { Asset, Catalog, FileId, are_one_file }
+import ./catalog { Catalog }
 import ./doors { Barrier }
 import ./rules { Rule, covers, covers_asset, may_cover }
 
@@ -153,103 +153,4 @@ fn side(rule: Rule, catalog: Catalog) -> Frozen<Set<Size>> {
   claim is_side(rule, catalog, result)
 
   Frozen.of(Set.of(rule.patterns.flat_map(pattern => catalog.matching(pattern))))
-}
-
-pub spec fn is_named_forbidden(plan: Plan, asset: Asset) -> Bool {
-  any rule in plan.forbids { covers_asset(rule, asset) }
-}
-
-// A file is forbidden under all of its names, so no symbolic or hard link can bring it aboard.
-pub spec fn is_forbidden(plan: Plan, catalog: Catalog, asset: Asset) -> Bool {
-  any other in catalog.assets {
-    is_named_forbidden(plan, other) and are_one_file(other, asset)
-  }
-}
-
-// Such a link may come back into the assets, or lead to a hard link, so any file may be forbidden.
-pub spec fn forbids_link_out(plan: Plan, catalog: Catalog) -> Bool {
-  any rule in plan.forbids {
-    any asset in catalog.assets { covers_link_out(rule, asset) }
-  }
-}
-
-spec fn covers_link_out(rule: Rule, asset: Asset) -> Bool {
-  asset.content is :unseen(obstacle) and obstacle.leaves_assets and covers(rule, asset.name)
-}
-
-fn Plan.forbids_name(self, name: Str) -> Bool { @forbids.any(rule => rule.matches(name)) }
-
-// Says for each file whether it's forbidden.
-pub fn Plan.forbidden_files(self, catalog: Catalog) -> List<Bool> {
-  claim result.size == catalog.assets.size
-  claim every file, asset in catalog.assets { result[file] == is_forbidden(self, catalog, asset) }
-
-  var identities = Set<FileId>()
-  for done, asset in catalog.assets {
-    invariant every each in catalog.assets {
-      is_among(identities, each) == any other in catalog.assets[..done] {
-        is_named_forbidden(self, other) and are_one_file(other, each)
-      }
-    }
-
-    identity = asset.identity() else continue
-    if @forbids.any(rule => rule.matches_asset(asset)) { identities.add(identity) }
-  }
-
-  catalog.assets.map(asset => is_among(identities, asset))
-}
-
-fn is_among(identities: Set<FileId>, asset: Asset) -> Bool {
-  asset.identity() is some(identity) and identities.has(identity)
-}
-
-// For a file that's only forbidden under another of its names, returns that name.
-pub fn Plan.forbidden_alias(self, catalog: Catalog, file: Size) -> Text? {
-  asset = catalog.assets[file]
-  if @forbids_name(asset.name) { return none }
-  alias = try catalog.assets.first_where(other => {
-    other.is_same_file(asset) and @forbids_name(other.name)
-  })
-
-  alias.name
-}
-
-// An unseen place that a `forbid` line covers, or could match inside.
-pub data BlindSpot { rule: Rule, place: Size, stops_export: Bool }
-
-pub spec fn are_blind_spots(plan: Plan, catalog: Catalog, spots: [BlindSpot]) -> Bool {
-  (every rule in plan.forbids {
-    every place, asset in catalog.assets {
-      if is_blind(rule, asset) {
-        any spot in spots { spot.rule == rule and spot.place == place }
-      }
-    }
-  })
-    and every spot in spots {
-      plan.forbids.has(spot.rule)
-        and spot.place < catalog.assets.size
-        and is_blind(spot.rule, catalog.assets[spot.place])
-        and spot.stops_export == covers_link_out(spot.rule, catalog.assets[spot.place])
-    }
-}
-
-spec fn is_blind(rule: Rule, asset: Asset) -> Bool {
-  asset.content is :unseen(_) and may_cover(rule, asset)
-}
-
-pub fn Plan.blind_spots(self, catalog: Catalog) -> List<BlindSpot> {
-  claim are_blind_spots(self, catalog, result)
-
-  var spots = List<BlindSpot>()
-  for rule in @forbids {
-    for place, asset in catalog.assets {
-      :unseen(obstacle) = asset.content else continue
-      is_covered = rule.matches(asset.name)
-      if is_covered or rule.patterns.any(pattern => pattern.may_match_inside(asset.name)) {
-        spots.push(BlindSpot { rule, place, stops_export: is_covered and obstacle.leaves_assets })
-      }
-    }
-  }
-
-  spots
 }

@@ -1,25 +1,11 @@
-import ./catalogs { catalog_of }
+import ./catalogs { catalog_of, worlds }
+import ./forbids
 import ./games { Level, all_names }
-
-fn worlds() -> Catalog {
-  catalog_of(["a b.lvl", "hero.psd", "w3/1.lvl", "w3/art/sky.psd", "w30/1.lvl"])
-}
-
-fn forbidden_by(spelling: Str) -> List<Bool> {
-  parse("start a b.lvl\nforbid {spelling}").forbidden_files(worlds())
-}
 
 test "a plan may have comments, blank lines, tabs and CR LF" {
   plan = parse("# The demo\r\n\r\n  start\ta b.lvl \r\nstart w%d/1.lvl")
   expect plan.starting_files(worlds()) == [0, 2, 4]
 }
-
-test "a folder covers all that's inside it, however it's spelled" {
-  expect forbidden_by(each("w3", "w3/", "./w3", "w30/../w3", "*3"))
-    == [false, false, true, true, false]
-}
-
-expect forbidden_by("**/*.psd") == [false, true, false, true, false]
 
 test "mistakes in a plan are refused" {
   expect parse("start a\n{each("forbit w3", "w3")}") fails :bad_keyword(2)
@@ -97,7 +83,7 @@ test "every short plan line covers just what the model says" {
     plan = parse("start {name.text()}\nforbid {name.text()}\nshut {name.text()} -> {name.text()}")
     starts = plan.starting_files(catalog)
     expect (name, Level.all.map(level => starts.has(Int(level)))) == (name, covered)
-    expect (name, plan.forbidden_files(catalog)) == (name, covered)
+    expect (name, forbids.forbidden_files(plan, catalog)) == (name, covered)
     barrier = plan.barriers(catalog)[0]
     expect (name, Level.all.map(level => barrier.from.has(Int(level)))) == (name, covered)
     expect barrier.to == barrier.from

@@ -1,9 +1,11 @@
 // Puts what a survey found, or a mistake in the plan, into lines for people to read.
 import printf
+import ./blind_spots { BlindSpot }
 import ./chains
 import ./dead_ends
 import ./doors { Barrier }
-import ./plan { BlindSpot, PlanError }
+import ./forbids
+import ./plan { PlanError }
 import ./reach { Hop }
 import ./survey { Survey }
 
@@ -82,7 +84,7 @@ fn swap_explanation(survey: Survey, file: Size, stand_in: Size) -> List<Text> {
 }
 
 fn forbidden_verdict(survey: Survey, file: Size) -> Text {
-  match survey.plan.forbidden_alias(survey.catalog, file) {
+  match forbids.forbidden_alias(survey.plan, survey.catalog, file) {
     some(alias) => "is forbidden as {shown(alias)}"
     none => "is forbidden"
   }

@@ -4,8 +4,9 @@ import file_trees { TreeWriter }
 import io
 import system
 import ./assets
+import ./blind_spots { forbids_link_out }
 import ./catalog { Catalog, are_one_file }
-import ./plan { forbids_link_out, is_forbidden }
+import ./forbids { is_forbidden }
 import ./survey { Survey }
 import ./swaps { is_source, is_swapped }
 

@@ -1,11 +1,10 @@
 // What the starting levels reach in an assets folder, and whether that may be shipped.
 import io
 import ./assets
+import ./blind_spots { BlindSpot, are_blind_spots, forbids_link_out }
 import ./catalog { Catalog }
-import ./plan {
-  BlindSpot, Plan, are_barriers, are_blind_spots, are_starts, forbids_link_out, is_all_matched,
-  is_forbidden,
-}
+import ./forbids { is_forbidden }
+import ./plan { Plan, are_barriers, are_starts, is_all_matched }
 import ./reach { Reach, search }
 import ./references { Resolver, Warning }
 import ./swaps { StandIn, are_stand_ins, is_source }
@@ -62,10 +61,10 @@ pub fn Survey.new(top: io.Folder, take catalog: Catalog, plan: Plan) -> Survey {
     if reach.has(file) and asset.content is :unseen(obstacle) { unreadable[file] = obstacle.reason }
   }
 
-  forbidden = plan.forbidden_files(catalog)
-  blind_spots = plan.blind_spots(catalog)
+  forbidden = forbids.forbidden_files(plan, catalog)
+  spots = blind_spots.find(plan, catalog)
   warnings = copy resolver.warnings
-  Survey { plan, catalog, stand_ins, reach, forbidden, blind_spots, unreadable, warnings }
+  Survey { plan, catalog, stand_ins, reach, forbidden, blind_spots: spots, unreadable, warnings }
 }
 
 // Searches again, as if the plan had no `shut` lines. The files keep their numbers.
