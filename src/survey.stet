@@ -3,10 +3,12 @@ import io
 import ./assets
 import ./blind_spots { BlindSpot, are_blind_spots, forbids_link_out }
 import ./catalog { Catalog }
+import ./coverage { are_starts, is_all_matched }
 import ./forbids { is_forbidden }
-import ./plan { Plan, are_barriers, are_starts, is_all_matched }
+import ./plan { Plan }
 import ./reach { Reach, search }
 import ./references { Resolver, Warning }
+import ./shuts { are_barriers }
 import ./swaps { StandIn, are_stand_ins, is_source }
 
 pub type Survey {
@@ -38,13 +40,13 @@ pub type Survey {
 pub fn Survey.new(top: io.Folder, take catalog: Catalog, plan: Plan) -> Survey {
   claim if succeeds { result.plan == plan and result.catalog == old catalog }
 
-  plan.check_against(catalog)
+  coverage.check(plan, catalog)
   stand_ins = swaps.stand_ins(plan.swaps, catalog)
   var resolver = Resolver(catalog), unreadable = Map<Size, Text>()
   reach = search(
     catalog.assets.size,
-    plan.starting_files(catalog),
-    plan.barriers(catalog),
+    coverage.starting_files(plan, catalog),
+    shuts.barriers(plan, catalog),
     file => {
       source = swaps.source_of(stand_ins, file)
       :file(original) = catalog.assets[source].content else return []
