@@ -1,30 +1,53 @@
-// Tells whether OUT is spelled through a link in the assets.
-//
-// Only the assets and OUT may be read, and not the folders on the way to them. Asking about one of
-// those is denied, which is an answer, but the runtime then prints advice that's meant for
-// programmers. So a step of OUT is only asked about if it may well be such a link.
+// Keeps an export from writing among the assets, through a link in them, or over them or the plan.
+import cli
 import file_details
 import io
 import system { Setting }
+import ./inputs { Inputs }
 import ./links { steps_of }
 import ./listing { Listing }
 
+// Reads an export's inputs, or returns none if it may not write to OUT. Most such places are
+// refused before anything is read, but it takes the listing to know where the assets' links are.
+pub fn inputs_if_safe(target: cli.File, plan_file: Path, assets: Path) -> Inputs? {
+  out = target.path()
+  if io.is_within(out, assets) or io.is_within(assets, out) or io.is_within(plan_file, out) {
+    return none
+  }
+
+  given = inputs.read(plan_file, assets)
+  if goes_through_link(target.setting(), assets, given.listing) { none } else { given }
+}
+
+// Only the assets and OUT may be read, and not the folders on the way to them. Asking about one of
+// those is denied, which is an answer, but the runtime then prints advice that's meant for
+// programmers. So a step of OUT is only asked about if it may well be a link in the assets.
 pub fn goes_through_link(out: Setting, assets: Path, found: Listing) -> Bool {
   steps = out.split_settings("/").filter(step => step != "" and step != ".")
   names = steps_of(out)
   var folder: Setting = if out.starts_with("/") { "/" } else { "." }
   for index, step in steps {
-    namesakes = found.links.filter(link => "/{link}".ends_with("/{names[index]}"))
-    is_suspect = (not namesakes.is_empty() or (found.has_locked_folder and step != ".."))
-      and (namesakes.any(link => spells_link(names[..=index], assets, link))
-        or may_leave("{folder}", names[index..]))
-
     next = folder.join_path(step)
-    if is_suspect and is_link_in(assets, "{folder}", "{next}") { return true }
+    if is_suspect(names, index, "{folder}", assets, found)
+        and is_link_in(assets, "{folder}", "{next}") {
+      return true
+    }
+
     folder = next
   }
 
   false
+}
+
+// Whether OUT's step at this index, which is taken from `folder`, is worth asking about.
+fn is_suspect(steps: [Text], index: Size, folder: Path, assets: Path, found: Listing) -> Bool {
+  namesakes = found.links.filter(link => "/{link}".ends_with("/{steps[index]}"))
+  if namesakes.any(link => spells_link(steps[..=index], assets, link)) { return true }
+
+  // A folder that can't be listed may still be entered, so it could hold a link of any name.
+  may_be_unlisted_link = found.has_locked_folder and steps[index] != ".."
+  may_be_link = not namesakes.is_empty() or may_be_unlisted_link
+  may_be_link and may_leave(folder, steps[index..])
 }
 
 // Whether these steps are one of the usual ways to name that link, whose path is below the assets.

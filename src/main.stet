@@ -6,12 +6,11 @@ import sockets
 import system
 import ./catalog { Catalog }
 import ./destination
-import ./listing
+import ./inputs { Inputs }
 import ./names
 import ./pattern { Pattern }
-import ./plan { Plan, PlanError }
+import ./plan { PlanError }
 import ./report
-import ./scanner
 import ./shipping
 import ./survey { Survey }
 import ./variables
@@ -23,7 +22,6 @@ claim never uses shipping.ship except [export]
 const cleanup_time = 30s
 const exit_refused: u8 = 1
 const exit_failed: u8 = 2
-const misplaced_out = "OUT can't be inside the assets, or hold them or the plan"
 
 // Ships only the assets that a game's starting levels can reach. PLAN is a file of lines such as
 // "start levels/1.lvl", "forbid levels/world3" and "shut levels/8.lvl -> levels/world3", whose
@@ -78,11 +76,11 @@ fn run(command: Command) -> u8 {
   }
 }
 
-fn read_plan(plan_file: Path) -> Plan { plan.parse(scanner.decode(io.read(plan_file))) }
-
-fn take_survey(plan_file: Path, folder: Path, top: io.Folder) -> Survey {
-  rules = read_plan(plan_file)
-  Survey(top, listing.list(folder, top).catalog, rules)
+// Also returns the assets' open folder, for a command that goes on to read from it.
+fn take_survey(take given: Inputs) -> (Survey, io.Folder) {
+  Inputs { top, plan, listing } = take given
+  survey = Survey(top, listing.catalog, plan)
+  (survey, top)
 }
 
 fn print_problems(survey: Survey) {
@@ -103,24 +101,14 @@ fn export(plan_file: Path, folder: Path, target: cli.File, options: ExportOption
   // It only reports success if the demo was written.
   claim if succeeds and result == 0 { shipping.ship returned true }
 
-  out = target.path()
-  if io.is_within(out, folder) or io.is_within(folder, out) or io.is_within(plan_file, out) {
-    fail Mistake { message: misplaced_out }
-  }
-
-  top = io.Folder.open_to_read(folder)
-  rules = read_plan(plan_file)
-  found = listing.list(folder, top)
-  if destination.goes_through_link(target.setting(), folder, found) {
-    fail Mistake { message: misplaced_out }
-  }
-
-  survey = Survey(top, found.catalog, rules)
+  given = destination.inputs_if_safe(target, plan_file, folder)
+    else fail Mistake { message: "OUT can't be inside the assets, or hold them or the plan" }
+  (survey, top) = take_survey(given)
   print_problems(survey)
 
   // A signal cancels the copy, which then removes its unfinished folder.
   (is_shipped, received) = sockets.until_signal([:int, :term, :hup], cleanup_time, () => {
-    shipping.ship(survey, top, out, options.replace)
+    shipping.ship(survey, top, target.path(), options.replace)
   })
 
   if received is some(signal) { Signals.exit_with_signal(signal) }
@@ -133,7 +121,7 @@ fn export(plan_file: Path, folder: Path, target: cli.File, options: ExportOption
 }
 
 fn list(plan_file: Path, folder: Path, options: ListOptions) -> u8 {
-  survey = take_survey(plan_file, folder, io.Folder.open_to_read(folder))
+  (survey, _) = take_survey(inputs.read(plan_file, folder))
   print_problems(survey)
   if survey.cargo() is none { return exit_refused }
   for file in 0..survey.catalog.assets.size {
@@ -149,8 +137,7 @@ fn list(plan_file: Path, folder: Path, options: ListOptions) -> u8 {
 
 // This answers even when an export would stop, since that's when it's most needed.
 fn why(plan_file: Path, folder: Path, asked: [Text]) -> u8 {
-  top = io.Folder.open_to_read(folder)
-  survey = take_survey(plan_file, folder, top)
+  (survey, top) = take_survey(inputs.read(plan_file, folder))
   var files = if asked.is_empty() { survey.reach.files() } else { [] }
   for spelling in asked { files.append(files_named(survey.catalog, spelling)) }
 
