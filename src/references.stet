@@ -2,10 +2,9 @@
 import ./arithmetic
 import ./catalog { Catalog, are_targets }
 import ./escapes
-import ./index { Index, is_index_of }
+import ./finder { Finder }
 import ./joins
 import ./names
-import ./pattern { Pattern }
 import ./reach { Reference }
 import ./scanner
 import ./variables
@@ -18,16 +17,11 @@ pub table Concern | message: Str {
 pub data Warning { file: Size, line: Size, spelling: Text, concern: Concern }
 
 pub type Resolver {
-  catalog: read Catalog,
+  finder: Finder,
   extensions: Set<Text>,
   top_folders: Set<Text>,
-  index: Index = Index(),
-  known_targets: Map<Pattern, Frozen<List<Size>>> = Map(),
   pub readonly warnings: List<Warning> = [],
 }
-  // What's remembered about a pattern is never wrong.
-  claim every pattern, targets in @known_targets { are_targets(@catalog, pattern, targets) }
-  claim is_index_of(@index, @catalog)
 
 pub fn Resolver.new(catalog: Catalog) -> Resolver {
   var extensions = Set<Text>(), top_folders = Set<Text>()
@@ -36,7 +30,7 @@ pub fn Resolver.new(catalog: Catalog) -> Resolver {
     if top_folder_of(asset.name) is some(folder) { top_folders.add(folder) }
   }
 
-  Resolver { catalog, extensions, top_folders }
+  Resolver { finder: Finder(catalog), extensions, top_folders }
 }
 
 // How a string or a word matches. That decides which of the words in it count as well.
@@ -58,7 +52,7 @@ data Findings {
 
 // Returns the references for the first use of each name in the text.
 pub fn Resolver.references_in(edit self, file: Size, text: Str) -> List<Reference> {
-  var findings = Findings { file, folder: names.folder_of(@catalog.name_of(file)) }
+  var findings = Findings { file, folder: names.folder_of(@finder.catalog.name_of(file)) }
   for index, line in text.lines() {
     @read_line(edit findings, escapes.from_line(line), index + 1)
   }
@@ -144,11 +138,14 @@ fn Resolver.is_found(edit self, edit findings: Findings, spelling: Str, line: Si
 fn Resolver.fit_of(edit self, spelling: Str, folder: Str) -> Fit {
   if scanner.is_word(spelling) and scanner.names_within(spelling).is_empty() { return :name }
   if @undoes_other_words(spelling) { return :ambiguous }
-  if names.literal_readings(spelling, folder).any(pattern => @has_name_for(pattern)) {
+  if names.literal_readings(spelling, folder).any(pattern => @finder.has_name_for(pattern)) {
     return :name
   }
 
-  if names.readings(spelling, folder).any(pattern => @has_name_for(pattern)) { return :pattern }
+  if names.readings(spelling, folder).any(pattern => @finder.has_name_for(pattern)) {
+    return :pattern
+  }
+
   :ambiguous
 }
 
@@ -156,14 +153,8 @@ fn Resolver.fit_of(edit self, spelling: Str, folder: Str) -> Fit {
 fn Resolver.undoes_other_words(edit self, spelling: Str) -> Bool {
   names.normalize(spelling).undone.any(step => {
     (spelling.has('\\') or not scanner.is_word(step))
-      and not @has_name_for(variables.parse("**/{step}/**"))
+      and not @finder.has_name_for(variables.parse("**/{step}/**"))
   })
-}
-
-// Whether the pattern matches a name that can be seen.
-fn Resolver.has_name_for(edit self, pattern: Pattern) -> Bool {
-  files = @targets_of(pattern) else return false
-  files.any(file => pattern.matches(@catalog.name_of(file)))
 }
 
 // For a word that isn't whole, looks up the names within it. Returns what deserves a warning.
@@ -232,7 +223,7 @@ fn Resolver.warn(edit self, edit findings: Findings, spelling: Str, line: Size, 
 fn Resolver.may_be_list(edit self, spelling: Str, matched: [Text], folder: Str) -> Bool {
   (spelling.starts_with(`{}`) or spelling.ends_with(`{}`)) and matched.any(name => {
     inner = name.trim_prefix(`{}`).trim_suffix(`{}`)
-    names.readings(inner, folder).any(pattern => @targets_of(pattern) is not none)
+    names.readings(inner, folder).any(pattern => @finder.targets_of(pattern) is not none)
   })
 }
 
@@ -242,8 +233,9 @@ fn Resolver.resolve(edit self, edit findings: Findings, spelling: Str, line: Siz
 
   // No reading of the name is left out.
   claim every pattern in names.readings(spelling, findings.folder) {
-    are_targets(@catalog, pattern, [])
-      or any reference in findings.references { are_targets(@catalog, pattern, reference.targets) }
+    are_targets(@finder.catalog, pattern, []) or any reference in findings.references {
+      are_targets(@finder.catalog, pattern, reference.targets)
+    }
   }
 
   // Each new reference says where it was written, and leads to just what one reading could match.
@@ -251,39 +243,18 @@ fn Resolver.resolve(edit self, edit findings: Findings, spelling: Str, line: Siz
     reference.line == line
       and reference.spelling == spelling
       and any pattern in names.readings(spelling, findings.folder) {
-        are_targets(@catalog, pattern, reference.targets)
+        are_targets(@finder.catalog, pattern, reference.targets)
       }
   }
 
   var has_matched = false
   for pattern in names.readings(spelling, findings.folder) {
-    targets = @targets_of(pattern) else continue
+    targets = @finder.targets_of(pattern) else continue
     findings.references.push(Reference { line, spelling, targets })
     has_matched = true
   }
 
   has_matched
-}
-
-// Most plain words match nothing and are quick to look up, so those aren't remembered.
-fn Resolver.targets_of(edit self, pattern: Pattern) -> Frozen<List<Size>>? {
-  claim if result is some(files) { are_targets(@catalog, pattern, files) }
-  claim (result is none) == are_targets(@catalog, pattern, [])
-
-  // The catalog is only searched once for a pattern with a variable part.
-  claim if not pattern.parts.is_empty() { @known_targets.has(pattern) }
-  claim if (old @known_targets).has(pattern) {
-    Catalog.targets never called and Index.targets never called
-  }
-
-  if not @known_targets.has(pattern) {
-    found = @index.targets(@catalog, pattern)
-    if found.is_empty() and pattern.parts.is_empty() { return none }
-    @known_targets[pattern] = Frozen.of(found)
-  }
-
-  targets = @known_targets[pattern]
-  if targets.is_empty() { none } else { targets }
 }
 
 // A quoted string of several words doesn't count, since each of its words is tried too.
