@@ -25,6 +25,9 @@ pub fn Joined.inner_variables(self) -> List<Span> {
   @variables.filter(variable => @quoted.from <= variable.from < @quoted.to)
 }
 
+// The words of each of its strings, read alone.
+pub fn Joined.words(self) -> List<Text> { @strings.flat_map(string => scanner.names_in(string)) }
+
 // A line, or what's between brackets in a variable part. In "art/" .. lower(name .. ".png"), what
 // the brackets hold continues a name, and read alone it would match every picture.
 data Region { span: Span, may_continue_name: Bool }

@@ -8,29 +8,12 @@ import ./names
 import ./reach { Reference }
 import ./scanner
 import ./variables
+import ./warnings { Warner }
 
-pub table Concern | message: Str {
-  unmatched       | "matches no file"  // It looks like an asset's name, though.
-  only_extension  | "is known only by its extension"  // It's joined, so the rest may have been lost.
-}
-
-pub data Warning { file: Size, line: Size, spelling: Text, concern: Concern }
-
-pub type Resolver {
-  finder: Finder,
-  extensions: Set<Text>,
-  top_folders: Set<Text>,
-  pub readonly warnings: List<Warning> = [],
-}
+pub type Resolver { finder: Finder, pub readonly warner: Warner }
 
 pub fn Resolver.new(catalog: Catalog) -> Resolver {
-  var extensions = Set<Text>(), top_folders = Set<Text>()
-  for asset in catalog.assets {
-    if extension_of(asset.name) is some(extension) { extensions.add(extension) }
-    if top_folder_of(asset.name) is some(folder) { top_folders.add(folder) }
-  }
-
-  Resolver { finder: Finder(catalog), extensions, top_folders }
+  Resolver { finder: Finder(catalog), warner: Warner(catalog) }
 }
 
 // How a string or a word matches. That decides which of the words in it count as well.
@@ -42,18 +25,14 @@ table Fit   | is_whole: Bool {
 }
 
 // One file's references so far, and how each name in it has matched.
-data Findings {
-  file: Size,
-  folder: Text,
-  references: List<Reference> = [],
-  fits: Map<Text, Fit> = Map(),
-  warned: Set<Text> = Set(),
-}
+data Findings { folder: Text, references: List<Reference> = [], fits: Map<Text, Fit> = Map() }
 
 // Returns the references for the first use of each name in the text.
 pub fn Resolver.references_in(edit self, file: Size, text: Str) -> List<Reference> {
-  var findings = Findings { file, folder: names.folder_of(@finder.catalog.name_of(file)) }
+  var findings = Findings { folder: names.folder_of(@finder.catalog.name_of(file)) }
+  @warner.begin_file(file)
   for index, line in text.lines() {
+    @warner.begin_line(index + 1)
     @read_line(edit findings, escapes.from_line(line), index + 1)
   }
 
@@ -61,37 +40,23 @@ pub fn Resolver.references_in(edit self, file: Size, text: Str) -> List<Referenc
 }
 
 fn Resolver.read_line(edit self, edit findings: Findings, text: Str, line: Size) {
-  // The pieces of a join get no warning if the whole name matched, or got one itself.
-  var excused = Set<Text>(), spans = List<joins.Span>()
+  var spans = List<joins.Span>()
   for name in joins.joins_in(text) {
     matched = @look_up_joined(edit findings, name, line)
     if not matched.is_empty() {
-      for whole in matched {
-        if names.has_only_extension(whole) { @warn(edit findings, whole, line, :only_extension) }
-      }
-
-      excused.extend(pieces_of(name, matched))
+      @warner.check_matched_join(name, matched)
       may_be_list = @may_be_list(name.spelling, matched, findings.folder)
       spans.extend(if may_be_list { name.inner_variables() } else { name.variables })
-    } else if not name.strings.any(string => @is_found(edit findings, string, line))
-        and @looks_like_asset(name.spelling) {
-      excused.extend(pieces_of(name, [name.spelling]))
-      @warn(edit findings, name.spelling, line, :unmatched)
+    } else if not name.strings.any(string => @is_found(edit findings, string, line)) {
+      @warner.check_unmatched_join(name)
     }
   }
 
   scanner.scan_line(arithmetic.blank_out(text, spans), spelling => {
     fit = @look_up(edit findings, spelling, line)
     if fit.is_whole { return true }
-    if fit is :ambiguous {
-      excused.add(spelling)
-      if not looks_like_list(spelling) { excused.extend(scanner.names_in(spelling)) }
-    }
-
-    for missing in @look_within(edit findings, spelling, line, excused) {
-      @warn(edit findings, missing, line, :unmatched)
-    }
-
+    if fit is :ambiguous { @warner.excuse_ambiguous(spelling) }
+    @read_parts(edit findings, spelling, line)
     false
   })
 
@@ -103,15 +68,6 @@ fn Resolver.read_line(edit self, edit findings: Findings, text: Str, line: Size)
       and not spelling.has('%')
       and @look_up(edit findings, spelling, line).is_whole
   })
-}
-
-// Returns the words in a join's strings that are pieces of these names.
-fn pieces_of(join: joins.Joined, wholes: [Text]) -> List<Text> {
-  words_of(join).filter(word => wholes.any(whole => whole.contains(word)))
-}
-
-fn words_of(join: joins.Joined) -> List<Text> {
-  join.strings.flat_map(string => scanner.names_in(string))
 }
 
 // Only a name's first use adds references.
@@ -157,28 +113,14 @@ fn Resolver.undoes_other_words(edit self, spelling: Str) -> Bool {
   })
 }
 
-// For a word that isn't whole, looks up the names within it. Returns what deserves a warning.
-fn Resolver.look_within(
-  edit self,
-  edit findings: Findings,
-  word: Str,
-  line: Size,
-  excused: Set<Text>,
-) -> List<Text> {
-  var missing = List<Text>(), has_matched = false
-  for name in scanner.names_within(word) {
-    if @is_found(edit findings, name, line) or excused.has(name) {
-      has_matched = true
-    } else if @looks_like_asset(name) {
-      missing.push(name)
-    }
+// For a word that isn't whole, looks up the names within it.
+fn Resolver.read_parts(edit self, edit findings: Findings, word: Str, line: Size) {
+  var unmatched = List<Str>(), has_match = false
+  for part in scanner.names_within(word) {
+    if @is_found(edit findings, part, line) { has_match = true } else { unmatched.push(part) }
   }
 
-  if not has_matched and not excused.has(word) and @looks_like_asset(word) {
-    [word]
-  } else {
-    missing
-  }
+  @warner.check_word(word, unmatched, has_match)
 }
 
 // Returns the joined name if it matches and, unless it's whole, its words that do, as in
@@ -196,7 +138,7 @@ fn Resolver.look_up_joined(
   if whole.is_whole { return matched }
 
   leading = scanner.names_at_start(join.spelling)
-  unjoined = if join.has_seam { Set.of(words_of(join)) } else { Set() }
+  unjoined = if join.has_seam { Set.of(join.words()) } else { Set() }
   scanner.scan_line(join.spelling, word => {
     if not word.contains(`{}`) and not join.has_seam { return false }
     for name in [word] + scanner.names_within(word) {
@@ -211,12 +153,6 @@ fn Resolver.look_up_joined(
   })
 
   matched
-}
-
-fn Resolver.warn(edit self, edit findings: Findings, spelling: Str, line: Size, concern: Concern) {
-  if findings.warned.has(spelling) { return }
-  findings.warned.add(spelling)
-  @warnings.push(Warning { file: findings.file, line, spelling, concern })
 }
 
 // In "sky.png" + run_%d.png the string is a whole name already, so the rest may be another one.
@@ -255,29 +191,4 @@ fn Resolver.resolve(edit self, edit findings: Findings, spelling: Str, line: Siz
   }
 
   has_matched
-}
-
-// A quoted string of several words doesn't count, since each of its words is tried too.
-fn Resolver.looks_like_asset(self, spelling: Str) -> Bool {
-  is_url = spelling.starts_with("//")
-  scanner.is_word(spelling)
-    and ((top_folder_of(spelling) is some(folder) and @top_folders.has(folder))
-      or (not is_url and extension_of(spelling) is some(extension) and @extensions.has(extension)))
-}
-
-// Tells "music/a.ogg, gone.png" from "music/main theme.ogg", whose words deserve no warning.
-fn looks_like_list(spelling: Str) -> Bool {
-  words = scanner.names_in(spelling).filter(word => scanner.names_within(word).is_empty())
-  words.count(word => extension_of(word) is not none) > 1
-}
-
-// These two ignore case, to notice a name that would only work on Windows.
-fn extension_of(name: Str) -> Text? {
-  extension = try name.cut_last('.').1
-  if extension.bytes.any(byte => byte.is_letter()) { extension.lower_ascii() } else { none }
-}
-
-fn top_folder_of(name: Str) -> Text? {
-  (folder, some(_)) = name.trim_prefix("/").trim_prefix("/").cut('/') else return none
-  folder.lower_ascii()
 }

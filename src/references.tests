@@ -15,7 +15,7 @@ fn outcome_among(names: [Str], text: Str) -> Outcome {
     reference.targets.map(file => "{reference.line} {catalog.name_of(file)}")
   })
 
-  Outcome { files, warnings: resolver.warnings.map(name => "{name.line} {name.spelling}") }
+  Outcome { files, warnings: resolver.warner.warnings.map(name => "{name.line} {name.spelling}") }
 }
 
 // Reads the text as if it were in art/a.sprite.
@@ -162,7 +162,7 @@ test "a quoted name is found whatever its letters, and however its level escapes
     var resolver = Resolver(catalog)
     found = resolver.references_in(0, container.holding("show({quoted}, 2)"))
     expect (container, found.any(reference => reference.targets.has(1))) == (container, true)
-    expect resolver.warnings.is_empty()
+    expect resolver.warner.warnings.is_empty()
   }
 }
 

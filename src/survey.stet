@@ -7,9 +7,10 @@ import ./coverage { are_starts, is_all_matched }
 import ./forbids { is_forbidden }
 import ./plan { Plan }
 import ./reach { Reach, search }
-import ./references { Resolver, Warning }
+import ./references { Resolver }
 import ./shuts { are_barriers }
 import ./swaps { StandIn, are_stand_ins, is_source }
+import ./warnings { Warning }
 
 pub type Survey {
   pub readonly plan: Plan,
@@ -65,7 +66,7 @@ pub fn Survey.new(top: io.Folder, take catalog: Catalog, plan: Plan) -> Survey {
 
   forbidden = forbids.forbidden_files(plan, catalog)
   spots = blind_spots.find(plan, catalog)
-  warnings = copy resolver.warnings
+  warnings = copy resolver.warner.warnings
   Survey { plan, catalog, stand_ins, reach, forbidden, blind_spots: spots, unreadable, warnings }
 }
 
