@@ -28,6 +28,27 @@ pub fn Joined.inner_variables(self) -> List<Span> {
 // The words of each of its strings, read alone.
 pub fn Joined.words(self) -> List<Text> { @strings.flat_map(string => scanner.names_in(string)) }
 
+// Tells which words of a join's spelling count as joined names. One that's all in a single string
+// is left to be read with that string.
+pub type JoinedWords {
+  leading: List<Str>,
+  uncut: Set<Text>?,  // the strings' own words, or none if there's no seam that could cut one
+}
+
+pub fn JoinedWords.new(join: Joined) -> JoinedWords {
+  JoinedWords {
+    leading: scanner.names_at_start(join.spelling),
+    uncut: if join.has_seam { Set.of(join.words()) } else { none },
+  }
+}
+
+// Only the first word may begin with a variable, or "can't load " .. name .. ".png" would bring in
+// every picture.
+pub fn JoinedWords.has(self, word: Str) -> Bool {
+  if word.starts_with(`{}`) { return @leading.has(word) }
+  word.contains(`{}`) or (@uncut is some(words) and not words.has(word))
+}
+
 // A line, or what's between brackets in a variable part. In "art/" .. lower(name .. ".png"), what
 // the brackets hold continues a name, and read alone it would match every picture.
 data Region { span: Span, may_continue_name: Bool }

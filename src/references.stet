@@ -1,10 +1,10 @@
-// Turns a file's text into its references.
+// Turns a file's text into its references, by choosing which of its joins, strings and words count.
 import ./arithmetic
 import ./catalog { Catalog }
 import ./escapes
 import ./finder { Finder }
 import ./findings { Findings }
-import ./joins
+import ./joins { Joined, JoinedWords, Span }
 import ./names
 import ./reach { Reference }
 import ./scanner
@@ -29,39 +29,91 @@ pub fn Resolver.references_in(edit self, file: Size, text: Str) -> List<Referenc
   findings.into_references()
 }
 
+// Joins come first, since only one that matches shows that its variable parts are arithmetic. Those
+// are hidden from the reading of words, which would take `n*2` for a pattern, and warn of `y.png`.
 fn Resolver.read_line(edit self, edit findings: Findings, text: Str) {
-  var spans = List<joins.Span>()
-  for name in joins.joins_in(text) {
-    matched = @look_up_joined(edit findings, name)
-    if not matched.is_empty() {
-      @warner.check_matched_join(name, matched)
-      may_be_list = @may_be_list(name.spelling, matched, findings.folder)
-      spans.extend(if may_be_list { name.inner_variables() } else { name.variables })
-    } else if name.strings.all(string => findings.add_name(edit @finder, string) is :unmatched) {
-      @warner.check_unmatched_join(name)
+  var variables = List<Span>()
+  for join in joins.joins_in(text) { variables.append(@read_join(edit findings, join)) }
+
+  @read_words(edit findings, arithmetic.blank_out(text, variables))
+  if not variables.is_empty() { @read_words_of_arithmetic(edit findings, text) }
+}
+
+// Returns those of the join's variable parts that may be arithmetic.
+fn Resolver.read_join(edit self, edit findings: Findings, join: Joined) -> List<Span> {
+  matched = @add_joined_names(edit findings, join)
+  if matched.is_empty() {
+    // If one of its strings matches alone, the join isn't a missing name.
+    for string in join.strings {
+      if findings.add_name(edit @finder, string) is not :unmatched { return [] }
     }
+
+    @warner.check_unmatched_join(join)
+    return []
   }
 
-  scanner.scan_line(arithmetic.blank_out(text, spans), spelling => {
-    fit = findings.add_name(edit @finder, spelling)
-    if fit.is_whole { return true }
-    if fit is :ambiguous { @warner.excuse_ambiguous(spelling) }
-    @read_parts(edit findings, spelling)
+  @warner.check_matched_join(join, matched)
+  if @extends_whole_name(join, matched, findings.folder) {
+    join.inner_variables()
+  } else {
+    join.variables
+  }
+}
+
+// Adds the joined name and, unless it's whole, the words that the join makes in it, as in
+// <img src="run_{}.png">. Returns those that match.
+fn Resolver.add_joined_names(edit self, edit findings: Findings, join: Joined) -> List<Text> {
+  var matched = List<Text>()
+  if @add_noting_match(edit findings, join.spelling, edit matched) { return matched }
+
+  joined_words = JoinedWords(join)
+  scanner.scan_line(join.spelling, word => {
+    if joined_words.has(word) and @add_noting_match(edit findings, word, edit matched) {
+      return true
+    }
+
+    for part in scanner.names_within(word) {
+      if joined_words.has(part) { _ = @add_noting_match(edit findings, part, edit matched) }
+    }
+
     false
   })
 
-  // A word of the arithmetic still counts if it names a file, but its * or % is an operator.
-  if spans.is_empty() { return }
-  scanner.scan_line(text, spelling => {
-    if findings.fits.get(spelling) is some(fit) { return fit.is_whole }
-    not spelling.has('*')
-      and not spelling.has('%')
-      and findings.add_name(edit @finder, spelling).is_whole
+  matched
+}
+
+// Returns whether the name is whole.
+fn Resolver.add_noting_match(
+  edit self,
+  edit findings: Findings,
+  name: Str,
+  edit matched: List<Text>,
+) -> Bool {
+  fit = findings.add_name(edit @finder, name)
+  if fit is not :unmatched { matched.push(name) }
+  fit.is_whole
+}
+
+// In "sky.png" + run_%d.png the string is a whole name already, so the rest may be another one.
+fn Resolver.extends_whole_name(edit self, join: Joined, matched: [Text], folder: Str) -> Bool {
+  (join.spelling.starts_with(`{}`) or join.spelling.ends_with(`{}`)) and matched.any(name => {
+    inner = name.trim_prefix(`{}`).trim_suffix(`{}`)
+    names.readings(inner, folder).any(pattern => @finder.targets_of(pattern) is not none)
   })
 }
 
-// For a word that isn't whole, looks up the names within it.
-fn Resolver.read_parts(edit self, edit findings: Findings, word: Str) {
+// Adds each string and word and, unless it's whole, what's within it.
+fn Resolver.read_words(edit self, edit findings: Findings, text: Str) {
+  scanner.scan_line(text, spelling => {
+    fit = findings.add_name(edit @finder, spelling)
+    if fit.is_whole { return true }
+    if fit is :ambiguous { @warner.excuse_ambiguous(spelling) }
+    @read_parts_of_word(edit findings, spelling)
+    false
+  })
+}
+
+fn Resolver.read_parts_of_word(edit self, edit findings: Findings, word: Str) {
   var unmatched = List<Str>(), has_match = false
   for part in scanner.names_within(word) {
     fit = findings.add_name(edit @finder, part)
@@ -71,37 +123,13 @@ fn Resolver.read_parts(edit self, edit findings: Findings, word: Str) {
   @warner.check_word(word, unmatched, has_match)
 }
 
-// Returns the joined name if it matches and, unless it's whole, its words that do, as in
-// <img src="run_{}.png">. Only the first may begin with a variable, or
-// "can't load " .. name .. ".png" would bring in every picture. A word that's all in one string is
-// left to be read with that string.
-fn Resolver.look_up_joined(edit self, edit findings: Findings, join: joins.Joined) -> List<Text> {
-  whole = findings.add_name(edit @finder, join.spelling)
-  var matched: List<Text> = if whole is :unmatched { [] } else { [join.spelling] }
-  if whole.is_whole { return matched }
-
-  leading = scanner.names_at_start(join.spelling)
-  unjoined = if join.has_seam { Set.of(join.words()) } else { Set() }
-  scanner.scan_line(join.spelling, word => {
-    if not word.contains(`{}`) and not join.has_seam { return false }
-    for name in [word] + scanner.names_within(word) {
-      if name.starts_with(`{}`) and not leading.has(name) { continue }
-      if not name.contains(`{}`) and (not join.has_seam or unjoined.has(name)) { continue }
-      fit = findings.add_name(edit @finder, name)
-      if fit is not :unmatched { matched.push(name) }
-      if name == word and fit.is_whole { return true }
-    }
-
-    false
-  })
-
-  matched
-}
-
-// In "sky.png" + run_%d.png the string is a whole name already, so the rest may be another one.
-fn Resolver.may_be_list(edit self, spelling: Str, matched: [Text], folder: Str) -> Bool {
-  (spelling.starts_with(`{}`) or spelling.ends_with(`{}`)) and matched.any(name => {
-    inner = name.trim_prefix(`{}`).trim_suffix(`{}`)
-    names.readings(inner, folder).any(pattern => @finder.targets_of(pattern) is not none)
+// A word of the arithmetic still counts if it names a file, but its * or % is an operator, and it
+// gets no warning. The line's other words have been added already.
+fn Resolver.read_words_of_arithmetic(edit self, edit findings: Findings, text: Str) {
+  scanner.scan_line(text, spelling => {
+    if findings.fits.get(spelling) is some(fit) { return fit.is_whole }
+    not spelling.has('*')
+      and not spelling.has('%')
+      and findings.add_name(edit @finder, spelling).is_whole
   })
 }
