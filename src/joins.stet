@@ -28,8 +28,7 @@ pub fn Joined.inner_variables(self) -> List<Span> {
 // The words of each of its strings, read alone.
 pub fn Joined.words(self) -> List<Text> { @strings.flat_map(string => scanner.names_in(string)) }
 
-// Tells which words of a join's spelling count as joined names. One that's all in a single string
-// is left to be read with that string.
+// Tells which words of a join's spelling count as joined names.
 pub type JoinedWords {
   leading: List<Str>,
   uncut: Set<Text>?,  // the strings' own words, or none if there's no seam that could cut one
@@ -42,11 +41,16 @@ pub fn JoinedWords.new(join: Joined) -> JoinedWords {
   }
 }
 
+// Such a word, and any part of it, is left to be read with that string.
+pub fn JoinedWords.is_in_one_string(self, word: Str) -> Bool {
+  if word.contains(`{}`) { return false }
+  if @uncut is some(words) { words.has(word) } else { true }
+}
+
 // Only the first word may begin with a variable, or "can't load " .. name .. ".png" would bring in
 // every picture.
 pub fn JoinedWords.has(self, word: Str) -> Bool {
-  if word.starts_with(`{}`) { return @leading.has(word) }
-  word.contains(`{}`) or (@uncut is some(words) and not words.has(word))
+  if word.starts_with(`{}`) { @leading.has(word) } else { not @is_in_one_string(word) }
 }
 
 // A line, or what's between brackets in a variable part. In "art/" .. lower(name .. ".png"), what

@@ -68,6 +68,7 @@ fn Resolver.add_joined_names(edit self, edit findings: Findings, join: Joined) -
 
   joined_words = JoinedWords(join)
   scanner.scan_line(join.spelling, word => {
+    if joined_words.is_in_one_string(word) { return false }
     if joined_words.has(word) and @add_noting_match(edit findings, word, edit matched) {
       return true
     }

@@ -93,9 +93,9 @@ fn Warner.warn(edit self, spelling: Str, concern: Concern) {
 // A quoted string of several words doesn't count, since each of its words is tried too.
 fn Warner.looks_like_asset(self, spelling: Str) -> Bool {
   is_url = spelling.starts_with("//")
-  scanner.is_word(spelling)
-    and ((top_folder_of(spelling) is some(folder) and @top_folders.has(folder))
-      or (not is_url and extension_of(spelling) is some(extension) and @extensions.has(extension)))
+  has_known_part = (top_folder_of(spelling) is some(folder) and @top_folders.has(folder))
+    or (not is_url and extension_of(spelling) is some(extension) and @extensions.has(extension))
+  has_known_part and scanner.is_word(spelling)
 }
 
 // Tells "music/a.ogg, gone.png" from "music/main theme.ogg", whose words deserve no warning.
