@@ -9,7 +9,7 @@
 6. **A chain is real and shortest.** It begins at a start, goes through open doors, and is as short as any that does. The one that `why` shows "with every door open" is as short as any at all, and has each shut door marked.
 7. **The demo's folder appears whole or not at all,** with nothing left in it from an earlier export.
 8. **The assets are never changed.** An OUT that's inside them, or is spelled through a link in them, is never written.
-9. **Only the plan, the assets and OUT are read,** and not the working folder.
+9. **The working folder isn't read.**
 
 ## Other rules
 
@@ -25,7 +25,7 @@
 ### References
 - A file is text if it has no zero in its first 8,000 bytes, has only zeros after its first one, or begins with UTF-16's byte-order mark.
 - Names are case-sensitive. A backslash counts as a slash, a leading `/` or `res://` is dropped, and JSON's `\u` escapes, a backslash before a quote and XML's `&quot;`, `&#233;` and the like are undone. A chain shows a name with those undone.
-- A name with a variable part is only a pattern if its fixed text has a letter or a digit, and a dot or a slash. So `"%s"` and `w*h` bring nothing in.
+- A name with a variable part is only a pattern if its fixed text has a letter or a digit. So `"{x}/{y}"` and `*.*` bring nothing in.
 - A leading variable only stands for `.` if it's the very first thing in the name, and alone before the slash. So that doesn't happen in `res://{world}/boss.lvl`, `//{host}/a.png` or `a .. b .. "/boss.lvl"`.
 - `a/**/b` also matches `a/b`, but `a**/b` doesn't match `ab`.
 - A word that isn't a file's name is tried again without a leading `--` or the dots at its end, and in parts if it has `\n`, `\r` or `\t`. If it matches a file as a pattern, only the parts with no variable count.

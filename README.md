@@ -1,21 +1,32 @@
 # aboard
 
-Copies just the assets that a game's starting levels can reach, and says why each file is aboard. It runs on Linux.
+aboard makes a demo of a game without shipping its unfinished parts. You name the levels that the demo starts from, and those that it must never hold. aboard follows the names in your text files from there, copies just the assets that it reaches into a clean folder, and can say why each file is aboard. It runs on Linux.
+
+Read on for [an example](#a-first-export), [the commands](#commands), [the plan](#the-plan), [references](#references), [the limits](#limits), and [what's proved](#whats-proved-and-whats-tested).
+
+## A first export
+
+Run these commands from the top of this project. The first one builds the program.
 
     stet release -o out/aboard
 
-## Use
+The folder example/assets holds a tiny game with two worlds. Its first level, levels/world1/meadow.lvl, has two *references*, which are words or quoted strings that name other files:
 
-A plan names the starting levels and the forbidden ones, and may [shut doors](#shut-doors) and [swap in stand-ins](#stand-ins). A `start` or `forbid` line takes a file, a folder or a pattern, below the assets folder. This is example/demo.plan:
+    player sprites/hero.sprite
+    exit cliffs.lvl
+
+A *plan* names the starting levels and the forbidden ones. This is example/demo.plan:
 
     # The demo has the first world.
     start levels/world1/meadow.lvl
     forbid levels/world2
 
-Each command takes the plan and the assets folder:
+A file is *reached* if a chain of references leads to it from a start. `export` copies each such file into a new folder:
 
     $ out/aboard export example/demo.plan example/assets out/demo
     Exported 6 files, and left 2 behind.
+
+`why` shows the chain that brought a file in. Here the last name has a variable part, for a frame's number:
 
     $ out/aboard why example/demo.plan example/assets sprites/hero_02.pbm
     sprites/hero_02.pbm is reached:
@@ -23,16 +34,23 @@ Each command takes the plan and the assets folder:
       levels/world1/meadow.lvl:1: "sprites/hero.sprite" -> sprites/hero.sprite
       sprites/hero.sprite:1: "hero_%02d.pbm" -> sprites/hero_02.pbm
 
+The second world's levels refer to each other, but nothing in the first world refers to them, so they stay behind:
+
     $ out/aboard list example/demo.plan example/assets --left-behind
     levels/world2/lair.lvl
     levels/world2/lava.lvl
 
-- `export` needs a new or empty folder. With `--replace` it swaps out an existing one, and **deletes all that it held**. If a forbidden file is reached, and isn't swapped, it writes nothing and shows a shortest chain to that file.
-- OUT can't be inside the assets, or hold them or the plan. One that's spelled through a link in the assets counts as inside them: with `game/music -> ../music`, game/music/w1 is refused, though game/../demo is fine. **That folder isn't protected when it's named directly,** as music/w1, or by a link to it that's outside the assets.
-- `why` with no file explains every file that's reached. If something that's reached can't be read, it says of a file that stays behind that no start leads to it, "unless through a file that can't be read".
-- `list` is a dry run, which prints what would be copied.
+## Commands
+
+- `aboard export PLAN ASSETS OUT` copies what's reached into OUT, which has to be a new or empty folder. With `--replace` it swaps out an existing one, and **deletes all that it held**. If a forbidden file is reached, and isn't swapped, it writes nothing and shows a shortest chain to that file. OUT can't be inside the assets, be spelled through a link in them, or hold them or the plan.
+- `aboard list PLAN ASSETS` is a dry run, which prints what would be copied. With `--left-behind` it prints the other files instead.
+- `aboard why PLAN ASSETS FILE...` explains each FILE or, if you give none, every file that's reached. If something that's reached can't be read, it says of a file that stays behind that no start leads to it, "unless through a file that can't be read".
 
 The exit code of `export` and `list` is 1 if a name that's reached would hold a forbidden or unreadable file, or if a `forbid` line covers a link that leaves the assets. That of `why` is 1 only if a file stays behind. It's 2 for a mistake in the command or the plan, or a failed copy.
+
+## The plan
+
+A `start` or `forbid` line takes a file, a folder or a pattern, below the assets folder. A pattern is a name with [variable parts](#references), such as `levels/*.lvl`. A line that matches nothing is refused, since a misspelled `forbid` would protect nothing. A plan may also shut doors and swap in stand-ins.
 
 ### Shut doors
 
@@ -82,10 +100,10 @@ If the stand-in stops the export, a line after the chain says why, as in `But th
 
 ### Links and locked folders
 
-Links that stay inside the assets are followed, and a file that's forbidden under one name is forbidden under all. But **a `forbid` line can only be checked against names that can be seen.**
+Links that stay inside the assets are followed, and a file that's forbidden under one name is forbidden under all. An *unseen place* is a locked folder, or a link that isn't followed. **A `forbid` line can only be checked against names that can be seen,** so it never passes over such a place in silence:
 
 - If it covers a link that leaves the assets, even one that comes back as `secret -> ../game/w3` does, `export` and `list` stop, whether or not anything reaches the link. Remove the link, or make it stay inside. `why` still answers.
-- Wherever else it covers, or could match inside, a place that can't be seen into, they warn and go on. That's a locked folder, or a link that isn't followed. If there's a link or a hard link in such a place, its file can still ship under another name.
+- Wherever else it covers, or could match inside, an unseen place, they warn and go on.
 - A line that covers nothing that can be seen, such as `forbid locked/boss.lvl`, is refused, as a misspelled one is.
 
 The stop and the warning name the line and the place:
@@ -113,13 +131,11 @@ A string may hold several names, as `"sky.png, ../../art/hills.png"` does, and t
 - **A string that's a file's name stays whole.** `"mini boss.lvl"` brings in just that file, and not boss.lvl.
 - **If a string matches a file only as a pattern,** it brings in its matches, and whatever is named by a word in it that has no variable part. So `"art/big {n}.png"` brings in just its matches, but `"{verb} boss.lvl"` reaches boss.lvl as well as `mini boss.lvl`.
 
-Neither applies to a string that could only match inside a locked folder or a link that isn't followed. The text between a variable part's braces isn't a word of such a pattern, unless it has quotes.
+Neither applies to a string that could only match inside an unseen place. The text between a variable part's braces isn't a word of such a pattern, unless it has quotes.
 
-A word ends at a blank, a straight quote, a bracket, one of `,;:=|#?!`, or a `\n`, `\r` or `\t`. **A name is missed if other text runs into it,** as in `“sky.png”`, `<!--sky.png-->`, `{b}Go{/b}sky.png` or `sky.png\\n`. A name with a space is missed unless it's the whole string, so `"my sky.png#top"` doesn't find it.
+A word ends at a blank, a straight quote, a bracket, one of `,;:=|#?!`, or a `\n`, `\r` or `\t`.
 
 In a file that's reached through a link to a folder, `..` climbs from the link, and not from the folder's real place. With `w1/shared -> ../art`, the `../sfx/jump.wav` in w1/shared/hero.sprite means w1/sfx/jump.wav, as it will in the demo, where the link is a plain folder.
-
-Other ways to write a variable part, such as `%(n)d`, `%0*d` and braces inside braces, aren't read. Binary files are copied but not searched, and no folder or extension is guessed. For what the game finds in such ways, add a `start` line, or a comment such as `# sounds/ui/**` in the file that needs it.
 
 ### Joined names
 
@@ -127,32 +143,63 @@ A join is followed if it's made with `..` or `+` on one line, even in a script t
 
 Whatever follows a joined name, it brings in what it does when written out. So `world .. "/1.lvl#start"` reaches w2/1.lvl, as `"{world}/1.lvl#start"` does, and `"run_" .. n .. ".png\n"` reaches run_1.png.
 
-These joins aren't followed:
-- one that's split over two lines or two statements
-- one that's made another way, such as by PHP's `.` or by `concat(a, b)`
-- one with another spaced operator outside brackets, as in `n << 1`, `n or 0`, `await f()` or `"%02d" % n`. Brackets around that part mend it.
-- one whose first piece is in brackets or a call, or has a method, as in `string("run_") + n + ".png"` or `"run_{}".format(n) + ".png"`, which are read as `"{}.png"`
-- one that begins with a variable inside another name's call or brackets, as in `"art/" .. lower(name .. ".png")`, which is read as just `"art/{}"`
-- one that begins with a variable after other text, as in `"show " .. name .. ".png"`
-
-Their pieces are read as names of their own, which **can ship too much or too little**. If `"run_" .. n` is on one line and `.. ".png"` on the next, the second is read as `"{}.png"`. That brings in every .png at the top and beside the script. Pieces such as `"worlds/w"` and `"/sky.png"` may match nothing, and then get a warning at most. So keep a join on one line, or name what it misses in a comment, such as `-- worlds/w*/sky.png`.
-
 A joined name whose only fixed text is a dot and an extension, even a plain `name .. ".png"` or the one in `name .. ".png is missing"`, gets a warning if it matches anything, once for each file that holds it. What it matches is still shipped. A name that's written out, such as `"*.png"` or `"{name}.png"`, gets none.
 
     hero/h.cpp:1: warning: "{}.png" is known only by its extension
 
+## Limits
+
+If a reference is missed, its file stays behind, and doesn't stop the export even if it's forbidden. To bring such a file in, add a `start` line, or a comment such as `# sounds/ui/**` in the file that needs it.
+
+### Names that are missed
+
+- Binary files are copied but not searched. Nor is text in UTF-32, text in UTF-16 with no byte-order mark, or text with a zero byte amid its first lines.
+- No folder or extension is guessed.
+- A name is missed if other text runs into it, as in `“sky.png”`, `<!--sky.png-->`, `{b}Go{/b}sky.png` or `sky.png\\n`.
+- A name with a space is missed unless it's the whole string, so `"my sky.png#top"` doesn't find it.
+- A name with a variable part brings in nothing if its fixed text has no dot or slash, as in `"run_" .. n .. EXT`.
+- Some ways to write a variable part aren't read, such as `%(n)d`, `%0*d` and braces inside braces.
+- A `\t` beside a plus or before a blank is taken for a tab, so `c++\title.png` is missed.
+
+### Joins that aren't followed
+
+A join isn't followed if:
+
+- it's split over two lines or two statements
+- it's made another way, such as by PHP's `.` or by `concat(a, b)`
+- it has another spaced operator outside brackets, as in `n << 1`, `n or 0`, `await f()` or `"%02d" % n`. Brackets around that part mend it.
+- its first piece is in brackets or a call, or has a method, as in `string("run_") + n + ".png"` or `"run_{}".format(n) + ".png"`, which are read as `"{}.png"`
+- a later piece has a method, as in `"art/" + "_".join(parts) + ".png"`
+- a piece has C++'s suffix, as in `"art/run_"s + std::to_string(n) + ".png"`
+- it begins with a variable inside another name's call or brackets, as in `"art/" .. lower(name .. ".png")`, which is read as just `"art/{}"`
+- it begins with a variable after other text, as in `"show " .. name .. ".png"`
+- it's held in JSON, and has just a `\t` between a piece and its `..`
+
+The pieces are then read as names of their own, which **can ship too much or too little**. If `"run_" .. n` is on one line and `.. ".png"` on the next, the second is read as `"{}.png"`. That brings in every .png at the top and beside the script. Pieces such as `"worlds/w"` and `"/sky.png"` may match nothing, and then get a warning at most. So keep a join on one line, or name what it misses in a comment, such as `-- worlds/w*/sky.png`.
+
+### Files that can ship by surprise
+
+- Markdown such as `**1.**` is a pattern, so a help file can ship a world that isn't forbidden.
+- Braces in the plan are a variable part and not a list, so `start w1/{1,2}.lvl` also takes w1/wip.lvl.
+- A separate copy of a forbidden file isn't forbidden.
+- If a `forbid` line only covers a file by a link or a hard link in an unseen place, the file can still ship under another name, after a warning.
+
+### OUT and the copy
+
+- The folders on the way to OUT aren't read, so **a folder that the assets link to isn't protected when it's named directly,** or by a link that's outside the assets. With `game/music -> ../music`, an OUT of game/music/w1 is refused, and game/../demo is fine. But music/w1 isn't refused, and neither is short/w1 with your own link `short -> game/music`. So `--replace` could delete that music.
+- If the old demo has a read-only folder, `--replace` silently leaves that folder in .partial-tree-of-OUT, beside the new demo. **Even its forbidden files stay there,** so delete it by hand.
+- An edit during an export isn't noticed if it keeps the file's size, time and inode.
+
 ## What's proved, and what's tested
 
-The proofs are about choosing files, once the plan, the assets and their references have been read. **That reading is only tested, so it isn't proved that the demo has all that the game needs.** If a reference is missed, its file stays behind, and doesn't stop the export even if it's forbidden. [REVIEWS.md](REVIEWS.md) has known cases.
+The proofs are about choosing files, once the plan, the assets and their references have been read. **That reading is only tested, so it isn't proved that the demo has all that the game needs.** The [limits](#limits) above give the known cases.
 
 Every rule below relies on some of these jobs, which are only tested:
 
-- Reading the plan: splitting up its lines, and turning a folder or a pattern into the names that it covers. It's proved only that a `start`, `forbid` or `shut` line covers a file whose name it spells exactly.
-- Listing the assets, following links, and noticing what can't be read or leaves the assets.
-- Finding the references in a file, or in its stand-in, and working out which paths and patterns each could mean.
-- Putting these parts together in each command, and all that's printed: lists, chains, counts and warnings.
-
-Here an *unseen place* is a locked folder, or a link that isn't followed.
+- The plan's lines are split up, and each folder or pattern is turned into the names that it covers. It's proved only that a `start`, `forbid` or `shut` line covers a file whose name it spells exactly.
+- The assets are listed, links are followed, and what can't be read or leaves the assets is noticed.
+- The references in a file, or in its stand-in, are found, along with the paths and patterns that each could mean.
+- Each command puts these parts together, and prints its lists, chains, counts and warnings.
 
 ### Proved
 
@@ -181,8 +228,10 @@ Here an *unseen place* is a locked folder, or a link that isn't followed.
 
 ### Checked on every run
 
-If a file that's to be copied has changed its size, time or inode since it was listed, the export fails. An edit that keeps all three isn't noticed.
+If a file that's to be copied has changed its size, time or inode since it was listed, the export fails.
 
 ### How the rest is tested
 
 Every short name and plan line is compared with a simple model of a small game. So are whole runs, on generated games with relative names, `**`, and plans of several files, folders, patterns, shut doors and swaps, down to each line of each chain and each dead end. Long scripts of dialogue and of names with variable parts are timed in a game of 40,000 files. Joined names are tried with generated arithmetic, quotes and neighbors, alone and inside JSON and XML. Links are tried on a real disk, spelled in each way, and so is each short spelling of OUT, but locked folders only on a simulated one.
+
+Each module's tests are beside it in src/. Those that run the whole program on a simulated machine are in src/main.tests and, by subject, in src/scenes/. The scripts in test/ run the built program on a real disk. `stet prove --thorough` checks the proofs, and `stet test --thorough --scripts` runs every test.
