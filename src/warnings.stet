@@ -5,8 +5,8 @@ import ./names
 import ./scanner
 
 pub table Concern | message: Str {
-  unmatched       | "matches no file"  // It looks like an asset's name, though.
-  only_extension  | "is known only by its extension"  // It's joined, so the rest may have been lost.
+  unmatched       | "matches no file"                 // It looks like an asset's name, though.
+  only_extension  | "is known only by its extension"  // The rest of the join may have been lost.
 }
 
 pub data Warning { file: Size, line: Size, spelling: Text, concern: Concern }
